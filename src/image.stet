@@ -1,0 +1,154 @@
+// The image's format, and the lookup that a keyboard runs on it after every key.
+//
+//   2 bytes   the size of the image
+//   2 bytes   the offset of the trie
+//   the fixes
+//   the trie, which is empty if there are no typos
+//
+// Numbers of two bytes have their high byte first. The trie is read from the newest key backward,
+// and is made of these nodes, where k, a, b and c are key codes (keys.stet):
+//
+//   000kkkkk            chain      The next key has to be k.
+//   1aaaaabb bbbccccc   chain      The next three keys have to be a, b and c.
+//   001kkkkk skip       fork       If the next key is k, take it and read on. If it isn't, jump
+//   010kkkkk skip skip  long fork  over `skip` bytes, and try the same key there.
+//   011ttttt number     leaf       The next key has to be a word break, and then a typo is found.
+//
+// A leaf has the number of a fix, as 0nnnnnnn or 1nnnnnnn nnnnnnnn. The fixes are numbered from 0,
+// and each is a byte 1ccccccc and then any number of printable ASCII letters. To correct the typo,
+// erase the newest t keys (the tail) and c more (the cut), type the letters, and type the tail
+// again. So a fix holds only the mistake itself, and "recieve" shares its fix with "wierd".
+
+// No image, however damaged, can crash the lookup.
+must not panic
+
+import ./keys
+
+pub const header_size = 4
+pub const max_size = 65_535
+
+// A keyboard remembers this many keys: a typo, and the word break on each side of it.
+pub const history_size = 32
+pub const max_typo_size = history_size - 2
+
+pub const chain_tag: u8 = 0b000_00000
+pub const fork_tag: u8 = 0b001_00000
+pub const long_fork_tag: u8 = 0b010_00000
+pub const leaf_tag: u8 = 0b011_00000
+const tag_mask: u8 = 0b111_00000
+
+// Marks a chain of three keys, a fix's number that takes two bytes, and the start of a fix.
+pub const high_bit: u8 = 0b1000_0000
+
+pub type Damaged { pub offset: Int }
+
+Damaged is Shown {
+  fn text(self) -> Text { "not a typo table, or damaged at byte {@offset}" }
+}
+
+// Only the header has been checked. Other damage is found when a lookup reaches it.
+pub type Image { pub readonly bytes: List<u8>, trie_offset: Size }
+  where header_size <= trie_offset <= bytes.size <= max_size
+
+pub fn Image.new(take bytes: List<u8>) -> Image {
+  claim if succeeds { result.bytes == old bytes }
+
+  size = bytes.be16(0) else fail Damaged { offset: 0 }
+  if size != bytes.size { fail Damaged { offset: 0 } }
+  trie_offset = bytes.be16(2) else fail Damaged { offset: 2 }
+  if not (header_size <= trie_offset <= size) { fail Damaged { offset: 2 } }
+  Image { bytes, trie_offset }
+}
+
+// A typo that spans the newest `size` keys, and how to correct it.
+pub data Match { size: Size, tail: Size, cut: Size, letters: [u8] }
+
+// Looks for a typo that ends at the newest key. `recent` has the newest key first.
+pub fn Image.find(self, recent: [u8]) -> Match? {
+  // A match reaches back to a word break, and what it erases is after that break.
+  claim if succeeds and result is some(found) {
+    found.size < recent.size
+      and keys.ends_word(recent[found.size])
+      and 1 <= found.tail + found.cut <= found.size
+  }
+
+  claim terminates
+  claim never allocates
+
+  if @trie_offset == @bytes.size { return none }
+  var at = @trie_offset, depth: Size = 0
+  loop {
+    decreases max(@bytes.size - at, 0)
+
+    key = try code_at(recent, depth)
+    node = @byte(at)
+    operand = node & ~tag_mask
+    match node & tag_mask {
+      image.chain_tag => {
+        if key != operand { return none }
+        at += 1
+        depth += 1
+      }
+      image.fork_tag => {
+        skip = @byte(at + 1)
+        at += 2
+        if key == operand { depth += 1 } else { at += skip }
+      }
+      image.long_fork_tag => {
+        skip = @two_bytes(at + 1)
+        at += 3
+        if key == operand { depth += 1 } else { at += skip }
+      }
+      image.leaf_tag => {
+        if key != keys.word_break { return none }
+        (cut, letters) = @fix_of_leaf(at)
+        if not (1 <= operand + cut <= depth) { fail Damaged { offset: at } }
+        return Match { size: depth, tail: operand, cut, letters }
+      }
+      else => {
+        typed = triple(key, try code_at(recent, depth + 1), try code_at(recent, depth + 2))
+        if typed != @two_bytes(at) { return none }
+        at += 2
+        depth += 3
+      }
+    }
+  }
+}
+
+// Returns the node for a chain of three keys.
+pub fn triple(first: keys.Code, second: keys.Code, third: keys.Code) -> u16 {
+  (u16(high_bit) << 8) | (u16(first) << 10) | (u16(second) << 5) | u16(third)
+}
+
+fn code_at(recent: [u8], depth: Int) -> keys.Code? { keys.code(try recent.get(depth)) }
+
+// Returns the cut and the letters. Counting through the fixes is slower than following an offset,
+// but it only happens when a typo is found, and a number is more likely to fit in one byte.
+fn Image.fix_of_leaf(self, leaf: Size) -> (Size, [u8]) {
+  first = @byte(leaf + 1)
+  number = if first < high_bit { u16(first) } else { @two_bytes(leaf + 1) & 0x7fff }
+
+  var rest = @bytes[header_size..@trie_offset]
+  for _ in 0..number { rest = rest[fix_size(rest)..] }
+  if rest.is_empty() or rest[0] < high_bit { fail Damaged { offset: leaf } }
+  letters = rest[1..fix_size(rest)]
+  if not letters.all(is_printable) { fail Damaged { offset: leaf } }
+  (rest[0] - high_bit, letters)
+}
+
+// Returns the size of the first fix, or 0 if there's none.
+fn fix_size(fixes: [u8]) -> Size {
+  claim min(1, fixes.size) <= result <= fixes.size
+
+  for at in 1..fixes.size {
+    if fixes[at] >= high_bit { return at }
+  }
+
+  fixes.size
+}
+
+pub fn is_printable(letter: u8) -> Bool { letter is ' '..='~' }
+
+fn Image.byte(self, at: Int) -> u8 { @bytes.get(at) else fail Damaged { offset: at } }
+
+fn Image.two_bytes(self, at: Int) -> u16 { @bytes.be16(at) else fail Damaged { offset: at } }

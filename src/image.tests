@@ -1,0 +1,51 @@
+// Corrects "teh" once its word has ended, and "wierd" and "recieve" at their last letters.
+const by_hand: List<u8> = [
+  0, 32, 0, 10,
+  0x82, 'h', 'e',             // Fix 0 cuts two keys.
+  0x82, 'e', 'i',             // So does fix 1.
+  0b001_00011, 5,             // If the key is d:
+  0b1_10001_00, 0b100_01000,  // r e i
+  0b000_10110,                // w
+  0b011_00010, 1,             // A tail of two keys, and fix 1.
+  0b010_00100, 0, 7,          // If the key is e:
+  0b1_10101_00, 0b100_01000,  // v e i
+  0b1_00010_00, 0b100_10001,  // c e r
+  0b011_00010, 0x80, 1,       // The same, with the number in its long form.
+  0b000_11011,                // A word break
+  0b1_00111_00, 0b100_10011,  // h e t
+  0b011_00001, 0,             // A tail of one key, and fix 0.
+]
+
+fn found_in(bytes: [u8], typed: Str) -> (Int, Int, Int, Text)? {
+  image = Image.new(bytes)
+  found = try image.find(typed.bytes.reversed())
+  (found.size, found.tail, found.cut, found.letters.utf8_lossy())
+}
+
+test "each kind of node, in an image that's worked by hand" {
+  expect found_in(by_hand, " wierd") == (5, 2, 2, "ei")
+  expect found_in(by_hand, "to Recieve") == (7, 2, 2, "ei")
+  expect found_in(by_hand, "(teh)") == (4, 1, 2, "he")
+  expect found_in(by_hand, each(" teh", "wierd", " awierd", " 2wierd", " weird", "")) is none
+}
+
+test "an image with no typos finds nothing" { expect found_in([0, 4, 0, 4], " teh ") is none }
+
+test "an image that's cut short or has grown is refused" {
+  expect Image.new(by_hand[..each(0..by_hand.size)]) fails Damaged { offset: 0 }
+  expect Image.new(by_hand + [0]) fails Damaged { offset: 0 }
+  expect Image.new([0, 4, 0, each(3, 5)]) fails Damaged { offset: 2 }
+}
+
+fn with_byte(at: Int, byte: u8) -> List<u8> {
+  var bytes = copy by_hand
+  bytes[at] = byte
+  bytes
+}
+
+test "damage is reported when a lookup reaches it" {
+  expect found_in(with_byte(11, 200), " teh ") fails Damaged { offset: 212 }
+  expect found_in(with_byte(16, 2), " wierd") fails Damaged { offset: 15 }    // No such fix
+  expect found_in(with_byte(7, 0x84), " wierd") fails Damaged { offset: 15 }  // Too long a cut
+  expect found_in(with_byte(8, '\n'), " wierd") fails Damaged { offset: 15 }
+}
