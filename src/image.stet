@@ -26,6 +26,7 @@ import ./keys
 
 pub const header_size = 4
 pub const max_size = 65_535
+pub const max_fix_number = 0x7fff
 
 // A keyboard remembers this many keys: a typo, and the word break on each side of it.
 pub const history_size = 32
@@ -126,7 +127,7 @@ fn code_at(recent: [u8], depth: Int) -> keys.Code? { keys.code(try recent.get(de
 // but it only happens when a typo is found, and a number is more likely to fit in one byte.
 fn Image.fix_of_leaf(self, leaf: Size) -> (Size, [u8]) {
   first = @byte(leaf + 1)
-  number = if first < high_bit { u16(first) } else { @two_bytes(leaf + 1) & 0x7fff }
+  number = if first < high_bit { u16(first) } else { @two_bytes(leaf + 1) & max_fix_number }
 
   var rest = @bytes[header_size..@trie_offset]
   for _ in 0..number { rest = rest[fix_size(rest)..] }

@@ -1,0 +1,18 @@
+// Values for the other tests to generate.
+
+// There are few letters, so that words often share a start or an end, or are the same.
+pub table Letter | text: Str {
+  a              | "a"
+  b              | "b"
+  apostrophe     | "'"
+}
+
+pub data Word { letters: List<Letter> } where 1 <= letters.size <= 6
+
+pub fn Word.text(self) -> Text { @letters.map(letter => letter.text).join("") }
+
+// Returns a different word of five small letters for each number below 26^5.
+pub fn numbered_word(number: Int) -> Text {
+  scattered = number * 7_654_321 % 26.pow(5)
+  List.filled_by(5, place => 'a' + u8(scattered / 26.pow(place) % 26)).into_text_lossy()
+}
