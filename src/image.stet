@@ -66,11 +66,12 @@ pub data Match { size: Size, tail: Size, cut: Size, letters: [u8] }
 
 // Looks for a typo that ends at the newest key. `recent` has the newest key first.
 pub fn Image.find(self, recent: [u8]) -> Match? {
-  // A match reaches back to a word break, and what it erases is after that break.
+  // A match reaches back exactly to the start of a word, and erases nothing before that.
   claim if succeeds and result is some(found) {
     found.size < recent.size
       and keys.ends_word(recent[found.size])
       and 1 <= found.tail + found.cut <= found.size
+      and every age in 1..found.size { not keys.ends_word(recent[age]) }
   }
 
   claim terminates
@@ -103,7 +104,10 @@ pub fn Image.find(self, recent: [u8]) -> Match? {
       image.leaf_tag => {
         if key != keys.word_break { return none }
         (cut, letters) = @fix_of_leaf(at)
-        if not (1 <= operand + cut <= depth) { fail Damaged { offset: at } }
+        if not (1 <= operand + cut <= depth) or recent[1..depth].any(keys.ends_word) {
+          fail Damaged { offset: at }
+        }
+
         return Match { size: depth, tail: operand, cut, letters }
       }
       else => {

@@ -47,5 +47,6 @@ test "damage is reported when a lookup reaches it" {
   expect found_in(with_byte(11, 200), " teh ") fails Damaged { offset: 212 }
   expect found_in(with_byte(16, 2), " wierd") fails Damaged { offset: 15 }    // No such fix
   expect found_in(with_byte(7, 0x84), " wierd") fails Damaged { offset: 15 }  // Too long a cut
+  expect found_in(with_byte(14, keys.word_break), "a  ierd") fails Damaged { offset: 15 }
   expect found_in(with_byte(8, '\n'), " wierd") fails Damaged { offset: 15 }
 }

@@ -1,0 +1,63 @@
+// What the firmware does: remember the latest keys, look them up after each one, and send a
+// correction in place of the key that completes a typo.
+
+must not panic
+
+import ./image { Image, Match, history_size }
+import ./keys
+
+// `recent[..known]` is the end of the text on the screen, with the newest key first.
+pub type Keyboard { recent: [u8; history_size], known: Size } where known <= history_size
+
+// What's sent in place of a key. `typo` has the keys that matched, including that one.
+pub data Correction { typo: List<u8>, backspaces: Size, letters: List<u8> }
+
+// The first key is taken to begin a word.
+pub fn Keyboard.new() -> Keyboard { Keyboard { recent: [' '; history_size], known: 1 } }
+
+// Returns none if the key should be sent as it is.
+pub fn Keyboard.press(edit self, table: Image, key: u8) -> Correction? {
+  // Only keys of the word that's being typed are erased.
+  claim if succeeds and result is some(sent) {
+    sent.backspaces < old @known
+      and every age in 0..sent.backspaces { not keys.ends_word((old @recent)[age]) }
+  }
+
+  @recent.copy_items(0, 1, history_size - 1)
+  @recent[0] = key
+  @known = min(@known + 1, history_size)
+  found = try table.find(@recent[..@known])
+  typo = @recent[..found.size].reversed()
+  letters = replacement(typo, found)
+
+  // Forgetting the word means that it can't be corrected twice, and that a typist who wanted the
+  // typo can erase the correction and type it again.
+  @known = if keys.ends_word(key) { 1 } else { 0 }
+  Correction { typo, backspaces: found.tail + found.cut - 1, letters }
+}
+
+pub fn Keyboard.backspace(edit self) {
+  if @known == 0 { return }
+  @recent.copy_items(1, 0, history_size - 1)
+  @known -= 1
+}
+
+// Returns the fix's letters and the tail. A word in capitals stays in capitals, and a word that
+// began with a capital still does.
+fn replacement(typo: [u8], found: Match) -> List<u8> {
+  require 1 <= found.tail + found.cut <= typo.size
+
+  var letters = found.letters + typo.last_items(found.tail).lower_ascii()
+  if typo.count(is_capital) >= 2 and typo.all(key => key is not 'a'..='z') {
+    return letters.upper_ascii()
+  }
+
+  replaces_first_key = found.tail + found.cut == typo.size
+  if replaces_first_key and is_capital(typo[0]) and not letters.is_empty() {
+    letters[0] = letters[0].upper_ascii()
+  }
+
+  letters
+}
+
+fn is_capital(key: u8) -> Bool { key is 'A'..='Z' }
