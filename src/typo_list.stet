@@ -1,0 +1,37 @@
+// Reads the list of typos, which has a line such as `teh -> the 120` for each.
+
+must not panic
+
+// `typo` is in small letters. Whether a table can hold it is decided later, so that it's listed
+// with the other dropped typos.
+pub data Entry { line: Int, typo: Text, intended: Text, frequency: Int } where frequency >= 0
+
+pub table Problem | message: Str {
+  wrong_shape     | "expected TYPO -> CORRECTION FREQUENCY, as in: teh -> the 120"
+  bad_frequency   | "expected the line to end with a frequency, a whole number from 0 to 2^63 - 1"
+}
+
+pub data InvalidLine { line: Int, problem: Problem }
+
+// Skips blank lines, and lines that begin with #.
+pub fn parse(text: Str) -> List<Entry> fails InvalidLine {
+  var entries = List<Entry>()
+  for index, untrimmed in text.trim_prefix("\u{feff}").lines() {
+    content = untrimmed.trim()
+    if content.is_empty() or content.starts_with("#") { continue }
+    line = index + 1
+    entries.push(parse_entry(content, line) catch problem { fail InvalidLine { line, problem } })
+  }
+
+  entries
+}
+
+fn parse_entry(content: Str, line: Int) -> Entry fails Problem {
+  (typo, some(rest)) = content.cut_text("->") else fail :wrong_shape
+  var words = rest.words().list()
+  digits = words.pop() else fail :wrong_shape
+  if typo.is_blank() or rest.contains("->") { fail :wrong_shape }
+  frequency = digits.parse_digits(10) else fail :bad_frequency
+  if words.is_empty() { fail :wrong_shape }
+  Entry { line, typo: typo.trim().lower_ascii(), intended: words.join(" "), frequency }
+}

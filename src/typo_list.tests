@@ -1,0 +1,19 @@
+test "entries keep their line numbers" {
+  expect parse("\u{feff}Teh -> the 120\r\n\n  # a comment\nalot->a  lot\t0\nim -> I'm 7") == [
+    Entry { line: 1, typo: "teh", intended: "the", frequency: 120 },
+    Entry { line: 4, typo: "alot", intended: "a lot", frequency: 0 },
+    Entry { line: 5, typo: "im", intended: "I'm", frequency: 7 },
+  ]
+  expect parse("") == []
+}
+
+test "a line with a part missing is refused" {
+  line = each("teh the 1", "-> the 1", "teh ->", "teh -> 1", "teh -> the 1 hte -> the 2")
+  expect parse("a -> b 1\n{line}") fails InvalidLine { line: 2, problem: :wrong_shape }
+}
+
+test "a frequency has to be a whole number" {
+  frequency = each("", "-1", "1.5", "1,000", "9223372036854775808")
+  expect parse("teh -> the {frequency}") fails InvalidLine { line: 1, problem: :bad_frequency }
+  expect parse("teh -> the 9223372036854775807")[0].frequency == Int.max_value()
+}
