@@ -1,0 +1,32 @@
+fn verdicts(typos: Str, good: Str = "") -> List<Verdict> {
+  screen(typo_list.parse(typos), WordList.new(good))
+}
+
+test "a typo is corrected at once, unless a longer word begins with it" {
+  expect verdicts("teh -> the 1", "whiteh tea") == [:kept(Rule("teh", "the", :at_once), none)]
+  expect verdicts("teh -> the 1", "Tehran") == [:kept(Rule("teh", "the", :at_word_end), "tehran")]
+  expect verdicts("caf -> calf 1", "café")[0] is :kept(_, "café")
+  expect verdicts("becaus -> because 1")[0] is :kept(_, "because")
+  expect verdicts("occure -> occur 1\noccured -> occurred 1")
+    is [:kept(_, "occured"), :kept(_, none)]
+}
+
+test "a word that the typist means is never a typo" {
+  expect verdicts("Form -> from 1", each("FORM", "free-form")) == [:dropped(:good_word)]
+  expect verdicts("lot -> lost 9\nalot -> a lot 1")[0] == :dropped(:intended_word(2))
+  expect verdicts("english -> English 1") == [:dropped(:intended_word(1))]
+  expect verdicts("ab -> ba 1\nba -> ab 1")
+    == [:dropped(:intended_word(2)), :dropped(:intended_word(1))]
+}
+
+test "of the lines for one typo, the first of the most frequent wins" {
+  expect verdicts("wich -> witch 1\nWich -> which 5\nwich -> wish 5")
+    is [:dropped(:outranked(2)), :kept(_, _), :dropped(:outranked(2))]
+}
+
+test "what a keyboard can't match or type is dropped" {
+  expect verdicts("{each("th e", "t-he", "th3", "thé")} -> the 1") == [:dropped(:unmatchable_key)]
+  expect verdicts("cafe -> café 1") == [:dropped(:untypable_correction)]
+  expect verdicts("a".repeat(30) + " -> b 1") is [:kept(_, _)]
+  expect verdicts("a".repeat(31) + " -> b 1") == [:dropped(:too_long)]
+}
