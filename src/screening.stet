@@ -14,6 +14,8 @@ pub type Reason =
   | intended_word(line: Int)
   | outranked(line: Int)
   | untypable_correction
+  | too_large
+  | no_room
 
 // `waits_for` is a longer word that begins with the typo, and so delays the correction.
 pub type Verdict = kept(rule: Rule, waits_for: Text?) | dropped(Reason)
