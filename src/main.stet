@@ -3,13 +3,16 @@ import cli
 import io
 import system
 import ./compiler { Budget }
+import ./image { Damaged, Image }
+import ./replay
 import ./report
 import ./typo_list
 import ./word_list { WordList }
 
 // Compiles a typist's usual mistakes into a table that keyboard firmware can check after every key.
 type Command =
-  | compile(typos: cli.File, Compile)  // build an image from lines such as "teh -> the 120"
+  | compile(typos: cli.File, Compile)         // build an image from lines such as "teh -> the 120"
+  | replay(image: cli.File, keys: cli.File?)  // type a file or standard input, and show what's sent
 
 data Compile {
   good: cli.File,         // the words that must never be corrected
@@ -44,6 +47,26 @@ fn compile(typos: cli.File, options: Compile) {
   print(report.of_compilation(entries, compilation, options.budget))
 }
 
+fn replay_keys(image_file: cli.File, keys: cli.File?) {
+  table = read_image(image_file)
+  typed = if keys is some(file) { read_text(file) } else { read_stdin_text() }
+  replayed = replay.replay(table, typed.trim_prefix("\u{feff}")) catch e {
+    fail damaged(image_file, e)
+  }
+
+  print(report.of_replay(replayed))
+}
+
+fn read_image(file: cli.File) -> Image {
+  bytes = io.read(file.path(), max_bytes: image.max_size) catch e {
+    fail Failure.cannot_start("{e}")
+  }
+
+  Image.new(bytes) catch e { fail damaged(file, e) }
+}
+
+fn damaged(file: cli.File, damage: Damaged) -> Failure { :invalid_input("{file.text()}: {damage}") }
+
 fn refuse_to_overwrite(input: cli.File, out: cli.File) {
   is_same = io.is_same_file(input.path(), out.path()) catch e { fail Failure.cannot_start("{e}") }
   if is_same {
@@ -55,6 +78,11 @@ fn read_text(file: cli.File) -> Text {
   io.read_text(file.path()) catch e { fail Failure.cannot_start("{e}") }
 }
 
+fn read_stdin_text() -> Text {
+  bytes = io.read_stdin() catch e { fail Failure.cannot_start("{e}") }
+  bytes.into_text() else fail Failure.cannot_start("standard input isn't UTF-8")
+}
+
 fn print(text: Str) {
   io.with_stdout(add => add(text)) catch e {
     fail Failure.write_failed("the output is incomplete: {e}")
@@ -64,6 +92,7 @@ fn print(text: Str) {
 fn run(command: Command) {
   match command {
     :compile(typos, options) => compile(typos, options)
+    :replay(image_file, keys) => replay_keys(image_file, keys)
   }
 }
 

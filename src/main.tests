@@ -97,3 +97,38 @@ test "two compiles at once act as if one ran after the other" with scenarios {
     check_concurrent("compile typos -g good -o image", "compile typos -g good -o image -b 24")
   })
 }
+
+test "replay shows the backspaces and letters that the keyboard sends" with scenarios {
+  stdout = """
+    1:4: "Teh " sends 2 backspaces and "he "
+    1:9: "wierd" sends 3 backspaces and "eird"
+    2:7: "untill" sends 0 backspaces
+    2:12: "teh\\"" sends 2 backspaces and "he\\""
+    2:16: "teh\\n" sends 2 backspaces and "he\\n"
+    After 5 corrections, the screen shows:
+    The weird form in Tehran
+    "until the"the
+
+    """
+  typed = "Teh wierd form in Tehran\n\"untill teh\"teh\n"
+  with_tool(() => {
+    write_file("typos", typos + "untill -> until 1")
+    write_file("keys", typed)
+    expect run_command("compile typos -g good -o image").exit_code == 0
+    expect run_command("replay image", input: typed) == CommandResult { stdout }
+    expect run_command("replay image keys") == CommandResult { stdout }
+    expect run_command("replay image", input: "form")
+      == CommandResult { stdout: "After 0 corrections, the screen shows:\nform\n" }
+  })
+}
+
+test "replay refuses what isn't an image" with scenarios {
+  with_tool(() => {
+    expect run_command("replay typos good")
+      == failure(1, "typos: not a typo table, or damaged at byte 0")
+    write_file("image", [u8(0), 5, 0, 4, 0xff])
+    expect run_command("replay image good")
+      == failure(1, "image: not a typo table, or damaged at byte 4")
+    expect run_command("replay x good") == failure(2, "\"x\": no such file or folder")
+  })
+}

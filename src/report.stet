@@ -3,6 +3,7 @@
 import printf
 import ./compiler { Budget, Compilation }
 import ./image
+import ./replay { Replay }
 import ./screening { Reason }
 import ./typo_list { Entry }
 
@@ -46,4 +47,38 @@ fn explain(reason: Reason) -> Text {
     :too_large => "it wouldn't fit in the budget even alone"
     :no_room => "there's no room left in the budget"
   }
+}
+
+// Has a line for each correction, and then the text that the typist would end up with.
+pub fn of_replay(replayed: Replay) -> Text {
+  var out = ""
+  for event in replayed.events {
+    sent = event.correction
+    backspaces = sent.backspaces.with_noun("backspace", "backspaces")
+    out.add("{event.line}:{event.column}: {quoted(sent.typo)} sends {backspaces}")
+    out.add(if sent.letters.is_empty() { "\n" } else { " and {quoted(sent.letters)}\n" })
+  }
+
+  out.add(
+    "After {replayed.events.size.with_noun("correction", "corrections")}, the screen shows:\n"
+  )
+  out.add(replayed.screen)
+  if not out.ends_with("\n") { out.add("\n") }
+  out
+}
+
+fn quoted(keys: [u8]) -> Text {
+  var out = "\""
+  for key in keys {
+    match key {
+      '\n' => out.add("\\n")
+      '\r' => out.add("\\r")
+      '\t' => out.add("\\t")
+      '"' | '\\' => out.add("\\{Char(key)}")
+      ' '..='~' => out.push_char(Char(key))
+      else => out.add("\\x{key.hex(2)}")
+    }
+  }
+
+  out + "\""
 }

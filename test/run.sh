@@ -24,6 +24,10 @@ expect_exit 0 "$PROGRAM" compile typos --good good --out image
 expect_text out "line 2: form -> from: it's on the good list"
 expect_text out "Kept 1 of 2 typos, in $(($(wc -c < image))) of 2,048 bytes."
 
+echo 'Teh form' | expect_exit 0 "$PROGRAM" replay image
+expect_text out '1:3: "Teh" sends 1 backspace and "he"'
+expect_text out 'The form'
+
 expect_exit 2 "$PROGRAM" compile missing --good good --out image
 expect_text err 'no such file or folder'
 
