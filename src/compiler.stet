@@ -1,5 +1,6 @@
 // Builds the image from the most frequent of the safe typos that fit in the budget.
 
+import ./audit
 import ./encoder
 import ./image { Image }
 import ./rule { Rule }
@@ -15,6 +16,7 @@ pub data Compilation { table: Image, verdicts: List<Verdict> }
 pub fn compile(entries: [Entry], good: WordList, budget: Budget) -> Compilation {
   claim result.table.bytes.size <= budget
   claim result.verdicts.size == entries.size
+  claim audit.passes(result.table, good.words, entries, result.verdicts)
 
   var verdicts = screening.screen(entries, good), ranked = List<(Int, Rule)>()
   for index in 0..verdicts.size {
@@ -32,6 +34,11 @@ pub fn compile(entries: [Entry], good: WordList, budget: Budget) -> Compilation 
   ranked.sort_by_int(((index, _)) => -entries[index].frequency)
   (count, table) = most_that_fit(ranked.map(((_, safe)) => safe), budget)
   for (index, _) in ranked[count..] { verdicts[index] = :dropped(:no_room) }
+
+  if not audit.passes(table, good.words, entries, verdicts) {
+    panic("the image corrects a good word, or doesn't correct a kept typo")
+  }
+
   Compilation { table, verdicts }
 }
 

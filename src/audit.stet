@@ -1,0 +1,25 @@
+// Types on the finished image, to check the two promises that depend on all of the encoder. It
+// looks only at what a typist would see.
+
+import ./image { Image }
+import ./replay { replay }
+import ./screening { Verdict }
+import ./typo_list { Entry }
+
+// Whether no good word sets off a correction, and each kept typo becomes its intended word.
+pub fn passes(table: Image, good: [Text], entries: [Entry], verdicts: [Verdict]) -> Bool {
+  require entries.size == verdicts.size
+
+  for word in good {
+    typed = replay(table, "{word} ") catch _ { return false }
+    if not typed.events.is_empty() { return false }
+  }
+
+  for index, entry in entries {
+    if verdicts[index] is not :kept(_, _) { continue }
+    typed = replay(table, "{entry.typo} ") catch _ { return false }
+    if typed.screen != "{entry.intended} " { return false }
+  }
+
+  true
+}
