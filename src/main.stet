@@ -2,6 +2,7 @@
 import cli
 import io
 import system
+import ./c_header
 import ./compiler { Budget }
 import ./image { Damaged, Image }
 import ./replay
@@ -13,6 +14,7 @@ import ./word_list { WordList }
 type Command =
   | compile(typos: cli.File, Compile)         // build an image from lines such as "teh -> the 120"
   | replay(image: cli.File, keys: cli.File?)  // type a file or standard input, and show what's sent
+  | export(image: cli.File)                   // print an image as a C header
 
 data Compile {
   good: cli.File,         // the words that must never be corrected
@@ -93,6 +95,7 @@ fn run(command: Command) {
   match command {
     :compile(typos, options) => compile(typos, options)
     :replay(image_file, keys) => replay_keys(image_file, keys)
+    :export(image_file) => print(c_header.of(read_image(image_file)))
   }
 }
 

@@ -132,3 +132,20 @@ test "replay refuses what isn't an image" with scenarios {
     expect run_command("replay x good") == failure(2, "\"x\": no such file or folder")
   })
 }
+
+test "export prints the image as a C array" with scenarios {
+  stdout = """
+    // Made by typo-table, for typo_fix.c.
+    static const uint8_t typo_table[14] TYPO_TABLE_STORAGE = \{
+        0x00, 0x0e, 0x00, 0x07, 0x82, 0x68, 0x65, 0x00, 0x01, 0x02, 0x03, 0x04,
+        0x61, 0x00,
+    };
+
+    """
+  with_tool(() => {
+    write_file("image", [u8(0), 14, 0, 7, 0x82, 'h', 'e', 0, 1, 2, 3, 4, 0x61, 0])
+    expect run_command("export image") == CommandResult { stdout }
+    expect run_command("export typos")
+      == failure(1, "typos: not a typo table, or damaged at byte 0")
+  })
+}

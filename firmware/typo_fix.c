@@ -1,0 +1,134 @@
+// The firmware's version of src/keyboard.stet and src/image.stet, which describes the format.
+// The table is compiled in, so unlike those, this trusts it to be undamaged.
+#include "typo_fix.h"
+
+#include <string.h>
+
+#ifdef __AVR__
+#include <avr/pgmspace.h>
+#define TYPO_TABLE_STORAGE PROGMEM
+#define BYTE_AT(at) pgm_read_byte(&typo_table[at])
+#else
+#define TYPO_TABLE_STORAGE
+#define BYTE_AT(at) typo_table[at]
+#endif
+
+#include "typo_table.h"
+
+enum { HEADER_SIZE = 4, HISTORY_SIZE = 32 };
+enum { APOSTROPHE = 26, WORD_BREAK = 27, NO_CODE = 32 };
+enum { CHAIN = 0x00, FORK = 0x20, LONG_FORK = 0x40, LEAF = 0x60, TAG = 0xe0, HIGH_BIT = 0x80 };
+
+// The end of the text on the screen, with the newest key first. The first key begins a word.
+static uint8_t recent[HISTORY_SIZE] = {' '};
+static uint8_t known = 1;
+
+static bool is_small(uint8_t key) { return key >= 'a' && key <= 'z'; }
+static bool is_capital(uint8_t key) { return key >= 'A' && key <= 'Z'; }
+static uint16_t two_bytes_at(uint16_t at) { return (uint16_t)BYTE_AT(at) << 8 | BYTE_AT(at + 1); }
+
+static uint8_t code_at(uint8_t depth) {
+    if (depth >= known) return NO_CODE;
+    uint8_t key = recent[depth];
+    if (is_small(key)) return key - 'a';
+    if (is_capital(key)) return key - 'A';
+    if (key == '\'') return APOSTROPHE;
+    if ((key >= '0' && key <= '9') || key == '_' || key > 127) return NO_CODE;
+    return WORD_BREAK;
+}
+
+// Returns the offset of the leaf that the recent keys lead to, or 0, and says how many they were.
+static uint16_t find_leaf(uint8_t *size) {
+    uint16_t at = two_bytes_at(2);
+    if (at == sizeof typo_table) return 0;
+    uint8_t depth = 0;
+    for (;;) {
+        uint8_t key = code_at(depth), node = BYTE_AT(at), operand = node & ~TAG;
+        switch (node & TAG) {
+        case CHAIN:
+            if (key != operand) return 0;
+            at += 1;
+            depth += 1;
+            break;
+        case FORK:
+            if (key == operand) depth += 1; else at += BYTE_AT(at + 1);
+            at += 2;
+            break;
+        case LONG_FORK:
+            if (key == operand) depth += 1; else at += two_bytes_at(at + 1);
+            at += 3;
+            break;
+        case LEAF:
+            *size = depth;
+            return key == WORD_BREAK ? at : 0;
+        default:
+            for (int8_t shift = 10; shift >= 0; shift -= 5) {
+                if (code_at(depth++) != (two_bytes_at(at) >> shift & 31)) return 0;
+            }
+            at += 2;
+        }
+    }
+}
+
+static uint16_t fix_of_leaf(uint16_t leaf) {
+    uint16_t number = BYTE_AT(leaf + 1), at = HEADER_SIZE;
+    if (number & HIGH_BIT) number = two_bytes_at(leaf + 1) & 0x7fff;
+    while (number > 0) {
+        if (BYTE_AT(++at) & HIGH_BIT) number -= 1;
+    }
+    return at;
+}
+
+static bool is_all_capitals(uint8_t size) {
+    uint8_t capitals = 0;
+    for (uint8_t age = 0; age < size; age++) {
+        if (is_small(recent[age])) return false;
+        capitals += is_capital(recent[age]);
+    }
+    return capitals >= 2;
+}
+
+static void send_letter(uint8_t key, bool as_capital) {
+    typo_fix_send(as_capital && is_small(key) ? key - 'a' + 'A' : key);
+}
+
+static void send_correction(uint16_t leaf, uint8_t size) {
+    uint16_t fix = fix_of_leaf(leaf), trie = two_bytes_at(2);
+    uint8_t tail = BYTE_AT(leaf) & ~TAG, erased = tail + (BYTE_AT(fix) & ~HIGH_BIT);
+
+    // The newest key hasn't been sent, so it needs no backspace.
+    for (uint8_t count = 1; count < erased; count++) typo_fix_send_backspace();
+
+    bool all_capitals = is_all_capitals(size);
+    bool as_capital = all_capitals || (erased == size && is_capital(recent[size - 1]));
+    for (uint16_t at = fix + 1; at < trie && !(BYTE_AT(at) & HIGH_BIT); at++) {
+        send_letter(BYTE_AT(at), as_capital);
+        as_capital = all_capitals;
+    }
+    while (tail > 0) {
+        uint8_t key = recent[--tail];
+        send_letter(is_capital(key) ? key - 'A' + 'a' : key, as_capital);
+        as_capital = all_capitals;
+    }
+}
+
+bool typo_fix_press(uint8_t key) {
+    memmove(recent + 1, recent, HISTORY_SIZE - 1);
+    recent[0] = key;
+    if (known < HISTORY_SIZE) known += 1;
+
+    uint8_t size;
+    uint16_t leaf = find_leaf(&size);
+    if (leaf == 0) return false;
+    send_correction(leaf, size);
+    known = code_at(0) == WORD_BREAK ? 1 : 0;
+    return true;
+}
+
+void typo_fix_backspace(void) {
+    if (known == 0) return;
+    memmove(recent, recent + 1, HISTORY_SIZE - 1);
+    known -= 1;
+}
+
+void typo_fix_forget(void) { known = 0; }
