@@ -1,0 +1,53 @@
+#!/usr/bin/env python3
+"""Compiles 100,000 typos against 500,000 good words, and checks the promises from the outside."""
+import os
+import random
+import re
+import subprocess
+from pathlib import Path
+
+
+def run(*arguments, keys=""):
+    command = [os.environ["PROGRAM"], *arguments]
+    return subprocess.run(command, input=keys, text=True, stdout=subprocess.PIPE, check=True).stdout
+
+
+def word():
+    return "".join(random.choices("etaoinshrdlucmfw", range(20, 4, -1), k=random.randint(3, 11)))
+
+
+def mistype(intended):
+    at = random.randrange(len(intended) - 1)
+    before, first, second, after = intended[:at], intended[at], intended[at + 1], intended[at + 2:]
+    return before + random.choice([second + first, first, first + second + second]) + after
+
+
+random.seed(1)
+words = [word() for _ in range(500_000)]
+good = "".join(w + random.choice(["\n", "\n", "\n", "-", "'s\n", "é\n"]) for w in words) + "\n"
+intended_for = {}
+for intended in random.sample(words, 120_000):
+    intended_for[mistype(intended)] = intended
+entries = [(a, b, random.randrange(10**6)) for a, b in intended_for.items()][:100_000]
+assert len(entries) == 100_000
+Path("good").write_text(good, encoding="utf-8")
+Path("typos").write_text("".join(f"{a} -> {b} {frequency}\n" for a, b, frequency in entries))
+
+for budget in [2048, 65_535]:
+    report = run("compile", "typos", "-g", "good", "-o", "image", "-b", str(budget))
+    assert budget - 20 < Path("image").stat().st_size <= budget
+
+    _, screen = run("replay", "image", "good").encode().split(b"After 0 corrections, the screen shows:\n")
+    assert screen == good.encode(), "a good word was changed"
+
+    # A typo is either listed as dropped and left alone, or it becomes its intended word.
+    listed = re.findall(r"line (\d+): .*: (.+)", report.split("Dropped:")[1])
+    reasons = {int(line) - 1: reason for line, reason in listed}
+    expected = "".join(f"{a if at in reasons else b}\n" for at, (a, b, _) in enumerate(entries))
+    typed = "".join(f"{typo}\n" for typo, _, _ in entries)
+    assert run("replay", "image", keys=typed).split("the screen shows:\n")[1] == expected
+
+    kept = [entry[2] for at, entry in enumerate(entries) if at not in reasons]
+    crowded_out = [entries[at][2] for at, reason in reasons.items() if "no room" in reason]
+    assert min(kept) >= max(crowded_out), "a typo was dropped to keep a rarer one"
+    assert len(kept) > budget / 12, "a typo takes more bytes than it used to"
