@@ -1,5 +1,6 @@
 // A list of words that can be searched by how they begin.
 
+import unicode
 import ./keys
 
 const word_breaks = ascii_set_where(keys.ends_word)
@@ -15,10 +16,18 @@ pub fn WordList.new(text: Str) -> WordList {
 }
 
 // Returns the words that a keyboard would see if the text were typed, in small letters. So "ad-hoc"
-// is two words. A curly apostrophe is typed as a straight one, and a byte-order mark isn't typed.
+// is two words.
 pub fn words_in(text: Str) -> List<Text> {
-  typed = text.replace("’", "'").replace("\u{feff}", " ").lower_ascii()
+  var typed = ""
+  for character in text.chars { typed.push_char(as_typed(character)) }
   typed.split_in(word_breaks).filter_map(word => if word.is_empty() { none } else { copy word })
+}
+
+// A curly apostrophe is typed as a straight one. A no-break space, a curly quote or a byte-order
+// mark mustn't stick to the word beside it, or that word would go unprotected.
+fn as_typed(character: Char) -> Char {
+  if character == '’' { return '\'' }
+  if Int(character) < 0x80 or unicode.is_letter(character) { character.lower_ascii() } else { ' ' }
 }
 
 pub fn WordList.has(self, word: Str) -> Bool {
@@ -38,6 +47,10 @@ pub fn WordList.continuing(self, start: Str) -> Str? {
 test "words are split where a keyboard would split them" {
   expect words_in("\u{feff}Tehran\r\nad-hoc don’t café x86/S")
     == ["tehran", "ad", "hoc", "don't", "café", "x86", "s"]
+}
+
+test "spaces and punctuation outside ASCII aren't part of a word" {
+  expect words_in("form\u{a0}\n“Tehran”—wich…") == ["form", "tehran", "wich"]
 }
 
 test "searches" {
