@@ -12,6 +12,26 @@
 1. No correction fires while I type a word on my good list.
 2. Every typo that's kept becomes exactly the word that I meant.
 3. The image is never larger than my budget.
-4. Every typo that's dropped is listed with its reason, and the keyboard leaves it as I typed it.
+4. Every typo that's dropped is listed with its reason.
 5. A typo is only dropped for room if it doesn't fit, and never to keep a rarer one.
-6. A correction never erases anything before the word that I'm typing, even if the image is damaged.
+6. A correction never erases anything before the word that I'm typing.
+
+## Other rules
+- A word is a run of letters, apostrophes, digits, underscores and characters outside ASCII. Any
+  other key ends it. So a good word with a hyphen protects both its halves.
+- In the good list, a curly apostrophe counts as a straight one, and any other character outside
+  ASCII that isn't a letter separates words.
+- A typo has 1 to 30 of the letters a to z and apostrophes, and a correction is printable ASCII, with
+  single spaces between its words. Any other is dropped, but a malformed line stops the compile.
+- Typos and good words match in either case. A correction keeps a first capital, and keeps a word of
+  two or more capitals in capitals. A typo that differs from its correction only in case is dropped.
+- The intended words of every line count as good words, even if that line is dropped.
+- A correction also waits for the word's end if a longer typo begins with its typo.
+- If several lines have the same typo, only the most frequent is used, and their frequencies aren't
+  added. Here and at the budget's edge, the earlier line wins a tie.
+- A typo that wouldn't fit in the budget even alone is dropped first, however frequent it is.
+- The key that sets off a correction is held back, so Enter is sent after the corrected word.
+- A word is corrected at most once, so erasing a correction and typing the typo again keeps it.
+- An image has no checksum. `replay` and `export` check its header, and `replay` reports other
+  damage only if a lookup runs into something impossible.
+- `compile` refuses an `--out` that's one of its inputs, and replaces the old image all at once.

@@ -1,0 +1,12 @@
+form
+formal
+image
+imagine
+important
+Ottawa
+other
+otherwise
+Tehran
+untilled
+wealthier
+Wichita
