@@ -21,6 +21,8 @@
   other key ends it. So a good word with a hyphen protects both its halves.
 - In the good list, a curly apostrophe counts as a straight one, and any other character outside
   ASCII that isn't a letter separates words.
+- Up to three apostrophes at each end of a good word may be quotation marks, so the word counts both
+  with and without them. `‘form’` protects `form`, and `goin'` protects `goin`.
 - A typo has 1 to 30 of the letters a to z and apostrophes, and a correction is printable ASCII, with
   single spaces between its words. Any other is dropped, but a malformed line stops the compile.
 - Typos and good words match in either case. A correction keeps a first capital, and keeps a word of

@@ -42,17 +42,20 @@ pub fn screen(entries: [Entry], good: WordList) -> List<Verdict> {
     }
   }
 
-  var listed = "", intended_lines = Map<Text, Int>(), most_frequent = Map<Text, Rank>()
+  var listed = List<Text>(), intended_lines = Map<Text, Int>(), most_frequent = Map<Text, Rank>()
   for entry in entries {
-    listed.add("{entry.typo} {entry.intended} ")
-    for word in words_in(entry.intended) { _ = intended_lines.get_or_insert(word, entry.line) }
+    listed.append(words_in(entry.typo))
+    for word in words_in(entry.intended) {
+      listed.push(word)
+      _ = intended_lines.get_or_insert(word, entry.line)
+    }
 
     rank = Rank { line: entry.line, frequency: entry.frequency }
     edit best = most_frequent.get_or_insert(entry.typo, rank)
     if rank.frequency > best.frequency { best = rank }
   }
 
-  context = Context { good, listed: WordList.new(listed), intended_lines, most_frequent }
+  context = Context { good, listed: WordList.of(listed), intended_lines, most_frequent }
   entries.map(entry => context.judge(entry))
 }
 

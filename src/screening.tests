@@ -19,6 +19,12 @@ test "a word that the typist means is never a typo" {
     == [:dropped(:intended_word(2)), :dropped(:intended_word(1))]
 }
 
+test "a good word in quotes is protected, but an intended word's apostrophe is its own" {
+  expect verdicts("form -> from 1", each("‘form’", "'form'")) == [:dropped(:good_word)]
+  expect verdicts("teh -> the 1", "'Tehran'")[0] is :kept(_, "tehran")
+  expect verdicts("tis -> 'tis 1\ngoin -> goin' 1") is [:kept(_, none), :kept(_, "goin'")]
+}
+
 test "of the lines for one typo, the first of the most frequent wins" {
   expect verdicts("wich -> witch 1\nWich -> which 5\nwich -> wish 5")
     is [:dropped(:outranked(2)), :kept(_, _), :dropped(:outranked(2))]

@@ -5,14 +5,43 @@ import ./keys
 
 const word_breaks = ascii_set_where(keys.ends_word)
 
+// Quotation marks come in ones, twos and threes. Without a limit, a line of apostrophes would have
+// a great many readings.
+const most_quotes = "'''"
+
 pub type WordList { pub readonly words: List<Text> }
   claim @words.is_sorted()
 
+// Reads the good list.
 pub fn WordList.new(text: Str) -> WordList {
-  var words = words_in(text)
+  var words = words_in(text), unquoted = List<Text>()
+  for word in words {
+    if word.starts_with("'") or word.ends_with("'") { unquoted.append(without_quotes(word)) }
+  }
+
+  words.append(unquoted)
+  WordList.of(words)
+}
+
+pub fn WordList.of(take words: List<Text>) -> WordList {
   words.sort()
   words.dedup()
   WordList { words }
+}
+
+// An apostrophe at either end of a word may belong to it, as in "'tis", or may be a quotation mark,
+// as in "'form'". There's no telling which, so this returns every reading.
+fn without_quotes(word: Str) -> List<Text> {
+  opening = word.bytes.common_prefix(most_quotes).size
+  closing = word.bytes.common_suffix(most_quotes).size
+  var readings = List<Text>()
+  for start in 0..opening + 1 {
+    for end in word.size - closing..word.size + 1 {
+      if start < end { readings.push(word[start..end]) }
+    }
+  }
+
+  readings
 }
 
 // Returns the words that a keyboard would see if the text were typed, in small letters. So "ad-hoc"
@@ -51,6 +80,12 @@ test "words are split where a keyboard would split them" {
 
 test "spaces and punctuation outside ASCII aren't part of a word" {
   expect words_in("form\u{a0}\n“Tehran”—wich…") == ["form", "tehran", "wich"]
+}
+
+test "a word in single quotes counts without them too" {
+  expect WordList.new(each("‘form’", "'form'", "``form''", "'''form'''", "“‘Form’.”")).has("form")
+  expect WordList.new("‘’tis’").words == ["'tis", "'tis'", "tis", "tis'"]
+  expect WordList.new("don’t ''").words == ["'", "''", "don't"]
 }
 
 test "searches" {
