@@ -1,33 +1,102 @@
 #!/usr/bin/env python3
-"""Builds firmware/typo_fix.c with exported tables, and checks that it types what replay does."""
+"""Builds firmware/typo_fix.c with exported tables, and checks that it sends what replay does."""
+import ast
 import os
 import random
+import re
 import shutil
 import subprocess
 from pathlib import Path
 
 FIRMWARE = Path(__file__).resolve().parent.parent / "firmware"
 
-# Types standard input, and prints the screen.
+# Stands for a key that moves the cursor. Replay has no such key, but it forgets just as much when
+# its history is filled with digits, and they're erased again.
+ARROW = "\1"
+ARROW_IN_REPLAY = "0" * 32 + "\b" * 32
+
+# Types a key for each byte of standard input. Prints a line for each key that the firmware answers,
+# with the key's position, whether it was held back, and what was sent. It includes the firmware's
+# source, so that it can scramble the part of the history that mustn't be read.
 DRIVER = r"""
 #include <stdio.h>
-#include "typo_fix.h"
-static char screen[1 << 22];
-static size_t size;
-void typo_fix_send(uint8_t key) { screen[size++] = key; }
-void typo_fix_send_backspace(void) { if (size > 0) size -= 1; }
+#include <stdlib.h>
+#include "typo_fix.c"
+static uint8_t sent[1 << 17];
+static size_t sent_size;
+void typo_fix_send(uint8_t key) { sent[sent_size++] = key; }
+void typo_fix_send_backspace(void) { sent[sent_size++] = '\b'; }
 int main(void) {
-    for (int key; (key = getchar()) != EOF;) {
-        if (key == '\b') { typo_fix_backspace(); typo_fix_send_backspace(); }
-        else if (!typo_fix_press(key)) typo_fix_send(key);
+    for (int key, at = 0; (key = getchar()) != EOF; at++) {
+        if (known > HISTORY_SIZE) abort();
+        for (int age = known; age < HISTORY_SIZE; age++) recent[age] = "  abz"[rand() % 5];
+        bool is_held_back = false;
+        sent_size = 0;
+        if (key == '\b') typo_fix_backspace();
+        else if (key == '\1') typo_fix_forget();
+        else is_held_back = typo_fix_press(key);
+        if (!is_held_back && sent_size == 0) continue;
+        printf("%d %d ", at, is_held_back);
+        for (size_t i = 0; i < sent_size; i++) printf("%02x", sent[i]);
+        printf("\n");
     }
-    fwrite(screen, 1, size, stdout);
 }
 """
 
+# A read outside the table or the history stops the program.
+SANITIZE = ["-fsanitize=address,undefined", "-fno-sanitize-recover=all", "-no-pie"]
+os.environ["ASAN_OPTIONS"] = "detect_leaks=0"
 
-def run(*command, keys=""):
-    return subprocess.run(command, input=keys, text=True, stdout=subprocess.PIPE, check=True).stdout
+
+def run(*command, keys=b""):
+    return subprocess.run(command, input=keys, stdout=subprocess.PIPE, check=True).stdout.decode()
+
+
+def sent_by_firmware(keys):
+    """Returns what's sent in place of each key that sets off a correction, by its position."""
+    sent = {}
+    for line in run("./board", keys=keys.encode("latin-1")).splitlines():
+        at, is_held_back, hex_keys = line.split(" ")
+        assert is_held_back == "1", f"key {at} is sent as well as a correction"
+        sent[int(at)] = bytes.fromhex(hex_keys).decode()
+    return sent
+
+
+def replay(keys):
+    """Returns the same as replay reports it, and replay's screen."""
+    positions, line, column = {}, 1, 1
+    for at, key in enumerate(keys):
+        positions[line, column] = at
+        width = len(ARROW_IN_REPLAY) if key == ARROW else 1
+        line, column = (line + 1, 1) if key == "\n" else (line, column + width)
+
+    report = run(program, "replay", "image", keys=keys.replace(ARROW, ARROW_IN_REPLAY).encode())
+    events, screen = report.split("the screen shows:\n")
+    sent = {}
+    for event in events.splitlines()[:-1]:
+        line, column, backspaces, letters = re.fullmatch(
+            r'(\d+):(\d+): ".+" sends (\d+) backspaces?(?: and (".+"))?', event
+        ).groups('""')
+        sent[positions[int(line), int(column)]] = "\b" * int(backspaces) + ast.literal_eval(letters)
+    return sent, screen
+
+
+def screen_after(keys, sent):
+    """Also checks that a correction erases only letters that were typed since the cursor moved."""
+    screen, moved_at = [], 0
+    for at, key in enumerate(keys):
+        if key == ARROW:
+            moved_at = len(screen)
+            continue
+        for stroke in sent.get(at, key):
+            if stroke != "\b":
+                screen.append(stroke)
+                continue
+            erased = screen.pop()
+            is_in_word = len(screen) >= moved_at and re.fullmatch("[a-zA-Z']", erased)
+            assert at not in sent or is_in_word, f"the correction at key {at} erases too much"
+            moved_at = min(moved_at, len(screen))
+    return "".join(screen)
 
 
 def word():
@@ -44,6 +113,18 @@ def keystrokes(typo):
     return case(typo) + random.choice([" ", " ", ".", "\n", "", "2", "_", "\b", "x\b ", " \b\b"])
 
 
+def interrupted(typo):
+    at = random.randint(0, len(typo))
+    between = random.choice([ARROW, ARROW + " ", ARROW + "\b", "é", "é\b", "x" * 33 + "\b" * 33])
+    return f" {typo[:at]}{between}{typo[at:]} "
+
+
+def around_every_key(typo):
+    """Tries each key before the typo, after it, and in place of its last letter."""
+    others = [chr(key) for key in range(256) if chr(key) not in ARROW + "\b\x7f"]
+    return "".join(f" {key}{typo} {typo}{key} {typo[:-1]}{key} " for key in others)
+
+
 if not shutil.which("cc"):
     Path(os.environ["SKIP_FILE"]).write_text("there's no C compiler")
     raise SystemExit
@@ -52,16 +133,32 @@ program = os.environ["PROGRAM"]
 random.seed(1)
 words = [word() for _ in range(9000)]
 pairs = [(mistype(w), random.choice([w, w, w.title(), word() + " b"])) for w in words]
-Path("typos").write_text("".join(f"{a} -> {b} {random.randrange(99)}\n" for a, b in pairs))
-Path("good").write_text("\n".join(word() for _ in range(500)))
+
+# The longest typo fills the history, since it has to wait for its word to end.
+alphabet = "abcdefghijklmnopqrstuvwxyz'"
+frequent = [("teh", "the"), ("hte", "the"), (alphabet + "abc", alphabet + "abcd")]
+Path("typos").write_text(
+    "".join(f"{a} -> {b} {random.randrange(99)}\n" for a, b in pairs)
+    + "".join(f"{a} -> {b} 99\n" for a, b in frequent)
+)
+Path("good").write_text("\n".join(word() for _ in range(500)) + "\nTehran")
 Path("driver.c").write_text(DRIVER)
-keys = "".join(keystrokes(random.choice(pairs)[0]) for _ in range(50_000)) + "\n"
+keys = "hte " + "".join(keystrokes(random.choice(pairs)[0]) for _ in range(50_000))
+keys += "".join(interrupted(typo) for typo, _ in random.choices(pairs, k=3000) + frequent * 200)
+keys += "".join(around_every_key(case(a)) for a, _ in frequent for case in [str.lower, str.upper])
 
 # An empty table, a usual one, and one that needs long forks and long numbers for its fixes.
 for budget, fewest_corrections in [(4, 0), (2048, 100), (65_535, 10_000)]:
     run(program, "compile", "typos", "-g", "good", "-o", "image", "-b", str(budget))
     Path("typo_table.h").write_text(run(program, "export", "image"))
-    run("cc", "-std=c99", "-I.", f"-I{FIRMWARE}", "driver.c", FIRMWARE / "typo_fix.c", "-o", "board")
-    events, screen = run(program, "replay", "image", keys=keys).split("the screen shows:\n")
-    assert events.count("\n") >= fewest_corrections, f"too little was corrected in {budget} bytes"
-    assert run("./board", keys=keys) == screen, f"the firmware differs in {budget} bytes"
+    run("cc", "-std=c99", *SANITIZE, "-I.", f"-I{FIRMWARE}", "driver.c", "-o", "board")
+    sent = sent_by_firmware(keys)
+    expected, screen = replay(keys)
+    assert len(expected) >= fewest_corrections, f"too little was corrected in {budget} bytes"
+    for at in sorted(sent.keys() | expected.keys()):
+        assert sent.get(at) == expected.get(at), (
+            f"in {budget} bytes, after {keys[max(at - 40, 0):at + 1]!r}, "
+            f"the firmware sends {sent.get(at)!r} and replay sends {expected.get(at)!r}"
+        )
+
+    assert screen_after(keys, sent) + "\n" == screen, f"the screens differ in {budget} bytes"
