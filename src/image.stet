@@ -24,6 +24,8 @@ must not panic
 
 import ./keys
 
+part image_format
+
 pub const header_size = 4
 pub const max_size = 65_535
 pub const max_fix_number = 0x7fff
@@ -74,6 +76,15 @@ pub fn Image.find(self, recent: [u8]) -> Match? {
       and every age in 1..found.size { not keys.ends_word(recent[age]) }
   }
 
+  // It reads the image as the format says.
+  claim if @lookup(recent) is :nothing { succeeds and result is none }
+  claim if @lookup(recent) is :typo(size, tail, cut, letters) {
+    succeeds
+      and result is some(found)
+      and (found.size, found.tail, found.cut) == (size, tail, cut)
+      and found.letters == letters
+  }
+
   claim terminates
   claim never allocates
 
@@ -81,6 +92,8 @@ pub fn Image.find(self, recent: [u8]) -> Match? {
   var at = @trie_offset, depth: Size = 0
   loop {
     decreases max(@bytes.size - at, 0)
+    invariant walk(@bytes, @trie_offset, recent, 0) is :damaged
+      or walk(@bytes, @trie_offset, recent, 0) == walk(@bytes, at, recent, depth)
 
     key = try code_at(recent, depth)
     node = @byte(at)
@@ -122,6 +135,8 @@ pub fn Image.find(self, recent: [u8]) -> Match? {
 
 // Returns the node for a chain of three keys.
 pub fn triple(first: keys.Code, second: keys.Code, third: keys.Code) -> u16 {
+  claim result == 0x8000 + first * 1024 + second * 32 + third
+
   (u16(high_bit) << 8) | (u16(first) << 10) | (u16(second) << 5) | u16(third)
 }
 
@@ -130,11 +145,23 @@ fn code_at(recent: [u8], depth: Int) -> keys.Code? { keys.code(try recent.get(de
 // Returns the cut and the letters. Counting through the fixes is slower than following an offset,
 // but it only happens when a typo is found, and a number is more likely to fit in one byte.
 fn Image.fix_of_leaf(self, leaf: Size) -> (Size, [u8]) {
+  claim if leaf + 1 < @bytes.size and fix_number_at(@bytes, leaf + 1) is some(wanted) {
+    fix = nth_fix(@bytes[header_size..@trie_offset], wanted)
+    if is_whole_fix(fix) {
+      succeeds and result.0 == fix[0] - high_bit and result.1 == fix[1..]
+    }
+  }
+
   first = @byte(leaf + 1)
   number = if first < high_bit { u16(first) } else { @two_bytes(leaf + 1) & max_fix_number }
 
   var rest = @bytes[header_size..@trie_offset]
-  for _ in 0..number { rest = rest[fix_size(rest)..] }
+  for _skipped in 0..number {
+    invariant rest == fixes_from(@bytes[header_size..@trie_offset], _skipped)
+
+    rest = rest[fix_size(rest)..]
+  }
+
   if rest.is_empty() or rest[0] < high_bit { fail Damaged { offset: leaf } }
   letters = rest[1..fix_size(rest)]
   if not letters.all(is_printable) { fail Damaged { offset: leaf } }
@@ -144,6 +171,7 @@ fn Image.fix_of_leaf(self, leaf: Size) -> (Size, [u8]) {
 // Returns the size of the first fix, or 0 if there's none.
 fn fix_size(fixes: [u8]) -> Size {
   claim min(1, fixes.size) <= result <= fixes.size
+  claim result == first_fix_size(fixes)
 
   for at in 1..fixes.size {
     if fixes[at] >= high_bit { return at }

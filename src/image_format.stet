@@ -1,0 +1,89 @@
+// The format that's described at the top of image.stet, as spec functions. The lookup is proved to
+// follow them, so that a proof about an image needn't look at the lookup's code.
+part of image
+
+// What an image says about the latest keys.
+pub spec type Lookup = nothing | typo(size: Int, tail: Int, cut: Int, letters: List<u8>) | damaged
+
+// Where the latest keys lead in a trie.
+pub spec type Walk = nothing | leaf(size: Int, tail: Int, fix_number: Int) | damaged
+
+pub spec fn Image.lookup(self, recent: [u8]) -> Lookup {
+  if @trie_offset == @bytes.size { return :nothing }
+  match walk(@bytes, @trie_offset, recent, 0) {
+    :nothing => :nothing
+    :damaged => :damaged
+    :leaf(size, tail, fix_number) => {
+      fix = nth_fix(@bytes[header_size..@trie_offset], fix_number)
+      if not is_whole_fix(fix) { return :damaged }
+      cut = fix[0] - high_bit
+      if not (1 <= tail + cut <= size <= recent.size) { return :damaged }
+      if any age in 1..size { keys.ends_word(recent[age]) } { return :damaged }
+      :typo(size, tail, cut, fix[1..])
+    }
+  }
+}
+
+// Returns -1 if there's no such key, or it has no code.
+pub spec fn key_code(recent: [u8], age: Int) -> Int {
+  if 0 <= age < recent.size and keys.code(recent[age]) is some(code) { code } else { -1 }
+}
+
+// Reads on from the node at `at`, when `depth` keys have been taken.
+pub spec fn walk(bytes: [u8], at: Int, recent: [u8], depth: Int) -> Walk {
+  decreases max(bytes.size - at, 0)
+
+  if not (0 <= at < bytes.size - 1) { return :damaged }
+  key = key_code(recent, depth)
+  if key < 0 { return :nothing }
+  node = Int(bytes[at])
+  if node < fork_tag {
+    if key == node { walk(bytes, at + 1, recent, depth + 1) } else { :nothing }
+  } else if node < long_fork_tag {
+    if key == node - fork_tag { return walk(bytes, at + 2, recent, depth + 1) }
+    walk(bytes, at + 2 + bytes[at + 1], recent, depth)
+  } else if node < leaf_tag {
+    if at + 2 >= bytes.size { return :damaged }
+    if key == node - long_fork_tag { return walk(bytes, at + 3, recent, depth + 1) }
+    walk(bytes, at + 3 + bytes[at + 1] * 256 + bytes[at + 2], recent, depth)
+  } else if node < high_bit {
+    if key != keys.word_break { return :nothing }
+    fix_number = fix_number_at(bytes, at + 1) else return :damaged
+    :leaf(depth, node - leaf_tag, fix_number)
+  } else {
+    (second, third) = (key_code(recent, depth + 1), key_code(recent, depth + 2))
+    if second < 0 or third < 0 { return :nothing }
+    if (node - high_bit) * 256 + bytes[at + 1] != key * 1024 + second * 32 + third {
+      return :nothing
+    }
+
+    walk(bytes, at + 2, recent, depth + 3)
+  }
+}
+
+pub spec fn fix_number_at(bytes: [u8], at: Int) -> Int? {
+  first = try bytes.get(at)
+  if first < high_bit { return Int(first) }
+  second = try bytes.get(at + 1)
+  (first - high_bit) * 256 + second
+}
+
+pub spec fn nth_fix(fixes: [u8], number: Int) -> [u8] {
+  rest = fixes_from(fixes, number)
+  rest[..first_fix_size(rest)]
+}
+
+pub spec fn fixes_from(fixes: [u8], number: Int) -> [u8] {
+  if number <= 0 { return fixes }
+  rest = fixes_from(fixes, number - 1)
+  rest[first_fix_size(rest)..]
+}
+
+pub spec fn first_fix_size(fixes: [u8]) -> Int {
+  if fixes.is_empty() { return 0 }
+  1 + (fixes[1..].find_where(byte => byte >= high_bit) else fixes.size - 1)
+}
+
+pub spec fn is_whole_fix(fix: [u8]) -> Bool {
+  fix.size >= 1 and fix[0] >= high_bit and every at in 1..fix.size { is_printable(fix[at]) }
+}
