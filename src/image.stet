@@ -50,11 +50,13 @@ Damaged is Shown {
 }
 
 // Only the header has been checked. Other damage is found when a lookup reaches it.
-pub type Image { pub readonly bytes: List<u8>, trie_offset: Size }
+pub type Image { pub readonly bytes: List<u8>, pub readonly trie_offset: Size }
   where header_size <= trie_offset <= bytes.size <= max_size
 
 pub fn Image.new(take bytes: List<u8>) -> Image {
-  claim if succeeds { result.bytes == old bytes }
+  claim if succeeds {
+    result.bytes == old bytes and result.bytes.be16(2) == result.trie_offset
+  }
 
   size = bytes.be16(0) else fail Damaged { offset: 0 }
   if size != bytes.size { fail Damaged { offset: 0 } }

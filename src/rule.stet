@@ -7,11 +7,13 @@ import ./keys
 // When a correction fires: at the typo's last letter, or at the key that ends the word.
 pub type Timing = at_once | at_word_end
 
-pub data Fix { cut: Size, letters: List<u8> }
+pub data Fix { cut: Size, letters: List<u8> } where letters.all(image.is_printable)
 
 // `pattern` has the oldest key first, and a space in it stands for any word break.
 pub data Rule { pattern: List<u8>, tail: Size, fix: Fix }
   where 1 <= tail + fix.cut <= pattern.size < image.history_size
+    and pattern.all(key => keys.code(key) is not none)
+    and not pattern[..pattern.size - 1].any(keys.ends_word)
 
 // The typo has to be in small letters.
 pub fn Rule.new(typo: [u8], intended: [u8], timing: Timing) -> Rule {
@@ -42,9 +44,27 @@ spec fn Rule.corrected(self) -> [u8] {
   @pattern[..tail_start - @fix.cut] + @fix.letters + @pattern[tail_start..]
 }
 
-// Returns the pattern's key codes, newest first.
-pub fn Rule.path(self) -> List<keys.Code> {
-  @pattern.reversed().map(key => keys.code(key) else panic("a typo's keys all have codes"))
+// Whether the latest keys, newest first, are the pattern at the start of a word. Their case doesn't
+// matter, and nor does which key is the word break.
+pub spec fn Rule.is_set_off_by(self, recent: [u8]) -> Bool {
+  size = @pattern.size
+  size < recent.size and keys.ends_word(recent[size]) and every age in 0..size {
+    keys.code(recent[age]) == keys.code(@pattern[size - 1 - age])
+  }
+}
+
+// Returns the codes of the keys that a lookup reads: the pattern's, newest first, and then the word
+// break before them.
+pub fn Rule.path(self) -> List<u8> {
+  claim result.size == @pattern.size + 1 and result[@pattern.size] == keys.word_break
+  claim every age in 0..@pattern.size {
+    keys.code(@pattern[@pattern.size - 1 - age]) == result[age]
+  }
+
+  List.filled_by(@pattern.size + 1, age => {
+    if age == @pattern.size { return u8(keys.word_break) }
+    keys.code(@pattern[@pattern.size - 1 - age]) else panic("a typo's keys all have codes")
+  })
 }
 
 test "a fix holds only the mistake" {

@@ -1,0 +1,405 @@
+// Why an image finds just the rules that it was made from. The encoder is proved to write the bytes
+// that `trie_bytes` gives, and the lemmas here show what a lookup makes of those.
+part of encoder
+
+spec fn low_byte(number: Int) -> u8 { u8(number.floor_mod(256)) }
+
+spec fn fix_bytes(fix: Fix) -> [u8] { [low_byte(image.high_bit + fix.cut)] + fix.letters }
+
+spec fn chain_bytes(chain: [u8]) -> [u8] {
+  if chain.is_empty() { return [] }
+  if chain.size < 3 { return [chain[0]] + chain_bytes(chain[1..]) }
+  node = 0x8000 + chain[0] * 1024 + chain[1] * 32 + chain[2]
+  [low_byte(node / 256), low_byte(node)] + chain_bytes(chain[3..])
+}
+
+spec fn fork_bytes(key: u8, skip: Int) -> [u8] {
+  if skip < 256 { return [low_byte(image.fork_tag + key), low_byte(skip)] }
+  [low_byte(image.long_fork_tag + key), low_byte(skip / 256), low_byte(skip)]
+}
+
+spec fn leaf_bytes(leaf: Leaf) -> [u8] {
+  (node, number) = (low_byte(image.leaf_tag + leaf.tail), leaf.fix_number)
+  if number < image.high_bit { return [node, low_byte(number)] }
+  [node, low_byte(image.high_bit + number / 256), low_byte(number)]
+}
+
+spec fn key_at(leaf: Leaf, depth: Int) -> Int {
+  if 0 <= depth < leaf.path.size { leaf.path[depth] } else { -1 }
+}
+
+// Returns the depth at which the leaves' paths part, or else where their typo ends.
+spec fn chain_end(leaves: [Leaf], depth: Int) -> Int {
+  decreases max((leaves.first()?.path.size else 0) - depth, 0)
+  claim result >= depth
+  claim if leaves.size > 0 and depth < leaves[0].path.size {
+    (first, last) = (leaves[0], leaves[leaves.size - 1])
+    result < first.path.size
+      and (result == first.path.size - 1 or key_at(first, result) != key_at(last, result))
+      and every at in depth..result { key_at(first, at) == key_at(last, at) }
+  }
+
+  if leaves.is_empty() or depth >= leaves[0].path.size - 1 { return depth }
+  if key_at(leaves[0], depth) != key_at(leaves[leaves.size - 1], depth) { return depth }
+  chain_end(leaves, depth + 1)
+}
+
+// Returns how many of the first leaves have the same key at this depth.
+spec fn first_branch_size(leaves: [Leaf], depth: Int) -> Int {
+  if leaves.is_empty() { return 0 }
+  key = key_at(leaves[0], depth)
+  leaves.find_where(leaf => key_at(leaf, depth) != key) else leaves.size
+}
+
+spec fn trie_bytes(leaves: [Leaf], depth: Int) -> [u8] {
+  decreases leaves.size
+
+  if leaves.is_empty() or not (0 <= depth < leaves[0].path.size) { return [] }
+  end = chain_end(leaves, depth)
+  chain = chain_bytes(leaves[0].path[depth..end])
+  split = first_branch_size(leaves, end)
+  if not (0 < split < leaves.size) { return chain + leaf_bytes(leaves[0]) }
+  branch = trie_bytes(leaves[..split], end + 1)
+  chain + fork_bytes(leaves[0].path[end], branch.size) + branch + trie_bytes(leaves[split..], end)
+}
+
+// Whether each fix's number fits in a leaf.
+spec fn have_numbers(leaves: [Leaf]) -> Bool {
+  every leaf in leaves { leaf.fix_number <= image.max_fix_number }
+}
+
+// Whether the leaves are in order, and all have the same first `depth` keys and at least one more.
+spec fn is_branch(leaves: [Leaf], depth: Int) -> Bool {
+  leaves.size > 0
+    and depth >= 0
+    and every leaf in leaves {
+      depth < leaf.path.size and every at in 0..depth { key_at(leaf, at) == key_at(leaves[0], at) }
+    }
+    and every j in 0..leaves.size {
+      every i in 0..j { not leaves[j].path.less(leaves[i].path) }
+    }
+}
+
+proof fn keys_ascend(leaves: [Leaf], depth: Int) {
+  require is_branch(leaves, depth)
+  claim every j in 0..leaves.size {
+    every i in 0..j { key_at(leaves[i], depth) <= key_at(leaves[j], depth) }
+  }
+
+  prove every j in 0..leaves.size {
+    every i in 0..j { key_at(leaves[i], depth) <= key_at(leaves[j], depth) }
+  } by {
+    prove every at in 0..depth { key_at(leaves[i], at) == key_at(leaves[j], at) }
+    less_past(leaves[j].path, leaves[i].path, depth)
+  }
+}
+
+// What the first and the last of sorted leaves share, they all do.
+proof fn all_share_chain(leaves: [Leaf], depth: Int) {
+  require is_branch(leaves, depth)
+  decreases leaves[0].path.size - depth
+  claim is_branch(leaves, chain_end(leaves, depth))
+
+  if chain_end(leaves, depth) > depth {
+    keys_ascend(leaves, depth)
+    prove every leaf in leaves { key_at(leaf, depth) == key_at(leaves[0], depth) }
+    prove every leaf in leaves { depth + 1 < leaf.path.size }
+    all_share_chain(leaves, depth + 1)
+  }
+}
+
+// After its chain, a branch either ends, or splits into two smaller ones.
+proof fn branch_splits(leaves: [Leaf], depth: Int) {
+  require is_branch(leaves, depth)
+
+  spec end = chain_end(leaves, depth)
+  spec split = first_branch_size(leaves, end)
+  claim is_branch(leaves, end)
+  claim every at, leaf in leaves {
+    (key_at(leaf, end) == key_at(leaves[0], end)) == (at < split)
+  }
+
+  claim if end == leaves[0].path.size - 1 {
+    split == leaves.size
+  } else {
+    0 < split < leaves.size
+      and is_branch(leaves[..split], end + 1)
+      and is_branch(leaves[split..], end)
+  }
+
+  all_share_chain(leaves, depth)
+  keys_ascend(leaves, end)
+  prove every at, leaf in leaves {
+    (key_at(leaf, end) == key_at(leaves[0], end)) == (at < split)
+  }
+}
+
+// Whether the newest `count` keys are the first of the leaf's path.
+spec fn follows(recent: [u8], leaf: Leaf, count: Int) -> Bool {
+  every age in 0..count { image.key_code(recent, age) == key_at(leaf, age) }
+}
+
+spec fn is_right_walk(found: image.Walk, leaves: [Leaf], recent: [u8]) -> Bool {
+  match found {
+    :nothing => every leaf in leaves { not follows(recent, leaf, leaf.path.size) }
+    :leaf(size, tail, fix_number) => any leaf in leaves {
+      follows(recent, leaf, leaf.path.size)
+        and size == leaf.path.size - 1
+        and tail == leaf.tail
+        and fix_number == leaf.fix_number
+    }
+    :damaged => false
+  }
+}
+
+proof fn parts_appear(bytes: [u8], first: [u8], second: [u8], at: Int) {
+  require appears_at(bytes, first + second, at)
+  claim appears_at(bytes, first, at) and appears_at(bytes, second, at + first.size)
+
+  prove every k in 0..first.size { (first + second)[k] == first[k] }
+  prove every k in 0..second.size { (first + second)[first.size + k] == second[k] }
+}
+
+proof fn chain_is_read(bytes: [u8], at: Int, recent: [u8], leaf: Leaf, depth: Int, end: Int) {
+  require 0 <= depth <= end < leaf.path.size and follows(recent, leaf, depth)
+  require appears_at(bytes, chain_bytes(leaf.path[depth..end]), at)
+  require at + chain_bytes(leaf.path[depth..end]).size < bytes.size
+  decreases end - depth
+  claim image.walk(bytes, at, recent, depth)
+    == if follows(recent, leaf, end) {
+      image.walk(bytes, at + chain_bytes(leaf.path[depth..end]).size, recent, end)
+    } else {
+      :nothing
+    }
+
+  path = leaf.path
+  if end - depth >= 3 {
+    node = 0x8000 + path[depth] * 1024 + path[depth + 1] * 32 + path[depth + 2]
+    prove path[depth..end][3..] == path[depth + 3..end]
+    prove chain_bytes(path[depth..end])
+      == [low_byte(node / 256), low_byte(node)] + chain_bytes(path[depth + 3..end])
+    parts_appear(
+      bytes,
+      [low_byte(node / 256), low_byte(node)],
+      chain_bytes(path[depth + 3..end]),
+      at,
+    )
+    prove bytes[at] == low_byte(node / 256) and bytes[at + 1] == low_byte(node)
+    prove bytes[at] * 256 + bytes[at + 1] == node
+    prove follows(recent, leaf, depth + 3)
+      == (image.key_code(recent, depth) == key_at(leaf, depth)
+        and image.key_code(recent, depth + 1) == key_at(leaf, depth + 1)
+        and image.key_code(recent, depth + 2) == key_at(leaf, depth + 2))
+    prove image.walk(bytes, at, recent, depth)
+      == if follows(recent, leaf, depth + 3) {
+        image.walk(bytes, at + 2, recent, depth + 3)
+      } else {
+        :nothing
+      }
+
+    if follows(recent, leaf, depth + 3) {
+      chain_is_read(bytes, at + 2, recent, leaf, depth + 3, end)
+    }
+  } else if end > depth {
+    prove path[depth..end][1..] == path[depth + 1..end]
+    parts_appear(bytes, [path[depth]], chain_bytes(path[depth + 1..end]), at)
+    prove bytes[at] == path[depth]
+    prove follows(recent, leaf, depth + 1) == (image.key_code(recent, depth) == key_at(leaf, depth))
+    if follows(recent, leaf, depth + 1) {
+      chain_is_read(bytes, at + 1, recent, leaf, depth + 1, end)
+    }
+  }
+}
+
+proof fn fork_is_read(bytes: [u8], at: Int, recent: [u8], depth: Int, key: u8, skip: Int) {
+  require key < 32 and 0 <= skip <= 0xffff and appears_at(bytes, fork_bytes(key, skip), at)
+
+  spec after = at + fork_bytes(key, skip).size
+  claim image.walk(bytes, at, recent, depth)
+    == if image.key_code(recent, depth) < 0 {
+      :nothing
+    } else if image.key_code(recent, depth) == key {
+      image.walk(bytes, after, recent, depth + 1)
+    } else {
+      image.walk(bytes, after + skip, recent, depth)
+    }
+
+  prove bytes[at] == fork_bytes(key, skip)[0] and bytes[at + 1] == fork_bytes(key, skip)[1]
+  prove skip < 256 or bytes[at + 2] == fork_bytes(key, skip)[2]
+}
+
+proof fn leaf_is_read(bytes: [u8], at: Int, recent: [u8], depth: Int, leaf: Leaf) {
+  require leaf.fix_number <= image.max_fix_number and appears_at(bytes, leaf_bytes(leaf), at)
+  claim image.walk(bytes, at, recent, depth)
+    == if image.key_code(recent, depth) == keys.word_break {
+      :leaf(depth, leaf.tail, leaf.fix_number)
+    } else {
+      :nothing
+    }
+
+  prove bytes[at] == leaf_bytes(leaf)[0] and bytes[at + 1] == leaf_bytes(leaf)[1]
+  prove leaf.fix_number < image.high_bit or bytes[at + 2] == leaf_bytes(leaf)[2]
+}
+
+proof fn trie_is_read(bytes: [u8], at: Int, recent: [u8], leaves: [Leaf], depth: Int) {
+  require is_branch(leaves, depth) and have_numbers(leaves) and follows(recent, leaves[0], depth)
+  require bytes.size <= image.max_size and appears_at(bytes, trie_bytes(leaves, depth), at)
+  decreases leaves.size
+  claim is_right_walk(image.walk(bytes, at, recent, depth), leaves, recent)
+
+  branch_splits(leaves, depth)
+  (first, end) = (leaves[0], chain_end(leaves, depth))
+  chain = chain_bytes(first.path[depth..end])
+  split = first_branch_size(leaves, end)
+  prove every leaf in leaves {
+    if follows(recent, leaf, leaf.path.size) {
+      follows(recent, first, end) and image.key_code(recent, end) == key_at(leaf, end)
+    }
+  }
+
+  if split == leaves.size {
+    parts_appear(bytes, chain, leaf_bytes(first), at)
+    chain_is_read(bytes, at, recent, first, depth, end)
+    leaf_is_read(bytes, at + chain.size, recent, end, first)
+    prove is_right_walk(image.walk(bytes, at, recent, depth), leaves, recent)
+  } else {
+    (branch, others) = (trie_bytes(leaves[..split], end + 1), trie_bytes(leaves[split..], end))
+    fork = fork_bytes(first.path[end], branch.size)
+    parts_appear(bytes, chain + fork + branch, others, at)
+    parts_appear(bytes, chain + fork, branch, at)
+    parts_appear(bytes, chain, fork, at)
+    chain_is_read(bytes, at, recent, first, depth, end)
+    fork_is_read(bytes, at + chain.size, recent, end, first.path[end], branch.size)
+    after = at + chain.size + fork.size
+    if not follows(recent, first, end) or image.key_code(recent, end) < 0 {
+      prove is_right_walk(image.walk(bytes, at, recent, depth), leaves, recent)
+    } else if image.key_code(recent, end) == first.path[end] {
+      trie_is_read(bytes, after, recent, leaves[..split], end + 1)
+      prove every leaf in leaves[split..] { not follows(recent, leaf, leaf.path.size) }
+      one_side_decides(image.walk(bytes, at, recent, depth), leaves, split, recent)
+    } else {
+      trie_is_read(bytes, after + branch.size, recent, leaves[split..], end)
+      prove every leaf in leaves[..split] { not follows(recent, leaf, leaf.path.size) }
+      one_side_decides(image.walk(bytes, at, recent, depth), leaves, split, recent)
+    }
+  }
+}
+
+proof fn one_side_decides(found: image.Walk, leaves: [Leaf], split: Int, recent: [u8]) {
+  require 0 <= split <= leaves.size
+  require (is_right_walk(found, leaves[..split], recent)
+      and is_right_walk(:nothing, leaves[split..], recent))
+    or (is_right_walk(:nothing, leaves[..split], recent)
+      and is_right_walk(found, leaves[split..], recent))
+  claim is_right_walk(found, leaves, recent)
+}
+
+proof fn fixes_read_back(listed: [Fix], number: Int) {
+  require 0 <= number < listed.size and every fix in listed { fix.cut < image.history_size }
+  decreases number
+  claim image.fixes_from(listed.flat_map(fix_bytes), number) == listed[number..].flat_map(fix_bytes)
+  claim image.nth_fix(listed.flat_map(fix_bytes), number) == fix_bytes(listed[number])
+
+  if number > 0 {
+    fixes_read_back(listed, number - 1)
+    first_fix_ends(listed[number - 1..])
+    prove listed[number - 1..][1..] == listed[number..]
+  }
+
+  first_fix_ends(listed[number..])
+}
+
+// A fix's letters have no high bit, and the next fix begins with one.
+proof fn first_fix_ends(listed: [Fix]) {
+  require listed.size > 0 and every fix in listed { fix.cut < image.history_size }
+  claim listed.flat_map(fix_bytes) == fix_bytes(listed[0]) + listed[1..].flat_map(fix_bytes)
+  claim image.first_fix_size(listed.flat_map(fix_bytes)) == fix_bytes(listed[0]).size
+
+  (all, rest) = (listed.flat_map(fix_bytes), listed[1..].flat_map(fix_bytes))
+  prove all == fix_bytes(listed[0]) + rest
+  if listed.size > 1 {
+    prove rest == fix_bytes(listed[1]) + listed[2..].flat_map(fix_bytes)
+    prove all[1..][listed[0].letters.size] >= image.high_bit
+  }
+
+  prove every at in 0..listed[0].letters.size { all[1..][at] == listed[0].letters[at] }
+}
+
+spec fn has_keys_of(leaf: Leaf, rule: Rule) -> Bool {
+  size = rule.pattern.size
+  leaf.tail == rule.tail
+    and leaf.path.size == size + 1
+    and every age in 0..size { keys.code(rule.pattern[size - 1 - age]) == leaf.path[age] }
+}
+
+spec fn stands_for(leaf: Leaf, rule: Rule, fixes: [u8]) -> Bool {
+  has_keys_of(leaf, rule) and image.nth_fix(fixes, leaf.fix_number) == fix_bytes(rule.fix)
+}
+
+proof fn path_is_pattern(leaf: Leaf, rule: Rule, recent: [u8]) {
+  require has_keys_of(leaf, rule)
+  claim follows(recent, leaf, leaf.path.size) == rule.is_set_off_by(recent)
+  claim if rule.is_set_off_by(recent) {
+    every age in 1..rule.pattern.size { not keys.ends_word(recent[age]) }
+  }
+
+  size = rule.pattern.size
+  if follows(recent, leaf, leaf.path.size) {
+    prove image.key_code(recent, size) == key_at(leaf, size)
+    prove every age in 0..size { image.key_code(recent, age) == key_at(leaf, age) }
+  }
+}
+
+spec fn is_image_of(table: Image, rules: [Rule], fixes: [u8], leaves: [Leaf]) -> Bool {
+  table.bytes[image.header_size..table.trie_offset] == fixes
+    and table.bytes[table.trie_offset..] == trie_bytes(leaves, 0)
+    and (leaves.is_empty() or is_branch(leaves, 0))
+    and have_numbers(leaves)
+    and every rule in rules {
+      any leaf in leaves { stands_for(leaf, rule, fixes) }
+    }
+    and every leaf in leaves {
+      any rule in rules { stands_for(leaf, rule, fixes) }
+    }
+}
+
+proof fn image_holds_rules(table: Image, rules: [Rule], fixes: [u8], leaves: [Leaf]) {
+  require is_image_of(table, rules, fixes, leaves)
+  claim holds_just(table, rules)
+
+  prove every recent: List<u8> { is_right(table.lookup(recent), rules, recent) } by {
+    lookup_is_right(table, rules, fixes, leaves, recent)
+  }
+}
+
+proof fn lookup_is_right(table: Image, rules: [Rule], fixes: [u8], leaves: [Leaf], recent: [u8]) {
+  require is_image_of(table, rules, fixes, leaves)
+  claim is_right(table.lookup(recent), rules, recent)
+
+  if not leaves.is_empty() {
+    prove table.trie_offset < table.bytes.size
+    trie_is_read(table.bytes, table.trie_offset, recent, leaves, 0)
+    found = image.walk(table.bytes, table.trie_offset, recent, 0)
+    if found is :leaf(size, tail, fix_number) {
+      if leaves.first_where(
+        each => follows(recent, each, each.path.size)
+          and size == each.path.size - 1
+          and tail == each.tail
+          and fix_number == each.fix_number
+      ) is some(leaf) {
+        if rules.first_where(each => stands_for(leaf, each, fixes)) is some(rule) {
+          path_is_pattern(leaf, rule, recent)
+          prove image.is_whole_fix(fix_bytes(rule.fix))
+          prove fix_bytes(rule.fix)[1..] == rule.fix.letters
+          prove table.lookup(recent) == :typo(size, tail, rule.fix.cut, rule.fix.letters)
+        }
+      }
+    } else {
+      prove every rule in rules { not rule.is_set_off_by(recent) } by {
+        if leaves.first_where(each => stands_for(each, rule, fixes)) is some(leaf) {
+          path_is_pattern(leaf, rule, recent)
+        }
+      }
+    }
+  }
+}
