@@ -1,0 +1,30 @@
+// Why reading a text loses none of its words.
+part of word_list
+
+spec fn has_reading(readings: [Text], written: [u8], start: Int, end: Int) -> Bool {
+  not is_reading(written, start, end) or any each in readings { each.bytes == written[start..end] }
+}
+
+proof fn no_word_ends(words: [Text], chars: [Char], end: Int) {
+  require 0 <= end <= chars.size and are_words_before(words, chars, end)
+  require end == 0
+    or not is_word_char(chars[end - 1])
+    or (end < chars.size and is_word_char(chars[end]))
+  claim are_words_before(words, chars, end + 1)
+}
+
+proof fn word_ends(words: [Text], chars: [Char], start: Int, end: Int, word: Text) {
+  require is_word_at(chars, start, end) and word.bytes == spelling(chars[start..end])
+  require are_words_before(words, chars, end)
+  claim are_words_before(words + [word], chars, end + 1)
+
+  prove every other in 0..end {
+    if is_word_at(chars, other, end) { other == start }
+  }
+}
+
+proof fn readings_are_listed(text: Str, words: [Text], word: [u8]) {
+  require are_words_of(words, text)
+  claim lists(text, word) == any written in words { can_be_read_as(written.bytes, word) }
+  claim every written in words { can_be_read_as(written.bytes, written.bytes) }
+}
