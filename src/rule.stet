@@ -20,6 +20,7 @@ pub fn Rule.new(typo: [u8], intended: [u8], timing: Timing) -> Rule {
   require 1 <= typo.size <= image.max_typo_size
   claim result.pattern == with_ending(typo, timing)
   claim result.corrected() == with_ending(intended, timing)
+  claim if not typo.has(' ') { result.corrects(typo, intended) }
 
   pattern = with_ending(typo, timing)
   wanted = with_ending(intended, timing)
@@ -38,8 +39,15 @@ fn with_ending(word: [u8], timing: Timing) -> List<u8> {
   }
 }
 
+// Whether the rule turns the typo into the intended word. One that waits for the word to end has
+// the word break in its tail, so that the key that was really pressed is the one that's sent.
+pub spec fn Rule.corrects(self, typo: [u8], intended: [u8]) -> Bool {
+  (@pattern == typo and @corrected() == intended)
+    or (@pattern == typo + [' '] and @corrected() == intended + [' '] and @tail >= 1)
+}
+
 // What the edit makes of the pattern.
-spec fn Rule.corrected(self) -> [u8] {
+pub spec fn Rule.corrected(self) -> [u8] {
   tail_start = @pattern.size - @tail
   @pattern[..tail_start - @fix.cut] + @fix.letters + @pattern[tail_start..]
 }

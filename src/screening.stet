@@ -4,7 +4,9 @@ import ./image
 import ./keys
 import ./rule { Rule, Timing }
 import ./typo_list { Entry }
-import ./word_list { WordList, words_in }
+import ./word_list { WordList, has_word, words_in }
+
+part proofs/screening
 
 // Why a typo was dropped.
 pub type Reason =
@@ -26,55 +28,138 @@ type Context {
   good: WordList,
   listed: WordList,  // the typos and the intended words
   intended_lines: Map<Text, Int>,
-  most_frequent: Map<Text, Rank>,
+  most_frequent: Map<Text, Size>,  // the index of the entry that's used for each typo
 }
-
-type Rank { line: Int, frequency: Int }
 
 // Returns a verdict for each entry.
 pub fn screen(entries: [Entry], good: WordList) -> List<Verdict> {
   claim result.size == entries.size
-
-  // No good word sets off a rule. That `words_in` leaves no space in a word is only tested.
-  claim every verdict in result {
-    if verdict is :kept(kept, _) {
-      every word in good.words { word.has(' ') or not sets_off(word.bytes, kept) }
+  claim every index, verdict in result {
+    match verdict {
+      :kept(kept, _) => is_safe(entries, good, index, kept)
+      :dropped(reason) => has_fault(entries, good, index, reason)
     }
   }
 
-  var listed = List<Text>(), intended_lines = Map<Text, Int>(), most_frequent = Map<Text, Rank>()
-  for entry in entries {
+  // A correction only waits for a word that really begins with its typo.
+  claim every index, verdict in result {
+    if verdict is :kept(kept, waits_for) {
+      typo = entries[index].typo
+      if waits_for is some(word) {
+        word != typo and word.starts_with(typo)
+      } else {
+        kept.pattern == typo.bytes
+      }
+    }
+  }
+
+  context = Context.new(entries, good)
+  List.filled_by(entries.size, index => context.judge(entries, index))
+}
+
+// Whether the rule corrects this entry, and isn't set off by anything else that the lists have.
+pub spec fn is_safe(entries: [Entry], good: WordList, index: Int, kept: Rule) -> Bool {
+  opaque
+  entry = entries.get(index) else return false
+  is_spelled(entry.typo.bytes)
+    and kept.corrects(entry.typo.bytes, entry.intended.bytes)
+    and every word in good.words { not sets_off(word.bytes, kept) }
+    and every other in entries {
+      every word: Text {
+        if has_word(other.intended, word.bytes) { not sets_off(word.bytes, kept) }
+      }
+    }
+    and every at, other in entries {
+      if at != index and is_spelled(other.typo.bytes) and sets_off(other.typo.bytes, kept) {
+        other.typo == entry.typo and outranks(entries, index, at)
+      }
+    }
+}
+
+// Whether the reason is true of this entry. Those about the budget are for the compiler to give.
+pub spec fn has_fault(entries: [Entry], good: WordList, index: Int, reason: Reason) -> Bool {
+  entry = entries.get(index) else return false
+  match reason {
+    :unmatchable_key => not is_spelled(entry.typo.bytes)
+    :too_long => entry.typo.size > 30
+    :good_word => good.words.has(entry.typo)
+    :intended_word(line) => any other in entries {
+      other.line == line and has_word(other.intended, entry.typo.bytes)
+    }
+    :outranked(line) => any at, other in entries {
+      other.line == line and other.typo == entry.typo and outranks(entries, at, index)
+    }
+    :untypable_correction => any letter in entry.intended.bytes { letter is not ' '..='~' }
+    :too_large | :no_room => false
+  }
+}
+
+// Whether one entry is more frequent than the other, or as frequent and earlier.
+pub spec fn outranks(entries: [Entry], one: Int, other: Int) -> Bool {
+  entries.get(one) is some(first)
+    and entries.get(other) is some(second)
+    and (first.frequency > second.frequency
+      or (first.frequency == second.frequency and one < other))
+}
+
+pub spec fn is_spelled(typo: [u8]) -> Bool {
+  every key in typo { key is 'a'..='z' | '\'' }
+}
+
+// Whether typing the word, and then a word break, goes through the rule's pattern.
+pub spec fn sets_off(word: [u8], kept: Rule) -> Bool {
+  not word.has(' ') and (word.starts_with(kept.pattern) or word + [' '] == kept.pattern)
+}
+
+fn Context.new(entries: [Entry], good: WordList) -> Context {
+  claim result.good == good and result.covers(entries)
+
+  var listed = List<Text>(), intended_lines = Map<Text, Int>(), most_frequent = Map<Text, Size>()
+  for index, entry in entries {
+    invariant lists_typos(listed, entries, index)
+    invariant lists_intended(listed, intended_lines, entries, index)
+    invariant ranks(most_frequent, entries, index)
+
     listed.append(words_in(entry.typo))
-    for word in words_in(entry.intended) {
+    words = words_in(entry.intended)
+    spec listed_before = listed
+    for _done, word in words {
+      invariant every each in listed_before { listed.has(each) }
+      invariant lists_intended(listed, intended_lines, entries, index)
+      invariant every each in words[.._done] { listed.has(each) and intended_lines.has(each) }
+
       listed.push(word)
       _ = intended_lines.get_or_insert(word, entry.line)
     }
 
-    rank = Rank { line: entry.line, frequency: entry.frequency }
-    edit best = most_frequent.get_or_insert(entry.typo, rank)
-    if rank.frequency > best.frequency { best = rank }
+    proof if is_spelled(entry.typo.bytes) { word_list.plain_word_is_read(entry.typo) }
+
+    edit best = most_frequent.get_or_insert(entry.typo, index)
+    if entry.frequency > entries[best].frequency { best = index }
   }
 
-  context = Context { good, listed: WordList.of(listed), intended_lines, most_frequent }
-  entries.map(entry => context.judge(entry))
+  Context { good, listed: WordList.of(listed), intended_lines, most_frequent }
 }
 
-fn Context.judge(self, entry: Entry) -> Verdict {
+fn Context.judge(self, entries: [Entry], index: Int) -> Verdict {
+  require 0 <= index < entries.size
+  proved require @covers(entries)
+  claim match result {
+    :kept(kept, _) => is_safe(entries, @good, index, kept)
+    :dropped(reason) => has_fault(entries, @good, index, reason)
+  }
+
+  entry = entries[index]
   typo = entry.typo
   if not typo.bytes.all(keys.can_spell_typo) { return :dropped(:unmatchable_key) }
   if typo.size > image.max_typo_size { return :dropped(:too_long) }
   if @good.has(typo) { return :dropped(:good_word) }
   if @intended_lines.get(typo) is some(line) { return :dropped(:intended_word(line)) }
   best = @most_frequent.get(typo) else panic("every typo has an entry")
-  if best.line != entry.line { return :dropped(:outranked(best.line)) }
+  if best != index { return :dropped(:outranked(entries[best].line)) }
   if not entry.intended.bytes.all(image.is_printable) { return :dropped(:untypable_correction) }
 
   waits_for = @good.continuing(typo) else @listed.continuing(typo)
   timing: Timing = if waits_for is none { :at_once } else { :at_word_end }
   :kept(Rule(typo, entry.intended, timing), waits_for)
-}
-
-// Whether typing the word, and then a word break, goes through the rule's pattern.
-spec fn sets_off(word: [u8], kept: Rule) -> Bool {
-  word.starts_with(kept.pattern) or word + [' '] == kept.pattern
 }

@@ -4,7 +4,8 @@ must not panic
 
 // `typo` is in small letters. Whether a table can hold it is decided later, so that it's listed
 // with the other dropped typos.
-pub data Entry { line: Int, typo: Text, intended: Text, frequency: Int } where frequency >= 0
+pub data Entry { line: Int, typo: Text, intended: Text, frequency: Int }
+  where frequency >= 0 and not typo.is_empty() and typo.bytes.all(key => key is not 'A'..='Z')
 
 pub table Problem | message: Str {
   wrong_shape     | "expected TYPO -> CORRECTION FREQUENCY, as in: teh -> the 120"

@@ -238,6 +238,7 @@ pub fn WordList.has(self, word: Str) -> Bool {
 // Returns a word that begins with `start` and goes on.
 pub fn WordList.continuing(self, start: Str) -> Str? {
   claim (result is none) == @words.all(each => each == start or not each.starts_with(start))
+  claim if result is some(word) { word != start and word.starts_with(start) }
 
   next = try @words.get(@words.partition_point(each => each <= start))
   if next.starts_with(start) { next[..] } else { none }

@@ -28,3 +28,27 @@ proof fn readings_are_listed(text: Str, words: [Text], word: [u8]) {
   claim lists(text, word) == any written in words { can_be_read_as(written.bytes, word) }
   claim every written in words { can_be_read_as(written.bytes, written.bytes) }
 }
+
+// A text of small letters and apostrophes is one word.
+pub proof fn plain_word_is_read(text: Str) {
+  require text.size > 0 and every key in text.bytes { key is 'a'..='z' | '\'' }
+  claim has_word(text, text.bytes)
+
+  chars = text.chars.remaining()
+  prove chars.size == text.size and every at in 0..text.size { Int(chars[at]) == text[at] }
+  prove is_word_at(chars, 0, chars.size)
+  plain_spelling(chars, text.bytes)
+}
+
+proof fn plain_spelling(chars: [Char], bytes: [u8]) {
+  require chars.size == bytes.size
+  require every at in 0..bytes.size {
+    Int(chars[at]) == bytes[at] and bytes[at] is 'a'..='z' | '\''
+  }
+
+  claim spelling(chars) == bytes
+
+  if chars.size > 0 {
+    plain_spelling(chars[..chars.size - 1], bytes[..chars.size - 1])
+  }
+}

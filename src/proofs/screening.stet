@@ -1,0 +1,43 @@
+// What a Context knows about the entries. Each `count` is how many of them it has taken in.
+part of screening
+
+spec fn Context.covers(self, entries: [Entry]) -> Bool {
+  lists_typos(@listed.words, entries, entries.size)
+    and lists_intended(@listed.words, @intended_lines, entries, entries.size)
+    and ranks(@most_frequent, entries, entries.size)
+}
+
+spec fn lists_typos(listed: [Text], entries: [Entry], count: Int) -> Bool {
+  every at, entry in entries {
+    if at < count and is_spelled(entry.typo.bytes) { listed.has(entry.typo) }
+  }
+}
+
+spec fn lists_intended(
+  listed: [Text],
+  lines: Map<Text, Int>,
+  entries: [Entry],
+  count: Int,
+) -> Bool {
+  every at, entry in entries {
+    every word: Text {
+      if at < count and has_word(entry.intended, word.bytes) {
+        listed.has(word) and lines.has(word)
+      }
+    }
+  }
+    and every word, line in lines {
+      any entry in entries { entry.line == line and has_word(entry.intended, word.bytes) }
+    }
+}
+
+spec fn ranks(most_frequent: Map<Text, Size>, entries: [Entry], count: Int) -> Bool {
+  every typo, best in most_frequent {
+    best < count and best < entries.size and entries[best].typo == typo
+  }
+    and every at, entry in entries {
+      if at < count {
+        most_frequent.get(entry.typo) is some(best) and (best == at or outranks(entries, best, at))
+      }
+    }
+}
