@@ -4,7 +4,7 @@ import ./audit
 import ./encoder
 import ./image { Image }
 import ./rule { Rule }
-import ./screening { Verdict }
+import ./screening { Verdict, has_fault, is_safe, outranks }
 import ./typo_list { Entry }
 import ./word_list { WordList }
 
@@ -13,28 +13,65 @@ pub type Budget = Int where image.header_size <= it <= image.max_size
 // There's a verdict for each entry, in the same order.
 pub data Compilation { table: Image, verdicts: List<Verdict> }
 
+// Whether the image finds just the rules that are kept, and each of those is safe.
+pub spec fn Compilation.is_sound(self, entries: [Entry], good: WordList) -> Bool {
+  encoder.holds_just(@table, kept_rules(@verdicts)) and every index, verdict in @verdicts {
+    if verdict is :kept(kept, _) { is_safe(entries, good, index, kept) }
+  }
+}
+
+pub spec fn kept_rules(verdicts: [Verdict]) -> [Rule] {
+  verdicts.filter_map(verdict => if verdict is :kept(kept, _) { kept } else { none })
+}
+
 pub fn compile(entries: [Entry], good: WordList, budget: Budget) -> Compilation {
   claim result.table.bytes.size <= budget
   claim result.verdicts.size == entries.size
   claim audit.passes(result.table, good.words, entries, result.verdicts)
+  claim result.is_sound(entries, good)
 
-  var verdicts = screening.screen(entries, good), ranked = List<(Int, Rule)>()
-  for index in 0..verdicts.size {
-    :kept(safe, _) = verdicts[index] else continue
+  // A typo that passes the screening is only dropped for room.
+  spec screened = screen_for_budget(entries, good, budget)
+  claim every index, verdict in result.verdicts {
+    verdict == screened[index] or (screened[index] is :kept(_, _) and verdict is :dropped(:no_room))
+  }
 
-    // A typo that can never fit would otherwise push out all that are rarer.
-    if encode_within([safe], budget) is none {
-      verdicts[index] = :dropped(:too_large)
-    } else {
-      ranked.push((index, safe))
+  // It's only dropped if the next most frequent typo wouldn't fit along with those that are kept.
+  spec queue = rank(entries, screened)
+  claim every place, next in queue {
+    if result.verdicts[next.index] is :dropped(_)
+        and (place == 0 or result.verdicts[queue[place - 1].index] is :kept(_, _)) {
+      encode_within(rules_of(queue)[..place + 1], budget) is none
     }
   }
 
-  // The sort is stable, so the earlier line wins a tie.
-  ranked.sort_by_int(((index, _)) => -entries[index].frequency)
-  (count, table) = most_that_fit(ranked.map(((_, safe)) => safe), budget)
-  for (index, _) in ranked[count..] { verdicts[index] = :dropped(:no_room) }
+  // No typo is dropped for room while a rarer one is kept.
+  claim every kept, verdict in result.verdicts {
+    every dropped, other in result.verdicts {
+      if verdict is :kept(_, _) and other is :dropped(:no_room) { outranks(entries, kept, dropped) }
+    }
+  }
 
+  var verdicts = screen_for_budget(entries, good, budget)
+  ranked = rank(entries, verdicts)
+  (count, table) = most_that_fit(rules_of(ranked), budget)
+  for place in count..ranked.size {
+    invariant verdicts.size == screened.size
+    invariant every index, verdict in verdicts {
+      verdict == screened[index]
+        or (screened[index] is :kept(_, _) and verdict is :dropped(:no_room))
+    }
+
+    invariant every at, each in ranked {
+      (verdicts[each.index] is :dropped(_)) == (count <= at < place)
+    }
+
+    verdicts[ranked[place].index] = :dropped(:no_room)
+  }
+
+  prove identical(queue, ranked)
+  prove count == ranked.size or encode_within(rules_of(queue)[..count + 1], budget) is none
+  proof encoder.order_is_ignored(table, rules_of(ranked)[..count], kept_rules(verdicts))
   if not audit.passes(table, good.words, entries, verdicts) {
     panic("the image corrects a good word, or doesn't correct a kept typo")
   }
@@ -42,16 +79,83 @@ pub fn compile(entries: [Entry], good: WordList, budget: Budget) -> Compilation 
   Compilation { table, verdicts }
 }
 
+// Also drops each typo that can never fit, which would otherwise push out all that are rarer.
+fn screen_for_budget(entries: [Entry], good: WordList, budget: Budget) -> List<Verdict> {
+  claim result.size == entries.size
+  claim every index, verdict in result {
+    match verdict {
+      :kept(kept, _) =>
+        is_safe(entries, good, index, kept) and encode_within([kept], budget) is not none
+      :dropped(:too_large) => screening.screen(entries, good)[index] is :kept(safe, _)
+        and encode_within([safe], budget) is none
+      :dropped(reason) => has_fault(entries, good, index, reason)
+    }
+  }
+
+  var verdicts = screening.screen(entries, good)
+  for edit verdict in verdicts {
+    if verdict is :kept(safe, _) and encode_within([safe], budget) is none {
+      verdict = :dropped(:too_large)
+    }
+  }
+
+  verdicts
+}
+
+// A typo that's kept if there's room. `index` is its entry's.
+type Candidate { index: Size, rule: Rule }
+
+// Returns the typos that have passed the screening, with the most frequent first.
+fn rank(entries: [Entry], verdicts: [Verdict]) -> List<Candidate> {
+  require entries.size == verdicts.size
+  claim every each in result {
+    verdicts.get(each.index) is some(:kept(safe, _)) and safe == each.rule
+  }
+
+  claim every index, verdict in verdicts {
+    verdict is :dropped(_) or any each in result { each.index == index }
+  }
+
+  claim every later in 0..result.size {
+    every earlier in 0..later {
+      outranks(entries, result[earlier].index, result[later].index)
+    }
+  }
+
+  var ranked = List<Candidate>()
+  for index, verdict in verdicts {
+    invariant every each in ranked { each.index < index }
+    invariant every later in 0..ranked.size {
+      every earlier in 0..later { ranked[earlier].index < ranked[later].index }
+    }
+
+    if verdict is :kept(safe, _) { ranked.push(Candidate { index, rule: safe }) }
+  }
+
+  // The sort is stable, so the earlier line wins a tie.
+  ranked.sort_by_int(each => -entries[each.index].frequency)
+  ranked
+}
+
+fn rules_of(ranked: [Candidate]) -> List<Rule> { ranked.map(each => each.rule) }
+
 // Returns how many of the first rules fit, and their image. Each rule makes the image larger, so a
 // binary search finds the same count as dropping the last rule again and again would.
 fn most_that_fit(rules: [Rule], budget: Budget) -> (Int, Image) {
   claim result.1.bytes.size <= budget
+  claim 0 <= result.0 <= rules.size and encoder.holds_just(result.1, rules[..result.0])
+  claim result.0 == rules.size or encode_within(rules[..result.0 + 1], budget) is none
 
   var table = encode_within([], budget) else panic("every budget has room for the header")
 
   // Each rule takes more than a byte, so there's no need to try more rules than there are bytes.
   var fitting = 0, too_many = min(rules.size, budget) + 1
   while too_many - fitting > 1 {
+    invariant 0 <= fitting < too_many <= rules.size + 1 and fitting < budget
+    invariant encoder.holds_just(table, rules[..fitting])
+    invariant too_many == min(rules.size, budget) + 1
+      or encode_within(rules[..too_many], budget) is none
+
     count = (fitting + too_many) / 2
     if encode_within(rules[..count], budget) is some(larger) {
       (fitting, table) = (count, larger)
@@ -64,6 +168,11 @@ fn most_that_fit(rules: [Rule], budget: Budget) -> (Int, Image) {
 }
 
 fn encode_within(rules: [Rule], budget: Budget) -> Image? {
+  claim if encoder.encode(rules) returns table { (result is none) == (table.bytes.size > budget) }
+  claim if 4 + rules.sum(rule => 7 + rule.pattern.size + rule.fix.letters.size) <= budget {
+    result is not none
+  }
+
   table = encoder.encode(rules) catch encoder.TooLarge(_) { return none }
   if table.bytes.size <= budget { table } else { none }
 }

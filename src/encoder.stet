@@ -39,12 +39,19 @@ pub spec fn is_right(found: image.Lookup, rules: [Rule], recent: [u8]) -> Bool {
 pub fn encode(rules: [Rule]) -> Image fails TooLarge {
   claim if succeeds { holds_just(result, rules) }
 
+  // A rule takes at least a byte, and at most seven more than its keys and its fix's letters.
+  spec most = image.header_size + rules.sum(rule => 7 + rule.pattern.size + rule.fix.letters.size)
+  claim if succeeds { image.header_size + rules.size <= result.bytes.size <= most }
+  claim if fails { most > image.max_size }
+
   (fixes, numbered) = number_fixes(rules)
   var leaves = take numbered
 
   // A word break has the largest code, so a path sorts after the longer ones that it begins. A leaf
   // has to be its node's last choice.
   leaves.sort_with((a, b) => a.path < b.path)
+  prove most >= 7 * rules.size
+  proof if not leaves.is_empty() { trie_is_small(leaves, 0) }
   trie = if leaves.is_empty() { List<u8>() } else { subtrie(leaves, 0) }
 
   var bytes = List<u8>()
@@ -67,7 +74,9 @@ pub fn encode(rules: [Rule]) -> Image fails TooLarge {
 
 // Returns the image's fixes, and a leaf for each rule.
 fn number_fixes(rules: [Rule]) -> (List<u8>, List<Leaf>) {
-  claim result.1.size == rules.size
+  claim result.1.size == rules.size and every leaf in result.1 { leaf.fix_number < rules.size }
+  claim result.0.size + most_trie_bytes(result.1)
+    <= rules.sum(rule => 7 + rule.pattern.size + rule.fix.letters.size)
   claim every index, rule in rules { stands_for(result.1[index], rule, result.0) }
 
   var numbers = Map<Fix, Size>(), fixes = List<u8>(), leaves = List<Leaf>()
@@ -76,7 +85,9 @@ fn number_fixes(rules: [Rule]) -> (List<u8>, List<Leaf>) {
     invariant fixes == listed.flat_map(fix_bytes) and listed.size == numbers.size
     invariant every fix in listed { fix.cut < image.history_size }
     invariant every fix, number in numbers { listed.get(number) == fix }
-    invariant leaves.size == _done
+    invariant leaves.size == _done and listed.size <= _done
+    invariant fixes.size + most_trie_bytes(leaves)
+      <= rules[.._done].sum(each => 7 + each.pattern.size + each.fix.letters.size)
     invariant every index in 0.._done {
       has_keys_of(leaves[index], rules[index])
         and listed.get(leaves[index].fix_number) == rules[index].fix
@@ -105,12 +116,17 @@ fn number_fixes(rules: [Rule]) -> (List<u8>, List<Leaf>) {
 fn subtrie(leaves: [Leaf], start: Int) -> List<u8> fails TooLarge {
   proved require is_branch(leaves, start)
   claim if succeeds { result == trie_bytes(leaves, start) and have_numbers(leaves) }
+  claim if succeeds { result.size >= leaves.size }
+  claim if fails {
+    trie_bytes(leaves, start).size > 0xffff or not have_numbers(leaves)
+  }
 
   var out = List<u8>(), rest = leaves, depth = start
   loop {
     invariant is_branch(rest, depth)
     invariant out + trie_bytes(rest, depth) == trie_bytes(leaves, start)
     invariant have_numbers(rest) == have_numbers(leaves)
+    invariant out.size + rest.size >= leaves.size
 
     spec chain_start = depth
     first = rest[0]

@@ -134,6 +134,26 @@ proof fn branch_splits(leaves: [Leaf], depth: Int) {
   }
 }
 
+// A leaf has at most a byte for each key of its typo, three for a fork, and three of its own.
+spec fn most_trie_bytes(leaves: [Leaf]) -> Int { leaves.sum(leaf => leaf.path.size + 5) }
+
+proof fn chain_is_small(chain: [u8]) { claim chain_bytes(chain).size <= chain.size }
+
+proof fn trie_is_small(leaves: [Leaf], depth: Int) {
+  require is_branch(leaves, depth)
+  decreases leaves.size
+  claim trie_bytes(leaves, depth).size <= most_trie_bytes(leaves) - depth - 3
+
+  branch_splits(leaves, depth)
+  end = chain_end(leaves, depth)
+  split = first_branch_size(leaves, end)
+  chain_is_small(leaves[0].path[depth..end])
+  if split < leaves.size {
+    trie_is_small(leaves[..split], end + 1)
+    trie_is_small(leaves[split..], end)
+  }
+}
+
 // Whether the newest `count` keys are the first of the leaf's path.
 spec fn follows(recent: [u8], leaf: Leaf, count: Int) -> Bool {
   every age in 0..count { image.key_code(recent, age) == key_at(leaf, age) }
@@ -348,6 +368,12 @@ proof fn path_is_pattern(leaf: Leaf, rule: Rule, recent: [u8]) {
     prove image.key_code(recent, size) == key_at(leaf, size)
     prove every age in 0..size { image.key_code(recent, age) == key_at(leaf, age) }
   }
+}
+
+pub proof fn order_is_ignored(table: Image, rules: [Rule], others: [Rule]) {
+  require holds_just(table, rules)
+  require rules.all(rule => others.has(rule)) and others.all(rule => rules.has(rule))
+  claim holds_just(table, others)
 }
 
 spec fn is_image_of(table: Image, rules: [Rule], fixes: [u8], leaves: [Leaf]) -> Bool {
