@@ -2,31 +2,77 @@
 
 import ./image { Image }
 import ./keyboard { Correction, Keyboard }
+import ./keys
 
 // `line` and `column` say which key of the input set off the correction, counting from 1.
 pub data Event { line: Int, column: Int, correction: Correction }
 pub data Replay { events: List<Event>, screen: Text }
 
+// A keyboard, and the screen that it types on.
+pub type Desk { pub readonly board: Keyboard, pub readonly screen: Text }
+  claim is_on_screen(@board.history(), @screen.chars.remaining())
+
+// Whether the screen ends with the keys that a keyboard remembers. The oldest of them may be a word
+// break that only stands for the start of a word.
+spec fn is_on_screen(history: [u8], screen: [Char]) -> Bool {
+  every age, key in history {
+    (age < screen.size and key == key_byte(screen[screen.size - 1 - age]))
+      or (age == history.size - 1 and keys.ends_word(key))
+  }
+}
+
+pub fn Desk.new() -> Desk { Desk { board: Keyboard.new(), screen: "" } }
+
+pub fn Desk.press(edit self, table: Image, key: Char) -> Correction? {
+  // Whatever is in the image, a correction only erases keys of the word that's being typed.
+  spec before = (old @screen).chars.remaining()
+  claim if succeeds and result is some(sent) {
+    sent.backspaces <= before.size
+      and every erased in before[before.size - sent.backspaces..] {
+        not keys.ends_word(key_byte(erased))
+      }
+      and before[..before.size - sent.backspaces].is_prefix_of(@screen.chars.remaining())
+  }
+
+  sent = @board.press(table, key_byte(key)) catch damage {
+    @screen.push_char(key)
+    fail damage
+  }
+
+  if sent is some(correction) {
+    for _erased in 0..correction.backspaces {
+      invariant @screen.chars.remaining() == before[..before.size - _erased]
+
+      _ = @screen.pop()
+    }
+
+    @screen.add(correction.letters.utf8() else panic("a correction is ASCII"))
+  } else {
+    @screen.push_char(key)
+  }
+
+  sent
+}
+
+pub fn Desk.backspace(edit self) {
+  @board.backspace()
+  _ = @screen.pop()
+}
+
 // Each character is one key. BS and DEL are the backspace key.
 pub fn replay(table: Image, typed: Str) -> Replay {
-  var board = Keyboard.new(), events = List<Event>(), screen = ""
-  var line = 1, column = 1
+  var desk = Desk.new(), events = List<Event>(), line = 1, column = 1
   for key in typed.chars {
     if key is '\u{8}' | '\u{7f}' {
-      board.backspace()
-      _ = screen.pop()
-    } else if board.press(table, key_byte(key)) is some(correction) {
-      for _ in 0..correction.backspaces { _ = screen.pop() }
-      screen.add(correction.letters.utf8() else panic("a correction is ASCII"))
+      desk.backspace()
+    } else if desk.press(table, key) is some(correction) {
       events.push(Event { line, column, correction })
-    } else {
-      screen.push_char(key)
     }
 
     (line, column) = if key == '\n' { (line + 1, 1) } else { (line, column + 1) }
   }
 
-  Replay { events, screen }
+  Replay { events, screen: take desk.screen }
 }
 
 // The keys outside ASCII are all alike to the table, so one byte can stand for any of them.
