@@ -21,7 +21,15 @@ spec fn is_on_screen(history: [u8], screen: [Char]) -> Bool {
   }
 }
 
-pub fn Desk.new() -> Desk { Desk { board: Keyboard.new(), screen: "" } }
+pub spec fn Desk.is_at_word_start(self) -> Bool {
+  @board.history().first() is some(key) and keys.ends_word(key)
+}
+
+pub fn Desk.new() -> Desk {
+  claim result.is_at_word_start()
+
+  Desk { board: Keyboard.new(), screen: "" }
+}
 
 pub fn Desk.press(edit self, table: Image, key: Char) -> Correction? {
   // Whatever is in the image, a correction only erases keys of the word that's being typed.
@@ -34,6 +42,19 @@ pub fn Desk.press(edit self, table: Image, key: Char) -> Correction? {
       and before[..before.size - sent.backspaces].is_prefix_of(@screen.chars.remaining())
   }
 
+  claim if succeeds and result is none {
+    @board.history() == (old @board).history_with(key_byte(key))
+  }
+
+  claim if keys.ends_word(key_byte(key)) { @is_at_word_start() }
+
+  // The screen shows what was sent.
+  spec shown = (old @screen).bytes
+  claim if succeeds and result is none { @screen.bytes == shown + "{key}".bytes }
+  claim if succeeds and result is some(sent) and ends_in_ascii(shown, sent.backspaces) {
+    @screen.bytes == shown[..shown.size - sent.backspaces] + sent.letters
+  }
+
   sent = @board.press(table, key_byte(key)) catch damage {
     @screen.push_char(key)
     fail damage
@@ -42,6 +63,9 @@ pub fn Desk.press(edit self, table: Image, key: Char) -> Correction? {
   if sent is some(correction) {
     for _erased in 0..correction.backspaces {
       invariant @screen.chars.remaining() == before[..before.size - _erased]
+      invariant if ends_in_ascii(shown, correction.backspaces) {
+        @screen.bytes == shown[..shown.size - _erased]
+      }
 
       _ = @screen.pop()
     }
@@ -52,6 +76,10 @@ pub fn Desk.press(edit self, table: Image, key: Char) -> Correction? {
   }
 
   sent
+}
+
+pub spec fn ends_in_ascii(text: [u8], count: Int) -> Bool {
+  0 <= count <= text.size and every at in text.size - count..text.size { text[at] < 0x80 }
 }
 
 pub fn Desk.backspace(edit self) {
@@ -76,6 +104,6 @@ pub fn replay(table: Image, typed: Str) -> Replay {
 }
 
 // The keys outside ASCII are all alike to the table, so one byte can stand for any of them.
-fn key_byte(key: Char) -> u8 {
+pub fn key_byte(key: Char) -> u8 {
   if Int(key) < 0x80 { u8(Int(key)) } else { 0x80 }
 }

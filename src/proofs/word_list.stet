@@ -37,18 +37,23 @@ pub proof fn plain_word_is_read(text: Str) {
   chars = text.chars.remaining()
   prove chars.size == text.size and every at in 0..text.size { Int(chars[at]) == text[at] }
   prove is_word_at(chars, 0, chars.size)
-  plain_spelling(chars, text.bytes)
+  ascii_spelling(chars, text.bytes)
 }
 
-proof fn plain_spelling(chars: [Char], bytes: [u8]) {
+pub proof fn ascii_spelling(chars: [Char], bytes: [u8]) {
   require chars.size == bytes.size
   require every at in 0..bytes.size {
-    Int(chars[at]) == bytes[at] and bytes[at] is 'a'..='z' | '\''
+    Int(chars[at]) < 0x80 and Int(chars[at].lower_ascii()) == bytes[at]
   }
 
   claim spelling(chars) == bytes
 
   if chars.size > 0 {
-    plain_spelling(chars[..chars.size - 1], bytes[..chars.size - 1])
+    ascii_spelling(chars[..chars.size - 1], bytes[..chars.size - 1])
   }
+}
+
+pub proof fn spelling_has_no_space(chars: [Char]) {
+  require chars.all(is_word_char)
+  claim not spelling(chars).has(' ')
 }
