@@ -101,7 +101,7 @@ fn replacement(typo: [u8], found: Match) -> List<u8> {
 
 // Gives letters the case of the typo, whose last `replaced` keys they replace.
 pub spec fn in_case_of(typo: [u8], replaced: Int, letters: [u8]) -> [u8] {
-  if is_in_capitals(typo) { return letters.upper_ascii() }
+  if is_in_capitals(typo) { return in_capitals(letters) }
   if replaced == typo.size and typo.first() is some('A'..='Z') {
     capitalized(letters)
   } else {
@@ -112,6 +112,8 @@ pub spec fn in_case_of(typo: [u8], replaced: Int, letters: [u8]) -> [u8] {
 pub spec fn is_in_capitals(word: [u8]) -> Bool {
   word.count(key => key is 'A'..='Z') >= 2 and every key in word { key is not 'a'..='z' }
 }
+
+pub spec fn in_capitals(word: [u8]) -> [u8] { word.map(key => key.upper_ascii()) }
 
 pub spec fn capitalized(word: [u8]) -> [u8] {
   if word.is_empty() { word } else { [word[0].upper_ascii()] + word[1..] }

@@ -4,8 +4,8 @@
 
 import ./compiler { Budget, Compilation, compile, kept_rules }
 import ./encoder
-import ./image { history_size }
-import ./keyboard { capitalized, in_case_of, is_in_capitals }
+import ./image { Image, history_size }
+import ./keyboard { capitalized, in_capitals, in_case_of, is_in_capitals }
 import ./keys { ends_word }
 import ./replay { Desk, key_byte }
 import ./rule { Rule }
@@ -53,4 +53,83 @@ spec fn is_way_to_type(typed: [Char], word: [u8]) -> Bool {
     and not is_word_char(ending)
     and typed[..typed.size - 1].all(is_word_char)
     and spelling(typed[..typed.size - 1]) == word
+}
+
+// Types the typo of entry `index`, in any case, and then a key that ends the word. Returns the
+// screen, or none if that typo was dropped.
+pub fn screen_after_typo(
+  entries: [Entry],
+  good: WordList,
+  budget: Budget,
+  take desk: Desk,
+  index: Size,
+  typed: [u8],
+  ending: u8,
+) -> Text? {
+  proved require desk.is_at_word_start()
+  proved require index < entries.size and typed.lower_ascii() == entries[index].typo.bytes
+  proved require ends_word(ending)
+  claim succeeds
+    and (result is none) == (compile(entries, good, budget).verdicts[index] is :dropped(_))
+
+  // A kept typo becomes exactly its intended word, and what was on the screen before it stays.
+  spec earlier = (old desk).screen.bytes
+  claim if succeeds and result is some(screen) {
+    screen.size > earlier.size
+      and screen.bytes[..earlier.size] == earlier
+      and is_corrected(
+        screen.bytes[earlier.size..screen.size - 1],
+        typed,
+        entries[index].intended.bytes,
+      )
+      and screen[screen.size - 1] == ending
+  }
+
+  compilation = compile(entries, good, budget)
+  :kept(_kept, _) = compilation.verdicts[index] else return none
+  pressed = typed + [ending]
+  spec size = _kept.pattern.size
+  spec shown = edited(_kept, pressed[..size])
+  proof edit_is_right(_kept, typed, ending, entries[index].intended.bytes)
+  for _done, key in pressed {
+    invariant if _done < size {
+      has_typed(desk.board.history(), pressed[.._done])
+        and desk.screen.bytes == earlier + pressed[.._done]
+    } else {
+      (_done == pressed.size or desk.board.history().is_empty())
+        and desk.screen.bytes == earlier + shown + pressed[size.._done]
+    }
+
+    spec latest = desk.board.history_with(key)
+    proof if _done < size {
+      one_more_key(desk.board, pressed, _done)
+      own_rule_is_found(compilation, entries, good, index, _kept, typed, ending, _done + 1, latest)
+    }
+
+    proof if _done == size - 1 { sent_is_edit(_kept, earlier, pressed[..size], latest) }
+    proof if _done >= size { one_key_is_no_typo(compilation, latest) }
+    prove pressed[.._done + 1] == pressed[.._done] + [key]
+    press_ascii(edit desk, compilation.table, key)
+    proof if _done < size - 1 {
+      prove desk.board.history() == latest
+      prove desk.screen.bytes == earlier + pressed[.._done + 1]
+    } else if _done == size - 1 {
+      prove pressed[..size][..size - 1] == pressed[.._done]
+      prove desk.screen.bytes == earlier + shown
+      prove _done + 1 == pressed.size or not ends_word(key)
+    } else {
+      prove desk.screen.bytes == earlier + shown + pressed[size.._done + 1]
+    }
+  }
+
+  prove desk.screen.bytes == earlier + (shown + pressed[size..])
+  desk.screen
+}
+
+// Whether the word that's shown is the intended one, with any capitals that were typed.
+spec fn is_corrected(shown: [u8], typed: [u8], intended: [u8]) -> Bool {
+  if typed == typed.lower_ascii() { return shown == intended }
+  if is_in_capitals(typed) { return shown == in_capitals(intended) }
+  if typed == capitalized(typed.lower_ascii()) { return shown == capitalized(intended) }
+  shown.lower_ascii() == intended.lower_ascii()
 }

@@ -26,3 +26,14 @@ test "a good word is left alone, in any case and before any key" {
 test "a word that isn't on the list may be corrected" {
   expect not is_left_alone(typo_list.parse(typos), "", 99, Desk(), "form", "form ".char_list())
 }
+
+test "a kept typo becomes its intended word, in any case and before any key" {
+  (index, typed, shown) =
+    each((0, "teh", "the"), (0, "TEH", "THE"), (2, "Caf", "Calf"), (4, "beCaus", "beCause"))
+
+  ending = each(u8(' '), '\n', ')')
+  (entries, good) = (typo_list.parse(typos), WordList.new("Tehran form"))
+  expect screen_after_typo(entries, good, 99, Desk(), index, typed, ending)
+    == "{shown}{Char(ending)}"
+  expect screen_after_typo(entries, good, 99, Desk(), 1, "form", ending) is none
+}

@@ -108,3 +108,201 @@ proof fn typing_sets_off(rule: Rule, word: [u8], typed: [Char]) {
   prove word == rule.pattern[..count] + spelling(letters[count..])
   if count < rule.pattern.size { prove rule.pattern[count] == ' ' }
 }
+
+// What the keyboard makes of the keys that set off a rule.
+spec fn edited(rule: Rule, pressed: [u8]) -> [u8] {
+  replaced = rule.tail + rule.fix.cut
+  if pressed.size < replaced { return pressed }
+  letters = rule.fix.letters + pressed[pressed.size - rule.tail..].lower_ascii()
+  pressed[..pressed.size - replaced] + in_case_of(pressed, replaced, letters)
+}
+
+proof fn sent_is_edit(rule: Rule, earlier: [u8], pressed: [u8], latest: [u8]) {
+  require pressed.size == rule.pattern.size
+    and has_typed(latest, pressed)
+    and pressed.all(key => key < 0x80)
+
+  spec replaced = rule.tail + rule.fix.cut
+  spec screen = earlier + pressed[..pressed.size - 1]
+  claim replay.ends_in_ascii(screen, replaced - 1)
+  claim screen[..screen.size - (replaced - 1)] + in_case_of(
+    latest[..pressed.size].reversed(),
+    replaced,
+    rule.fix.letters + latest[..rule.tail].reversed().lower_ascii(),
+  ) == earlier + edited(rule, pressed)
+
+  prove latest[..pressed.size].reversed() == pressed
+  prove latest[..rule.tail].reversed() == pressed[pressed.size - rule.tail..]
+  prove screen[..screen.size - (replaced - 1)] == earlier + pressed[..pressed.size - replaced]
+}
+
+// No rule fires before the typo's own, and none in its place.
+proof fn own_rule_is_found(
+  compilation: Compilation,
+  entries: [Entry],
+  good: WordList,
+  index: Int,
+  kept: Rule,
+  typed: [u8],
+  ending: u8,
+  count: Int,
+  latest: [u8],
+) {
+  require compilation.is_sound(entries, good) and compilation.verdicts.size == entries.size
+  require 0 <= index < entries.size and compilation.verdicts[index] is :kept(own, _) and own == kept
+  require typed.lower_ascii() == entries[index].typo.bytes and ends_word(ending)
+  require 1 <= count <= kept.pattern.size
+    and count <= typed.size + 1
+    and has_typed(latest, (typed + [ending])[..count])
+  claim compilation.table.lookup(latest)
+    == if count < kept.pattern.size {
+      :nothing
+    } else {
+      :typo(count, kept.tail, kept.fix.cut, kept.fix.letters)
+    }
+
+  (rules, typo) = (kept_rules(compilation.verdicts), entries[index].typo.bytes)
+  pressed = (typed + [ending])[..count]
+  prove is_safe(entries, good, index, kept)
+  prove is_spelled(typo) and (kept.pattern == typo or kept.pattern == typo + [' '])
+  prove every at in 0..count { keys.code(pressed[at]) == keys.code((typo + [' '])[at]) }
+  prove every at in 0..count - 1 { not ends_word(pressed[at]) }
+  prove every at, verdict in compilation.verdicts {
+    if verdict is :kept(rule, _) and rule.is_set_off_by(latest) {
+      at == index and count == kept.pattern.size
+    }
+  } by {
+    if verdict is :kept(other, _) {
+      whole_word_matches(other, latest, pressed)
+      prove is_safe(entries, good, at, other)
+      only_own_rule_matches(entries, good, index, kept, at, other, count)
+    }
+  }
+
+  whole_word_matches(kept, latest, pressed)
+  prove rules.has(kept)
+  prove every rule in rules {
+    if rule.is_set_off_by(latest) { rule == kept and count == kept.pattern.size }
+  }
+
+  prove encoder.is_right(compilation.table.lookup(latest), rules, latest)
+}
+
+proof fn only_own_rule_matches(
+  entries: [Entry],
+  good: WordList,
+  index: Int,
+  kept: Rule,
+  at: Int,
+  other: Rule,
+  count: Int,
+) {
+  require 0 <= index < entries.size
+    and is_safe(entries, good, index, kept)
+    and is_safe(entries, good, at, other)
+  require 1 <= count <= entries[index].typo.size + 1
+  require spells_pattern((entries[index].typo.bytes + [' '])[..count], other)
+  claim at == index
+
+  typo = entries[index].typo.bytes
+  prove is_plain(other) and is_spelled(typo)
+  prove every k in 0..count { (typo + [' '])[..count][k] == other.pattern[k] }
+  prove (typo + [' '])[..count] == other.pattern
+  prove sets_off(typo, other)
+  if at != index {
+    prove entries[at].typo == entries[index].typo
+    prove sets_off(typo, kept)
+  }
+}
+
+proof fn edit_is_right(rule: Rule, typed: [u8], ending: u8, intended: [u8]) {
+  require rule.corrects(typed.lower_ascii(), intended)
+    and is_spelled(typed.lower_ascii())
+    and ends_word(ending)
+
+  spec pressed = typed + [ending]
+  spec shown = edited(rule, pressed[..rule.pattern.size]) + pressed[rule.pattern.size..]
+  claim shown.size > 0 and shown[shown.size - 1] == ending
+  claim is_corrected(shown[..shown.size - 1], typed, intended)
+
+  head = rule.pattern.size - rule.tail - rule.fix.cut
+  tail_start = rule.pattern.size - rule.tail
+  letters = rule.fix.letters + typed[tail_start..].lower_ascii()
+  replaced = typed.size - head
+  prove typed[tail_start..].lower_ascii() == typed.lower_ascii()[tail_start..]
+  prove typed[..head].lower_ascii() == typed.lower_ascii()[..head]
+  if rule.pattern.size == typed.size {
+    prove pressed[..rule.pattern.size] == typed
+    prove intended == typed[..head].lower_ascii() + letters
+    prove shown == typed[..head] + in_case_of(typed, replaced, letters) + [ending]
+  } else {
+    prove pressed[..rule.pattern.size] == pressed
+    prove rule.corrected() == typed[..head].lower_ascii() + letters + [' ']
+    prove intended == typed[..head].lower_ascii() + letters
+    prove rule.fix.letters + pressed[tail_start..].lower_ascii() == letters + [ending]
+    ending_has_no_case(typed, replaced, letters, ending)
+    prove shown == typed[..head] + in_case_of(typed, replaced, letters) + [ending]
+  }
+
+  prove shown[..shown.size - 1] == typed[..head] + in_case_of(typed, replaced, letters)
+  case_is_kept(typed, head, letters)
+}
+
+proof fn ending_has_no_case(typed: [u8], replaced: Int, letters: [u8], ending: u8) {
+  require ends_word(ending)
+  claim in_case_of(typed + [ending], replaced + 1, letters + [ending])
+    == in_case_of(typed, replaced, letters) + [ending]
+
+  prove is_in_capitals(typed + [ending]) == is_in_capitals(typed)
+}
+
+proof fn case_is_kept(typed: [u8], head: Int, letters: [u8]) {
+  require 0 <= head <= typed.size
+
+  spec shown = typed[..head] + in_case_of(typed, typed.size - head, letters)
+  spec intended = typed[..head].lower_ascii() + letters
+  claim is_corrected(shown, typed, intended)
+
+  if typed == typed.lower_ascii() {
+    prove every key in typed { key is not 'A'..='Z' }
+    prove shown == intended
+  } else if is_in_capitals(typed) {
+    prove shown == in_capitals(intended)
+  } else if typed == capitalized(typed.lower_ascii()) {
+    prove typed[0] is 'A'..='Z'
+    prove shown == capitalized(intended)
+  } else {
+    prove shown.lower_ascii() == intended.lower_ascii()
+  }
+}
+
+proof fn one_key_is_no_typo(compilation: Compilation, latest: [u8]) {
+  require encoder.holds_just(compilation.table, kept_rules(compilation.verdicts))
+    and latest.size == 1
+  claim compilation.table.lookup(latest) is :nothing
+
+  prove encoder.is_right(compilation.table.lookup(latest), kept_rules(compilation.verdicts), latest)
+}
+
+// Joins the claims of the keyboard and of the desk, for a key in ASCII.
+fn press_ascii(edit desk: Desk, table: Image, key: u8) {
+  require key < 0x80
+  spec latest = (old desk).board.history_with(key)
+  spec shown = (old desk).screen.bytes
+  claim if table.lookup(latest) is :nothing {
+    succeeds and desk.board.history() == latest and desk.screen.bytes == shown + [key]
+  }
+
+  claim if table.lookup(latest) is :typo(size, tail, cut, fix) {
+    letters = fix + latest[..tail].reversed().lower_ascii()
+    succeeds
+      and (ends_word(key) or desk.board.history().is_empty())
+      and (not replay.ends_in_ascii(shown, tail + cut - 1)
+        or desk.screen.bytes
+          == shown[..shown.size - (tail + cut - 1)]
+            + in_case_of(latest[..size].reversed(), tail + cut, letters))
+  }
+
+  prove key_byte(Char(key)) == key and "{Char(key)}".bytes == [key]
+  _ = desk.press(table, Char(key))
+}
