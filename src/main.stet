@@ -31,9 +31,35 @@ Compile is cli.Cli {
 // Each case holds the message for the user.
 type Failure = invalid_input(Text) | cannot_start(Text) | write_failed(Text)
 
+// Only `compile` writes a file.
+claim never uses files except [files.read, compile]
+
 fn compile(typos: cli.File, options: Compile) {
   // Whatever is saved fits in the budget.
   claim before io.save(_, saved) { saved.size <= options.budget }
+  claim never uses files except [files.read, io.save]
+
+  // What's saved and what's printed come from one compilation, of the two files that were named.
+  claim compiler.compile.calls.size <= 1
+  claim before compiler.compile(entries, good, budget) {
+    budget == options.budget
+      and any read_text(file) returned text {
+        file == typos and typo_list.parse(text) returns parsed and parsed == entries
+      }
+      and any read_text(file) returned text { file == options.good and good == WordList.new(text) }
+  }
+
+  claim before io.save(path, saved) {
+    path == options.out.path()
+      and any compiler.compile returned compiled { saved == compiled.table.bytes }
+  }
+
+  claim if succeeds {
+    io.save returned _ and any compiler.compile(entries, _, budget) returned compiled {
+      entries.size == compiled.verdicts.size
+        and io.printed() == report.of_compilation(entries, compiled, budget).bytes
+    }
+  }
 
   typos_text = read_text(typos)
   entries = typo_list.parse(typos_text) catch e {

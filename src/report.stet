@@ -11,8 +11,21 @@ import ./typo_list { Entry }
 pub fn of_compilation(entries: [Entry], compilation: Compilation, budget: Budget) -> Text {
   require entries.size == compilation.verdicts.size
 
+  // Each typo that's dropped has its line, after the heading.
+  claim every index, verdict in compilation.verdicts {
+    if verdict is :dropped(reason) {
+      has_under(result.bytes, "Dropped:\n", note(entries[index], explain(reason)).bytes)
+    }
+  }
+
   var waiting = "", dropped = "", kept_count = 0
   for index, entry in entries {
+    invariant every at in 0..index {
+      if compilation.verdicts[at] is :dropped(reason) {
+        not dropped.is_empty() and dropped.contains(note(entries[at], explain(reason)))
+      }
+    }
+
     match compilation.verdicts[index] {
       :kept(_, waits_for) => {
         kept_count += 1
@@ -24,7 +37,35 @@ pub fn of_compilation(entries: [Entry], compilation: Compilation, budget: Budget
 
   totals = "Kept {kept_count.with_commas()} of {entries.size.with_noun("typo", "typos")}, "
     + "in {compilation.table.bytes.size.with_commas()} of {budget.with_commas()} bytes.\n"
-  section("Corrected only when the word ends:", waiting) + section("Dropped:", dropped) + totals
+  opening = section("Corrected only when the word ends:", waiting)
+  spec before = opening.bytes
+  whole = opening + section("Dropped:", dropped) + totals
+  prove every line: Text {
+    if not dropped.is_empty() and dropped.contains(line) {
+      has_under(whole.bytes, "Dropped:\n", line.bytes)
+    }
+  } by {
+    prove whole.bytes == before + "Dropped:\n".bytes + dropped.bytes + ("\n".bytes + totals.bytes)
+    stays_under(before, "Dropped:\n", dropped.bytes, "\n".bytes + totals.bytes, line.bytes)
+  }
+
+  whole
+}
+
+spec fn has_under(text: [u8], heading: [u8], line: [u8]) -> Bool {
+  any at in 0..=text.size {
+    appears_at(text, heading, at) and text[at + heading.size..].contains(line)
+  }
+}
+
+proof fn stays_under(before: [u8], heading: [u8], lines: [u8], after: [u8], line: [u8]) {
+  require lines.contains(line)
+  claim has_under(before + heading + lines + after, heading, line)
+
+  text = before + heading + lines + after
+  prove appears_at(text, heading, before.size)
+  prove text[before.size + heading.size..] == lines + after
+  prove (lines + after).contains(line)
 }
 
 fn section(title: Str, lines: Str) -> Text {

@@ -16,6 +16,13 @@ pub data InvalidLine { line: Int, problem: Problem }
 
 // Skips blank lines, and lines that begin with #.
 pub fn parse(text: Str) -> List<Entry> fails InvalidLine {
+  // Every other line has an entry, so no typo goes missing before it gets a verdict.
+  spec lines = text.trim_prefix("\u{feff}").lines()
+  claim if succeeds {
+    result.map(entry => entry.line - 1)
+      == range_list(0, lines.size).filter(index => has_typo(lines[index]))
+  }
+
   var entries = List<Entry>()
   for index, untrimmed in text.trim_prefix("\u{feff}").lines() {
     content = untrimmed.trim()
@@ -26,6 +33,8 @@ pub fn parse(text: Str) -> List<Entry> fails InvalidLine {
 
   entries
 }
+
+spec fn has_typo(line: [u8]) -> Bool { line.trim().first() is some(first) and first != '#' }
 
 fn parse_entry(content: Str, line: Int) -> Entry fails Problem {
   (typo, some(rest)) = content.cut_text("->") else fail :wrong_shape
