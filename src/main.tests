@@ -60,6 +60,16 @@ test "every other reason for dropping a typo is explained" with scenarios {
   })
 }
 
+test "a good word in curly quotes is left alone" with scenarios {
+  with_tool(() => {
+    write_file("good", "‘form’\n")
+    expect run_command("compile typos -g good -o image").stdout
+      .contains("line 3: form -> from: it's on the good list")
+    expect run_command("replay image", input: "form Form.\n")
+      == CommandResult { stdout: "After 0 corrections, the screen shows:\nform Form.\n" }
+  })
+}
+
 test "compile saves nothing if its input is wrong" with scenarios {
   with_tool(() => {
     write_file("bad", "teh -> the 1\nhte the 1\n")

@@ -1,7 +1,7 @@
 // These run the proved functions, which shows that real words meet their conditions.
 import ./typo_list
 
-const typos = "teh -> the 9\nform -> from 8\ncaf -> calf 7\ndon -> done 6\nbecaus -> because 5"
+const typos = "teh -> the 9\nform -> from 8\ncaf -> calf 7\ndon -> dot 6\nbecaus -> because 5"
 
 test "a good word is left alone, in any case and before any key" {
   (word, typed) = each(
@@ -23,8 +23,9 @@ test "a good word is left alone, in any case and before any key" {
   )
 }
 
-test "a word that isn't on the list may be corrected" {
-  expect not is_left_alone(typo_list.parse(typos), "", 99, Desk(), "form", "form ".char_list())
+test "those words are only left alone because they're on the list" {
+  table = compile(typo_list.parse(typos), WordList.new(""), 99).table
+  expect replay.replay(table, "TEHRAN Form café don’t").screen == "THERAN From calfé dot’t"
 }
 
 test "a kept typo becomes its intended word, in any case and before any key" {

@@ -69,3 +69,52 @@ test "a damaged image never changes the words before" (position: u8, byte: u8) {
     expect screen.starts_with("123 ")
   }
 }
+
+// A stroke may be several keys, so that generated typing often has a typo in it.
+table Stroke | keys: Str {
+  te         | "te"
+  h          | "h"
+  hte        | "hte"
+  u          | "u"
+  space      | " "
+  enter      | "\n"
+  accent     | "é"
+  backspace  | "\u{8}"
+  long_word  | "xxxxxxxxxxxxxxxxxxxxxxxxxxxxx"
+}
+
+// Works on whole words of the screen, with no table. `known` is how many of the screen's last
+// characters the keyboard remembers, and the screen begins with a space that isn't shown.
+fn shown_by_model(typed: Str) -> Text {
+  corrections = [
+    ("hte", "the"),
+    ("teh ", "the "),
+    ("teh\n", "the\n"),
+    ("u ", "you "),
+    ("u\n", "you\n"),
+  ]
+  var screen = " ", known = 1
+  for key in typed.chars {
+    if key == '\u{8}' {
+      if screen.size > 1 { _ = screen.pop() }
+      known = max(known - 1, 0)
+      continue
+    }
+
+    screen.push_char(key)
+    known = min(known + 1, 32)
+    for (typo, intended) in corrections {
+      if known > typo.size and (screen.ends_with(" {typo}") or screen.ends_with("\n{typo}")) {
+        screen = screen[..screen.size - typo.size] + intended
+        known = if key.is_space() { 1 } else { 0 }
+      }
+    }
+  }
+
+  screen[1..]
+}
+
+test "typing with backspaces agrees with a plain model" (strokes: List<Stroke>) {
+  typed = strokes.map(stroke => stroke.keys).join("")
+  expect shown(typed) == shown_by_model(typed)
+}

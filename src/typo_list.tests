@@ -1,3 +1,5 @@
+import ./samples { Word }
+
 test "entries keep their line numbers" {
   expect parse("\u{feff}Teh -> the 120\r\n\n  # a comment\nalot->a  lot\t0\nim -> I'm 7") == [
     Entry { line: 1, typo: "teh", intended: "the", frequency: 120 },
@@ -16,4 +18,30 @@ test "a frequency has to be a whole number" {
   frequency = each("", "-1", "1.5", "1,000", "9223372036854775808")
   expect parse("teh -> the {frequency}") fails InvalidLine { line: 1, problem: :bad_frequency }
   expect parse("teh -> the 9223372036854775807")[0].frequency == Int.max_value()
+}
+
+table Gap | text: Str {
+  space   | " "
+  spaces  | "   "
+  tab     | "\t"
+}
+
+data Line { typo: Word, first: Word, second: Word?, frequency: Size, gap: Gap }
+
+test "a line reads back as it was written, however it's spaced" (lines: List<Line>) {
+  var text = "", expected = List<Entry>()
+  for index, line in lines {
+    (gap, typo) = (line.gap.text, line.typo.text())
+    var words: List<Text> = [line.first.text().upper_ascii()]
+    if line.second is some(second) { words.push(second.text()) }
+    text.add("{gap}{typo.upper_ascii()}{gap}->{gap}{words.join(gap)}{gap}{line.frequency}{gap}\r\n")
+    expected.push(Entry {
+      line: index + 1,
+      typo,
+      intended: words.join(" "),
+      frequency: line.frequency,
+    })
+  }
+
+  expect parse(text) == expected
 }
