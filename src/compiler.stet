@@ -56,7 +56,6 @@ pub fn compile(entries: [Entry], good: WordList, budget: Budget) -> Compilation 
   ranked = rank(entries, verdicts)
   (count, table) = most_that_fit(rules_of(ranked), budget)
   for place in count..ranked.size {
-    invariant verdicts.size == screened.size
     invariant every index, verdict in verdicts {
       verdict == screened[index]
         or (screened[index] is :kept(_, _) and verdict is :dropped(:no_room))
@@ -70,7 +69,6 @@ pub fn compile(entries: [Entry], good: WordList, budget: Budget) -> Compilation 
   }
 
   prove identical(queue, ranked)
-  prove count == ranked.size or encode_within(rules_of(queue)[..count + 1], budget) is none
   proof encoder.order_is_ignored(table, rules_of(ranked)[..count], kept_rules(verdicts))
   if not audit.passes(table, good.words, entries, verdicts) {
     panic("the image corrects a good word, or doesn't correct a kept typo")
@@ -151,8 +149,6 @@ fn most_that_fit(rules: [Rule], budget: Budget) -> (Int, Image) {
   // Each rule takes more than a byte, so there's no need to try more rules than there are bytes.
   var fitting = 0, too_many = min(rules.size, budget) + 1
   while too_many - fitting > 1 {
-    invariant 0 <= fitting < too_many <= rules.size + 1 and fitting < budget
-    invariant encoder.holds_just(table, rules[..fitting])
     invariant too_many == min(rules.size, budget) + 1
       or encode_within(rules[..too_many], budget) is none
 

@@ -50,7 +50,6 @@ pub fn encode(rules: [Rule]) -> Image fails TooLarge {
   // A word break has the largest code, so a path sorts after the longer ones that it begins. A leaf
   // has to be its node's last choice.
   leaves.sort_with((a, b) => a.path < b.path)
-  prove most >= 7 * rules.size
   proof if not leaves.is_empty() { trie_is_small(leaves, 0) }
   trie = if leaves.is_empty() { List<u8>() } else { subtrie(leaves, 0) }
 
@@ -83,7 +82,6 @@ fn number_fixes(rules: [Rule]) -> (List<u8>, List<Leaf>) {
   spec var listed = List<Fix>()
   for _done, rule in rules {
     invariant fixes == listed.flat_map(fix_bytes) and listed.size == numbers.size
-    invariant every fix in listed { fix.cut < image.history_size }
     invariant every fix, number in numbers { listed.get(number) == fix }
     invariant leaves.size == _done and listed.size <= _done
     invariant fixes.size + most_trie_bytes(leaves)

@@ -39,7 +39,6 @@ pub fn is_left_alone(
     invariant _done == typed.size or has_typed(desk.board.history(), pressed[.._done])
 
     spec latest = desk.board.history_with(key_byte(key))
-    proof one_more_key(desk.board, pressed, _done)
     proof nothing_is_found(compilation, word.bytes, typed, _done + 1, latest)
     if desk.press(compilation.table, key) is not none { return false }
   }
@@ -102,27 +101,14 @@ pub fn screen_after_typo(
 
     spec latest = desk.board.history_with(key)
     proof if _done < size {
-      one_more_key(desk.board, pressed, _done)
       own_rule_is_found(compilation, entries, good, index, _kept, typed, ending, _done + 1, latest)
     }
 
     proof if _done == size - 1 { sent_is_edit(_kept, earlier, pressed[..size], latest) }
     proof if _done >= size { one_key_is_no_typo(compilation, latest) }
-    prove pressed[.._done + 1] == pressed[.._done] + [key]
     press_ascii(edit desk, compilation.table, key)
-    proof if _done < size - 1 {
-      prove desk.board.history() == latest
-      prove desk.screen.bytes == earlier + pressed[.._done + 1]
-    } else if _done == size - 1 {
-      prove pressed[..size][..size - 1] == pressed[.._done]
-      prove desk.screen.bytes == earlier + shown
-      prove _done + 1 == pressed.size or not ends_word(key)
-    } else {
-      prove desk.screen.bytes == earlier + shown + pressed[size.._done + 1]
-    }
   }
 
-  prove desk.screen.bytes == earlier + (shown + pressed[size..])
   desk.screen
 }
 

@@ -45,7 +45,6 @@ pub fn of_compilation(entries: [Entry], compilation: Compilation, budget: Budget
       has_under(whole.bytes, "Dropped:\n", line.bytes)
     }
   } by {
-    prove whole.bytes == before + "Dropped:\n".bytes + dropped.bytes + ("\n".bytes + totals.bytes)
     stays_under(before, "Dropped:\n", dropped.bytes, "\n".bytes + totals.bytes, line.bytes)
   }
 
@@ -64,8 +63,6 @@ proof fn stays_under(before: [u8], heading: [u8], lines: [u8], after: [u8], line
 
   text = before + heading + lines + after
   prove appears_at(text, heading, before.size)
-  prove text[before.size + heading.size..] == lines + after
-  prove (lines + after).contains(line)
 }
 
 fn section(title: Str, lines: Str) -> Text {

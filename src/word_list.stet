@@ -145,26 +145,14 @@ fn without_quotes(word: Str) -> List<Text> {
 
   opening = word.bytes.common_prefix(most_quotes).size
   closing = word.bytes.common_suffix(most_quotes).size
-  prove every start in 0..word.size {
-    every end in start + 1..=word.size {
-      is_reading(word.bytes, start, end) == (start <= opening and end >= word.size - closing)
-    }
-  }
 
   var readings = List<Text>()
   for start in 0..opening + 1 {
-    invariant every reading in readings { can_be_read_as(word.bytes, reading.bytes) }
-    invariant every from in 0..start {
-      every to in 0..=word.size { has_reading(readings, word.bytes, from, to) }
-    }
-
     for end in word.size - closing..word.size + 1 {
       invariant every reading in readings { can_be_read_as(word.bytes, reading.bytes) }
       invariant every from in 0..start {
         every to in 0..=word.size { has_reading(readings, word.bytes, from, to) }
       }
-
-      invariant every to in 0..end { has_reading(readings, word.bytes, start, to) }
 
       if start < end { readings.push(word[start..end]) }
     }

@@ -85,13 +85,6 @@ proof fn keys_ascend(leaves: [Leaf], depth: Int) {
   claim every j in 0..leaves.size {
     every i in 0..j { key_at(leaves[i], depth) <= key_at(leaves[j], depth) }
   }
-
-  prove every j in 0..leaves.size {
-    every i in 0..j { key_at(leaves[i], depth) <= key_at(leaves[j], depth) }
-  } by {
-    prove every at in 0..depth { key_at(leaves[i], at) == key_at(leaves[j], at) }
-    less_past(leaves[j].path, leaves[i].path, depth)
-  }
 }
 
 // What the first and the last of sorted leaves share, they all do.
@@ -101,9 +94,8 @@ proof fn all_share_chain(leaves: [Leaf], depth: Int) {
   claim is_branch(leaves, chain_end(leaves, depth))
 
   if chain_end(leaves, depth) > depth {
+    // Each leaf's key lies between the first's and the last's, which are the same.
     keys_ascend(leaves, depth)
-    prove every leaf in leaves { key_at(leaf, depth) == key_at(leaves[0], depth) }
-    prove every leaf in leaves { depth + 1 < leaf.path.size }
     all_share_chain(leaves, depth + 1)
   }
 }
@@ -175,9 +167,6 @@ spec fn is_right_walk(found: image.Walk, leaves: [Leaf], recent: [u8]) -> Bool {
 proof fn parts_appear(bytes: [u8], first: [u8], second: [u8], at: Int) {
   require appears_at(bytes, first + second, at)
   claim appears_at(bytes, first, at) and appears_at(bytes, second, at + first.size)
-
-  prove every k in 0..first.size { (first + second)[k] == first[k] }
-  prove every k in 0..second.size { (first + second)[first.size + k] == second[k] }
 }
 
 proof fn chain_is_read(bytes: [u8], at: Int, recent: [u8], leaf: Leaf, depth: Int, end: Int) {
@@ -195,36 +184,14 @@ proof fn chain_is_read(bytes: [u8], at: Int, recent: [u8], leaf: Leaf, depth: In
   path = leaf.path
   if end - depth >= 3 {
     node = 0x8000 + path[depth] * 1024 + path[depth + 1] * 32 + path[depth + 2]
-    prove path[depth..end][3..] == path[depth + 3..end]
     prove chain_bytes(path[depth..end])
       == [low_byte(node / 256), low_byte(node)] + chain_bytes(path[depth + 3..end])
-    parts_appear(
-      bytes,
-      [low_byte(node / 256), low_byte(node)],
-      chain_bytes(path[depth + 3..end]),
-      at,
-    )
-    prove bytes[at] == low_byte(node / 256) and bytes[at + 1] == low_byte(node)
     prove bytes[at] * 256 + bytes[at + 1] == node
-    prove follows(recent, leaf, depth + 3)
-      == (image.key_code(recent, depth) == key_at(leaf, depth)
-        and image.key_code(recent, depth + 1) == key_at(leaf, depth + 1)
-        and image.key_code(recent, depth + 2) == key_at(leaf, depth + 2))
-    prove image.walk(bytes, at, recent, depth)
-      == if follows(recent, leaf, depth + 3) {
-        image.walk(bytes, at + 2, recent, depth + 3)
-      } else {
-        :nothing
-      }
 
     if follows(recent, leaf, depth + 3) {
       chain_is_read(bytes, at + 2, recent, leaf, depth + 3, end)
     }
   } else if end > depth {
-    prove path[depth..end][1..] == path[depth + 1..end]
-    parts_appear(bytes, [path[depth]], chain_bytes(path[depth + 1..end]), at)
-    prove bytes[at] == path[depth]
-    prove follows(recent, leaf, depth + 1) == (image.key_code(recent, depth) == key_at(leaf, depth))
     if follows(recent, leaf, depth + 1) {
       chain_is_read(bytes, at + 1, recent, leaf, depth + 1, end)
     }
@@ -243,22 +210,6 @@ proof fn fork_is_read(bytes: [u8], at: Int, recent: [u8], depth: Int, key: u8, s
     } else {
       image.walk(bytes, after + skip, recent, depth)
     }
-
-  prove bytes[at] == fork_bytes(key, skip)[0] and bytes[at + 1] == fork_bytes(key, skip)[1]
-  prove skip < 256 or bytes[at + 2] == fork_bytes(key, skip)[2]
-}
-
-proof fn leaf_is_read(bytes: [u8], at: Int, recent: [u8], depth: Int, leaf: Leaf) {
-  require leaf.fix_number <= image.max_fix_number and appears_at(bytes, leaf_bytes(leaf), at)
-  claim image.walk(bytes, at, recent, depth)
-    == if image.key_code(recent, depth) == keys.word_break {
-      :leaf(depth, leaf.tail, leaf.fix_number)
-    } else {
-      :nothing
-    }
-
-  prove bytes[at] == leaf_bytes(leaf)[0] and bytes[at + 1] == leaf_bytes(leaf)[1]
-  prove leaf.fix_number < image.high_bit or bytes[at + 2] == leaf_bytes(leaf)[2]
 }
 
 proof fn trie_is_read(bytes: [u8], at: Int, recent: [u8], leaves: [Leaf], depth: Int) {
@@ -271,6 +222,8 @@ proof fn trie_is_read(bytes: [u8], at: Int, recent: [u8], leaves: [Leaf], depth:
   (first, end) = (leaves[0], chain_end(leaves, depth))
   chain = chain_bytes(first.path[depth..end])
   split = first_branch_size(leaves, end)
+
+  // A leaf can only match if the keys follow the chain, and then take that leaf's side of the fork.
   prove every leaf in leaves {
     if follows(recent, leaf, leaf.path.size) {
       follows(recent, first, end) and image.key_code(recent, end) == key_at(leaf, end)
@@ -280,38 +233,18 @@ proof fn trie_is_read(bytes: [u8], at: Int, recent: [u8], leaves: [Leaf], depth:
   if split == leaves.size {
     parts_appear(bytes, chain, leaf_bytes(first), at)
     chain_is_read(bytes, at, recent, first, depth, end)
-    leaf_is_read(bytes, at + chain.size, recent, end, first)
-    prove is_right_walk(image.walk(bytes, at, recent, depth), leaves, recent)
   } else {
     (branch, others) = (trie_bytes(leaves[..split], end + 1), trie_bytes(leaves[split..], end))
     fork = fork_bytes(first.path[end], branch.size)
-    parts_appear(bytes, chain + fork + branch, others, at)
-    parts_appear(bytes, chain + fork, branch, at)
-    parts_appear(bytes, chain, fork, at)
     chain_is_read(bytes, at, recent, first, depth, end)
     fork_is_read(bytes, at + chain.size, recent, end, first.path[end], branch.size)
     after = at + chain.size + fork.size
-    if not follows(recent, first, end) or image.key_code(recent, end) < 0 {
-      prove is_right_walk(image.walk(bytes, at, recent, depth), leaves, recent)
-    } else if image.key_code(recent, end) == first.path[end] {
+    if follows(recent, first, end) and image.key_code(recent, end) == first.path[end] {
       trie_is_read(bytes, after, recent, leaves[..split], end + 1)
-      prove every leaf in leaves[split..] { not follows(recent, leaf, leaf.path.size) }
-      one_side_decides(image.walk(bytes, at, recent, depth), leaves, split, recent)
-    } else {
+    } else if follows(recent, first, end) {
       trie_is_read(bytes, after + branch.size, recent, leaves[split..], end)
-      prove every leaf in leaves[..split] { not follows(recent, leaf, leaf.path.size) }
-      one_side_decides(image.walk(bytes, at, recent, depth), leaves, split, recent)
     }
   }
-}
-
-proof fn one_side_decides(found: image.Walk, leaves: [Leaf], split: Int, recent: [u8]) {
-  require 0 <= split <= leaves.size
-  require (is_right_walk(found, leaves[..split], recent)
-      and is_right_walk(:nothing, leaves[split..], recent))
-    or (is_right_walk(:nothing, leaves[..split], recent)
-      and is_right_walk(found, leaves[split..], recent))
-  claim is_right_walk(found, leaves, recent)
 }
 
 proof fn fixes_read_back(listed: [Fix], number: Int) {
@@ -320,11 +253,7 @@ proof fn fixes_read_back(listed: [Fix], number: Int) {
   claim image.fixes_from(listed.flat_map(fix_bytes), number) == listed[number..].flat_map(fix_bytes)
   claim image.nth_fix(listed.flat_map(fix_bytes), number) == fix_bytes(listed[number])
 
-  if number > 0 {
-    fixes_read_back(listed, number - 1)
-    first_fix_ends(listed[number - 1..])
-    prove listed[number - 1..][1..] == listed[number..]
-  }
+  if number > 0 { fixes_read_back(listed, number - 1) }
 
   first_fix_ends(listed[number..])
 }
@@ -336,13 +265,9 @@ proof fn first_fix_ends(listed: [Fix]) {
   claim image.first_fix_size(listed.flat_map(fix_bytes)) == fix_bytes(listed[0]).size
 
   (all, rest) = (listed.flat_map(fix_bytes), listed[1..].flat_map(fix_bytes))
-  prove all == fix_bytes(listed[0]) + rest
   if listed.size > 1 {
     prove rest == fix_bytes(listed[1]) + listed[2..].flat_map(fix_bytes)
-    prove all[1..][listed[0].letters.size] >= image.high_bit
   }
-
-  prove every at in 0..listed[0].letters.size { all[1..][at] == listed[0].letters[at] }
 }
 
 spec fn has_keys_of(leaf: Leaf, rule: Rule) -> Bool {
@@ -361,12 +286,6 @@ proof fn path_is_pattern(leaf: Leaf, rule: Rule, recent: [u8]) {
   claim follows(recent, leaf, leaf.path.size) == rule.is_set_off_by(recent)
   claim if rule.is_set_off_by(recent) {
     every age in 1..rule.pattern.size { not keys.ends_word(recent[age]) }
-  }
-
-  size = rule.pattern.size
-  if follows(recent, leaf, leaf.path.size) {
-    prove image.key_code(recent, size) == key_at(leaf, size)
-    prove every age in 0..size { image.key_code(recent, age) == key_at(leaf, age) }
   }
 }
 

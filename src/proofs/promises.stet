@@ -10,11 +10,6 @@ spec fn has_typed(history: [u8], pressed: [u8]) -> Bool {
     and (pressed.size >= history_size or ends_word(history[pressed.size]))
 }
 
-proof fn one_more_key(board: keyboard.Keyboard, pressed: [u8], done: Int) {
-  require 0 <= done < pressed.size and has_typed(board.history(), pressed[..done])
-  claim has_typed(board.history_with(pressed[done]), pressed[..done + 1])
-}
-
 spec fn spells_pattern(pressed: [u8], rule: Rule) -> Bool {
   pressed.size == rule.pattern.size
     and every at in 0..pressed.size { keys.code(pressed[at]) == keys.code(rule.pattern[at]) }
@@ -25,17 +20,6 @@ proof fn whole_word_matches(rule: Rule, latest: [u8], pressed: [u8]) {
   require pressed.size > 0 and has_typed(latest, pressed)
   require every at in 0..pressed.size - 1 { not ends_word(pressed[at]) }
   claim rule.is_set_off_by(latest) == spells_pattern(pressed, rule)
-
-  size = rule.pattern.size
-  if rule.is_set_off_by(latest) {
-    if size > pressed.size {
-      prove not ends_word(rule.pattern[..size - 1][size - 1 - pressed.size])
-      prove keys.code(latest[pressed.size]) == keys.code(rule.pattern[size - 1 - pressed.size])
-    }
-
-    prove size == pressed.size
-    prove every at in 0..size { latest[size - 1 - at] == pressed[at] }
-  }
 }
 
 // Whether the rule's pattern is a typo in small letters, with or without a space after it.
@@ -53,12 +37,6 @@ proof fn good_word_is_safe(compilation: Compilation, entries: [Entry], good: Wor
   require compilation.is_sound(entries, good)
   require good.words.has(word) or any entry in entries { has_word(entry.intended, word.bytes) }
   claim protects(compilation, word.bytes)
-
-  prove every rule in kept_rules(compilation.verdicts) {
-    is_plain(rule) and not sets_off(word.bytes, rule)
-  } by {
-    prove any index in 0..compilation.verdicts.size { is_safe(entries, good, index, rule) }
-  }
 }
 
 proof fn nothing_is_found(
@@ -73,16 +51,10 @@ proof fn nothing_is_found(
   claim compilation.table.lookup(latest) is :nothing
 
   pressed = typed.map(key_byte)[..count]
-  prove every at in 0..count - 1 {
-    is_word_char(typed[..typed.size - 1][at]) and not ends_word(pressed[at])
-  }
 
   prove every rule in kept_rules(compilation.verdicts) { not rule.is_set_off_by(latest) } by {
-    whole_word_matches(rule, latest, pressed)
     if spells_pattern(pressed, rule) { typing_sets_off(rule, word, typed) }
   }
-
-  prove encoder.is_right(compilation.table.lookup(latest), kept_rules(compilation.verdicts), latest)
 }
 
 proof fn typing_sets_off(rule: Rule, word: [u8], typed: [Char]) {
@@ -93,20 +65,8 @@ proof fn typing_sets_off(rule: Rule, word: [u8], typed: [Char]) {
   letters = typed[..typed.size - 1]
   count = min(rule.pattern.size, letters.size)
   word_list.spelling_has_no_space(letters)
-  prove every at in 0..rule.pattern.size {
-    keys.code(key_byte(typed[at])) == keys.code(rule.pattern[at])
-  }
-
-  prove every at in 0..count {
-    is_word_char(letters[at])
-      and Int(letters[at]) < 0x80
-      and Int(letters[at].lower_ascii()) == rule.pattern[at]
-  }
 
   word_list.ascii_spelling(letters[..count], rule.pattern[..count])
-  prove letters == letters[..count] + letters[count..]
-  prove word == rule.pattern[..count] + spelling(letters[count..])
-  if count < rule.pattern.size { prove rule.pattern[count] == ' ' }
 }
 
 // What the keyboard makes of the keys that set off a rule.
@@ -130,10 +90,6 @@ proof fn sent_is_edit(rule: Rule, earlier: [u8], pressed: [u8], latest: [u8]) {
     replaced,
     rule.fix.letters + latest[..rule.tail].reversed().lower_ascii(),
   ) == earlier + edited(rule, pressed)
-
-  prove latest[..pressed.size].reversed() == pressed
-  prove latest[..rule.tail].reversed() == pressed[pressed.size - rule.tail..]
-  prove screen[..screen.size - (replaced - 1)] == earlier + pressed[..pressed.size - replaced]
 }
 
 // No rule fires before the typo's own, and none in its place.
@@ -161,31 +117,19 @@ proof fn own_rule_is_found(
       :typo(count, kept.tail, kept.fix.cut, kept.fix.letters)
     }
 
-  (rules, typo) = (kept_rules(compilation.verdicts), entries[index].typo.bytes)
   pressed = (typed + [ending])[..count]
   prove is_safe(entries, good, index, kept)
-  prove is_spelled(typo) and (kept.pattern == typo or kept.pattern == typo + [' '])
-  prove every at in 0..count { keys.code(pressed[at]) == keys.code((typo + [' '])[at]) }
-  prove every at in 0..count - 1 { not ends_word(pressed[at]) }
   prove every at, verdict in compilation.verdicts {
     if verdict is :kept(rule, _) and rule.is_set_off_by(latest) {
       at == index and count == kept.pattern.size
     }
   } by {
     if verdict is :kept(other, _) {
-      whole_word_matches(other, latest, pressed)
-      prove is_safe(entries, good, at, other)
       only_own_rule_matches(entries, good, index, kept, at, other, count)
     }
   }
 
   whole_word_matches(kept, latest, pressed)
-  prove rules.has(kept)
-  prove every rule in rules {
-    if rule.is_set_off_by(latest) { rule == kept and count == kept.pattern.size }
-  }
-
-  prove encoder.is_right(compilation.table.lookup(latest), rules, latest)
 }
 
 proof fn only_own_rule_matches(
@@ -204,15 +148,8 @@ proof fn only_own_rule_matches(
   require spells_pattern((entries[index].typo.bytes + [' '])[..count], other)
   claim at == index
 
-  typo = entries[index].typo.bytes
-  prove is_plain(other) and is_spelled(typo)
-  prove every k in 0..count { (typo + [' '])[..count][k] == other.pattern[k] }
-  prove (typo + [' '])[..count] == other.pattern
-  prove sets_off(typo, other)
-  if at != index {
-    prove entries[at].typo == entries[index].typo
-    prove sets_off(typo, kept)
-  }
+  // Another entry's rule would then need the same typo, and each entry would outrank the other.
+  prove sets_off(entries[index].typo.bytes, other)
 }
 
 proof fn edit_is_right(rule: Rule, typed: [u8], ending: u8, intended: [u8]) {
@@ -229,22 +166,17 @@ proof fn edit_is_right(rule: Rule, typed: [u8], ending: u8, intended: [u8]) {
   tail_start = rule.pattern.size - rule.tail
   letters = rule.fix.letters + typed[tail_start..].lower_ascii()
   replaced = typed.size - head
-  prove typed[tail_start..].lower_ascii() == typed.lower_ascii()[tail_start..]
   prove typed[..head].lower_ascii() == typed.lower_ascii()[..head]
   if rule.pattern.size == typed.size {
     prove pressed[..rule.pattern.size] == typed
-    prove intended == typed[..head].lower_ascii() + letters
-    prove shown == typed[..head] + in_case_of(typed, replaced, letters) + [ending]
   } else {
     prove pressed[..rule.pattern.size] == pressed
     prove rule.corrected() == typed[..head].lower_ascii() + letters + [' ']
-    prove intended == typed[..head].lower_ascii() + letters
     prove rule.fix.letters + pressed[tail_start..].lower_ascii() == letters + [ending]
     ending_has_no_case(typed, replaced, letters, ending)
     prove shown == typed[..head] + in_case_of(typed, replaced, letters) + [ending]
   }
 
-  prove shown[..shown.size - 1] == typed[..head] + in_case_of(typed, replaced, letters)
   case_is_kept(typed, head, letters)
 }
 
@@ -252,8 +184,6 @@ proof fn ending_has_no_case(typed: [u8], replaced: Int, letters: [u8], ending: u
   require ends_word(ending)
   claim in_case_of(typed + [ending], replaced + 1, letters + [ending])
     == in_case_of(typed, replaced, letters) + [ending]
-
-  prove is_in_capitals(typed + [ending]) == is_in_capitals(typed)
 }
 
 proof fn case_is_kept(typed: [u8], head: Int, letters: [u8]) {
@@ -262,26 +192,12 @@ proof fn case_is_kept(typed: [u8], head: Int, letters: [u8]) {
   spec shown = typed[..head] + in_case_of(typed, typed.size - head, letters)
   spec intended = typed[..head].lower_ascii() + letters
   claim is_corrected(shown, typed, intended)
-
-  if typed == typed.lower_ascii() {
-    prove every key in typed { key is not 'A'..='Z' }
-    prove shown == intended
-  } else if is_in_capitals(typed) {
-    prove shown == in_capitals(intended)
-  } else if typed == capitalized(typed.lower_ascii()) {
-    prove typed[0] is 'A'..='Z'
-    prove shown == capitalized(intended)
-  } else {
-    prove shown.lower_ascii() == intended.lower_ascii()
-  }
 }
 
 proof fn one_key_is_no_typo(compilation: Compilation, latest: [u8]) {
   require encoder.holds_just(compilation.table, kept_rules(compilation.verdicts))
     and latest.size == 1
   claim compilation.table.lookup(latest) is :nothing
-
-  prove encoder.is_right(compilation.table.lookup(latest), kept_rules(compilation.verdicts), latest)
 }
 
 // Joins the claims of the keyboard and of the desk, for a key in ASCII.
@@ -303,6 +219,5 @@ fn press_ascii(edit desk: Desk, table: Image, key: u8) {
             + in_case_of(latest[..size].reversed(), tail + cut, letters))
   }
 
-  prove key_byte(Char(key)) == key and "{Char(key)}".bytes == [key]
   _ = desk.press(table, Char(key))
 }

@@ -17,10 +17,6 @@ proof fn word_ends(words: [Text], chars: [Char], start: Int, end: Int, word: Tex
   require is_word_at(chars, start, end) and word.bytes == spelling(chars[start..end])
   require are_words_before(words, chars, end)
   claim are_words_before(words + [word], chars, end + 1)
-
-  prove every other in 0..end {
-    if is_word_at(chars, other, end) { other == start }
-  }
 }
 
 proof fn readings_are_listed(text: Str, words: [Text], word: [u8]) {
@@ -35,7 +31,6 @@ pub proof fn plain_word_is_read(text: Str) {
   claim has_word(text, text.bytes)
 
   chars = text.chars.remaining()
-  prove chars.size == text.size and every at in 0..text.size { Int(chars[at]) == text[at] }
   prove is_word_at(chars, 0, chars.size)
   ascii_spelling(chars, text.bytes)
 }
