@@ -3,7 +3,7 @@
 import unicode
 import ./keys
 
-part proofs/word_list
+part word_spec, proofs/word_list
 
 // Quotation marks come in ones, twos and threes. Without a limit, a line of apostrophes would have
 // a great many readings.
@@ -11,89 +11,6 @@ const most_quotes = "'''"
 
 pub type WordList { pub readonly words: List<Text> }
   claim @words.is_sorted()
-
-// Whether the good list's text has the word, with or without quotation marks around it.
-pub spec fn lists(text: Str, word: [u8]) -> Bool {
-  opaque
-  chars = text.chars.remaining()
-  any end in 0..=chars.size {
-    any start in 0..end {
-      is_word_at(chars, start, end) and can_be_read_as(spelling(chars[start..end]), word)
-    }
-  }
-}
-
-// Whether the text has the word, just as it is.
-pub spec fn has_word(text: Str, word: [u8]) -> Bool {
-  opaque
-  chars = text.chars.remaining()
-  any end in 0..=chars.size {
-    any start in 0..end {
-      is_word_at(chars, start, end) and spelling(chars[start..end]) == word
-    }
-  }
-}
-
-pub spec fn are_words_of(words: [Text], text: Str) -> Bool {
-  chars = text.chars.remaining()
-  are_words_before(words, chars, chars.size + 1)
-}
-
-// Whether these are all the words that end before `limit`, and nothing else.
-spec fn are_words_before(words: [Text], chars: [Char], limit: Int) -> Bool {
-  opaque
-  every end in 0..limit {
-    every start in 0..end {
-      if is_word_at(chars, start, end) {
-        any word in words { word.bytes == spelling(chars[start..end]) }
-      }
-    }
-  }
-    and every word in words {
-      any end in 0..=chars.size {
-        any start in 0..end {
-          is_word_at(chars, start, end) and word.bytes == spelling(chars[start..end])
-        }
-      }
-    }
-}
-
-spec fn is_word_at(chars: [Char], start: Int, end: Int) -> Bool {
-  0 <= start < end <= chars.size
-    and (start == 0 or not is_word_char(chars[start - 1]))
-    and (end == chars.size or not is_word_char(chars[end]))
-    and every at in start..end { is_word_char(chars[at]) }
-}
-
-pub spec fn is_word_char(character: Char) -> Bool {
-  character is 'a'..='z' | 'A'..='Z' | '0'..='9' | '_' | '\'' | '’'
-    or (Int(character) >= 0x80 and unicode.is_letter(character))
-}
-
-// Returns the word in small letters, with straight apostrophes.
-pub spec fn spelling(word: [Char]) -> [u8] {
-  word.flat_map(character => if character == '’' {
-    "'".bytes
-  } else {
-    "{character.lower_ascii()}".bytes
-  })
-}
-
-// Whether the word is what's written, less up to three apostrophes at each end.
-spec fn can_be_read_as(written: [u8], word: [u8]) -> Bool {
-  any start in 0..=3 {
-    any end in written.size - 3..=written.size {
-      is_reading(written, start, end) and written[start..end] == word
-    }
-  }
-}
-
-spec fn is_reading(written: [u8], start: Int, end: Int) -> Bool {
-  0 <= start < end <= written.size
-    and start <= 3
-    and written.size - end <= 3
-    and every at in 0..written.size { start <= at < end or written[at] == '\'' }
-}
 
 // Reads the good list.
 pub fn WordList.new(text: Str) -> WordList {
@@ -171,26 +88,16 @@ pub fn words_in(text: Str) -> List<Text> {
   spec chars = text.chars.remaining()
   spec var start = 0, done = 0
   for character in text.chars {
-    invariant 0 <= start <= done <= chars.size and _rest.chars.remaining() == chars[done..]
-    invariant start == 0 or not is_word_char(chars[start - 1])
-    invariant every at in start..done { is_word_char(chars[at]) }
-    invariant word.bytes == spelling(chars[start..done]) and word.is_empty() == (start == done)
+    invariant is_word_so_far(word, chars, start, done) and _rest.chars.remaining() == chars[done..]
     invariant are_words_before(words, chars, done)
 
     prove character == chars[done]
-    spec before = words
+    proof after_character(words, word, chars, start, done)
     if is_in_word(character) {
       word.push_char(if character == '’' { '\'' } else { character.lower_ascii() })
       prove chars[start..done + 1] == chars[start..done] + [character]
-      proof no_word_ends(words, chars, done)
     } else {
-      if not word.is_empty() {
-        words.push(word)
-        proof word_ends(before, chars, start, done, word)
-      } else {
-        proof no_word_ends(words, chars, done)
-      }
-
+      if not word.is_empty() { words.push(word) }
       word.clear()
       spec start = done + 1
     }
@@ -198,13 +105,8 @@ pub fn words_in(text: Str) -> List<Text> {
     spec done += 1
   }
 
-  if not word.is_empty() {
-    proof word_ends(words, chars, start, done, word)
-    words.push(word)
-  } else {
-    proof no_word_ends(words, chars, done)
-  }
-
+  proof after_character(words, word, chars, start, done)
+  if not word.is_empty() { words.push(word) }
   words
 }
 

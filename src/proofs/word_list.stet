@@ -1,22 +1,50 @@
 // Why reading a text loses none of its words.
 part of word_list
 
+spec fn are_words_of(words: [Text], text: Str) -> Bool {
+  chars = text.chars.remaining()
+  are_words_before(words, chars, chars.size + 1)
+}
+
+// Whether these are all the words that end before `limit`, and nothing else.
+spec fn are_words_before(words: [Text], chars: [Char], limit: Int) -> Bool {
+  opaque
+  every end in 0..limit {
+    every start in 0..end {
+      if is_word_at(chars, start, end) {
+        any word in words { word.bytes == spelling(chars[start..end]) }
+      }
+    }
+  }
+    and every word in words {
+      any end in 0..=chars.size {
+        any start in 0..end {
+          is_word_at(chars, start, end) and word.bytes == spelling(chars[start..end])
+        }
+      }
+    }
+}
+
 spec fn has_reading(readings: [Text], written: [u8], start: Int, end: Int) -> Bool {
   not is_reading(written, start, end) or any each in readings { each.bytes == written[start..end] }
 }
 
-proof fn no_word_ends(words: [Text], chars: [Char], end: Int) {
-  require 0 <= end <= chars.size and are_words_before(words, chars, end)
-  require end == 0
-    or not is_word_char(chars[end - 1])
-    or (end < chars.size and is_word_char(chars[end]))
-  claim are_words_before(words, chars, end + 1)
+// Whether `word` is the run of word characters that ends at `end`, which may be empty.
+spec fn is_word_so_far(word: Str, chars: [Char], start: Int, end: Int) -> Bool {
+  0 <= start <= end <= chars.size
+    and (start == 0 or not is_word_char(chars[start - 1]))
+    and every at in start..end { is_word_char(chars[at]) }
+    and word.bytes == spelling(chars[start..end])
+    and word.is_empty() == (start == end)
 }
 
-proof fn word_ends(words: [Text], chars: [Char], start: Int, end: Int, word: Text) {
-  require is_word_at(chars, start, end) and word.bytes == spelling(chars[start..end])
-  require are_words_before(words, chars, end)
-  claim are_words_before(words + [word], chars, end + 1)
+proof fn after_character(words: [Text], word: Text, chars: [Char], start: Int, end: Int) {
+  require is_word_so_far(word, chars, start, end) and are_words_before(words, chars, end)
+  claim if word.is_empty() or (end < chars.size and is_word_char(chars[end])) {
+    are_words_before(words, chars, end + 1)
+  } else {
+    are_words_before(words + [word], chars, end + 1)
+  }
 }
 
 proof fn readings_are_listed(text: Str, words: [Text], word: [u8]) {
