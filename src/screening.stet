@@ -25,7 +25,7 @@ pub type Verdict = kept(rule: Rule, waits_for: Text?) | dropped(Reason)
 // What each typo is compared with. It covers every entry, whether or not that's kept, so that a
 // typo's timing doesn't depend on the budget, and a dropped typo can't set off a shorter one.
 type Context {
-  good: WordList,
+  good: read WordList,
   listed: WordList,  // the typos and the intended words
   intended_lines: Map<Text, Int>,
   most_frequent: Map<Text, Size>,  // the index of the entry that's used for each typo
