@@ -7,6 +7,11 @@
   `wealthier` alone, whether or not that's on the good list.
 - **What if a good word begins with a typo,** as `Tehran` does with `teh`? The typo is kept, and its
   correction waits for the key that ends the word. Any other typo is corrected at its last letter.
+- **Is an apostrophe at the edge of a good word a quotation mark?** There's no telling, so the word
+  counts both with and without up to three at each end. `‘form’` protects `form`. The cost is that
+  `goin'` on the good list also protects `goin`, and the typo `goin` is listed as dropped.
+- **May a rarer typo use the bytes that are left** when a more frequent one didn't fit? No. Typos
+  are dropped from the rarest up, so in rule 5, "fit" means along with all that are more frequent.
 
 ## Rules that must always hold
 1. No correction fires while I type a word on my good list.
@@ -21,8 +26,6 @@
   other key ends it. So a good word with a hyphen protects both its halves.
 - In the good list, a curly apostrophe counts as a straight one, and any other character outside
   ASCII that isn't a letter separates words.
-- Up to three apostrophes at each end of a good word may be quotation marks, so the word counts both
-  with and without them. `‘form’` protects `form`, and `goin'` protects `goin`.
 - A typo has 1 to 30 of the letters a to z and apostrophes, and a correction is printable ASCII, with
   single spaces between its words. Any other is dropped, but a malformed line stops the compile.
 - Typos and good words match in either case. A correction keeps a first capital, and keeps a word of

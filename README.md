@@ -54,23 +54,43 @@ correction stores only the mistake itself, such as "replace two keys with `ei`",
 `wierd` share one, and the rest of the word is typed again from the keyboard's history.
 
 ## How sure you can be
-**Proved**
-- The image that's saved is never larger than the budget.
-- No word of the good list, as it was read, begins with the keys that set off a kept typo, even with
-  the word's end added. Splitting the file into words is only tested.
-- The edit that's worked out for a typo turns it into exactly its intended word.
-- Every typo that was read gets a verdict: kept, or dropped with a reason. That the reason is right,
-  and is printed, is only tested.
-- Whatever is in the image, replay's lookup ends without a crash, and a correction's backspaces stay
-  within the current word of the keyboard's history. That the history matches the screen is only
-  tested.
+The proofs are about the command and its model of the keyboard, which `replay` uses. They don't
+cover the C firmware. They hold for every compile that finishes, and that one always does is only
+tested.
 
-**Checked on every compile,** by typing on the finished image before it's saved: no good word sets
-off a correction, and each kept typo becomes its intended word. This covers the trie's encoding,
-which isn't proved.
+**Proved**
+- **No correction fires on a good word** or an intended word, in any case and whatever key follows
+  it. That runs from the good list's text, where a word may be in quotes, through the image's bytes
+  to each key. The word is typed with no backspaces, at the very start or after a key that ends a
+  word. Which characters outside ASCII are letters is taken from Stet's library.
+- **A kept typo becomes its own line's intended word** on the screen, once it has been typed in the
+  same way and its word has ended. The text before it and the key after it stay. The word is exact
+  for small letters, a first capital or all capitals, and right apart from case for any other mix.
+- **The image finds the kept typos and nothing else,** whatever is typed.
+- **The image is never larger than the budget.** What's saved and what's printed come from one
+  compilation of the two files that you named.
+- **Every dropped typo is printed,** if the compile succeeds. Each line that isn't blank or a
+  comment gets a verdict, and each reason is true of its typo. Splitting a line into its three
+  fields, and wording a reason, are only tested.
+- **A typo is only dropped for room** if it doesn't fit alone, or if the most frequent typo that's
+  left over wouldn't fit along with those that are kept. No rarer typo is kept in place of one that
+  fits alone. Typos always fit if there's room for the header, the keys that set each one off, the
+  letters of its fix, and 7 more bytes for each.
+- **A correction never erases anything before the current word** on the screen, after any keys and
+  backspaces, and even if the image is damaged. The lookup always ends, without a crash.
+
+src/promises.stet states the first two, and `stet prove --list-claims` lists them all.
+
+**Checked on every compile** as well, by typing on the finished image before it's saved: no good
+word sets off a correction, and each kept typo becomes its intended word. That uses small letters,
+with a space after each word.
 
 **Only tested**
-- The typos that are kept are the most frequent that fit, and the others are left as typed.
-- Capitals, the backspace key, and the wording of the reports.
-- The C firmware types the same text as replay. It trusts its table to be undamaged.
-- 100,000 typos and 500,000 good words, which compile in under 2 seconds and 100 MB.
+- Adding a typo always makes the image larger, so the search keeps as many as it could.
+- What's corrected in a word that's edited with backspace, and that a word is corrected only once.
+- `replay`'s reading of its input and its report, `export`, the exit codes, and that the image is
+  replaced all at once.
+- The C firmware sends the same backspaces and letters as `replay` at each key, including keys
+  outside ASCII and `typo_fix_forget`. Sanitizers watch for a read outside its table or history. It
+  trusts its table to be undamaged.
+- 100,000 typos and 500,000 good words. By hand, those compiled in under 2 seconds and 100 MB.

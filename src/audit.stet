@@ -1,5 +1,5 @@
-// Types on the finished image, to check the two promises that depend on all of the encoder. It
-// looks only at what a typist would see.
+// Types on the finished image, to check the two promises that depend on all of the encoder. They're
+// proved too, but this looks only at what a typist would see, and guards a build with no proofs.
 
 import ./image { Image }
 import ./replay { replay }
