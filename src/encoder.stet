@@ -56,9 +56,6 @@ pub fn encode(rules: [Rule]) -> Image fails TooLarge {
   var bytes = List<u8>()
   bytes.put_be16(u16.of(image.header_size + fixes.size + trie.size) else fail TooLarge {})
   bytes.put_be16(u16(image.header_size + fixes.size))
-  prove every rule in rules {
-    any leaf in leaves { stands_for(leaf, rule, fixes) }
-  }
 
   prove every leaf in leaves {
     any rule in rules { stands_for(leaf, rule, fixes) }

@@ -164,11 +164,6 @@ spec fn is_right_walk(found: image.Walk, leaves: [Leaf], recent: [u8]) -> Bool {
   }
 }
 
-proof fn parts_appear(bytes: [u8], first: [u8], second: [u8], at: Int) {
-  require appears_at(bytes, first + second, at)
-  claim appears_at(bytes, first, at) and appears_at(bytes, second, at + first.size)
-}
-
 proof fn chain_is_read(bytes: [u8], at: Int, recent: [u8], leaf: Leaf, depth: Int, end: Int) {
   require 0 <= depth <= end < leaf.path.size and follows(recent, leaf, depth)
   require appears_at(bytes, chain_bytes(leaf.path[depth..end]), at)
@@ -184,8 +179,6 @@ proof fn chain_is_read(bytes: [u8], at: Int, recent: [u8], leaf: Leaf, depth: In
   path = leaf.path
   if end - depth >= 3 {
     node = 0x8000 + path[depth] * 1024 + path[depth + 1] * 32 + path[depth + 2]
-    prove chain_bytes(path[depth..end])
-      == [low_byte(node / 256), low_byte(node)] + chain_bytes(path[depth + 3..end])
     prove bytes[at] * 256 + bytes[at + 1] == node
 
     if follows(recent, leaf, depth + 3) {
@@ -231,7 +224,6 @@ proof fn trie_is_read(bytes: [u8], at: Int, recent: [u8], leaves: [Leaf], depth:
   }
 
   if split == leaves.size {
-    parts_appear(bytes, chain, leaf_bytes(first), at)
     chain_is_read(bytes, at, recent, first, depth, end)
   } else {
     (branch, others) = (trie_bytes(leaves[..split], end + 1), trie_bytes(leaves[split..], end))
@@ -263,11 +255,6 @@ proof fn first_fix_ends(listed: [Fix]) {
   require listed.size > 0 and every fix in listed { fix.cut < image.history_size }
   claim listed.flat_map(fix_bytes) == fix_bytes(listed[0]) + listed[1..].flat_map(fix_bytes)
   claim image.first_fix_size(listed.flat_map(fix_bytes)) == fix_bytes(listed[0]).size
-
-  (all, rest) = (listed.flat_map(fix_bytes), listed[1..].flat_map(fix_bytes))
-  if listed.size > 1 {
-    prove rest == fix_bytes(listed[1]) + listed[2..].flat_map(fix_bytes)
-  }
 }
 
 spec fn has_keys_of(leaf: Leaf, rule: Rule) -> Bool {

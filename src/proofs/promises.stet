@@ -64,7 +64,6 @@ proof fn typing_sets_off(rule: Rule, word: [u8], typed: [Char]) {
 
   letters = typed[..typed.size - 1]
   count = min(rule.pattern.size, letters.size)
-  word_list.spelling_has_no_space(letters)
 
   word_list.ascii_spelling(letters[..count], rule.pattern[..count])
 }
@@ -118,7 +117,6 @@ proof fn own_rule_is_found(
     }
 
   pressed = (typed + [ending])[..count]
-  prove is_safe(entries, good, index, kept)
   prove every at, verdict in compilation.verdicts {
     if verdict is :kept(rule, _) and rule.is_set_off_by(latest) {
       at == index and count == kept.pattern.size
@@ -171,10 +169,8 @@ proof fn edit_is_right(rule: Rule, typed: [u8], ending: u8, intended: [u8]) {
     prove pressed[..rule.pattern.size] == typed
   } else {
     prove pressed[..rule.pattern.size] == pressed
-    prove rule.corrected() == typed[..head].lower_ascii() + letters + [' ']
     prove rule.fix.letters + pressed[tail_start..].lower_ascii() == letters + [ending]
     ending_has_no_case(typed, replaced, letters, ending)
-    prove shown == typed[..head] + in_case_of(typed, replaced, letters) + [ending]
   }
 
   case_is_kept(typed, head, letters)

@@ -60,7 +60,6 @@ pub proof fn plain_word_is_read(text: Str) {
 
   chars = text.chars.remaining()
   prove is_word_at(chars, 0, chars.size)
-  ascii_spelling(chars, text.bytes)
 }
 
 pub proof fn ascii_spelling(chars: [Char], bytes: [u8]) {
@@ -74,9 +73,4 @@ pub proof fn ascii_spelling(chars: [Char], bytes: [u8]) {
   if chars.size > 0 {
     ascii_spelling(chars[..chars.size - 1], bytes[..chars.size - 1])
   }
-}
-
-pub proof fn spelling_has_no_space(chars: [Char]) {
-  require chars.all(is_word_char)
-  claim not spelling(chars).has(' ')
 }
