@@ -71,7 +71,7 @@ tested.
   compilation of the two files that you named.
 - **Every dropped typo is printed,** if the compile succeeds. Each line that isn't blank or a
   comment gets a verdict, and each reason is true of its typo. Splitting a line into its three
-  fields, and wording a reason, are only tested.
+  fields, and the words of a dropped typo's line in the report, are only tested.
 - **A typo is only dropped for room** if it doesn't fit alone, or if the most frequent typo that's
   left over wouldn't fit along with those that are kept. No rarer typo is kept in place of one that
   fits alone. Typos always fit if there's room for the header, the keys that set each one off, the
