@@ -70,6 +70,16 @@ test "a good word in curly quotes is left alone" with scenarios {
   })
 }
 
+test "a second good list doesn't replace the first" with scenarios {
+  with_tool(() => {
+    write_file("dictionary", "form")
+    write_file("names", "Tehran")
+    expect run_command("compile typos -g dictionary -g names -o image").exit_code == 0
+    expect run_command("replay image", input: "form Tehran.\n")
+      == CommandResult { stdout: "After 0 corrections, the screen shows:\nform Tehran.\n" }
+  })
+}
+
 test "compile saves nothing if its input is wrong" with scenarios {
   with_tool(() => {
     write_file("bad", "teh -> the 1\nhte the 1\n")
