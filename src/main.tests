@@ -3,6 +3,7 @@ import server/scenarios {
   CommandResult, check_all_or_nothing, check_concurrent, read_file, read_file_bytes, run_command,
   write_file,
 }
+import ./samples { Word }
 
 const typos = "teh -> the 120\nwierd -> weird 30\nform -> from 20\nthier -> their 10\n"
 
@@ -77,6 +78,34 @@ test "a second good list doesn't replace the first" with scenarios {
     expect run_command("compile typos -g dictionary -g names -o image").exit_code == 0
     expect run_command("replay image", input: "form Tehran.\n")
       == CommandResult { stdout: "After 0 corrections, the screen shows:\nform Tehran.\n" }
+  })
+}
+
+type GoodLists = List<List<Word>> where 1 <= it.size <= 3
+
+test "several good lists act as one that has all their words" (lists: GoodLists) with scenarios {
+  texts = lists.map(words => words.map(word => word.text()).join("\n"))
+  with_tool(() => {
+    write_file("typos", "a -> x 1\nb -> x 1\nab -> x 1\nba -> x 1\naa -> x 1\nbb -> x 1")
+    write_file("whole", texts.join("\n"))
+    var options = ""
+    for index, text in texts {
+      write_file("part{index}", text)
+      options.add(" -g part{index}")
+    }
+
+    expect run_command("compile typos -o parts{options}")
+      == run_command("compile typos -o image -g whole")
+    expect read_file_bytes("parts") == read_file_bytes("image")
+  })
+}
+
+test "an option that takes one value is refused if it has two" with scenarios {
+  (option, value) = each(("--out", "other"), ("--budget", "99"))
+  with_tool(() => {
+    expect run_command("compile typos -g good -o image -b 24 {option} {value}")
+      == failure(2, "{option} was given twice (see --help)")
+    expect read_file("image") is none and read_file("other") is none
   })
 }
 
