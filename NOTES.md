@@ -40,3 +40,4 @@
 - An image has no checksum. `replay` and `export` check its header, and `replay` reports other
   damage only if a lookup runs into something impossible.
 - `compile` refuses an `--out` that's one of its inputs, and replaces the old image all at once.
+- Only `--good` may be repeated. Any other option is refused if it's given twice.

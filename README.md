@@ -22,7 +22,8 @@ Kept 29 of 32 typos, in 251 of 256 bytes.
   often you make the mistake. Blank lines and lines that begin with `#` are skipped.
 - **The good list** has a word on each line. A typo is corrected at its last letter unless a word
   that the compiler knows begins with it, so give it a whole dictionary, along with your own names
-  and jargon. Without `other` on the list, `ot -> to` would turn that into `toher`.
+  and jargon. Without `other` on the list, `ot -> to` would turn that into `toher`. If the words are
+  in several files, give `--good` for each.
 - **The budget** is from 4 to 65,535 bytes, and 2,048 by default. The rarest typos are dropped until
   the image fits.
 
@@ -68,7 +69,7 @@ tested.
   for small letters, a first capital or all capitals, and right apart from case for any other mix.
 - **The image finds the kept typos and nothing else,** whatever is typed.
 - **The image is never larger than the budget.** What's saved and what's printed come from one
-  compilation of the two files that you named.
+  compilation of the files that you named.
 - **Every dropped typo is printed,** if the compile succeeds. Each line that isn't blank or a
   comment gets a verdict, and each reason is true of its typo. Splitting a line into its three
   fields, and the words of a dropped typo's line in the report, are only tested.

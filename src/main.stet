@@ -17,10 +17,12 @@ type Command =
   | export(image: cli.File)                   // print an image as a C header
 
 data Compile {
-  good: cli.File,         // the words that must never be corrected
+  good: Files,            // the words that must never be corrected
   out: cli.File,          // where to save the image
   budget: Budget = 2048,  // the most bytes that the image may take
 }
+
+type Files = List<cli.File> where it.size > 0
 
 Command is cli.Cli
 
@@ -39,14 +41,16 @@ fn compile(typos: cli.File, options: Compile) {
   claim before io.save(_, saved) { saved.size <= options.budget }
   claim never uses files except [files.read, io.save]
 
-  // What's saved and what's printed come from one compilation, of the two files that were named.
+  // What's saved and what's printed come from one compilation, of the files that were named.
   claim compiler.compile.calls.size <= 1
   claim before compiler.compile(entries, good, budget) {
     budget == options.budget
       and any read_text(file) returned text {
         file == typos and typo_list.parse(text) returns parsed and parsed == entries
       }
-      and any read_text(file) returned text { file == options.good and good == WordList.new(text) }
+      and any read_texts(named) returned texts {
+        named == options.good and good == WordList.new(texts.join("\n"))
+      }
   }
 
   claim before io.save(path, saved) {
@@ -66,9 +70,10 @@ fn compile(typos: cli.File, options: Compile) {
     fail Failure.invalid_input("{typos.text()}:{e.line}: {e.problem.message}")
   }
 
-  good_text = read_text(options.good)
+  // A file's last line may have no end, and mustn't run into the next file's first.
+  good_text = read_texts(options.good).join("\n")
   refuse_to_overwrite(typos, options.out)
-  refuse_to_overwrite(options.good, options.out)
+  for file in options.good { refuse_to_overwrite(file, options.out) }
 
   compilation = compiler.compile(entries, WordList.new(good_text), options.budget)
   io.save(options.out.path(), compilation.table.bytes) catch e { fail Failure.write_failed("{e}") }
@@ -106,6 +111,18 @@ fn read_text(file: cli.File) -> Text {
   io.read_text(file.path()) catch e { fail Failure.cannot_start("{e}") }
 }
 
+fn read_texts(named: [cli.File]) -> List<Text> {
+  claim if succeeds {
+    result.size == named.size and every index, text in result {
+      any read_text(file) returned contents { file == named[index] and contents == text }
+    }
+  }
+
+  var texts = List<Text>()
+  for file in named { texts.push(read_text(file)) }
+  texts
+}
+
 fn read_stdin_text() -> Text {
   bytes = io.read_stdin() catch e { fail Failure.cannot_start("{e}") }
   bytes.into_text() else fail Failure.cannot_start("standard input isn't UTF-8")
@@ -126,7 +143,7 @@ fn run(command: Command) {
 }
 
 fn main() -> u8 {
-  command = cli.read<Command>("typo-table") catch e { return cli.report(e) }
+  command = cli.read<Command>("typo-table", reject_repeats: true) catch e { return cli.report(e) }
   run(command) catch failure {
     (exit_code, message) = match failure {
       :invalid_input(message) => (u8(1), message)

@@ -129,6 +129,9 @@ test "compile won't overwrite an input, and reports an image that it can't save"
     expect run_command("compile typos -g good -o ./typos")
       == failure(2, "--out would overwrite typos")
     expect run_command("compile typos -g good -o good") == failure(2, "--out would overwrite good")
+    write_file("names", "")
+    expect run_command("compile typos -g names -g good -g names -o good")
+      == failure(2, "--out would overwrite good")
     expect read_file("typos") == typos
     expect run_command("compile typos -g good -o missing/image").exit_code == 3
   })
