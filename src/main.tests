@@ -71,6 +71,23 @@ test "a good word in curly quotes is left alone" with scenarios {
   })
 }
 
+test "a good word that's typed in single quotes is left alone" with scenarios {
+  (line, good, typed) = each(
+    ("'em -> them 1", "email", "the 'email' field"),
+    ("'cause -> because 1", "cause", "'cause and effect'"),
+    ("were' -> we're 1", "were", "'as you were'"),
+    ("form -> from 1", "'''''form'''''", "form"),
+  )
+
+  with_tool(() => {
+    write_file("typos", line)
+    write_file("good", good)
+    expect run_command("compile typos -g good -o image").exit_code == 0
+    expect run_command("replay image", input: typed)
+      == CommandResult { stdout: "After 0 corrections, the screen shows:\n{typed}\n" }
+  })
+}
+
 test "a second good list doesn't replace the first" with scenarios {
   with_tool(() => {
     write_file("dictionary", "form")
