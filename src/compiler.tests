@@ -56,6 +56,10 @@ test "good words are left alone, kept typos are corrected, and other words stay 
   Compilation { table, verdicts } = compile(entries, WordList.new(good_text), budget)
   expect table.bytes.size <= budget
   expect replay(table, good_text + ".").events == []
+  for word in good {
+    text = word.text()
+    expect replay(table, "'{text} {text}' '{text}' ''{text}'' ").events == []
+  }
 
   var corrections = Map<Text, Text>()
   for index, entry in entries {

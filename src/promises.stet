@@ -11,12 +11,13 @@ import ./replay { Desk, key_byte }
 import ./rule { Rule }
 import ./screening { is_safe, is_spelled, sets_off }
 import ./typo_list { Entry }
-import ./word_list { WordList, has_word, is_word_char, lists, spelling }
+import ./word_list { WordList, has_in_any_quotes, has_word, is_word_char, spelling }
 
 part proofs/promises
 
 // No correction fires while a good word or an intended word is typed, or at the key that follows
-// it. It may be typed in any case, and whatever was typed before it.
+// it. It may be typed in any case, and whatever was typed before it. A good word may be typed in
+// single quotes.
 pub fn is_left_alone(
   entries: [Entry],
   good_text: Str,
@@ -26,7 +27,7 @@ pub fn is_left_alone(
   typed: [Char],
 ) -> Bool {
   proved require desk.is_at_word_start()
-  proved require lists(good_text, word.bytes)
+  proved require has_in_any_quotes(good_text, word.bytes)
     or any entry in entries { has_word(entry.intended, word.bytes) }
   proved require is_way_to_type(typed, word.bytes)
   claim succeeds and result

@@ -2,6 +2,7 @@
 
 import unicode
 import ./keys
+import ./quotes { bare }
 
 part word_spec, proofs/word_list
 

@@ -12,6 +12,13 @@ pub spec fn lists(text: Str, word: [u8]) -> Bool {
   }
 }
 
+// Whether the text has the word, apart from any apostrophes at the ends of either.
+pub spec fn has_in_any_quotes(text: Str, word: [u8]) -> Bool {
+  any written: Text {
+    has_word(text, written.bytes) and bare(written.bytes) == bare(word)
+  }
+}
+
 // Whether the text has the word, just as it is.
 pub spec fn has_word(text: Str, word: [u8]) -> Bool {
   opaque

@@ -1,0 +1,5 @@
+// An apostrophe at either end of a word may belong to it, as in "'tis", or may be a quotation mark,
+// as in "'form'". There's no telling which.
+
+// The word without the apostrophes at its ends.
+pub spec fn bare(word: [u8]) -> [u8] { word.trim_chars("'") }
