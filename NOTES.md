@@ -8,13 +8,14 @@
 - **What if a good word begins with a typo,** as `Tehran` does with `teh`? The typo is kept, and its
   correction waits for the key that ends the word. Any other typo is corrected at its last letter.
 - **Is an apostrophe at the edge of a good word a quotation mark?** There's no telling, so the word
-  counts both with and without up to three at each end. `‘form’` protects `form`. The cost is that
-  `goin'` on the good list also protects `goin`, and the typo `goin` is listed as dropped.
+  counts with any number at each end, both on the list and when it's typed. `‘form’` protects `form`,
+  and `were` protects `'as you were'`. The cost is that the typo `were'` is then listed as dropped,
+  as `goin` is if the list has `goin'`.
 - **May a rarer typo use the bytes that are left** when a more frequent one didn't fit? No. Typos
   are dropped from the rarest up, so in rule 5, "fit" means along with all that are more frequent.
 
 ## Rules that must always hold
-1. No correction fires while I type a word on my good list.
+1. No correction fires while I type a word on my good list, even in quotes.
 2. Every typo that's kept becomes exactly the word that I meant.
 3. The image is never larger than my budget.
 4. Every typo that's dropped is listed with its reason.
@@ -30,7 +31,8 @@
   single spaces between its words. Any other is dropped, but a malformed line stops the compile.
 - Typos and good words match in either case. A correction keeps a first capital, and keeps a word of
   two or more capitals in capitals. A typo that differs from its correction only in case is dropped.
-- The intended words of every line count as good words, even if that line is dropped.
+- The intended words of every line count as good words, even if that line is dropped. But their
+  apostrophes count as written, so `its' -> its` is kept unless `its` is on the good list.
 - A correction also waits for the word's end if a longer typo begins with its typo.
 - If several lines have the same typo, only the most frequent is used, and their frequencies aren't
   added. Here and at the budget's edge, the earlier line wins a tie.

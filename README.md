@@ -60,10 +60,11 @@ cover the C firmware. They hold for every compile that finishes, and that one al
 tested.
 
 **Proved**
-- **No correction fires on a good word** or an intended word, in any case and whatever key follows
-  it. That runs from the good list's text, where a word may be in quotes, through the image's bytes
-  to each key. The word is typed with no backspaces, at the very start or after a key that ends a
-  word. Which characters outside ASCII are letters is taken from Stet's library.
+- **No correction fires on a good word** or an intended word, in any case, or at the key that ends
+  it. A good word may be in single quotes, both on the list and as it's typed. That runs from the
+  good list's text through the image's bytes to each key. The word is typed with no backspaces, at
+  the very start or after a key that ends a word. Which characters outside ASCII are letters is
+  taken from Stet's library.
 - **A kept typo becomes its own line's intended word** on the screen, once it has been typed in the
   same way and its word has ended. The text before it and the key after it stay. The word is exact
   for small letters, a first capital or all capitals, and right apart from case for any other mix.
@@ -83,8 +84,8 @@ tested.
 src/promises.stet states the first two, and `stet prove --list-claims` lists them all.
 
 **Checked on every compile** as well, by typing on the finished image before it's saved: no good
-word sets off a correction, and each kept typo becomes its intended word. That uses small letters,
-with a space after each word.
+word sets off a correction, with or without single quotes, and each kept typo becomes its intended
+word. That uses small letters, with a space after each word.
 
 **Only tested**
 - Adding a typo always makes the image larger, so the search keeps as many as it could.

@@ -6,12 +6,13 @@ import ./replay { replay }
 import ./screening { Verdict }
 import ./typo_list { Entry }
 
-// Whether no good word sets off a correction, and each kept typo becomes its intended word.
+// Whether no good word sets off a correction, even in quotes, and each kept typo becomes its
+// intended word.
 pub fn passes(table: Image, good: [Text], entries: [Entry], verdicts: [Verdict]) -> Bool {
   require entries.size == verdicts.size
 
   for word in good {
-    typed = replay(table, "{word} ") catch _ { return false }
+    typed = replay(table, "{word} '{word} {word}' '{word}' ") catch _ { return false }
     if not typed.events.is_empty() { return false }
   }
 

@@ -21,6 +21,11 @@ test "the audit rejects an image that fires in a good word, or at its end" {
   ]))
 }
 
+test "the audit rejects an image that fires on a good word in quotes" {
+  quoted = Rule(each("'tehran", "tehran'", "'tehran'"), "x", :at_word_end)
+  expect not accepts(encoder.encode([Rule("teh", "the", :at_word_end), quoted]))
+}
+
 test "the audit rejects a wrong correction, a missing one and a damaged image" {
   expect not accepts(encoder.encode([Rule("teh", "ten", :at_word_end)]))
   expect not accepts(encoder.encode([]))

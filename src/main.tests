@@ -41,7 +41,7 @@ test "compile saves the image, and says what was dropped" with scenarios {
 test "every other reason for dropping a typo is explained" with scenarios {
   long = "a".repeat(31)
   list = "t\u{1b}he -> the 1\n{long} -> b 1\nthe -> they 1\nteh -> ten 1\nteh -> the 2\n"
-    + "cafe -> café 1\nbrb -> be right back 1\n"
+    + "cafe -> café 1\nbrb -> be right back 1\nwere' -> we're 1\n"
   stdout = """
     Dropped:
       line 1: t\u{fffd}he -> the: a typo can only have the letters a to z and apostrophes
@@ -50,13 +50,14 @@ test "every other reason for dropping a typo is explained" with scenarios {
       line 4: teh -> ten: line 5 has the same typo, and is at least as frequent
       line 6: cafe -> café: a correction can only have printable ASCII
       line 7: brb -> be right back: it wouldn't fit in the budget even alone
+      line 8: were' -> we're: it's on the good list, apart from the apostrophes at its ends
 
-    Kept 1 of 7 typos, in 11 of 16 bytes.
+    Kept 1 of 8 typos, in 11 of 16 bytes.
 
     """
   with_tool(() => {
     write_file("typos", list)
-    write_file("good", "")
+    write_file("good", "were")
     expect run_command("compile typos -g good -o image -b 16") == CommandResult { stdout }
   })
 }

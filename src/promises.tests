@@ -7,6 +7,7 @@ test "a good word is left alone, in any case and before any key" {
   (word, typed) = each(
     ("tehran", "TEHRAN"),
     ("form", "Form"),
+    ("'form'", "'Form’"),
     ("café", "café"),
     ("don't", "don’t"),
     ("because", "bEcAuSe"),

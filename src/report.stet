@@ -79,6 +79,7 @@ fn explain(reason: Reason) -> Text {
     :unmatchable_key => "a typo can only have the letters a to z and apostrophes"
     :too_long => "it's longer than {image.max_typo_size} letters"
     :good_word => "it's on the good list"
+    :quoted_good_word => "it's on the good list, apart from the apostrophes at its ends"
     :intended_word(line) => "it's an intended word on line {line}"
     :outranked(line) => "line {line} has the same typo, and is at least as frequent"
     :untypable_correction => "a correction can only have printable ASCII"

@@ -13,6 +13,7 @@ pub type Reason =
   | unmatchable_key
   | too_long
   | good_word
+  | quoted_good_word
   | intended_word(line: Int)
   | outranked(line: Int)
   | untypable_correction
@@ -63,7 +64,9 @@ pub spec fn is_safe(entries: [Entry], good: WordList, index: Int, kept: Rule) ->
   entry = entries.get(index) else return false
   is_spelled(entry.typo.bytes)
     and kept.corrects(entry.typo.bytes, entry.intended.bytes)
-    and every word in good.words { not sets_off(word.bytes, kept) }
+    and every word: Text {
+      if good.protects(word.bytes) { not sets_off(word.bytes, kept) }
+    }
     and every other in entries {
       every word: Text {
         if has_word(other.intended, word.bytes) { not sets_off(word.bytes, kept) }
@@ -83,6 +86,7 @@ pub spec fn has_fault(entries: [Entry], good: WordList, index: Int, reason: Reas
     :unmatchable_key => not is_spelled(entry.typo.bytes)
     :too_long => entry.typo.size > 30
     :good_word => good.words.has(entry.typo)
+    :quoted_good_word => good.protects(entry.typo.bytes)
     :intended_word(line) => any other in entries {
       other.line == line and has_word(other.intended, entry.typo.bytes)
     }
@@ -154,12 +158,13 @@ fn Context.judge(self, entries: [Entry], index: Int) -> Verdict {
   if not typo.bytes.all(keys.can_spell_typo) { return :dropped(:unmatchable_key) }
   if typo.size > image.max_typo_size { return :dropped(:too_long) }
   if @good.has(typo) { return :dropped(:good_word) }
+  if @good.has(typo.trim_chars("'")) { return :dropped(:quoted_good_word) }
   if @intended_lines.get(typo) is some(line) { return :dropped(:intended_word(line)) }
   best = @most_frequent.get(typo) else panic("every typo has an entry")
   if best != index { return :dropped(:outranked(entries[best].line)) }
   if not entry.intended.bytes.all(image.is_printable) { return :dropped(:untypable_correction) }
 
-  waits_for = @good.continuing(typo) else @listed.continuing(typo)
+  waits_for = @good.continuing_in_quotes(typo) else @listed.continuing(typo)
   timing: Timing = if waits_for is none { :at_once } else { :at_word_end }
   :kept(Rule(typo, entry.intended, timing), waits_for)
 }

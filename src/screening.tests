@@ -25,6 +25,14 @@ test "a good word in quotes is protected, but an intended word's apostrophe is i
   expect verdicts("tis -> 'tis 1\ngoin -> goin' 1") is [:kept(_, none), :kept(_, "goin'")]
 }
 
+test "an apostrophe at the end of a typo may be a quotation mark beside a good word" {
+  expect verdicts("'em -> them 1", "email") == [:kept(Rule("'em", "them", :at_word_end), "'email")]
+  expect verdicts("{each("'were", "were'", "''were'")} -> we're 1", "were")
+    == [:dropped(:quoted_good_word)]
+  expect verdicts("dont' -> don't 1\n'til -> until 1", "do don't until")
+    is [:kept(_, none), :kept(_, none)]
+}
+
 test "of the lines for one typo, the first of the most frequent wins" {
   expect verdicts("wich -> witch 1\nWich -> which 5\nwich -> wish 5")
     is [:dropped(:outranked(2)), :kept(_, _), :dropped(:outranked(2))]

@@ -6,44 +6,32 @@ import ./quotes { bare }
 
 part word_spec, proofs/word_list
 
-// Quotation marks come in ones, twos and threes. Without a limit, a line of apostrophes would have
-// a great many readings.
-const most_quotes = "'''"
-
 pub type WordList { pub readonly words: List<Text> }
   claim @words.is_sorted()
 
-// Reads the good list.
+// Reads the good list, and keeps each word without the apostrophes at its ends.
 pub fn WordList.new(text: Str) -> WordList {
   // No word is lost, and none is made up.
-  claim every word: Text { result.words.has(word) == lists(text, word.bytes) }
+  claim every word in result.words { has_in_any_quotes(text, word.bytes) }
+  claim every word: Text {
+    result.protects(word.bytes) == has_in_any_quotes(text, word.bytes)
+  }
 
-  var words = words_in(text), unquoted = List<Text>()
+  var words = words_in(text)
   spec written = words
-  for _done, word in words {
-    invariant every reading in unquoted {
-      any each in written { can_be_read_as(each.bytes, reading.bytes) }
-    }
-
-    invariant every index in 0.._done {
-      every reading: Text {
-        if can_be_read_as(written[index].bytes, reading.bytes) {
-          reading == written[index] or unquoted.has(reading)
-        }
-      }
-    }
-
-    if word.starts_with("'") or word.ends_with("'") { unquoted.append(without_quotes(word)) }
-  }
-
+  for edit word in words { word = word.trim_chars("'") }
   prove every word: Text {
-    (written.has(word) or unquoted.has(word)) == lists(text, word.bytes)
+    (any each in words { each.bytes == bare(word.bytes) }) == has_in_any_quotes(text, word.bytes)
   } by {
-    readings_are_listed(text, written, word.bytes)
+    bare_words_are_listed(text, written, words, word.bytes)
   }
 
-  words.append(unquoted)
   WordList.of(words)
+}
+
+// Whether the word is on the good list, once any apostrophes at its ends are left off.
+pub spec fn WordList.protects(self, word: [u8]) -> Bool {
+  any each in @words { each.bytes == bare(word) }
 }
 
 pub fn WordList.of(take words: List<Text>) -> WordList {
@@ -52,31 +40,6 @@ pub fn WordList.of(take words: List<Text>) -> WordList {
   words.sort()
   words.dedup()
   WordList { words }
-}
-
-// An apostrophe at either end of a word may belong to it, as in "'tis", or may be a quotation mark,
-// as in "'form'". There's no telling which, so this returns every reading.
-fn without_quotes(word: Str) -> List<Text> {
-  claim every reading: Text {
-    result.has(reading) == can_be_read_as(word.bytes, reading.bytes)
-  }
-
-  opening = word.bytes.common_prefix(most_quotes).size
-  closing = word.bytes.common_suffix(most_quotes).size
-
-  var readings = List<Text>()
-  for start in 0..opening + 1 {
-    for end in word.size - closing..word.size + 1 {
-      invariant every reading in readings { can_be_read_as(word.bytes, reading.bytes) }
-      invariant every from in 0..start {
-        every to in 0..=word.size { has_reading(readings, word.bytes, from, to) }
-      }
-
-      if start < end { readings.push(word[start..end]) }
-    }
-  }
-
-  readings
 }
 
 // Returns the words that a keyboard would see if the text were typed, in small letters. So "ad-hoc"
@@ -135,6 +98,18 @@ pub fn WordList.continuing(self, start: Str) -> Str? {
   if next.starts_with(start) { next[..] } else { none }
 }
 
+// The same for the good list, whose words may be typed after opening quotes.
+pub fn WordList.continuing_in_quotes(self, start: Str) -> Text? {
+  claim if result is none and not @protects(start.bytes) {
+    every word: Text { not (@protects(word.bytes) and word.starts_with(start)) }
+  }
+
+  claim if result is some(word) { word != start and word.starts_with(start) }
+
+  rest = start.trim_start_chars("'")
+  start[..start.size - rest.size] + try @continuing(rest)
+}
+
 test "words are split where a keyboard would split them" {
   expect words_in("\u{feff}Tehran\r\nad-hoc don’t café x86/S")
     == ["tehran", "ad", "hoc", "don't", "café", "x86", "s"]
@@ -146,8 +121,8 @@ test "spaces and punctuation outside ASCII aren't part of a word" {
 
 test "a word in single quotes counts without them too" {
   expect WordList.new(each("‘form’", "'form'", "``form''", "'''form'''", "“‘Form’.”")).has("form")
-  expect WordList.new("‘’tis’").words == ["'tis", "'tis'", "tis", "tis'"]
-  expect WordList.new("don’t ''").words == ["'", "''", "don't"]
+  expect WordList.new("‘’tis’").words == ["tis"]
+  expect WordList.new("don’t ''").words == ["", "don't"]
 }
 
 test "searches" {
@@ -155,4 +130,6 @@ test "searches" {
   expect list.has("the") and list.has("a") and not list.has("teh") and not list.has("z")
   expect list.continuing("teh") == "tehran" and list.continuing("tehran") == "tehran's"
   expect list.continuing(each("the", "b", "z")) is none
+  expect list.continuing_in_quotes("''teh") == "''tehran" and list.continuing_in_quotes("'") == "'a"
+  expect list.continuing_in_quotes(each("'the", "teh'")) is none
 }

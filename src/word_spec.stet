@@ -1,17 +1,6 @@
 // What it means for a text to have a word, in the terms of NOTES.md.
 part of word_list
 
-// Whether the good list's text has the word, with or without quotation marks around it.
-pub spec fn lists(text: Str, word: [u8]) -> Bool {
-  opaque
-  chars = text.chars.remaining()
-  any end in 0..=chars.size {
-    any start in 0..end {
-      is_word_at(chars, start, end) and can_be_read_as(spelling(chars[start..end]), word)
-    }
-  }
-}
-
 // Whether the text has the word, apart from any apostrophes at the ends of either.
 pub spec fn has_in_any_quotes(text: Str, word: [u8]) -> Bool {
   any written: Text {
@@ -49,20 +38,4 @@ pub spec fn spelling(word: [Char]) -> [u8] {
   } else {
     "{character.lower_ascii()}".bytes
   })
-}
-
-// Whether the word is what's written, less up to three apostrophes at each end.
-spec fn can_be_read_as(written: [u8], word: [u8]) -> Bool {
-  any start in 0..=3 {
-    any end in written.size - 3..=written.size {
-      is_reading(written, start, end) and written[start..end] == word
-    }
-  }
-}
-
-spec fn is_reading(written: [u8], start: Int, end: Int) -> Bool {
-  0 <= start < end <= written.size
-    and start <= 3
-    and written.size - end <= 3
-    and every at in 0..written.size { start <= at < end or written[at] == '\'' }
 }

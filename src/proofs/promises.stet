@@ -35,7 +35,7 @@ spec fn protects(compilation: Compilation, word: [u8]) -> Bool {
 
 proof fn good_word_is_safe(compilation: Compilation, entries: [Entry], good: WordList, word: Str) {
   require compilation.is_sound(entries, good)
-  require good.words.has(word) or any entry in entries { has_word(entry.intended, word.bytes) }
+  require good.protects(word.bytes) or any entry in entries { has_word(entry.intended, word.bytes) }
   claim protects(compilation, word.bytes)
 }
 

@@ -25,10 +25,6 @@ spec fn are_words_before(words: [Text], chars: [Char], limit: Int) -> Bool {
     }
 }
 
-spec fn has_reading(readings: [Text], written: [u8], start: Int, end: Int) -> Bool {
-  not is_reading(written, start, end) or any each in readings { each.bytes == written[start..end] }
-}
-
 // Whether `word` is the run of word characters that ends at `end`, which may be empty.
 spec fn is_word_so_far(word: Str, chars: [Char], start: Int, end: Int) -> Bool {
   0 <= start <= end <= chars.size
@@ -47,10 +43,17 @@ proof fn after_character(words: [Text], word: Text, chars: [Char], start: Int, e
   }
 }
 
-proof fn readings_are_listed(text: Str, words: [Text], word: [u8]) {
-  require are_words_of(words, text)
-  claim lists(text, word) == any written in words { can_be_read_as(written.bytes, word) }
-  claim every written in words { can_be_read_as(written.bytes, written.bytes) }
+proof fn bare_words_are_listed(text: Str, written: [Text], words: [Text], word: [u8]) {
+  require every each: Text { written.has(each) == has_word(text, each.bytes) }
+  require words.size == written.size
+  require every at in 0..words.size { words[at].bytes == bare(written[at].bytes) }
+  claim (any each in words { each.bytes == bare(word) }) == has_in_any_quotes(text, word)
+
+  prove every each: Text {
+    if has_word(text, each.bytes) {
+      written.has(each) and any other in words { other.bytes == bare(each.bytes) }
+    }
+  }
 }
 
 // A text of small letters and apostrophes is one word.
