@@ -44,6 +44,17 @@ test "capitals are kept" {
   expect shown("TEH HTE ALOT IM ") == "THE THE A LOT I'M "
 }
 
+test "a first capital is kept after an apostrophe" {
+  table = encoder.encode([
+    Rule("tis", "'tis", :at_once),
+    Rule("'em", "them", :at_word_end),
+    Rule("'wtas", "'twas", :at_once),
+    Rule("secnd", "2nd", :at_once),
+  ])
+
+  expect replay(table, "Tis 'Em 'Wtas Secnd ").screen == "'Tis Them 'Twas 2nd "
+}
+
 test "the backspace key is followed" {
   expect shown("tex\u{8}h té\u{7f}eh ") == "the the "
   expect shown("a \u{8}teh ") == "ateh "
