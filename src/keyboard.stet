@@ -5,6 +5,7 @@ must not panic
 
 import ./image { Image, Match, history_size }
 import ./keys
+import ./quotes { opening }
 
 // `recent[..known]` is the end of the text on the screen, with the newest key first.
 pub type Keyboard { recent: [u8; history_size], known: Size } where known <= history_size
@@ -115,8 +116,14 @@ pub spec fn is_in_capitals(word: [u8]) -> Bool {
 
 pub spec fn in_capitals(word: [u8]) -> [u8] { word.map(key => key.upper_ascii()) }
 
+// The capital comes after any apostrophes, as in "'Tis".
 pub spec fn capitalized(word: [u8]) -> [u8] {
-  if word.is_empty() { word } else { [word[0].upper_ascii()] + word[1..] }
+  first = opening(word)
+  if first == word.size {
+    word
+  } else {
+    word[..first] + [word[first].upper_ascii()] + word[first + 1..]
+  }
 }
 
 fn is_capital(key: u8) -> Bool { key is 'A'..='Z' }

@@ -3,3 +3,6 @@
 
 // The word without the apostrophes at its ends.
 pub spec fn bare(word: [u8]) -> [u8] { word.trim_chars("'") }
+
+// How many apostrophes the word begins with.
+pub spec fn opening(word: [u8]) -> Int { word.skip(0, "'") }
