@@ -29,8 +29,9 @@
   ASCII that isn't a letter separates words.
 - A typo has 1 to 30 of the letters a to z and apostrophes, and a correction is printable ASCII, with
   single spaces between its words. Any other is dropped, but a malformed line stops the compile.
-- Typos and good words match in either case. A correction keeps a first capital, and keeps a word of
-  two or more capitals in capitals. A typo that differs from its correction only in case is dropped.
+- Typos and good words match in either case. A correction keeps a first capital, which comes after
+  any apostrophes, as in `'Tis`. It keeps a word of two or more capitals in capitals. A typo that
+  differs from its correction only in case is dropped.
 - The intended words of every line count as good words, even if that line is dropped. But their
   apostrophes count as written, so `its' -> its` is kept unless `its` is on the good list.
 - A correction also waits for the word's end if a longer typo begins with its typo.

@@ -88,6 +88,13 @@ static bool is_all_capitals(uint8_t size) {
     return capitals >= 2;
 }
 
+// A word's first letter comes after any apostrophes.
+static bool erases_first_capital(uint8_t size, uint8_t erased) {
+    uint8_t age = size - 1;
+    while (age > 0 && recent[age] == '\'') age -= 1;
+    return age < erased && is_capital(recent[age]);
+}
+
 static void send_letter(uint8_t key, bool as_capital) {
     typo_fix_send(as_capital && is_small(key) ? key - 'a' + 'A' : key);
 }
@@ -100,15 +107,16 @@ static void send_correction(uint16_t leaf, uint8_t size) {
     for (uint8_t count = 1; count < erased; count++) typo_fix_send_backspace();
 
     bool all_capitals = is_all_capitals(size);
-    bool as_capital = all_capitals || (erased == size && is_capital(recent[size - 1]));
+    bool as_capital = all_capitals || erases_first_capital(size, erased);
     for (uint16_t at = fix + 1; at < trie && !(BYTE_AT(at) & HIGH_BIT); at++) {
-        send_letter(BYTE_AT(at), as_capital);
-        as_capital = all_capitals;
+        uint8_t key = BYTE_AT(at);
+        send_letter(key, as_capital);
+        if (key != '\'') as_capital = all_capitals;
     }
     while (tail > 0) {
         uint8_t key = recent[--tail];
         send_letter(is_capital(key) ? key - 'A' + 'a' : key, as_capital);
-        as_capital = all_capitals;
+        if (key != '\'') as_capital = all_capitals;
     }
 }
 

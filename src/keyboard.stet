@@ -78,7 +78,7 @@ pub fn Keyboard.backspace(edit self) {
 }
 
 // Returns the fix's letters and the tail. A word in capitals stays in capitals, and a word that
-// began with a capital still does.
+// began with a capital still does, after any apostrophes.
 fn replacement(typo: [u8], found: Match) -> List<u8> {
   require 1 <= found.tail + found.cut <= typo.size
   claim result == in_case_of(
@@ -92,9 +92,10 @@ fn replacement(typo: [u8], found: Match) -> List<u8> {
     return letters.upper_ascii()
   }
 
-  replaces_first_key = found.tail + found.cut == typo.size
-  if replaces_first_key and is_capital(typo[0]) and not letters.is_empty() {
-    letters[0] = letters[0].upper_ascii()
+  (old_first, new_first) = (typo.skip(0, "'"), letters.skip(0, "'"))
+  replaces_first_letter = typo.size - (found.tail + found.cut) <= old_first < typo.size
+  if replaces_first_letter and is_capital(typo[old_first]) and new_first < letters.size {
+    letters[new_first] = letters[new_first].upper_ascii()
   }
 
   letters
@@ -103,7 +104,8 @@ fn replacement(typo: [u8], found: Match) -> List<u8> {
 // Gives letters the case of the typo, whose last `replaced` keys they replace.
 pub spec fn in_case_of(typo: [u8], replaced: Int, letters: [u8]) -> [u8] {
   if is_in_capitals(typo) { return in_capitals(letters) }
-  if replaced == typo.size and typo.first() is some('A'..='Z') {
+  first = opening(typo)
+  if typo.size - replaced <= first and typo.get(first) is some('A'..='Z') {
     capitalized(letters)
   } else {
     letters
