@@ -20,6 +20,10 @@ test "a frequency has to be a whole number" {
   expect parse("teh -> the 9223372036854775807")[0].frequency == Int.max_value()
 }
 
+test "a comment that ends with a number isn't taken for the correction and its frequency" {
+  expect parse("teh -> the 120 # was 80") fails InvalidLine { line: 1, .. }
+}
+
 table Gap | text: Str {
   space   | " "
   spaces  | "   "
