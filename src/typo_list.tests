@@ -49,3 +49,21 @@ test "a line reads back as it was written, however it's spaced" (lines: List<Lin
 
   expect parse(text) == expected
 }
+
+table Piece | text: Str {
+  word      | "was"
+  number    | "80"
+  space     | " "
+  hash      | "#"
+}
+
+test "a comment after a whole line is refused, whatever it says" (comment: List<Piece>) {
+  line = "teh -> {each("the", "C#", "Windows 10")} 120{each("", " ", "\t")}"
+  text = comment.map(piece => piece.text).join("")
+  expect parse("{line}#{text}") fails InvalidLine { line: 1, .. }
+}
+
+test "a correction may have a # or a number of its own" {
+  intended = each("C#", "#include", "we're #1", "Windows 10", "# 5")
+  expect parse("teh -> {intended} 3") == [Entry { line: 1, typo: "teh", intended, frequency: 3 }]
+}
