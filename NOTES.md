@@ -29,6 +29,8 @@
   ASCII that isn't a letter separates words.
 - A typo has 1 to 30 of the letters a to z and apostrophes, and a correction is printable ASCII, with
   single spaces between its words. Any other is dropped, but a malformed line stops the compile.
+- A line with a `#` after a number is malformed, since that looks like a comment. So a correction
+  can be `C#` or `#include`, but not `Route 66 #4`.
 - Typos and good words match in either case. A correction keeps a first capital, which comes after
   any apostrophes, as in `'Tis`. It keeps a word of two or more capitals in capitals. A typo that
   differs from its correction only in case is dropped.

@@ -19,7 +19,8 @@ Dropped:
 Kept 29 of 32 typos, in 251 of 256 bytes.
 ```
 - **The typos** have a line each, as in `teh -> the 120` or `alot -> a lot 30`. The number is how
-  often you make the mistake. Blank lines and lines that begin with `#` are skipped.
+  often you make the mistake. Blank lines and lines that begin with `#` are skipped. A comment
+  needs a line of its own.
 - **The good list** has a word on each line. A typo is corrected at its last letter unless a word
   that the compiler knows begins with it, so give it a whole dictionary, along with your own names
   and jargon. Without `other` on the list, `ot -> to` would turn that into `toher`. If the words are

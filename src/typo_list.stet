@@ -10,6 +10,7 @@ pub data Entry { line: Int, typo: Text, intended: Text, frequency: Int }
 pub table Problem | message: Str {
   wrong_shape     | "expected TYPO -> CORRECTION FREQUENCY, as in: teh -> the 120"
   bad_frequency   | "expected the line to end with a frequency, a whole number from 0 to 2^63 - 1"
+  late_comment    | "a # after a number looks like a comment, which needs a line of its own"
 }
 
 pub data InvalidLine { line: Int, problem: Problem }
@@ -38,10 +39,19 @@ spec fn has_typo(line: [u8]) -> Bool { line.trim().first() is some(first) and fi
 
 fn parse_entry(content: Str, line: Int) -> Entry fails Problem {
   (typo, some(rest)) = content.cut_text("->") else fail :wrong_shape
+  if has_comment(rest) { fail :late_comment }
   var words = rest.words().list()
   digits = words.pop() else fail :wrong_shape
   if typo.is_blank() or rest.contains("->") { fail :wrong_shape }
   frequency = digits.parse_digits(10) else fail :bad_frequency
   if words.is_empty() { fail :wrong_shape }
   Entry { line, typo: typo.trim().lower_ascii(), intended: words.join(" "), frequency }
+}
+
+// Otherwise "the 120 # was 80" would be read as a long correction with a frequency of 80.
+fn has_comment(rest: Str) -> Bool {
+  (before_last, some(_)) = rest.cut_last('#') else return false
+  before_last.split('#').any(part => {
+    part.words().last() is some(word) and word.bytes.all(key => key.is_digit())
+  })
 }

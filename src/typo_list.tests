@@ -21,7 +21,7 @@ test "a frequency has to be a whole number" {
 }
 
 test "a comment that ends with a number isn't taken for the correction and its frequency" {
-  expect parse("teh -> the 120 # was 80") fails InvalidLine { line: 1, .. }
+  expect parse("teh -> the 120 # was 80") fails InvalidLine { line: 1, problem: :late_comment }
 }
 
 table Gap | text: Str {
@@ -60,7 +60,7 @@ table Piece | text: Str {
 test "a comment after a whole line is refused, whatever it says" (comment: List<Piece>) {
   line = "teh -> {each("the", "C#", "Windows 10")} 120{each("", " ", "\t")}"
   text = comment.map(piece => piece.text).join("")
-  expect parse("{line}#{text}") fails InvalidLine { line: 1, .. }
+  expect parse("{line}#{text}") fails InvalidLine { line: 1, problem: :late_comment }
 }
 
 test "a correction may have a # or a number of its own" {
