@@ -13,6 +13,18 @@
   as `goin` is if the list has `goin'`.
 - **May a rarer typo use the bytes that are left** when a more frequent one didn't fit? No. Typos
   are dropped from the rarest up, so in rule 5, "fit" means along with all that are more frequent.
+  So one long correction that just misses can leave most of the budget unused.
+- **Should a typo in quotes be corrected?** It isn't now. An apostrophe or a character outside ASCII
+  is part of a word, so `'teh'` and `“teh”` stay as they are. Correcting the first needs a change to
+  the image's format and the firmware.
+- **Should a typo's case on its line matter?** It doesn't now. With `Teh -> The`, typing `teh` gives
+  `The`, and with `URSL -> URLs`, typing `URSL` gives `URLS`.
+- **Should an image have a checksum?** It has none, which saves its bytes. `replay` and `export`
+  check its header, and `replay` reports other damage only if a lookup runs into something
+  impossible. So `export` passes a changed byte on to the keyboard.
+- **Should a good list with invisible characters be refused?** It isn't now, and they split a word.
+  So `Tehran` isn't protected if it has a soft hyphen after `Te`, or is UTF-16 with no byte-order
+  mark.
 
 ## Rules that must always hold
 1. No correction fires while I type a word on my good list, even in quotes.
@@ -42,7 +54,5 @@
 - A typo that wouldn't fit in the budget even alone is dropped first, however frequent it is.
 - The key that sets off a correction is held back, so Enter is sent after the corrected word.
 - A word is corrected at most once, so erasing a correction and typing the typo again keeps it.
-- An image has no checksum. `replay` and `export` check its header, and `replay` reports other
-  damage only if a lookup runs into something impossible.
 - `compile` refuses an `--out` that's one of its inputs, and replaces the old image all at once.
 - Only `--good` may be repeated. Any other option is refused if it's given twice.

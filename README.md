@@ -67,8 +67,10 @@ tested.
   the very start or after a key that ends a word. Which characters outside ASCII are letters is
   taken from Stet's library.
 - **A kept typo becomes its own line's intended word** on the screen, once it has been typed in the
-  same way and its word has ended. The text before it and the key after it stay. The word is exact
-  for small letters, a first capital or all capitals, and right apart from case for any other mix.
+  same way and its word has ended. The text before it and the key after it stay. Typed in small
+  letters, it becomes exactly that word. A first capital or all capitals carry over, and any other
+  mix gives the right word apart from case. An apostrophe or a character outside ASCII doesn't end a
+  word, so `'teh'` and `“teh”` aren't corrected.
 - **The image finds the kept typos and nothing else,** whatever is typed.
 - **The image is never larger than the budget.** What's saved and what's printed come from one
   compilation of the files that you named.
