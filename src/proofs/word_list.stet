@@ -48,12 +48,6 @@ proof fn bare_words_are_listed(text: Str, written: [Text], words: [Text], word: 
   require words.size == written.size
   require every at in 0..words.size { words[at].bytes == bare(written[at].bytes) }
   claim (any each in words { each.bytes == bare(word) }) == has_in_any_quotes(text, word)
-
-  prove every each: Text {
-    if has_word(text, each.bytes) {
-      written.has(each) and any other in words { other.bytes == bare(each.bytes) }
-    }
-  }
 }
 
 // A text of small letters and apostrophes is one word.
