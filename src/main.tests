@@ -89,6 +89,21 @@ test "a good word that's typed in single quotes is left alone" with scenarios {
   })
 }
 
+test "a lone carriage return ends a line of typos" with scenarios {
+  stdout = """
+    Dropped:
+      line 4: form -> from: it's on the good list
+
+    Kept 2 of 3 typos, in 20 of 2,048 bytes.
+
+    """
+  with_tool(() => {
+    write_file("typos", "# mine\rteh -> the 5\r\n\rform -> from 4\nadn -> and 3\r")
+    write_file("good", "form\nother\nword\n")
+    expect run_command("compile typos -g good -o image") == CommandResult { stdout }
+  })
+}
+
 test "a second good list doesn't replace the first" with scenarios {
   with_tool(() => {
     write_file("dictionary", "form")
