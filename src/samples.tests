@@ -16,3 +16,16 @@ pub fn numbered_word(number: Int) -> Text {
   scattered = number * 7_654_321 % 26.pow(5)
   List.filled_by(5, place => 'a' + u8(scattered / 26.pow(place) % 26)).into_text_lossy()
 }
+
+pub table LineEnd | text: Str {
+  lf              | "\n"
+  cr_lf           | "\r\n"
+  cr              | "\r"
+}
+
+// Adds one line. A CR and an LF with nothing between them would be a single line end, so a space
+// keeps those apart.
+pub fn add_line(edit text: Text, line: Str, end: LineEnd) {
+  if text.ends_with("\r") and line.is_empty() and end is :lf { text.add(" ") }
+  text.add("{line}{end.text}")
+}

@@ -2,6 +2,8 @@
 
 must not panic
 
+import ./lines { lines_of }
+
 // `typo` is in small letters. Whether a table can hold it is decided later, so that it's listed
 // with the other dropped typos.
 pub data Entry { line: Int, typo: Text, intended: Text, frequency: Int }
@@ -18,14 +20,14 @@ pub data InvalidLine { line: Int, problem: Problem }
 // Skips blank lines, and lines that begin with #.
 pub fn parse(text: Str) -> List<Entry> fails InvalidLine {
   // Every other line has an entry, so no typo goes missing before it gets a verdict.
-  spec lines = text.trim_prefix("\u{feff}").lines()
+  spec lines = lines_of(text.trim_prefix("\u{feff}"))
   claim if succeeds {
     result.map(entry => entry.line - 1)
       == range_list(0, lines.size).filter(index => has_typo(lines[index]))
   }
 
   var entries = List<Entry>()
-  for index, untrimmed in text.trim_prefix("\u{feff}").lines() {
+  for index, untrimmed in lines_of(text.trim_prefix("\u{feff}")) {
     content = untrimmed.trim()
     if content.is_empty() or content.starts_with("#") { continue }
     line = index + 1

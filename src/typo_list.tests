@@ -1,4 +1,4 @@
-import ./samples { Word }
+import ./samples { LineEnd, Word, add_line }
 
 test "entries keep their line numbers" {
   expect parse("\u{feff}Teh -> the 120\r\n\n  # a comment\nalot->a  lot\t0\nim -> I'm 7") == [
@@ -48,6 +48,28 @@ test "a line reads back as it was written, however it's spaced" (lines: List<Lin
   }
 
   expect parse(text) == expected
+}
+
+table Content | text: Str {
+  typo        | "teh -> the 5"
+  comment     | "# mine"
+  blank       | ""
+}
+
+test "each typo is read with its line's number, in any mix of line ends" (
+  lines: List<(Content, LineEnd)>,
+) {
+  var text = "", expected = List<Entry>()
+  for index, (content, end) in lines {
+    add_line(edit text, content.text, end)
+    if content is :typo {
+      expected.push(Entry { line: index + 1, typo: "teh", intended: "the", frequency: 5 })
+    }
+  }
+
+  expect parse(text) == expected
+  expect parse("\u{feff}{text}") == expected
+  expect parse("{text}teh") fails InvalidLine { line: lines.size + 1, problem: :wrong_shape }
 }
 
 table Piece | text: Str {
