@@ -30,7 +30,7 @@
 1. No correction fires while I type a word on my good list, even in quotes.
 2. Every typo that's kept becomes exactly the word that I meant.
 3. The image is never larger than my budget.
-4. Every typo that's dropped is listed with its reason.
+4. Every typo in my file is kept or listed with its reason, whether lines end with LF, CR LF or CR.
 5. A typo is only dropped for room if it doesn't fit, and never to keep a rarer one.
 6. A correction never erases anything before the word that I'm typing.
 
@@ -54,5 +54,6 @@
 - A typo that wouldn't fit in the budget even alone is dropped first, however frequent it is.
 - The key that sets off a correction is held back, so Enter is sent after the corrected word.
 - A word is corrected at most once, so erasing a correction and typing the typo again keeps it.
+- In `replay`'s input, a CR is a key like any other, and only an LF begins a new line.
 - `compile` refuses an `--out` that's one of its inputs, and replaces the old image all at once.
 - Only `--good` may be repeated. Any other option is refused if it's given twice.

@@ -28,6 +28,8 @@ Kept 29 of 32 typos, in 251 of 256 bytes.
 - **The budget** is from 4 to 65,535 bytes, and 2,048 by default. The rarest typos are dropped until
   the image fits.
 
+In both lists, LF, CR LF and a lone CR each end one line, in any mix.
+
 `replay` types a file or standard input, and shows what the keyboard would send in place of the key
 at each line and column. A BS or DEL character is the backspace key.
 
@@ -75,8 +77,9 @@ tested.
 - **The image is never larger than the budget.** What's saved and what's printed come from one
   compilation of the files that you named.
 - **Every dropped typo is printed,** if the compile succeeds. Each line that isn't blank or a
-  comment gets a verdict, and each reason is true of its typo. Splitting a line into its three
-  fields, and the words of a dropped typo's line in the report, are only tested.
+  comment gets a verdict, whichever way it ends, and each reason is true of its typo. Numbering the
+  lines, splitting one into its three fields, and the words of a dropped typo's line in the report
+  are only tested.
 - **A typo is only dropped for room** if it doesn't fit alone, or if the most frequent typo that's
   left over wouldn't fit along with those that are kept. No rarer typo is kept in place of one that
   fits alone. Typos always fit if there's room for the header, the keys that set each one off, the
