@@ -89,6 +89,52 @@ test "a good word that's typed in single quotes is left alone" with scenarios {
   })
 }
 
+test "a good list with a hidden character is refused, and the old image stays" with scenarios {
+  splits = "is invisible, and would split the word that it's in"
+  (names, message) = each(
+    ("Paris\rTe\u{ad}hran\n", "names:2: U+00AD {splits}"),
+    ("Te\u{200c}\u{2060}hran\n", "names:1: U+200C {splits}"),
+    (
+      "T\u{0}e\u{0}h\u{0}r\u{0}a\u{0}n\u{0}\n\u{0}",
+      "names:1: U+0000 isn't allowed, so if this file is UTF-16, save it as UTF-8",
+    ),
+  )
+
+  with_tool(() => {
+    expect run_command("compile typos -g good -o image").exit_code == 0
+    saved = read_file_bytes("image")
+    write_file("names", names)
+    write_file("later", "\u{0}")
+    expect run_command("compile typos -g good -g names -o image -b 4") == failure(1, message)
+    expect run_command("compile typos -g names -g later -o image -b 4") == failure(1, message)
+    expect read_file_bytes("image") == saved
+  })
+}
+
+test "an invisible character beside a good word is accepted" with scenarios {
+  stdout = """
+    Corrected only when the word ends:
+      line 1: teh -> the: "tehran" begins with it
+
+    Dropped:
+      line 2: form -> from: it's on the good list
+      line 3: wich -> which: it's on the good list
+
+    Kept 1 of 3 typos, in 12 of 2,048 bytes.
+
+    """
+  with_tool(() => {
+    write_file("typos", "teh -> the 5\nform -> from 3\nwich -> which 2\n")
+    write_file("good", "\u{feff}Tehran\u{200b}\n\u{feff}form\u{a0}wich\u{ad}\n")
+    expect run_command("compile typos -g good -o image") == CommandResult { stdout }
+
+    // A word doesn't run on from one file into the next.
+    write_file("good", "Tehran\u{200b}")
+    write_file("names", "\u{feff}form wich")
+    expect run_command("compile typos -g good -g names -o image") == CommandResult { stdout }
+  })
+}
+
 test "a lone carriage return ends a line of typos" with scenarios {
   stdout = """
     Dropped:
