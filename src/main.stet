@@ -4,6 +4,7 @@ import io
 import system
 import ./c_header
 import ./compiler { Budget }
+import ./hidden
 import ./image { Damaged, Image }
 import ./replay
 import ./report
@@ -41,7 +42,8 @@ fn compile(typos: cli.File, options: Compile) {
   claim before io.save(_, saved) { saved.size <= options.budget }
   claim never uses files except [files.read, io.save]
 
-  // What's saved and what's printed come from one compilation, of the files that were named.
+  // What's saved and what's printed come from one compilation, of the files that were named, and
+  // no hidden character has split a good word.
   claim compiler.compile.calls.size <= 1
   claim before compiler.compile(entries, good, budget) {
     budget == options.budget
@@ -49,7 +51,9 @@ fn compile(typos: cli.File, options: Compile) {
         file == typos and typo_list.parse(text) returns parsed and parsed == entries
       }
       and any read_texts(named) returned texts {
-        named == options.good and good == WordList.new(texts.join("\n"))
+        named == options.good
+          and good == WordList.new(texts.join("\n"))
+          and every each in texts { hidden.is_read_as_seen(each) }
       }
   }
 

@@ -3,7 +3,7 @@ import server/scenarios {
   CommandResult, check_all_or_nothing, check_concurrent, read_file, read_file_bytes, run_command,
   write_file,
 }
-import ./samples { Word }
+import ./samples { Invisible, Word }
 
 const typos = "teh -> the 120\nwierd -> weird 30\nform -> from 20\nthier -> their 10\n"
 
@@ -132,6 +132,25 @@ test "an invisible character beside a good word is accepted" with scenarios {
     write_file("good", "Tehran\u{200b}")
     write_file("names", "\u{feff}form wich")
     expect run_command("compile typos -g good -g names -o image") == CommandResult { stdout }
+  })
+}
+
+test "a good list is refused, or else the word that a person sees is left alone" (
+  before: Word?,
+  unseen: List<Invisible>,
+  after: Word?,
+) with scenarios {
+  (start, end) = (before?.text() else "", after?.text() else "")
+  with_tool(() => {
+    write_file("typos", "a -> x 1\nb -> x 1\nab -> x 1\nba -> x 1\naa -> x 1\nbb -> x 1")
+    write_file("good", start + unseen.map(each => "{each.character}").join("") + end)
+    exit_code = run_command("compile typos -g good -o image").exit_code
+    is_split = before is not none and after is not none and not unseen.is_empty()
+    expect exit_code == if is_split { 1 } else { 0 }
+    if exit_code == 0 {
+      expect run_command("replay image", input: "{start}{end}\n").stdout
+        == "After 0 corrections, the screen shows:\n{start}{end}\n"
+    }
   })
 }
 

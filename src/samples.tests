@@ -29,3 +29,14 @@ pub fn add_line(edit text: Text, line: Str, end: LineEnd) {
   if text.ends_with("\r") and line.is_empty() and end is :lf { text.add(" ") }
   text.add("{line}{end.text}")
 }
+
+pub table Invisible | character: Char {
+  soft_hyphen       | '\u{ad}'
+  zero_width_space  | '\u{200b}'
+  non_joiner        | '\u{200c}'
+  joiner            | '\u{200d}'
+  left_to_right     | '\u{200e}'
+  right_to_left     | '\u{200f}'
+  word_joiner       | '\u{2060}'
+  byte_order_mark   | '\u{feff}'
+}

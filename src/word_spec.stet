@@ -19,7 +19,7 @@ pub spec fn has_word(text: Str, word: [u8]) -> Bool {
   }
 }
 
-spec fn is_word_at(chars: [Char], start: Int, end: Int) -> Bool {
+pub spec fn is_word_at(chars: [Char], start: Int, end: Int) -> Bool {
   0 <= start < end <= chars.size
     and (start == 0 or not is_word_char(chars[start - 1]))
     and (end == chars.size or not is_word_char(chars[end]))
