@@ -22,12 +22,10 @@
 - **Should an image have a checksum?** It has none, which saves its bytes. `replay` and `export`
   check its header, and `replay` reports other damage only if a lookup runs into something
   impossible. So `export` passes a changed byte on to the keyboard.
-- **Should a good list with invisible characters be refused?** It isn't now, and they split a word.
-  So `Tehran` isn't protected if it has a soft hyphen after `Te`, or is UTF-16 with no byte-order
-  mark.
 
 ## Rules that must always hold
-1. No correction fires while I type a word on my good list, even in quotes.
+1. No correction fires while I type a word on a good list that was accepted, even in quotes, and an
+   invisible character that README.md names never splits one of its words.
 2. Every typo that's kept becomes exactly the word that I meant.
 3. The image is never larger than my budget.
 4. Every typo in my file is kept or listed with its reason, whether lines end with LF, CR LF or CR.
@@ -38,7 +36,9 @@
 - A word is a run of letters, apostrophes, digits, underscores and characters outside ASCII. Any
   other key ends it. So a good word with a hyphen protects both its halves.
 - In the good list, a curly apostrophe counts as a straight one, and any other character outside
-  ASCII that isn't a letter separates words.
+  ASCII that isn't a letter separates words, unless it's one for which the list is refused.
+- A file that can't be read as UTF-8, or an `--out` that's an input, is reported ahead of a refused
+  character. So a UTF-16 list exits with 2 if its bytes aren't valid UTF-8.
 - A typo has 1 to 30 of the letters a to z and apostrophes, and a correction is printable ASCII, with
   single spaces between its words. Any other is dropped, but a malformed line stops the compile.
 - A line with a `#` after a number is malformed, since that looks like a comment. So a correction

@@ -30,6 +30,16 @@ Kept 29 of 32 typos, in 251 of 256 bytes.
 
 In both lists, LF, CR LF and a lone CR each end one line, in any mix.
 
+A good list is refused if it has either of these, since they'd leave a word unprotected. The message
+gives the file, line and code of the first one, and any old image stays as it was.
+- U+0000 anywhere, as in a list that was saved as UTF-16 with no byte-order mark.
+- One or more invisible characters with a character of a word directly on each side, such as a soft
+  hyphen in `Tehran`. Those are U+00AD, U+200B to U+200F, U+2060 and U+FEFF. Anywhere else they're
+  accepted.
+
+A word that's spelled with look-alikes doesn't protect its plain spelling. So `ﬁle`, with the
+ligature `ﬁ`, doesn't protect `file`.
+
 `replay` types a file or standard input, and shows what the keyboard would send in place of the key
 at each line and column. A BS or DEL character is the backspace key.
 
@@ -43,8 +53,9 @@ at each line and column. A BS or DEL character is the backspace key.
 After 4 corrections, the screen shows:
 The other friend received a lot of mail form Tehran.
 ```
-The exit code is 1 for a malformed line or a damaged image, 2 for a wrong option or input that can't
-be read as UTF-8, and 3 if output couldn't be written. Dropping a typo isn't an error.
+The exit code is 1 for a malformed line, a refused good list or a damaged image, 2 for a wrong option
+or input that can't be read as UTF-8, and 3 if output couldn't be written. Dropping a typo isn't an
+error.
 
 ## On a keyboard
     ./typo-table export typos.bin > firmware/typo_table.h
@@ -68,6 +79,10 @@ tested.
   good list's text through the image's bytes to each key. The word is typed with no backspaces, at
   the very start or after a key that ends a word. Which characters outside ASCII are letters is
   taken from Stet's library.
+- **None of those invisible characters splits a good word.** Each word that a list has with them
+  taken out is a word that's read from it, or else nothing is compiled. The check objects to just
+  the two things above. Which character and line it names is only tested, as is joining several
+  files into one list.
 - **A kept typo becomes its own line's intended word** on the screen, once it has been typed in the
   same way and its word has ended. The text before it and the key after it stay. Typed in small
   letters, it becomes exactly that word. A first capital or all capitals carry over, and any other

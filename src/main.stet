@@ -74,12 +74,13 @@ fn compile(typos: cli.File, options: Compile) {
     fail Failure.invalid_input("{typos.text()}:{e.line}: {e.problem.message}")
   }
 
-  // A file's last line may have no end, and mustn't run into the next file's first.
-  good_text = read_texts(options.good).join("\n")
+  good_texts = read_texts(options.good)
   refuse_to_overwrite(typos, options.out)
   for file in options.good { refuse_to_overwrite(file, options.out) }
+  for index, text in good_texts { refuse_hidden(options.good[index], text) }
 
-  compilation = compiler.compile(entries, WordList.new(good_text), options.budget)
+  // A file's last line may have no end, and mustn't run into the next file's first.
+  compilation = compiler.compile(entries, WordList.new(good_texts.join("\n")), options.budget)
   io.save(options.out.path(), compilation.table.bytes) catch e { fail Failure.write_failed("{e}") }
   print(report.of_compilation(entries, compilation, options.budget))
 }
@@ -108,6 +109,12 @@ fn refuse_to_overwrite(input: cli.File, out: cli.File) {
   is_same = io.is_same_file(input.path(), out.path()) catch e { fail Failure.cannot_start("{e}") }
   if is_same {
     fail Failure.cannot_start("--out would overwrite {input.text()}")
+  }
+}
+
+fn refuse_hidden(file: cli.File, text: Str) {
+  if hidden.first_in(text) is some(found) {
+    fail Failure.invalid_input("{file.text()}:{found.line}: {found.message()}")
   }
 }
 

@@ -76,7 +76,7 @@ pub fn words_in(text: Str) -> List<Text> {
 
 // A curly apostrophe is typed as a straight one. A no-break space, a curly quote or a byte-order
 // mark mustn't stick to the word beside it, or that word would go unprotected.
-fn is_in_word(character: Char) -> Bool {
+pub fn is_in_word(character: Char) -> Bool {
   claim result == is_word_char(character)
 
   if Int(character) < 0x80 { return not keys.ends_word(u8(Int(character))) }
