@@ -89,6 +89,30 @@ test "a good word that's typed in single quotes is left alone" with scenarios {
   })
 }
 
+test "an intended word that's typed in single quotes is left alone" with scenarios {
+  compiled = """
+    Corrected only when the word ends:
+      line 1: 'em -> them: "'email" begins with it
+
+    Kept 3 of 3 typos, in 29 of 2,048 bytes.
+
+    """
+  replayed = """
+    1:12: "'em " sends 3 backspaces and "them "
+    1:17: "emial" sends 2 backspaces and "ail"
+    After 2 corrections, the screen shows:
+    'email' them email
+
+    """
+  with_tool(() => {
+    write_file("typos", "'em -> them 5\nemial -> email 3\nits' -> its 1\n")
+    write_file("good", "the\n")
+    expect run_command("compile typos -g good -o image") == CommandResult { stdout: compiled }
+    expect run_command("replay image", input: "'email' 'em emial\n")
+      == CommandResult { stdout: replayed }
+  })
+}
+
 test "a good list with a hidden character is refused, and the old image stays" with scenarios {
   splits = "is invisible, and would split the word that it's in"
   (names, message) = each(
