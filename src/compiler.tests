@@ -77,6 +77,24 @@ test "good words are left alone, kept typos are corrected, and other words stay 
   expect replay(table, typed).screen == expected
 }
 
+test "an intended word in quotes is left alone, unless the quotes make it a typo" (
+  typos: List<Typo>,
+) {
+  entries = entries_of(typos)
+  table = compile(entries, WordList.new(""), 2048).table
+  for entry in entries {
+    for count in 1..=3 {
+      opened = "'".repeat(count) + entry.intended
+      quoted = opened + "'".repeat(count)
+      if not entries.any(
+        other => other.typo.starts_with(opened) and quoted.starts_with(other.typo)
+      ) {
+        expect replay(table, "{opened} {quoted} ").events == []
+      }
+    }
+  }
+}
+
 // The model drops one typo at a time, in the spec's words.
 test "the search keeps what dropping the least valuable typo again and again would" (
   typos: List<Typo>,

@@ -9,15 +9,14 @@ import ./keyboard { capitalized, in_capitals, in_case_of, is_in_capitals }
 import ./keys { ends_word }
 import ./replay { Desk, key_byte }
 import ./rule { Rule }
-import ./screening { is_safe, is_spelled, sets_off }
+import ./screening { is_intended_in_quotes, is_safe, is_spelled, sets_off }
 import ./typo_list { Entry }
 import ./word_list { WordList, has_in_any_quotes, has_word, is_word_char, spelling }
 
 part proofs/promises
 
 // No correction fires while a good word or an intended word is typed, or at the key that follows
-// it. It may be typed in any case, and whatever was typed before it. A good word may be typed in
-// single quotes.
+// it. It may be typed in any case, in single quotes, and whatever was typed before it.
 pub fn is_left_alone(
   entries: [Entry],
   good_text: Str,
@@ -29,6 +28,7 @@ pub fn is_left_alone(
   proved require desk.is_at_word_start()
   proved require has_in_any_quotes(good_text, word.bytes)
     or any entry in entries { has_word(entry.intended, word.bytes) }
+    or is_intended_in_quotes(entries, word.bytes)
   proved require is_way_to_type(typed, word.bytes)
   claim succeeds and result
 

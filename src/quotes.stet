@@ -6,3 +6,11 @@ pub spec fn bare(word: [u8]) -> [u8] { word.trim_chars("'") }
 
 // How many apostrophes the word begins with.
 pub spec fn opening(word: [u8]) -> Int { word.skip(0, "'") }
+
+// Whether `quoted` is the word, with any number of apostrophes added at each end.
+pub spec fn is_quoting(quoted: [u8], word: [u8]) -> Bool {
+  any start in 0..=quoted.size {
+    appears_at(quoted, word, start)
+      and every at, key in quoted { start <= at < start + word.size or key == '\'' }
+  }
+}

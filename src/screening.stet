@@ -2,6 +2,7 @@
 
 import ./image
 import ./keys
+import ./quotes { is_quoting }
 import ./rule { Rule, Timing }
 import ./typo_list { Entry }
 import ./word_list { WordList, has_word, words_in }
@@ -77,6 +78,19 @@ pub spec fn is_safe(entries: [Entry], good: WordList, index: Int, kept: Rule) ->
         other.typo == entry.typo and outranks(entries, index, at)
       }
     }
+}
+
+// Whether this is an intended word in single quotes. One whose quotes make it a listed typo doesn't
+// count, since `its' -> its` is meant to fire.
+pub spec fn is_intended_in_quotes(entries: [Entry], quoted: [u8]) -> Bool {
+  opaque
+  any word: Text {
+    is_quoting(quoted, word.bytes)
+      and any entry in entries { has_word(entry.intended, word.bytes) }
+      and not any entry in entries {
+        quoted.starts_with(entry.typo) and is_quoting(entry.typo.bytes, word.bytes)
+      }
+  }
 }
 
 // Whether the reason is true of this entry. Those about the budget are for the compiler to give.
