@@ -48,7 +48,11 @@
   differs from its correction only in case is dropped.
 - The intended words of every line count as good words, even if that line is dropped. But their
   apostrophes count as written, so `its' -> its` is kept unless `its` is on the good list.
-- A correction also waits for the word's end if a longer typo begins with its typo.
+- A correction also waits for the word's end if a longer typo begins with its typo, or if an intended
+  word, after any number of opening single quotes, begins with it and goes on. So `'em` waits for
+  the intended word `email`, but not for `em`.
+- The report names one word that a typo waits for: a good word if there is one, or else a longer
+  typo or an intended word, or else an intended word after the fewest quotes.
 - If several lines have the same typo, only the most frequent is used, and their frequencies aren't
   added. Here and at the budget's edge, the earlier line wins a tie.
 - A typo that wouldn't fit in the budget even alone is dropped first, however frequent it is.

@@ -75,10 +75,11 @@ tested.
 
 **Proved**
 - **No correction fires on a good word** or an intended word, in any case, or at the key that ends
-  it. A good word may be in single quotes, both on the list and as it's typed. That runs from the
-  good list's text through the image's bytes to each key. The word is typed with no backspaces, at
-  the very start or after a key that ends a word. Which characters outside ASCII are letters is
-  taken from Stet's library.
+  it. A good word may be in single quotes, both on the list and as it's typed. An intended word
+  may be typed in them, unless some of those quotes make it a listed typo, as with `its' -> its`.
+  That runs from the good list's text through the image's bytes to each key. The word is typed with
+  no backspaces, at the very start or after a key that ends a word. Which characters outside ASCII
+  are letters is taken from Stet's library.
 - **None of those invisible characters splits a good word.** Each word that a list has with them
   taken out is a word that's read from it, or else nothing is compiled. The check objects to just
   the two things above. Which character and line it names is only tested, as is joining several

@@ -2,6 +2,7 @@
 import ./typo_list
 
 const typos = "teh -> the 9\nform -> from 8\ncaf -> calf 7\ndon -> dot 6\nbecaus -> because 5"
+  + "\n'bec -> beck 4"
 
 test "a good word is left alone, in any case and before any key" {
   (word, typed) = each(
@@ -11,6 +12,7 @@ test "a good word is left alone, in any case and before any key" {
     ("café", "café"),
     ("don't", "don’t"),
     ("because", "bEcAuSe"),
+    ("'because'", "'Because'"),
   )
 
   pressed = (typed + each(" ", "\n", "-", "—")).char_list()

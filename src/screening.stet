@@ -29,6 +29,7 @@ pub type Verdict = kept(rule: Rule, waits_for: Text?) | dropped(Reason)
 type Context {
   good: read WordList,
   listed: WordList,  // the typos and the intended words
+  intended: WordList,
   intended_lines: Map<Text, Int>,
   most_frequent: Map<Text, Size>,  // the index of the entry that's used for each typo
 }
@@ -66,7 +67,9 @@ pub spec fn is_safe(entries: [Entry], good: WordList, index: Int, kept: Rule) ->
   is_spelled(entry.typo.bytes)
     and kept.corrects(entry.typo.bytes, entry.intended.bytes)
     and every word: Text {
-      if good.protects(word.bytes) { not sets_off(word.bytes, kept) }
+      if good.protects(word.bytes) or is_intended_in_quotes(entries, word.bytes) {
+        not sets_off(word.bytes, kept)
+      }
     }
     and every other in entries {
       every word: Text {
@@ -156,7 +159,8 @@ fn Context.new(entries: [Entry], good: WordList) -> Context {
     if entry.frequency > entries[best].frequency { best = index }
   }
 
-  Context { good, listed: WordList.of(listed), intended_lines, most_frequent }
+  intended = WordList.of(intended_lines.keys())
+  Context { good, listed: WordList.of(listed), intended, intended_lines, most_frequent }
 }
 
 fn Context.judge(self, entries: [Entry], index: Int) -> Verdict {
@@ -178,7 +182,9 @@ fn Context.judge(self, entries: [Entry], index: Int) -> Verdict {
   if best != index { return :dropped(:outranked(entries[best].line)) }
   if not entry.intended.bytes.all(image.is_printable) { return :dropped(:untypable_correction) }
 
-  waits_for = @good.continuing_in_quotes(typo) else @listed.continuing(typo)
+  waits_for = @good.continuing_in_quotes(typo)
+    else @listed.continuing(typo)
+    else @intended.continuing_in_quotes(typo)
   timing: Timing = if waits_for is none { :at_once } else { :at_word_end }
   :kept(Rule(typo, entry.intended, timing), waits_for)
 }

@@ -1,3 +1,5 @@
+import ./samples { Word }
+
 fn verdicts(typos: Str, good: Str = "") -> List<Verdict> {
   screen(typo_list.parse(typos), WordList.new(good))
 }
@@ -31,6 +33,38 @@ test "an apostrophe at the end of a typo may be a quotation mark beside a good w
     == [:dropped(:quoted_good_word)]
   expect verdicts("dont' -> don't 1\n'til -> until 1", "do don't until")
     is [:kept(_, none), :kept(_, none)]
+}
+
+test "a typo waits for an intended word after opening quotes, even if that line is dropped" {
+  expect verdicts("''em -> them 1\nemial -> Email 1")[0] is :kept(_, "''email")
+  expect verdicts("''t -> it 1\ntis -> 'tis 1")[0] is :kept(_, "''tis")
+  expect verdicts("'lo -> hello 1\na1ot -> a lot 1") is [:kept(_, "'lot"), :dropped(_)]
+}
+
+test "an intended word in quotes drops nothing, and only delays a typo if it goes on" {
+  expect verdicts("{each("its'", "'its", "'its'")} -> its 1") is [:kept(_, none)]
+  expect verdicts("'em -> them 1\nemial -> mail 1") is [:kept(_, none), :kept(_, none)]
+}
+
+test "a typo waits just when a word that may be typed goes on from it" (
+  typos: List<(Word, Word)>,
+  good: List<Word>,
+) {
+  var typed = typos.map(((typo, _)) => typo.text())
+  for count in 0..=6 {
+    for (_, intended) in typos { typed.push("'".repeat(count) + intended.text()) }
+    for word in good {
+      letters = word.text().trim_chars("'")
+      if not letters.is_empty() { typed.push("'".repeat(count) + letters) }
+    }
+  }
+
+  text = typos.map(((typo, intended)) => "{typo.text()} -> {intended.text()} 1").join("\n")
+  for index, verdict in verdicts(text, good.map(word => word.text()).join("\n")) {
+    :kept(kept, _) = verdict else continue
+    typo = typos[index].0.text()
+    expect kept.pattern.ends_with(" ") == typed.any(word => word != typo and word.starts_with(typo))
+  }
 }
 
 test "of the lines for one typo, the first of the most frequent wins" {

@@ -2,7 +2,7 @@
 
 import unicode
 import ./keys
-import ./quotes { bare }
+import ./quotes { bare, is_quoted_at, is_quoting, opening }
 
 part word_spec, proofs/word_list
 
@@ -98,16 +98,45 @@ pub fn WordList.continuing(self, start: Str) -> Str? {
   if next.starts_with(start) { next[..] } else { none }
 }
 
-// The same for the good list, whose words may be typed after opening quotes.
+// The same for a word that's typed after any number of opening quotes, which the result has too.
 pub fn WordList.continuing_in_quotes(self, start: Str) -> Text? {
   claim if result is none and not @protects(start.bytes) {
     every word: Text { not (@protects(word.bytes) and word.starts_with(start)) }
   }
 
+  claim if result is none {
+    every word in @words {
+      every quoted: Text {
+        if is_quoting(quoted.bytes, word.bytes) and quoted.starts_with(start) {
+          is_quoting(start.bytes, word.bytes)
+        }
+      }
+    }
+  }
+
   claim if result is some(word) { word != start and word.starts_with(start) }
 
-  rest = start.trim_start_chars("'")
-  start[..start.size - rest.size] + try @continuing(rest)
+  // Some of the apostrophes may be the word's own, as in "'tis".
+  for count in 0..start.bytes.skip(0, "'") + 1 {
+    invariant every fewer in 0..count {
+      every word in @words { not goes_on(word.bytes, start.bytes[fewer..]) }
+    }
+
+    if @continuing(start[count..]) is some(word) { return start[..count] + word }
+  }
+
+  prove every word in @words {
+    every quoted: Text {
+      if is_quoting(quoted.bytes, word.bytes) and quoted.starts_with(start) {
+        is_quoting(start.bytes, word.bytes)
+      }
+    }
+  } by {
+    start_has_whole_word(start, quoted, word)
+  }
+
+  prove every word in @words { not goes_on(word.bytes, start.bytes[opening(start)..]) }
+  none
 }
 
 test "words are split where a keyboard would split them" {

@@ -4,6 +4,7 @@ part of screening
 spec fn Context.covers(self, entries: [Entry]) -> Bool {
   lists_typos(@listed.words, entries, entries.size)
     and lists_intended(@listed.words, @intended_lines, entries, entries.size)
+    and lists_intended(@intended.words, @intended_lines, entries, entries.size)
     and ranks(@most_frequent, entries, entries.size)
 }
 

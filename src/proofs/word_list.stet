@@ -71,3 +71,19 @@ pub proof fn ascii_spelling(chars: [Char], bytes: [u8]) {
     ascii_spelling(chars[..chars.size - 1], bytes[..chars.size - 1])
   }
 }
+
+spec fn goes_on(word: [u8], start: [u8]) -> Bool { word != start and word.starts_with(start) }
+
+// If the word doesn't go on from `start`, after any of its opening quotes, `start` has all of it.
+proof fn start_has_whole_word(start: [u8], quoted: [u8], word: [u8]) {
+  require is_quoting(quoted, word) and quoted.starts_with(start)
+  require every count in 0..=opening(start) { not goes_on(word, start[count..]) }
+  claim is_quoting(start, word)
+
+  prove every at in 0..=quoted.size {
+    if is_quoted_at(quoted, word, at) { is_quoted_at(start, word, min(at, start.size)) }
+  } by {
+    prove min(at, start.size) <= opening(start)
+    prove not goes_on(word, start[min(at, start.size)..])
+  }
+}
