@@ -1,27 +1,7 @@
 # Notes
 
 ## Open questions about the spec
-- **What makes a typo valuable?** Its frequency alone, so a rare typo never takes a common one's
-  place. Frequency per byte would fix slightly more mistakes, but is harder to predict.
-- **Does a typo match inside a longer word?** No, it has to begin the word. `thier` leaves
-  `wealthier` alone, whether or not that's on the good list.
-- **What if a good word begins with a typo,** as `Tehran` does with `teh`? The typo is kept, and its
-  correction waits for the key that ends the word. Any other typo is corrected at its last letter.
-- **Is an apostrophe at the edge of a good word a quotation mark?** There's no telling, so the word
-  counts with any number at each end, both on the list and when it's typed. `‘form’` protects `form`,
-  and `were` protects `'as you were'`. The cost is that the typo `were'` is then listed as dropped,
-  as `goin` is if the list has `goin'`.
-- **May a rarer typo use the bytes that are left** when a more frequent one didn't fit? No. Typos
-  are dropped from the rarest up, so in rule 5, "fit" means along with all that are more frequent.
-  So one long correction that just misses can leave most of the budget unused.
-- **Should a typo in quotes be corrected?** It isn't now. An apostrophe or a character outside ASCII
-  is part of a word, so `'teh'` and `“teh”` stay as they are. Correcting the first needs a change to
-  the image's format and the firmware.
-- **Should a typo's case on its line matter?** It doesn't now. With `Teh -> The`, typing `teh` gives
-  `The`, and with `URSL -> URLs`, typing `URSL` gives `URLS`.
-- **Should an image have a checksum?** It has none, which saves its bytes. `replay` and `export`
-  check its header, and `replay` reports other damage only if a lookup runs into something
-  impossible. So `export` passes a changed byte on to the keyboard.
+None.
 
 ## Rules that must always hold
 1. No correction fires while I type a word on a good list that was accepted, even in quotes, and an
@@ -29,12 +9,20 @@
 2. Every typo that's kept becomes exactly the word that I meant.
 3. The image is never larger than my budget.
 4. Every typo in my file is kept or listed with its reason, whether lines end with LF, CR LF or CR.
-5. A typo is only dropped for room if it doesn't fit, and never to keep a rarer one.
+5. A typo is only dropped for room if it doesn't fit along with all that are more frequent, and never
+   to keep a rarer one.
 6. A correction never erases anything before the word that I'm typing.
 
 ## Other rules
 - A word is a run of letters, apostrophes, digits, underscores and characters outside ASCII. Any
   other key ends it. So a good word with a hyphen protects both its halves.
+- A typo has to begin the word. `thier` leaves `wealthier` alone, whether or not that's on the good
+  list, and a typo in quotes, `'teh'` or `“teh”`, isn't corrected.
+- A typo is corrected at its last letter. But if a good word begins with it, as `Tehran` does with
+  `teh`, the typo is kept and its correction waits for the key that ends the word.
+- A good word counts with any number of apostrophes at each end, both on the list and when it's
+  typed. `‘form’` protects `form`, and `were` protects `'as you were'`. So the typo `were'` is then
+  listed as dropped, as `goin` is if the list has `goin'`.
 - In the good list, a curly apostrophe counts as a straight one, and any other character outside
   ASCII that isn't a letter separates words, unless it's one for which the list is refused.
 - A file that can't be read as UTF-8, or an `--out` that's an input, is reported ahead of a refused
@@ -46,6 +34,8 @@
 - Typos and good words match in either case. A correction keeps a first capital, which comes after
   any apostrophes, as in `'Tis`. It keeps a word of two or more capitals in capitals. A typo that
   differs from its correction only in case is dropped.
+- A typo's case on its line doesn't matter, and a correction's own capitals are always typed. With
+  `Teh -> The`, typing `teh` gives `The`, and with `URSL -> URLs`, typing `URSL` gives `URLS`.
 - The intended words of every line count as good words, even if that line is dropped. But their
   apostrophes count as written, so `its' -> its` is kept unless `its` is on the good list.
 - A correction also waits for the word's end if a longer typo begins with its typo, or if an intended
@@ -55,9 +45,13 @@
   typo or an intended word, or else an intended word after the fewest quotes.
 - If several lines have the same typo, only the most frequent is used, and their frequencies aren't
   added. Here and at the budget's edge, the earlier line wins a tie.
+- A typo's value is its frequency alone. Typos are dropped from the rarest up, so a rarer one never
+  uses the bytes that are left when a more frequent one didn't fit.
 - A typo that wouldn't fit in the budget even alone is dropped first, however frequent it is.
 - The key that sets off a correction is held back, so Enter is sent after the corrected word.
 - A word is corrected at most once, so erasing a correction and typing the typo again keeps it.
 - In `replay`'s input, a CR is a key like any other, and only an LF begins a new line.
+- An image has no checksum. `replay` and `export` check its header, and `replay` reports other damage
+  only if a lookup runs into something impossible.
 - `compile` refuses an `--out` that's one of its inputs, and replaces the old image all at once.
 - Only `--good` may be repeated. Any other option is refused if it's given twice.

@@ -37,9 +37,6 @@ gives the file, line and code of the first one, and any old image stays as it wa
   hyphen in `Tehran`. Those are U+00AD, U+200B to U+200F, U+2060 and U+FEFF. Anywhere else they're
   accepted.
 
-A word that's spelled with look-alikes doesn't protect its plain spelling. So `ﬁle`, with the
-ligature `ﬁ`, doesn't protect `file`.
-
 `replay` types a file or standard input, and shows what the keyboard would send in place of the key
 at each line and column. A BS or DEL character is the backspace key.
 
@@ -56,6 +53,15 @@ The other friend received a lot of mail form Tehran.
 The exit code is 1 for a malformed line, a refused good list or a damaged image, 2 for a wrong option
 or input that can't be read as UTF-8, and 3 if output couldn't be written. Dropping a typo isn't an
 error.
+
+## Limits
+- A good word that's spelled with look-alikes doesn't protect its plain spelling. So `ﬁle`, with the
+  ligature `ﬁ`, doesn't protect `file`.
+- Typos are dropped from the rarest up, so one long correction that just misses can leave bytes
+  unused.
+- A correction's own capitals are always typed, so write `teh -> the`, and not `Teh -> The`.
+- Only the last number on a line is its frequency, so write `1200`, and not `1 200`.
+- An image has no checksum, so `export` doesn't notice a changed byte in its body.
 
 ## On a keyboard
     ./typo-table export typos.bin > firmware/typo_table.h
@@ -80,10 +86,10 @@ tested.
   That runs from the good list's text through the image's bytes to each key. The word is typed with
   no backspaces, at the very start or after a key that ends a word. Which characters outside ASCII
   are letters is taken from Stet's library.
-- **None of those invisible characters splits a good word.** Each word that a list has with them
-  taken out is a word that's read from it, or else nothing is compiled. The check objects to just
-  the two things above. Which character and line it names is only tested, as is joining several
-  files into one list.
+- **An invisible character never splits a good word.** Each word that a file has with them taken out
+  is a word that's read from it, or else nothing is compiled. The check refuses a file just when it
+  has U+0000 or such a split. That the invisible characters are the eight named above is only
+  tested, as are the character and line in the message, and joining several files into one list.
 - **A kept typo becomes its own line's intended word** on the screen, once it has been typed in the
   same way and its word has ended. The text before it and the key after it stay. Typed in small
   letters, it becomes exactly that word. A first capital or all capitals carry over, and any other
