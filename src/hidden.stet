@@ -51,7 +51,6 @@ pub fn first_in(text: Str) -> Hidden? {
     invariant follows_word == (start > 0 and is_word_char(chars[start - 1]))
     invariant (gap is not none) == (follows_word and start < done)
 
-    prove character == chars[done]
     proof invisible_is_no_letter()
     end += character.utf8_size()
     if character == '\u{0}' { return locate(text, character, end) }
@@ -59,10 +58,7 @@ pub fn first_in(text: Str) -> Hidden? {
       if follows_word and gap is none { gap = (character, end) }
     } else {
       follows_word = is_in_word(character)
-      if follows_word and gap is some((first, first_end)) {
-        prove is_gap(chars, start, done)
-        return locate(text, first, first_end)
-      }
+      if follows_word and gap is some((first, first_end)) { return locate(text, first, first_end) }
 
       gap = none
       spec start = done + 1

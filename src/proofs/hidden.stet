@@ -61,8 +61,6 @@ proof fn stays_together(chars: [Char], start: Int, end: Int) {
   if start < end - 1 {
     stays_together(chars, start, end - 1)
     is_in_place(chars, end - 2)
-    prove not is_gap(chars, place(chars, end - 2) + 1, place(chars, end - 1))
-    prove place(chars, end - 2) + 1 == place(chars, end - 1)
   }
 }
 

@@ -23,10 +23,7 @@ proof fn only_cr_is_left(line: [u8]) {
   claim between_ends(line) == line.parts('\r')
 
   end = line.find_or_end('\r')
-  if end < line.size {
-    find_at(line, byte => byte is '\n' | '\r', end)
-    only_cr_is_left(line[end + 1..])
-  }
+  if end < line.size { only_cr_is_left(line[end + 1..]) }
 }
 
 proof fn halves_are_cut_apart(text: [u8], at: Int) {
@@ -34,10 +31,7 @@ proof fn halves_are_cut_apart(text: [u8], at: Int) {
   claim between_ends(text) == between_ends(text[..at]) + between_ends(text[at + 1..])
 
   if text[..at].find_where(byte => byte is '\n' | '\r') is some(end) {
-    find_at(text, byte => byte is '\n' | '\r', end)
     halves_are_cut_apart(text[end + 1..], at - end - 1)
-  } else {
-    find_at(text, byte => byte is '\n' | '\r', at)
   }
 }
 

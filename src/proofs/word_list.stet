@@ -82,8 +82,5 @@ proof fn start_has_whole_word(start: [u8], quoted: [u8], word: [u8]) {
 
   prove every at in 0..=quoted.size {
     if is_quoted_at(quoted, word, at) { is_quoted_at(start, word, min(at, start.size)) }
-  } by {
-    prove min(at, start.size) <= opening(start)
-    prove not goes_on(word, start[min(at, start.size)..])
   }
 }
