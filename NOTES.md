@@ -9,8 +9,8 @@ None.
 2. Every typo that's kept becomes exactly the word that I meant.
 3. The image is never larger than my budget.
 4. Every typo in my file is kept or listed with its reason, whether lines end with LF, CR LF or CR.
-5. A typo is only dropped for room if it doesn't fit along with all that are more frequent, and never
-   to keep a rarer one.
+5. A typo is only dropped for room if it doesn't fit along with all that are more frequent, and
+   never to keep a rarer one.
 6. A correction never erases anything before the word that I'm typing.
 
 ## Other rules
@@ -38,9 +38,9 @@ None.
   `Teh -> The`, typing `teh` gives `The`, and with `URSL -> URLs`, typing `URSL` gives `URLS`.
 - The intended words of every line count as good words, even if that line is dropped. But their
   apostrophes count as written, so `its' -> its` is kept unless `its` is on the good list.
-- A correction also waits for the word's end if a longer typo begins with its typo, or if an intended
-  word, after any number of opening single quotes, begins with it and goes on. So `'em` waits for
-  the intended word `email`, but not for `em`.
+- A correction also waits for the word's end if a longer typo begins with its typo, or if an
+  intended word, after any number of opening single quotes, begins with it and goes on. So `'em`
+  waits for the intended word `email`, but not for `em`.
 - The report names one word that a typo waits for: a good word if there is one, or else a longer
   typo or an intended word, or else an intended word after the fewest quotes.
 - If several lines have the same typo, only the most frequent is used, and their frequencies aren't
@@ -51,7 +51,7 @@ None.
 - The key that sets off a correction is held back, so Enter is sent after the corrected word.
 - A word is corrected at most once, so erasing a correction and typing the typo again keeps it.
 - In `replay`'s input, a CR is a key like any other, and only an LF begins a new line.
-- An image has no checksum. `replay` and `export` check its header, and `replay` reports other damage
-  only if a lookup runs into something impossible.
+- An image has no checksum. `replay` and `export` check its header, and `replay` reports other
+  damage only if a lookup runs into something impossible.
 - `compile` refuses an `--out` that's one of its inputs, and replaces the old image all at once.
 - Only `--good` may be repeated. Any other option is refused if it's given twice.

@@ -50,9 +50,9 @@ at each line and column. A BS or DEL character is the backspace key.
 After 4 corrections, the screen shows:
 The other friend received a lot of mail form Tehran.
 ```
-The exit code is 1 for a malformed line, a refused good list or a damaged image, 2 for a wrong option
-or input that can't be read as UTF-8, and 3 if output couldn't be written. Dropping a typo isn't an
-error.
+The exit code is 1 for a malformed line, a refused good list or a damaged image, 2 for a wrong
+option or input that can't be read as UTF-8, and 3 if output couldn't be written. Dropping a typo
+isn't an error.
 
 ## Limits
 - A good word that's spelled with look-alikes doesn't protect its plain spelling. So `ﬁle`, with the
