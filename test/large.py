@@ -51,3 +51,16 @@ for budget in [2048, 65_535]:
     crowded_out = [entries[at][2] for at, reason in reasons.items() if "no room" in reason]
     assert min(kept) >= max(crowded_out), "a typo was dropped to keep a rarer one"
     assert len(kept) > budget / 12, "a typo takes more bytes than it used to"
+
+# The line ends change nothing, and a hidden character is found at the far end of the list.
+image = Path("image").read_bytes()
+for name in ["typos", "good"]:
+    Path(name).write_bytes(Path(name).read_bytes().replace(b"\n", b"\r"))
+assert run("compile", "typos", "-g", "good", "-o", "image", "-b", "65535") == report
+
+Path("good").write_bytes(Path("good").read_bytes() + "Te\u00adhran".encode())
+command = [os.environ["PROGRAM"], "compile", "typos", "-g", "good", "-o", "image"]
+refused = subprocess.run(command, text=True, capture_output=True)
+assert (refused.returncode, refused.stdout) == (1, "")
+assert f"good:{len(good.splitlines()) + 1}: U+00AD" in refused.stderr
+assert Path("image").read_bytes() == image
