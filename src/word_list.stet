@@ -105,13 +105,7 @@ pub fn WordList.continuing_in_quotes(self, start: Str) -> Text? {
   }
 
   claim if result is none {
-    every word in @words {
-      every quoted: Text {
-        if is_quoting(quoted.bytes, word.bytes) and quoted.starts_with(start) {
-          is_quoting(start.bytes, word.bytes)
-        }
-      }
-    }
+    every word in @words { is_never_cut_short(word.bytes, start) }
   }
 
   claim if result is some(word) { word != start and word.starts_with(start) }
@@ -125,18 +119,19 @@ pub fn WordList.continuing_in_quotes(self, start: Str) -> Text? {
     if @continuing(start[count..]) is some(word) { return start[..count] + word }
   }
 
-  prove every word in @words {
-    every quoted: Text {
-      if is_quoting(quoted.bytes, word.bytes) and quoted.starts_with(start) {
-        is_quoting(start.bytes, word.bytes)
-      }
-    }
-  } by {
-    start_has_whole_word(start, quoted, word)
+  prove every word in @words { is_never_cut_short(word.bytes, start) } by {
+    start_has_whole_word(word, start)
   }
 
   prove every word in @words { not goes_on(word.bytes, start.bytes[opening(start)..]) }
   none
+}
+
+// Whether `start` has all of the word, if the word in quotes can begin with it.
+spec fn is_never_cut_short(word: [u8], start: [u8]) -> Bool {
+  every quoted: Text {
+    if is_quoting(quoted.bytes, word) and quoted.starts_with(start) { is_quoting(start, word) }
+  }
 }
 
 test "words are split where a keyboard would split them" {

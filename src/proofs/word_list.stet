@@ -75,12 +75,15 @@ pub proof fn ascii_spelling(chars: [Char], bytes: [u8]) {
 spec fn goes_on(word: [u8], start: [u8]) -> Bool { word != start and word.starts_with(start) }
 
 // If the word doesn't go on from `start`, after any of its opening quotes, `start` has all of it.
-proof fn start_has_whole_word(start: [u8], quoted: [u8], word: [u8]) {
-  require is_quoting(quoted, word) and quoted.starts_with(start)
+proof fn start_has_whole_word(word: [u8], start: [u8]) {
   require every count in 0..=opening(start) { not goes_on(word, start[count..]) }
-  claim is_quoting(start, word)
+  claim is_never_cut_short(word, start)
 
-  prove every at in 0..=quoted.size {
-    if is_quoted_at(quoted, word, at) { is_quoted_at(start, word, min(at, start.size)) }
+  prove every quoted: Text {
+    every at in 0..=quoted.size {
+      if is_quoted_at(quoted.bytes, word, at) and quoted.starts_with(start) {
+        is_quoted_at(start, word, min(at, start.size))
+      }
+    }
   }
 }
