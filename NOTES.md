@@ -4,22 +4,25 @@
 None.
 
 ## Rules that must always hold
-1. No correction fires while I type a word on a good list that was accepted, even in quotes, and an
-   invisible character that README.md names never splits one of its words.
-2. Every typo that's kept becomes exactly the word that I meant.
+1. No correction, starred or plain, fires while I type a word on a good list that was accepted, or an
+   intended word, even in quotes, unless the quotes make an intended word a plain typo. An invisible
+   character that README.md names never splits a good word.
+2. Every plain typo that's kept becomes exactly the word that I meant.
 3. The image is never larger than my budget.
 4. Every typo in my file is kept or listed with its reason, whether lines end with LF, CR LF or CR.
 5. A typo is only dropped for room if it doesn't fit along with all that are more frequent, and
    never to keep a rarer one.
 6. A correction never erases anything before the word that I'm typing.
+7. A starred typo that's kept is corrected wherever the rules below say, and the letters before it
+   stay as I typed them.
 
 ## Other rules
 - A word is a run of letters, apostrophes, digits, underscores and characters outside ASCII. Any
   other key ends it. So a good word with a hyphen protects both its halves.
-- A typo has to begin the word. `thier` leaves `wealthier` alone, whether or not that's on the good
-  list, and a typo in quotes, `'teh'` or `“teh”`, isn't corrected.
-- A typo is corrected at its last letter. But if a good word begins with it, as `Tehran` does with
-  `teh`, the typo is kept and its correction waits for the key that ends the word.
+- A plain typo has to begin the word. `thier` leaves `wealthier` alone, whether or not that's on the
+  good list, and a typo in quotes, `'teh'` or `“teh”`, isn't corrected.
+- A typo is corrected at its last letter. But if a good word begins with a plain one, as `Tehran`
+  does with `teh`, the typo is kept and its correction waits for the key that ends the word.
 - A good word counts with any number of apostrophes at each end, both on the list and when it's
   typed. `‘form’` protects `form`, and `were` protects `'as you were'`. So the typo `were'` is then
   listed as dropped, as `goin` is if the list has `goin'`.
@@ -36,9 +39,9 @@ None.
   differs from its correction only in case is dropped.
 - A typo's case on its line doesn't matter, and a correction's own capitals are always typed. With
   `Teh -> The`, typing `teh` gives `The`, and with `URSL -> URLs`, typing `URSL` gives `URLS`.
-- The intended words of every line count as good words, even if that line is dropped. But their
-  apostrophes count as written, so `its' -> its` is kept unless `its` is on the good list.
-- A correction also waits for the word's end if a longer typo begins with its typo, or if an
+- The intended words of every plain line count as good words, even if that line is dropped. But
+  their apostrophes count as written, so `its' -> its` is kept unless `its` is on the good list.
+- A plain typo also waits for the word's end if a longer plain typo begins with it, or if an
   intended word, after any number of opening single quotes, begins with it and goes on. So `'em`
   waits for the intended word `email`, but not for `em`.
 - The report names one word that a typo waits for: a good word if there is one, or else a longer
@@ -49,9 +52,32 @@ None.
   uses the bytes that are left when a more frequent one didn't fit.
 - A typo that wouldn't fit in the budget even alone is dropped first, however frequent it is.
 - The key that sets off a correction is held back, so Enter is sent after the corrected word.
-- A word is corrected at most once, so erasing a correction and typing the typo again keeps it.
+- A word is corrected at most once, by the first typo that fires, so erasing a correction and typing
+  the typo again keeps it.
 - In `replay`'s input, a CR is a key like any other, and only an LF begins a new line.
 - An image has no checksum. `replay` and `export` check its header, and `replay` reports other
   damage only if a lookup runs into something impossible.
 - `compile` refuses an `--out` that's one of its inputs, and replaces the old image all at once.
 - Only `--good` may be repeated. Any other option is refused if it's given twice.
+- `--quiet` leaves out the report's line of totals, and nothing else.
+
+## Rules for starred typos
+- In `*tino -> *tion`, the `*` stands for any letters a to z that begin the word, or none. So
+  `x2tino`, `my_natino` and `'natino'` are left alone. `*tino` and `tino` are different typos.
+- What follows the `*` has a typo's usual limits. The line is malformed if nothing follows it, as it
+  is with no typo at all, or unless the correction begins with `*` and goes on.
+- A starred typo is corrected at its last letter, just as the whole word's plain typo would be, and
+  never waits. It has to end within the word's first 30 characters.
+- It doesn't fire if the word so far is the whole or the beginning of a good or intended word, with
+  any number of single quotes at each end, or of a plain typo that's kept.
+- It isn't dropped for being a good or intended word. In place of those reasons, it's dropped if
+  it's found, in either case, within a longer starred typo or any starred correction, even its own
+  or a dropped line's. The report names the first such line.
+- A starred correction gives no intended words. Apart from room, starred lines don't change a plain
+  typo's verdict or timing.
+- Both kinds share one budget and one ranking. A starred typo is kept with all that it spares, or is
+  dropped. "Alone" means with the good and intended words that it spares, and no plain typo.
+- The report counts the different beginnings of good and intended words, in small letters, that a
+  kept starred typo spares, and names the first in ASCII order. One counts even if it's also a plain
+  typo. A count of 1,000 or more has commas, as the totals do.
+- A list with no starred typo gives an image that the firmware from before starred typos can read.
