@@ -4,9 +4,9 @@
 None.
 
 ## Rules that must always hold
-1. No correction, starred or plain, fires while I type a word on a good list that was accepted, or an
-   intended word, even in quotes, unless the quotes make an intended word a plain typo. An invisible
-   character that README.md names never splits a good word.
+1. No correction, starred or plain, fires while I type a word on a good list that was accepted, or
+   an intended word, even in quotes, unless the quotes make an intended word a plain typo. An
+   invisible character that README.md names never splits a good word.
 2. Every plain typo that's kept becomes exactly the word that I meant.
 3. The image is never larger than my budget.
 4. Every typo in my file is kept or listed with its reason, whether lines end with LF, CR LF or CR.

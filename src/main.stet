@@ -21,6 +21,7 @@ data Compile {
   good: Files,            // the words that must never be corrected
   out: cli.File,          // where to save the image
   budget: Budget = 2048,  // the most bytes that the image may take
+  quiet: Bool,            // leave out the line of totals
 }
 
 type Files = List<cli.File> where it.size > 0
@@ -65,7 +66,7 @@ fn compile(typos: cli.File, options: Compile) {
   claim if succeeds {
     io.save returned _ and any compiler.compile(entries, _, budget) returned compiled {
       entries.size == compiled.verdicts.size
-        and io.printed() == report.of_compilation(entries, compiled, budget).bytes
+        and io.printed() == report.of_compilation(entries, compiled, budget, options.quiet).bytes
     }
   }
 
@@ -82,7 +83,7 @@ fn compile(typos: cli.File, options: Compile) {
   // A file's last line may have no end, and mustn't run into the next file's first.
   compilation = compiler.compile(entries, WordList.new(good_texts.join("\n")), options.budget)
   io.save(options.out.path(), compilation.table.bytes) catch e { fail Failure.write_failed("{e}") }
-  print(report.of_compilation(entries, compilation, options.budget))
+  print(report.of_compilation(entries, compilation, options.budget, options.quiet))
 }
 
 fn replay_keys(image_file: cli.File, keys: cli.File?) {

@@ -38,6 +38,19 @@ test "compile saves the image, and says what was dropped" with scenarios {
   })
 }
 
+test "--quiet leaves out the totals, and nothing else" with scenarios {
+  with_tool(() => {
+    whole = run_command("compile typos -g good -o image -b 24").stdout
+    stdout = whole.trim_suffix("Kept 2 of 4 typos, in 22 of 24 bytes.\n")
+    expect stdout.ends_with("in the budget\n\n")
+    expect run_command("compile typos -g good -o quiet -b 24 --quiet") == CommandResult { stdout }
+    expect read_file_bytes("quiet") == read_file_bytes("image")
+
+    write_file("good", "")
+    expect run_command("compile typos -g good -o quiet --quiet") == CommandResult {}
+  })
+}
+
 test "every other reason for dropping a typo is explained" with scenarios {
   long = "a".repeat(31)
   list = "t\u{1b}he -> the 1\n{long} -> b 1\nthe -> they 1\nteh -> ten 1\nteh -> the 2\n"

@@ -7,8 +7,13 @@ import ./replay { Replay }
 import ./screening { Reason }
 import ./typo_list { Entry }
 
-// Has a line for each typo that was dropped or has to wait, and then the totals.
-pub fn of_compilation(entries: [Entry], compilation: Compilation, budget: Budget) -> Text {
+// Has a line for each typo that was dropped or has to wait, and then the totals, unless it's quiet.
+pub fn of_compilation(
+  entries: [Entry],
+  compilation: Compilation,
+  budget: Budget,
+  is_quiet: Bool,
+) -> Text {
   require entries.size == compilation.verdicts.size
 
   // Each typo that's dropped has its line, after the heading.
@@ -35,8 +40,12 @@ pub fn of_compilation(entries: [Entry], compilation: Compilation, budget: Budget
     }
   }
 
-  totals = "Kept {kept_count.with_commas()} of {entries.size.with_noun("typo", "typos")}, "
-    + "in {compilation.table.bytes.size.with_commas()} of {budget.with_commas()} bytes.\n"
+  var totals = ""
+  if not is_quiet {
+    totals = "Kept {kept_count.with_commas()} of {entries.size.with_noun("typo", "typos")}, "
+      + "in {compilation.table.bytes.size.with_commas()} of {budget.with_commas()} bytes.\n"
+  }
+
   opening = section("Corrected only when the word ends:", waiting)
   spec before = opening.bytes
   whole = opening + section("Dropped:", dropped) + totals
