@@ -18,6 +18,17 @@
 // and each is a byte 1ccccccc and then any number of printable ASCII letters. To correct the typo,
 // erase the newest t keys (the tail) and c more (the cut), type the letters, and type the tail
 // again. So a fix holds only the mistake itself, and "recieve" shares its fix with "wierd".
+//
+// An image with starred typos has three tries in place of the one:
+//
+//   00011100  a chain that no key can take, so that older firmware corrects nothing
+//   2 bytes   the offset of the spared trie
+//   2 bytes   the offset of the plain trie
+//   the starred trie, in which any letters, and then a word break, may come after a leaf's keys
+//   the spared trie, of the words at which no starred typo fires. Its leaves have no number.
+//   the plain trie, which is read first
+//
+// The last two may be empty. No starred typo ends with another, so a lookup never has to go back.
 
 // No image, however damaged, can crash the lookup.
 must not panic
@@ -27,6 +38,7 @@ import ./keys
 part image_format
 
 pub const header_size = 4
+pub const starred_header_size = 5
 pub const max_size = 65_535
 pub const max_fix_number = 0x7fff
 
@@ -39,6 +51,7 @@ pub const fork_tag: u8 = 0b001_00000
 pub const long_fork_tag: u8 = 0b010_00000
 pub const leaf_tag: u8 = 0b011_00000
 const tag_mask: u8 = 0b111_00000
+pub const starred_mark: u8 = 0b000_11100
 
 // Marks a chain of three keys, a fix's number that takes two bytes, and the start of a fix.
 pub const high_bit: u8 = 0b1000_0000
@@ -49,20 +62,38 @@ Damaged is Shown {
   fn text(self) -> Text { "not a typo table, or damaged at byte {@offset}" }
 }
 
-// Only the header has been checked. Other damage is found when a lookup reaches it.
-pub type Image { pub readonly bytes: List<u8>, pub readonly trie_offset: Size }
-  where header_size <= trie_offset <= bytes.size <= max_size
+// Where each trie begins. One that's empty begins where the next does, or at the image's end.
+pub data Tries { starred: Size, spared: Size, plain: Size }
+
+// Only the headers have been checked. Other damage is found when a lookup reaches it.
+pub type Image {
+  pub readonly bytes: List<u8>,
+  pub readonly trie_offset: Size,
+  pub readonly tries: Tries,
+}
+  where header_size <= trie_offset <= tries.starred <= tries.spared <= tries.plain <= bytes.size
+    and bytes.size <= max_size
 
 pub fn Image.new(take bytes: List<u8>) -> Image {
   claim if succeeds {
-    result.bytes == old bytes and result.bytes.be16(2) == result.trie_offset
+    result.bytes == old bytes and result.bytes.be16(2) == result.trie_offset and result.has_tries()
   }
 
   size = bytes.be16(0) else fail Damaged { offset: 0 }
   if size != bytes.size { fail Damaged { offset: 0 } }
   trie_offset = bytes.be16(2) else fail Damaged { offset: 2 }
   if not (header_size <= trie_offset <= size) { fail Damaged { offset: 2 } }
-  Image { bytes, trie_offset }
+
+  var tries = Tries { starred: trie_offset, spared: trie_offset, plain: trie_offset }
+  if bytes.get(trie_offset) == starred_mark {
+    damage = Damaged { offset: trie_offset }
+    tries.starred += starred_header_size
+    tries.spared = bytes.be16(Int(trie_offset) + 1) else fail damage
+    tries.plain = bytes.be16(Int(trie_offset) + 3) else fail damage
+    if not (tries.starred < tries.spared <= tries.plain <= size) { fail damage }
+  }
+
+  Image { bytes, trie_offset, tries }
 }
 
 // A typo that spans the newest `size` keys, and how to correct it.
@@ -90,12 +121,53 @@ pub fn Image.find(self, recent: [u8]) -> Match? {
   claim terminates
   claim never allocates
 
-  if @trie_offset == @bytes.size { return none }
-  var at = @trie_offset, depth: Size = 0
+  if @follow(@tries.plain, @bytes.size, recent) is some((leaf, size))
+      and code_at(recent, size) == keys.word_break {
+    return @match_at(leaf, size, recent)
+  }
+
+  (leaf, typo_size) = try @follow(@tries.starred, @tries.spared, recent)
+  size = try starred_word_size(recent, typo_size)
+  if @follow(@tries.spared, @tries.plain, recent) is some((_, spared_size))
+      and spared_size == size {
+    return none
+  }
+
+  @match_at(leaf, size, recent)
+}
+
+// Returns the size of the word that ends with a starred typo, if the star can stand for the rest.
+fn starred_word_size(recent: [u8], typo_size: Size) -> Size? {
+  claim if result is some(size) {
+    is_starred_word(recent, typo_size, size)
+  } else {
+    every size in 0..=max_typo_size { not is_starred_word(recent, typo_size, size) }
+  }
+
+  for size in typo_size..max_typo_size + 1 {
+    key = try recent.get(size)
+    if keys.ends_word(key) { return size }
+    if not key.is_letter() { return none }
+  }
+
+  none
+}
+
+// Returns the leaf that the recent keys lead to in the trie from `start` to `end`, and how many
+// keys were taken. The key after those is for the caller to judge.
+fn Image.follow(self, start: Size, end: Size, recent: [u8]) -> (Size, Size)? {
+  require start <= max_size
+  spec walked = walk_trie(@bytes, start, end, recent)
+  claim if walked is :nothing { succeeds and result is none }
+  claim if walked is :leaf(at, size) {
+    succeeds and result is some(found) and found.0 == at and found.1 == size
+  }
+
+  if start == end { return none }
+  var at = start, depth: Size = 0
   loop {
     decreases max(@bytes.size - at, 0)
-    invariant walk(@bytes, @trie_offset, recent, 0) is :damaged
-      or walk(@bytes, @trie_offset, recent, 0) == walk(@bytes, at, recent, depth)
+    invariant walked is :damaged or walked == walk(@bytes, at, recent, depth)
 
     key = try code_at(recent, depth)
     node = @byte(at)
@@ -116,15 +188,7 @@ pub fn Image.find(self, recent: [u8]) -> Match? {
         at += 3
         if key == operand { depth += 1 } else { at += skip }
       }
-      image.leaf_tag => {
-        if key != keys.word_break { return none }
-        (cut, letters) = @fix_of_leaf(at)
-        if not (1 <= operand + cut <= depth) or recent[1..depth].any(keys.ends_word) {
-          fail Damaged { offset: at }
-        }
-
-        return Match { size: depth, tail: operand, cut, letters }
-      }
+      image.leaf_tag => return (at, depth)
       else => {
         typed = triple(key, try code_at(recent, depth + 1), try code_at(recent, depth + 2))
         if typed != @two_bytes(at) { return none }
@@ -133,6 +197,28 @@ pub fn Image.find(self, recent: [u8]) -> Match? {
       }
     }
   }
+}
+
+// Reads the edit of a leaf that was found in a word of `size` keys.
+fn Image.match_at(self, leaf: Size, size: Size, recent: [u8]) -> Match {
+  require size < recent.size and leaf < @bytes.size
+  claim if succeeds {
+    result.size == size
+      and 1 <= result.tail + result.cut <= size
+      and every age in 1..size { not keys.ends_word(recent[age]) }
+  }
+
+  claim if @edit_at(leaf, size, recent) is :typo(_, tail, cut, letters) {
+    succeeds and (result.tail, result.cut) == (tail, cut) and result.letters == letters
+  }
+
+  tail = @bytes[leaf] & ~tag_mask
+  (cut, letters) = @fix_of_leaf(leaf)
+  if not (1 <= tail + cut <= size) or recent[1..size].any(keys.ends_word) {
+    fail Damaged { offset: leaf }
+  }
+
+  Match { size, tail, cut, letters }
 }
 
 // Returns the node for a chain of three keys.

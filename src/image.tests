@@ -50,3 +50,67 @@ test "damage is reported when a lookup reaches it" {
   expect found_in(with_byte(14, keys.word_break), "a  ierd") fails Damaged { offset: 15 }
   expect found_in(with_byte(8, '\n'), " wierd") fails Damaged { offset: 15 }
 }
+
+// Corrects "*tino" except in "latino", and "tino" itself in another way.
+const starred_by_hand: List<u8> = [
+  0,
+  30,
+  0,
+  9,
+  // Fix 0 cuts two keys,
+  0x82,
+  'o',
+  'n',
+  // and fix 1 cuts one.
+  0x81,
+  'y',
+  starred_mark,
+  0,
+  19,
+  0,
+  25,
+  // Starred: o n i
+  0b1_01110_01,
+  0b101_01000,
+  0b000_10011,  // t
+  // No tail, and fix 0.
+  0b011_00000,
+  0,
+  // Spared: o n i
+  0b1_01110_01,
+  0b101_01000,
+  // t a l
+  0b000_10011,
+  0,
+  0b000_01011,
+  0b011_00000,
+  // Plain: o n i
+  0b1_01110_01,
+  0b101_01000,
+  0b000_10011,  // t
+  // No tail, and fix 1.
+  0b011_00000,
+  1,
+]
+
+test "a starred typo is found after any letters, and the match spans the word" {
+  expect found_in(starred_by_hand, "a Natino") == (6, 0, 2, "on")
+  expect found_in(starred_by_hand, " relatino") == (8, 0, 2, "on")
+  expect found_in(starred_by_hand, " atino") == (5, 0, 2, "on")
+  expect found_in(starred_by_hand, " {"a".repeat(26)}tino") == (30, 0, 2, "on")
+  expect found_in(starred_by_hand, " {"a".repeat(27)}tino") is none
+  expect found_in(starred_by_hand, each("natino", " x2tino", " my_natino", " 'natino")) is none
+}
+
+test "a spared word and a plain typo come before a starred typo" {
+  expect found_in(starred_by_hand, " Latino") is none
+  expect found_in(starred_by_hand, " tino") == (4, 0, 1, "y")
+}
+
+test "an image whose tries are out of order or out of reach is refused" {
+  (at, byte) = each((11, 14), (11, 26), (13, 31))
+  var bytes = copy starred_by_hand
+  bytes[at] = u8(byte)
+  expect Image.new(bytes) fails Damaged { offset: 9 }
+  expect Image.new([0, 7, 0, 4, starred_mark, 0, 7]) fails Damaged { offset: 4 }
+}

@@ -5,23 +5,75 @@ part of image
 // What an image says about the latest keys.
 pub spec type Lookup = nothing | typo(size: Int, tail: Int, cut: Int, letters: List<u8>) | damaged
 
-// Where the latest keys lead in a trie.
-pub spec type Walk = nothing | leaf(size: Int, tail: Int, fix_number: Int) | damaged
+// Where the latest keys lead in a trie: to the leaf at an offset, once `size` keys are taken.
+pub spec type Walk = nothing | leaf(at: Int, size: Int) | damaged
+
+// Whether the tries are where the bytes say.
+pub spec fn Image.has_tries(self) -> Bool {
+  if @bytes.get(@trie_offset) != starred_mark { return @tries.plain == @trie_offset }
+  @tries.starred == @trie_offset + starred_header_size
+    and @bytes.be16(@trie_offset + 1) == @tries.spared
+    and @bytes.be16(@trie_offset + 3) == @tries.plain
+}
 
 pub spec fn Image.lookup(self, recent: [u8]) -> Lookup {
-  if @trie_offset == @bytes.size { return :nothing }
-  match walk(@bytes, @trie_offset, recent, 0) {
+  plain = @plain_lookup(recent)
+  if plain is :nothing { @starred_lookup(recent) } else { plain }
+}
+
+pub spec fn Image.plain_lookup(self, recent: [u8]) -> Lookup {
+  match walk_trie(@bytes, @tries.plain, @bytes.size, recent) {
     :nothing => :nothing
     :damaged => :damaged
-    :leaf(size, tail, fix_number) => {
-      fix = nth_fix(@bytes[header_size..@trie_offset], fix_number)
-      if not is_whole_fix(fix) { return :damaged }
-      cut = fix[0] - high_bit
-      if not (1 <= tail + cut <= size <= recent.size) { return :damaged }
-      if any age in 1..size { keys.ends_word(recent[age]) } { return :damaged }
-      :typo(size, tail, cut, fix[1..])
+    :leaf(at, size) => if key_code(recent, size) == keys.word_break {
+      @edit_at(at, size, recent)
+    } else {
+      :nothing
     }
   }
+}
+
+pub spec fn Image.starred_lookup(self, recent: [u8]) -> Lookup {
+  match walk_trie(@bytes, @tries.starred, @tries.spared, recent) {
+    :nothing => :nothing
+    :damaged => :damaged
+    :leaf(at, typo_size) => {
+      if any age in 0..min(typo_size, recent.size) { keys.ends_word(recent[age]) } {
+        return :damaged
+      }
+
+      size = word_size(recent)
+      if not is_starred_word(recent, typo_size, size) { return :nothing }
+      match walk_trie(@bytes, @tries.spared, @tries.plain, recent) {
+        :damaged => :damaged
+        :leaf(_, spared_size) if spared_size == size => :nothing
+        else => @edit_at(at, size, recent)
+      }
+    }
+  }
+}
+
+// How many keys have been typed since the last word break.
+pub spec fn word_size(recent: [u8]) -> Int { recent.find_where(keys.ends_word) else recent.size }
+
+// Whether a word of `size` keys has only letters before its last `typo_size`, and isn't too long.
+pub spec fn is_starred_word(recent: [u8], typo_size: Int, size: Int) -> Bool {
+  0 <= typo_size <= size <= max_typo_size
+    and size < recent.size
+    and keys.ends_word(recent[size])
+    and every age in typo_size..size { recent[age].is_letter() }
+}
+
+// What the leaf at `at` does to a word of `size` keys.
+pub spec fn Image.edit_at(self, at: Int, size: Int, recent: [u8]) -> Lookup {
+  node = @bytes.get(at) else return :damaged
+  fix_number = fix_number_at(@bytes, at + 1) else return :damaged
+  fix = nth_fix(@bytes[header_size..@trie_offset], fix_number)
+  if not (leaf_tag <= node < high_bit and is_whole_fix(fix)) { return :damaged }
+  (tail, cut) = (node - leaf_tag, fix[0] - high_bit)
+  if not (1 <= tail + cut <= size <= recent.size) { return :damaged }
+  if any age in 1..size { keys.ends_word(recent[age]) } { return :damaged }
+  :typo(size, tail, cut, fix[1..])
 }
 
 // Returns -1 if there's no such key, or it has no code.
@@ -29,14 +81,20 @@ pub spec fn key_code(recent: [u8], age: Int) -> Int {
   if 0 <= age < recent.size and keys.code(recent[age]) is some(code) { code } else { -1 }
 }
 
+pub spec fn walk_trie(bytes: [u8], start: Int, end: Int, recent: [u8]) -> Walk {
+  if start == end { :nothing } else { walk(bytes, start, recent, 0) }
+}
+
 // Reads on from the node at `at`, when `depth` keys have been taken.
 pub spec fn walk(bytes: [u8], at: Int, recent: [u8], depth: Int) -> Walk {
   decreases max(bytes.size - at, 0)
 
-  if not (0 <= at < bytes.size - 1) { return :damaged }
+  if not (0 <= at < bytes.size) { return :damaged }
   key = key_code(recent, depth)
   if key < 0 { return :nothing }
   node = Int(bytes[at])
+  if leaf_tag <= node < high_bit { return :leaf(at, depth) }
+  if at + 1 == bytes.size { return :damaged }
   if node < fork_tag {
     if key == node { walk(bytes, at + 1, recent, depth + 1) } else { :nothing }
   } else if node < long_fork_tag {
@@ -46,10 +104,6 @@ pub spec fn walk(bytes: [u8], at: Int, recent: [u8], depth: Int) -> Walk {
     if at + 2 >= bytes.size { return :damaged }
     if key == node - long_fork_tag { return walk(bytes, at + 3, recent, depth + 1) }
     walk(bytes, at + 3 + bytes[at + 1] * 256 + bytes[at + 2], recent, depth)
-  } else if node < high_bit {
-    if key != keys.word_break { return :nothing }
-    fix_number = fix_number_at(bytes, at + 1) else return :damaged
-    :leaf(depth, node - leaf_tag, fix_number)
   } else {
     (second, third) = (key_code(recent, depth + 1), key_code(recent, depth + 2))
     if second < 0 or third < 0 { return :nothing }

@@ -151,15 +151,46 @@ spec fn follows(recent: [u8], leaf: Leaf, count: Int) -> Bool {
   every age in 0..count { image.key_code(recent, age) == key_at(leaf, age) }
 }
 
-spec fn is_right_walk(found: image.Walk, leaves: [Leaf], recent: [u8]) -> Bool {
+// How many keys a leaf has, apart from the word break.
+spec fn size_of(leaf: Leaf) -> Int { leaf.path.size - 1 }
+
+// Whether no leaf's keys are the first of another's.
+spec fn are_apart(leaves: [Leaf]) -> Bool {
+  every leaf in leaves {
+    every other in leaves { not goes_on_from(other, leaf) }
+  }
+}
+
+spec fn goes_on_from(longer: Leaf, leaf: Leaf) -> Bool {
+  size_of(leaf) < size_of(longer)
+    and every at in 0..size_of(leaf) { key_at(leaf, at) == key_at(longer, at) }
+}
+
+// Whether the keys have to lead to this leaf.
+spec fn leads_to(recent: [u8], leaf: Leaf, is_apart: Bool) -> Bool {
+  follows(recent, leaf, leaf.path.size)
+    or (is_apart
+      and follows(recent, leaf, size_of(leaf))
+      and image.key_code(recent, size_of(leaf)) >= 0)
+}
+
+spec fn is_right_walk(
+  found: image.Walk,
+  bytes: [u8],
+  leaves: [Leaf],
+  recent: [u8],
+  is_apart: Bool,
+) -> Bool {
   match found {
-    :nothing => every leaf in leaves { not follows(recent, leaf, leaf.path.size) }
-    :leaf(size, tail, fix_number) => any leaf in leaves {
-      follows(recent, leaf, leaf.path.size)
-        and size == leaf.path.size - 1
-        and tail == leaf.tail
-        and fix_number == leaf.fix_number
+    :nothing => every leaf in leaves { not leads_to(recent, leaf, is_apart) }
+    :leaf(at, size) => every leaf in leaves {
+      if leads_to(recent, leaf, is_apart) { size == size_of(leaf) }
     }
+      and any leaf in leaves {
+        follows(recent, leaf, size)
+          and size == size_of(leaf)
+          and appears_at(bytes, leaf_bytes(leaf), at)
+      }
     :damaged => false
   }
 }
@@ -205,11 +236,19 @@ proof fn fork_is_read(bytes: [u8], at: Int, recent: [u8], depth: Int, key: u8, s
     }
 }
 
-proof fn trie_is_read(bytes: [u8], at: Int, recent: [u8], leaves: [Leaf], depth: Int) {
+proof fn trie_is_read(
+  bytes: [u8],
+  at: Int,
+  recent: [u8],
+  leaves: [Leaf],
+  depth: Int,
+  is_apart: Bool,
+) {
+  require not is_apart or are_apart(leaves)
   require is_branch(leaves, depth) and have_numbers(leaves) and follows(recent, leaves[0], depth)
   require bytes.size <= image.max_size and appears_at(bytes, trie_bytes(leaves, depth), at)
   decreases leaves.size
-  claim is_right_walk(image.walk(bytes, at, recent, depth), leaves, recent)
+  claim is_right_walk(image.walk(bytes, at, recent, depth), bytes, leaves, recent, is_apart)
 
   branch_splits(leaves, depth)
   (first, end) = (leaves[0], chain_end(leaves, depth))
@@ -218,8 +257,9 @@ proof fn trie_is_read(bytes: [u8], at: Int, recent: [u8], leaves: [Leaf], depth:
 
   // A leaf can only match if the keys follow the chain, and then take that leaf's side of the fork.
   prove every leaf in leaves {
-    if follows(recent, leaf, leaf.path.size) {
-      follows(recent, first, end) and image.key_code(recent, end) == key_at(leaf, end)
+    if leads_to(recent, leaf, is_apart) {
+      follows(recent, first, end)
+        and (split == leaves.size or image.key_code(recent, end) == key_at(leaf, end))
     }
   }
 
@@ -232,9 +272,9 @@ proof fn trie_is_read(bytes: [u8], at: Int, recent: [u8], leaves: [Leaf], depth:
     fork_is_read(bytes, at + chain.size, recent, end, first.path[end], branch.size)
     after = at + chain.size + fork.size
     if follows(recent, first, end) and image.key_code(recent, end) == first.path[end] {
-      trie_is_read(bytes, after, recent, leaves[..split], end + 1)
+      trie_is_read(bytes, after, recent, leaves[..split], end + 1, is_apart)
     } else if follows(recent, first, end) {
-      trie_is_read(bytes, after + branch.size, recent, leaves[split..], end)
+      trie_is_read(bytes, after + branch.size, recent, leaves[split..], end, is_apart)
     }
   }
 }
@@ -286,6 +326,7 @@ spec fn is_image_of(table: Image, rules: [Rule], fixes: [u8], leaves: [Leaf]) ->
   table.bytes[image.header_size..table.trie_offset] == fixes
     and table.bytes[table.trie_offset..] == trie_bytes(leaves, 0)
     and (leaves.is_empty() or is_branch(leaves, 0))
+    and table.tries.plain == table.trie_offset
     and have_numbers(leaves)
     and every rule in rules {
       any leaf in leaves { stands_for(leaf, rule, fixes) }
@@ -310,20 +351,19 @@ proof fn lookup_is_right(table: Image, rules: [Rule], fixes: [u8], leaves: [Leaf
 
   if not leaves.is_empty() {
     prove table.trie_offset < table.bytes.size
-    trie_is_read(table.bytes, table.trie_offset, recent, leaves, 0)
+    trie_is_read(table.bytes, table.trie_offset, recent, leaves, 0, false)
     found = image.walk(table.bytes, table.trie_offset, recent, 0)
-    if found is :leaf(size, tail, fix_number) {
+    if found is :leaf(at, size) and image.key_code(recent, size) == keys.word_break {
       if leaves.first_where(
         each => follows(recent, each, each.path.size)
           and size == each.path.size - 1
-          and tail == each.tail
-          and fix_number == each.fix_number
+          and appears_at(table.bytes, leaf_bytes(each), at)
       ) is some(leaf) {
         if rules.first_where(each => stands_for(leaf, each, fixes)) is some(rule) {
           path_is_pattern(leaf, rule, recent)
           prove image.is_whole_fix(fix_bytes(rule.fix))
           prove fix_bytes(rule.fix)[1..] == rule.fix.letters
-          prove table.lookup(recent) == :typo(size, tail, rule.fix.cut, rule.fix.letters)
+          prove table.lookup(recent) == :typo(size, rule.tail, rule.fix.cut, rule.fix.letters)
         }
       }
     } else {
