@@ -1,0 +1,64 @@
+// A starred typo can be anywhere in a word. This searches a word for all of them at once, so that
+// the time doesn't depend on how many there are.
+
+import ./image { max_typo_size }
+
+// Each typo is in small letters, without its star.
+pub type Stars { pub readonly typos: Set<List<u8>>, longest: Size }
+  claim every typo in @typos { typo.size <= @longest }
+
+// `text[start..end]` is one of the typos.
+pub data Place { start: Size, end: Size }
+
+pub fn Stars.new() -> Stars {
+  claim result.typos.is_empty()
+
+  Stars { typos: Set(), longest: 0 }
+}
+
+pub fn Stars.add(edit self, typo: [u8]) {
+  claim every other: List<u8> {
+    @typos.has(other) == (other == typo or (old @typos).has(other))
+  }
+
+  @typos.add(typo)
+  @longest = max(@longest, typo.size)
+}
+
+// Whether the star can stand for all that comes before the typo, in a word that ends with it.
+pub spec fn fires_at(word: [u8], typo: [u8]) -> Bool {
+  1 <= typo.size <= word.size <= max_typo_size
+    and word[word.size - typo.size..] == typo
+    and every at in 0..word.size - typo.size { word[at] is 'a'..='z' }
+}
+
+pub fn Stars.found_in(self, text: [u8]) -> List<Place> {
+  claim every place: Place { result.has(place) == @is_at(text, place.start, place.end) }
+
+  var places = List<Place>()
+  for start in 0..text.size {
+    for end in start + 1..min(start + @longest, text.size) + 1 {
+      if @typos.has(text[start..end]) { places.push(Place { start, end }) }
+    }
+  }
+
+  places
+}
+
+pub spec fn Stars.is_at(self, text: [u8], start: Int, end: Int) -> Bool {
+  0 <= start < end <= text.size and @typos.has(text[start..end])
+}
+
+// Returns the places at whose end a typo would fire as the word is typed, if nothing spared it.
+pub fn Stars.firing_in(self, word: [u8]) -> List<Place> {
+  claim every place: Place {
+    result.has(place)
+      == (@is_at(word, place.start, place.end)
+        and fires_at(word[..place.end], word[place.start..place.end]))
+  }
+
+  letters = word.find_where(key => key is not 'a'..='z') else word.size
+  var places = @found_in(word.first_items(max_typo_size))
+  places.retain(place => place.start <= letters)
+  places
+}
