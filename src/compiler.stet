@@ -165,7 +165,8 @@ fn most_that_fit(rules: [Rule], budget: Budget) -> (Int, Image) {
 
 fn encode_within(rules: [Rule], budget: Budget) -> Image? {
   claim if encoder.encode(rules) returns table { (result is none) == (table.bytes.size > budget) }
-  claim if 4 + rules.sum(rule => 7 + rule.pattern.size + rule.fix.letters.size) <= budget {
+  claim if rules.all(rule => rule.star is none)
+      and 4 + rules.sum(rule => 7 + rule.pattern.size + rule.fix.letters.size) <= budget {
     result is not none
   }
 

@@ -2,15 +2,19 @@
 
 import ./image { Image }
 import ./keys
-import ./rule { Fix, Rule }
+import ./rule { Fix, Rule, path_of }
+import ./stars { Stars }
 
 part proofs/encoder
 
 pub type TooLarge {}
 
-// A rule as the trie sees it. `path` has the newest key first, and ends with the word break before
-// the typo.
-type Leaf { path: List<u8>, tail: Size, fix_number: Size }
+type Trie = plain | starred | spared
+
+// A rule or a spared word, as its trie sees it. `path` has the newest key first, and ends with the
+// word break before the typo. A spared word has no edit.
+type Leaf { trie: Trie, path: List<u8>, tail: Size = 0, fix_number: Size = 0 }
+  claim @trie is not :spared or @fix_number == 0
   claim @path.size >= 2 and @path[@path.size - 1] == keys.word_break and @tail < image.history_size
   claim @path[0] <= keys.word_break
   claim every depth in 1..@path.size - 1 { @path[depth] < keys.word_break }
@@ -23,49 +27,107 @@ pub spec fn holds_just(table: Image, rules: [Rule]) -> Bool {
 
 pub spec fn is_right(found: image.Lookup, rules: [Rule], recent: [u8]) -> Bool {
   match found {
-    :nothing => every rule in rules { not rule.is_set_off_by(recent) }
+    :nothing => every rule in rules {
+      if rule.star is none or have_own_endings(rules) { not rule.fires(rules, recent) }
+    }
     :typo(size, tail, cut, letters) => any rule in rules {
-      rule.is_set_off_by(recent)
-        and (size, tail, cut) == (rule.pattern.size, rule.tail, rule.fix.cut)
+      rule.fires(rules, recent)
+        and size == if rule.star is none { rule.pattern.size } else { image.word_size(recent) }
+        and (tail, cut) == (rule.tail, rule.fix.cut)
         and letters == rule.fix.letters
     }
     :damaged => false
   }
 }
 
-// No two rules may have the same pattern. Adding a rule at the end always makes the image larger,
-// which the search for the most rules that fit relies on. That's why the fixes are numbered in the
-// order of their first use: a new rule can't lengthen an earlier one's number.
+// Whether no starred rule's pattern ends with a shorter one's, which it would hide.
+pub spec fn have_own_endings(rules: [Rule]) -> Bool {
+  every rule in rules {
+    every other in rules {
+      if rule.star is not none
+          and other.star is not none
+          and other.pattern.ends_with(rule.pattern) {
+        other.pattern == rule.pattern
+      }
+    }
+  }
+}
+
+// No two rules of one kind may have the same pattern. Adding a rule at the end always makes the
+// image larger, which the search for the most rules that fit relies on. That's why the fixes are
+// numbered in the order of their first use: a new rule can't lengthen an earlier one's number.
 pub fn encode(rules: [Rule]) -> Image fails TooLarge {
   claim if succeeds { holds_just(result, rules) }
 
-  // A rule takes at least a byte, and at most seven more than its keys and its fix's letters.
+  // A rule takes at least a byte. Plain ones take at most seven more than their keys and letters.
+  claim if succeeds { image.header_size + rules.size <= result.bytes.size }
   spec most = image.header_size + rules.sum(rule => 7 + rule.pattern.size + rule.fix.letters.size)
-  claim if succeeds { image.header_size + rules.size <= result.bytes.size <= most }
-  claim if fails { most > image.max_size }
+  claim if rules.all(rule => rule.star is none) {
+    if succeeds { result.bytes.size <= most } else { most > image.max_size }
+  }
 
   (fixes, numbered) = number_fixes(rules)
-  var leaves = take numbered
+  var starred = numbered.filter(leaf => leaf.trie is :starred), spared = spared_leaves(rules)
+  var plain = take numbered
+  plain.retain(leaf => leaf.trie is :plain)
+  table =
+    assemble(fixes, sorted_trie(edit starred), sorted_trie(edit spared), sorted_trie(edit plain))
+  proof image_holds_rules(table, rules, fixes, plain)
+  table
+}
 
+fn assemble(fixes: [u8], starred: [u8], spared: [u8], plain: [u8]) -> Image fails TooLarge {
+  trie_offset = image.header_size + fixes.size
+  starred_offset = trie_offset + if starred.is_empty() { 0 } else { image.starred_header_size }
+  spared_offset = starred_offset + starred.size
+  plain_offset = spared_offset + spared.size
+
+  var bytes = List<u8>()
+  bytes.put_be16(u16.of(plain_offset + plain.size) else fail TooLarge {})
+  bytes.put_be16(u16(trie_offset))
+  bytes.extend(fixes)
+  if not starred.is_empty() {
+    bytes.push(image.starred_mark)
+    bytes.put_be16(u16(spared_offset))
+    bytes.put_be16(u16(plain_offset))
+  }
+
+  bytes.extend(starred)
+  bytes.extend(spared)
+  bytes.extend(plain)
+  Image.new(bytes) catch _ { panic("the headers were just written") }
+}
+
+// A starred typo spares its own words, and the beginnings of the plain typos among these rules. The
+// whole of a plain pattern needs no leaf, since the plain trie is read first.
+fn spared_leaves(rules: [Rule]) -> List<Leaf> {
+  var stars = Stars.new(), words = List<List<u8>>()
+  for rule in rules {
+    if rule.star is some(star) {
+      stars.add(rule.pattern)
+      words.extend(star.spared)
+    }
+  }
+
+  if stars.typos.is_empty() { return [] }
+  for rule in rules {
+    if rule.star is not none { continue }
+    for place in stars.firing_in(rule.pattern) {
+      if place.end < rule.pattern.size { words.push(rule.pattern[..place.end]) }
+    }
+  }
+
+  words.sort()
+  words.dedup()
+  words.map(word => Leaf { trie: :spared, path: path_of(word) })
+}
+
+fn sorted_trie(edit leaves: List<Leaf>) -> List<u8> fails TooLarge {
   // A word break has the largest code, so a path sorts after the longer ones that it begins. A leaf
   // has to be its node's last choice.
   leaves.sort_with((a, b) => a.path < b.path)
   proof if not leaves.is_empty() { trie_is_small(leaves, 0) }
-  trie = if leaves.is_empty() { List<u8>() } else { subtrie(leaves, 0) }
-
-  var bytes = List<u8>()
-  bytes.put_be16(u16.of(image.header_size + fixes.size + trie.size) else fail TooLarge {})
-  bytes.put_be16(u16(image.header_size + fixes.size))
-
-  prove every leaf in leaves {
-    any rule in rules { stands_for(leaf, rule, fixes) }
-  }
-
-  bytes.extend(fixes)
-  bytes.extend(trie)
-  table = Image.new(bytes) catch _ { panic("the header was just written") }
-  proof image_holds_rules(table, rules, fixes, leaves)
-  table
+  if leaves.is_empty() { [] } else { subtrie(leaves, 0) }
 }
 
 // Returns the image's fixes, and a leaf for each rule.
@@ -96,7 +158,8 @@ fn number_fixes(rules: [Rule]) -> (List<u8>, List<Leaf>) {
     }
 
     fix_number = numbers.get(rule.fix) else panic("the fix was just numbered")
-    leaves.push(Leaf { path: rule.path(), tail: rule.tail, fix_number })
+    trie: Trie = if rule.star is none { :plain } else { :starred }
+    leaves.push(Leaf { trie, path: path_of(rule.pattern), tail: rule.tail, fix_number })
   }
 
   prove every number, fix in listed { image.nth_fix(fixes, number) == fix_bytes(fix) } by {
@@ -181,6 +244,7 @@ fn write_leaf(leaf: Leaf, edit out: List<u8>) {
   claim if succeeds { out == old out + leaf_bytes(leaf) }
 
   out.push(image.leaf_tag | u8(leaf.tail))
+  if leaf.trie is :spared { return }
   if leaf.fix_number < image.high_bit {
     out.push(u8(leaf.fix_number))
   } else if leaf.fix_number <= image.max_fix_number {

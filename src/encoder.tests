@@ -16,6 +16,17 @@ test "the format, worked by hand" {
   expect encode([]).bytes == [0, 4, 0, 4]
 }
 
+test "the format with a starred typo, worked by hand" {
+  rules = [Rule.starred("tino", "tion", ["latino".bytes]), Rule("tino", "tiny", :at_once)]
+  header: List<u8> = [0, 29, 0, 9]
+  fixes: List<u8> = [0x82, 'o', 'n', 0x81, 'y']
+  offsets: List<u8> = [0b000_11100, 0, 19, 0, 24]
+  starred: List<u8> = [0b1_01110_01, 0b101_01000, 0b000_10011, 0b011_00000, 0]
+  spared: List<u8> = [0b1_01110_01, 0b101_01000, 0b1_10011_00, 0b000_01011, 0b011_00000]
+  plain: List<u8> = [0b1_01110_01, 0b101_01000, 0b000_10011, 0b011_00000, 1]
+  expect encode(rules).bytes == header + fixes + offsets + starred + spared + plain
+}
+
 fn distinct_rules(drawn: [(Word, Word, Timing)]) -> List<Rule> {
   var rules = List<Rule>()
   for (typo, intended, timing) in drawn {
@@ -48,6 +59,70 @@ test "the image finds each of its rules, and nothing else" (
 
 test "each rule that's added makes the image larger" (drawn: List<(Word, Word, Timing)>) {
   rules = distinct_rules(drawn)
+  for count in 0..rules.size {
+    expect encode(rules[..count]).bytes.size < encode(rules[..count + 1]).bytes.size
+  }
+}
+
+// A starred rule spares its typo after the letters of each of the drawn words.
+fn mixed_rules(drawn: [(Word, Word, Timing, List<Word>?)]) -> List<Rule> {
+  var rules = List<Rule>()
+  for (typo, intended, timing, starts) in drawn {
+    var added = Rule(typo.text(), intended.text(), timing)
+    if starts is some(words) {
+      spared = words.map(word => concat([word.text().replace("'", ""), typo.text()]))
+      added = Rule.starred(typo.text(), intended.text(), spared)
+    }
+
+    if not rules.any(each => clash(each, added)) { rules.push(added) }
+  }
+
+  rules
+}
+
+fn clash(one: Rule, other: Rule) -> Bool {
+  if one.star is none or other.star is none {
+    return one.star == other.star and one.pattern == other.pattern
+  }
+
+  one.pattern.ends_with(other.pattern) or other.pattern.ends_with(one.pattern)
+}
+
+test "a starred rule is found at the end of a word, unless any rule spares that word" (
+  drawn: List<(Word, Word, Timing, List<Word>?)>,
+  others: List<Word>,
+) {
+  rules = mixed_rules(drawn)
+  built = encode(rules)
+  var words = others.map(word => concat([word.text()]))
+  for each in rules {
+    if each.star is some(star) { words.extend(star.spared) }
+    words.push(concat(["ab", each.pattern.trim()]))
+    for size in 1..=each.pattern.trim().size { words.push(each.pattern[..size]) }
+  }
+
+  for word in words {
+    is_spared = rules.any(each => if each.star is some(star) {
+      star.spared.has(word)
+    } else {
+      each.pattern.starts_with(word)
+    })
+
+    expected = rules.filter(each => if each.star is none {
+      each.pattern == word
+    } else {
+      not is_spared and word.strip_suffix(each.pattern) is some(start) and not start.has('\'')
+    })
+
+    expect rule_found(built, word)
+      == expected.first().map(each => Rule { pattern: word, tail: each.tail, fix: each.fix })
+  }
+}
+
+test "with starred rules too, each rule that's added makes the image larger" (
+  drawn: List<(Word, Word, Timing, List<Word>?)>,
+) {
+  rules = mixed_rules(drawn)
   for count in 0..rules.size {
     expect encode(rules[..count]).bytes.size < encode(rules[..count + 1]).bytes.size
   }

@@ -3,22 +3,32 @@
 
 import ./image
 import ./keys
+import ./stars { fires_at }
 
 // When a correction fires: at the typo's last letter, or at the key that ends the word.
 pub type Timing = at_once | at_word_end
 
 pub data Fix { cut: Size, letters: List<u8> } where letters.all(image.is_printable)
 
-// `pattern` has the oldest key first, and a space in it stands for any word break.
-pub data Rule { pattern: List<u8>, tail: Size, fix: Fix }
+// `spared` has the beginnings of good and intended words at which a starred typo mustn't fire.
+pub data Star { spared: List<List<u8>> } where spared.all(is_word)
+
+// `pattern` has the oldest key first, and a space in it stands for any word break. If there's a
+// star, any letters may come before it.
+pub data Rule { pattern: List<u8>, tail: Size, fix: Fix, star: Frozen<Star>? = none }
   where 1 <= tail + fix.cut <= pattern.size < image.history_size
     and pattern.all(key => keys.code(key) is not none)
     and not pattern[..pattern.size - 1].any(keys.ends_word)
+    and (star is none or is_word(pattern))
+
+pub fn is_word(word: [u8]) -> Bool {
+  not word.is_empty() and word.all(key => key is 'a'..='z' | '\'')
+}
 
 // The typo has to be in small letters.
 pub fn Rule.new(typo: [u8], intended: [u8], timing: Timing) -> Rule {
   require 1 <= typo.size <= image.max_typo_size
-  claim result.pattern == with_ending(typo, timing)
+  claim result.pattern == with_ending(typo, timing) and result.star is none
   claim result.corrected() == with_ending(intended, timing)
   claim if not typo.has(' ') { result.corrects(typo, intended) }
 
@@ -30,6 +40,15 @@ pub fn Rule.new(typo: [u8], intended: [u8], timing: Timing) -> Rule {
   tail = pattern[head..].common_suffix(wanted[head..]).size
   fix = Fix { cut: pattern.size - head - tail, letters: wanted[head..wanted.size - tail] }
   Rule { pattern, tail, fix }
+}
+
+// Letters before the typo would only add to the head, so the edit is the same whatever they are.
+pub fn Rule.starred(typo: [u8], correction: [u8], take spared: List<List<u8>>) -> Rule {
+  require 1 <= typo.size <= image.max_typo_size
+  claim result.pattern == typo and result.corrected() == correction
+  claim result.star is some(star) and star.spared == old spared
+
+  Rule { ..Rule(typo, correction, :at_once), star: Frozen.of(Star { spared }) }
 }
 
 fn with_ending(word: [u8], timing: Timing) -> List<u8> {
@@ -52,26 +71,43 @@ pub spec fn Rule.corrected(self) -> [u8] {
   @pattern[..tail_start - @fix.cut] + @fix.letters + @pattern[tail_start..]
 }
 
-// Whether the latest keys, newest first, are the pattern at the start of a word. Their case doesn't
-// matter, and nor does which key is the word break.
+// Whether the rule fires at the latest keys, which have the newest first, in a table of `rules`.
+pub spec fn Rule.fires(self, rules: [Rule], recent: [u8]) -> Bool {
+  if @star is none { return @is_set_off_by(recent) }
+  word = word_so_far(recent)
+  image.word_size(recent) < recent.size
+    and fires_at(word, @pattern)
+    and every other in rules { not other.is_set_off_by(recent) and not other.spares(word) }
+}
+
+pub spec fn word_so_far(recent: [u8]) -> [u8] {
+  recent[..image.word_size(recent)].reversed().lower_ascii()
+}
+
+// Whether the rule keeps every starred typo from firing at this beginning of a word.
+pub spec fn Rule.spares(self, word: [u8]) -> Bool {
+  if @star is some(star) { return star.spared.has(word) }
+  word.size < @pattern.size and @pattern.starts_with(word)
+}
+
+// Whether the rule is plain, and the latest keys are its pattern at the start of a word. Their case
+// doesn't matter, and nor does which key is the word break.
 pub spec fn Rule.is_set_off_by(self, recent: [u8]) -> Bool {
   size = @pattern.size
-  size < recent.size and keys.ends_word(recent[size]) and every age in 0..size {
+  @star is none and size < recent.size and keys.ends_word(recent[size]) and every age in 0..size {
     keys.code(recent[age]) == keys.code(@pattern[size - 1 - age])
   }
 }
 
 // Returns the codes of the keys that a lookup reads: the pattern's, newest first, and then the word
 // break before them.
-pub fn Rule.path(self) -> List<u8> {
-  claim result.size == @pattern.size + 1 and result[@pattern.size] == keys.word_break
-  claim every age in 0..@pattern.size {
-    keys.code(@pattern[@pattern.size - 1 - age]) == result[age]
-  }
+pub fn path_of(pattern: [u8]) -> List<u8> {
+  claim result.size == pattern.size + 1 and result[pattern.size] == keys.word_break
+  claim every age in 0..pattern.size { keys.code(pattern[pattern.size - 1 - age]) == result[age] }
 
-  List.filled_by(@pattern.size + 1, age => {
-    if age == @pattern.size { return u8(keys.word_break) }
-    keys.code(@pattern[@pattern.size - 1 - age]) else panic("a typo's keys all have codes")
+  List.filled_by(pattern.size + 1, age => {
+    if age == pattern.size { return u8(keys.word_break) }
+    keys.code(pattern[pattern.size - 1 - age]) else panic("a typo's keys all have codes")
   })
 }
 

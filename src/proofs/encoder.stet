@@ -20,6 +20,7 @@ spec fn fork_bytes(key: u8, skip: Int) -> [u8] {
 
 spec fn leaf_bytes(leaf: Leaf) -> [u8] {
   (node, number) = (low_byte(image.leaf_tag + leaf.tail), leaf.fix_number)
+  if leaf.trie is :spared { return [node] }
   if number < image.high_bit { return [node, low_byte(number)] }
   [node, low_byte(image.high_bit + number / 256), low_byte(number)]
 }
