@@ -32,11 +32,15 @@ pub spec fn fires_at(word: [u8], typo: [u8]) -> Bool {
     and every at in 0..word.size - typo.size { word[at] is 'a'..='z' }
 }
 
-pub fn Stars.found_in(self, text: [u8]) -> List<Place> {
-  claim every place: Place { result.has(place) == @is_at(text, place.start, place.end) }
+pub fn Stars.found_in(self, text: [u8]) -> List<Place> { @starting_before(text.size, text) }
+
+fn Stars.starting_before(self, limit: Size, text: [u8]) -> List<Place> {
+  claim every place: Place {
+    result.has(place) == (place.start < limit and @is_at(text, place.start, place.end))
+  }
 
   var places = List<Place>()
-  for start in 0..text.size {
+  for start in 0..limit {
     for end in start + 1..min(start + @longest, text.size) + 1 {
       if @typos.has(text[start..end]) { places.push(Place { start, end }) }
     }
@@ -57,8 +61,7 @@ pub fn Stars.firing_in(self, word: [u8]) -> List<Place> {
         and fires_at(word[..place.end], word[place.start..place.end]))
   }
 
-  letters = word.find_where(key => key is not 'a'..='z') else word.size
-  var places = @found_in(word.first_items(max_typo_size))
-  places.retain(place => place.start <= letters)
-  places
+  early = word.first_items(max_typo_size)
+  letters = early.find_where(key => key is not 'a'..='z') else early.size
+  @starting_before(letters + 1, early)
 }

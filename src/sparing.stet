@@ -1,0 +1,58 @@
+// Finds the beginnings of good and intended words at which each starred typo would fire.
+
+import ./stars { Stars, fires_at }
+
+// The beginnings, by the typo that they end with.
+pub type Spared { by_typo: Map<List<u8>, Set<List<u8>>> }
+
+pub spec fn Spared.has(self, typo: [u8], start: [u8]) -> Bool {
+  @by_typo.get(typo) is some(starts) and starts.has(start)
+}
+
+// Whether the word begins with `start`, once it has enough single quotes at each end.
+pub spec fn begins_in_quotes(word: [u8], start: [u8]) -> Bool {
+  any opening in 0..=start.size { begins_after(opening, word, start) }
+}
+
+pub spec fn begins_after(opening: Int, word: [u8], start: [u8]) -> Bool {
+  every at, key in start { key == (word.get(at - opening) else '\'') }
+}
+
+pub fn Spared.new() -> Spared {
+  claim result.by_typo.is_empty()
+
+  Spared { by_typo: Map() }
+}
+
+pub fn Spared.add_words(edit self, stars: Stars, words: [Text]) {
+  claim every typo: List<u8> {
+    every start: List<u8> {
+      @has(typo, start)
+        == ((old self).has(typo, start)
+          or (stars.typos.has(typo)
+            and fires_at(start, typo)
+            and any word in words { begins_in_quotes(word.bytes, start) }))
+    }
+  }
+
+  // A star only stands for letters, so a quote can only matter as one of the typo's apostrophes.
+  most_quotes = stars.typos.map(typo => typo.count(key => key == '\'')).max() else return
+  quotes = List.filled(most_quotes, u8('\''))
+  for word in words {
+    for opening in 0..most_quotes + 1 {
+      @add_beginnings(stars, quotes[..opening] + word.bytes + quotes)
+    }
+  }
+}
+
+fn Spared.add_beginnings(edit self, stars: Stars, word: [u8]) {
+  for place in stars.firing_in(word) {
+    @by_typo.get_or_insert(word[place.start..place.end], Set()).add(word[..place.end])
+  }
+}
+
+pub fn Spared.by(self, typo: [u8]) -> List<List<u8>> {
+  claim every start: List<u8> { result.has(start) == @has(typo, start) }
+
+  if @by_typo.get(typo) is some(starts) { starts.keys() } else { [] }
+}
