@@ -6,8 +6,8 @@ import ./replay { replay }
 import ./screening { Verdict }
 import ./typo_list { Entry }
 
-// Whether no good word sets off a correction, even in quotes, and each kept typo becomes its
-// intended word.
+// Whether no good word sets off a correction, even in quotes, and each kept plain typo becomes
+// its intended word.
 pub fn passes(table: Image, good: [Text], entries: [Entry], verdicts: [Verdict]) -> Bool {
   require entries.size == verdicts.size
 
@@ -17,7 +17,7 @@ pub fn passes(table: Image, good: [Text], entries: [Entry], verdicts: [Verdict])
   }
 
   for index, entry in entries {
-    if verdicts[index] is not :kept(_, _) { continue }
+    if verdicts[index] is not :kept(_, _) or entry.is_starred() { continue }
     typed = replay(table, "{entry.typo} ") catch _ { return false }
     if typed.screen != "{entry.intended} " { return false }
   }

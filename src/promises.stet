@@ -9,9 +9,9 @@ import ./keyboard { capitalized, in_capitals, in_case_of, is_in_capitals }
 import ./keys { ends_word }
 import ./replay { Desk, key_byte }
 import ./rule { Rule }
-import ./screening { is_intended_in_quotes, is_safe, is_spelled, sets_off }
+import ./screening { intends, is_intended_in_quotes, is_safe, is_spelled, sets_off }
 import ./typo_list { Entry }
-import ./word_list { WordList, has_in_any_quotes, has_word, is_word_char, spelling }
+import ./word_list { WordList, has_in_any_quotes, is_word_char, spelling }
 
 part proofs/promises
 
@@ -27,7 +27,7 @@ pub fn is_left_alone(
 ) -> Bool {
   proved require desk.is_at_word_start()
   proved require has_in_any_quotes(good_text, word.bytes)
-    or any entry in entries { has_word(entry.intended, word.bytes) }
+    or any entry in entries { intends(entry, word.bytes) }
     or is_intended_in_quotes(entries, word.bytes)
   proved require is_way_to_type(typed, word.bytes)
   claim succeeds and result

@@ -90,6 +90,7 @@ fn explain(reason: Reason) -> Text {
     :good_word => "it's on the good list"
     :quoted_good_word => "it's on the good list, apart from the apostrophes at its ends"
     :intended_word(line) => "it's an intended word on line {line}"
+    :part_of(line) => "it's part of line {line}"
     :outranked(line) => "line {line} has the same typo, and is at least as frequent"
     :untypable_correction => "a correction can only have printable ASCII"
     :too_large => "it wouldn't fit in the budget even alone"

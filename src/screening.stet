@@ -4,10 +4,12 @@ import ./image
 import ./keys
 import ./quotes { is_quoting }
 import ./rule { Rule, Timing }
+import ./sparing { Spared, begins_in_quotes }
+import ./stars { Stars, fires_at }
 import ./typo_list { Entry }
 import ./word_list { WordList, has_word, words_in }
 
-part proofs/screening
+part starred_screening, proofs/screening
 
 // Why a typo was dropped.
 pub type Reason =
@@ -16,6 +18,7 @@ pub type Reason =
   | good_word
   | quoted_good_word
   | intended_word(line: Int)
+  | part_of(line: Int)
   | outranked(line: Int)
   | untypable_correction
   | too_large
@@ -28,7 +31,7 @@ pub type Verdict = kept(rule: Rule, waits_for: Text?) | dropped(Reason)
 // typo's timing doesn't depend on the budget, and a dropped typo can't set off a shorter one.
 type Context {
   good: read WordList,
-  listed: WordList,  // the typos and the intended words
+  listed: WordList,  // the plain typos and the intended words
   intended: WordList,
   intended_lines: Map<Text, Int>,
   most_frequent: Map<Text, Size>,  // the index of the entry that's used for each typo
@@ -49,19 +52,32 @@ pub fn screen(entries: [Entry], good: WordList) -> List<Verdict> {
     if verdict is :kept(kept, waits_for) {
       typo = entries[index].typo
       if waits_for is some(word) {
-        word != typo and word.starts_with(typo)
+        word != typo and word.starts_with(typo) and not entries[index].is_starred()
       } else {
-        kept.pattern == typo.bytes
+        kept.pattern == if entries[index].is_starred() { typo.bytes[1..] } else { typo.bytes }
       }
     }
   }
 
   context = Context.new(entries, good)
-  List.filled_by(entries.size, index => context.judge(entries, index))
+  starred = StarContext.new(entries, good, context.intended)
+  List.filled_by(entries.size, index => if entries[index].is_starred() {
+    starred.judge(entries, index, context.most_frequent)
+  } else {
+    context.judge(entries, index)
+  })
+}
+
+pub spec fn is_safe(entries: [Entry], good: WordList, index: Int, kept: Rule) -> Bool {
+  if kept.star is none {
+    is_safe_plain(entries, good, index, kept)
+  } else {
+    is_safe_starred(entries, good, index, kept)
+  }
 }
 
 // Whether the rule corrects this entry, and isn't set off by anything else that the lists have.
-pub spec fn is_safe(entries: [Entry], good: WordList, index: Int, kept: Rule) -> Bool {
+pub spec fn is_safe_plain(entries: [Entry], good: WordList, index: Int, kept: Rule) -> Bool {
   opaque
   entry = entries.get(index) else return false
   is_spelled(entry.typo.bytes)
@@ -73,7 +89,7 @@ pub spec fn is_safe(entries: [Entry], good: WordList, index: Int, kept: Rule) ->
     }
     and every other in entries {
       every word: Text {
-        if has_word(other.intended, word.bytes) { not sets_off(word.bytes, kept) }
+        if intends(other, word.bytes) { not sets_off(word.bytes, kept) }
       }
     }
     and every at, other in entries {
@@ -83,13 +99,18 @@ pub spec fn is_safe(entries: [Entry], good: WordList, index: Int, kept: Rule) ->
     }
 }
 
+// A starred correction is only part of a word.
+pub spec fn intends(entry: Entry, word: [u8]) -> Bool {
+  not entry.is_starred() and has_word(entry.intended, word)
+}
+
 // Whether this is an intended word in single quotes. One whose quotes make it a listed typo doesn't
 // count, since `its' -> its` is meant to fire.
 pub spec fn is_intended_in_quotes(entries: [Entry], quoted: [u8]) -> Bool {
   opaque
   any word: Text {
     is_quoting(quoted, word.bytes)
-      and any entry in entries { has_word(entry.intended, word.bytes) }
+      and any entry in entries { intends(entry, word.bytes) }
       and not any entry in entries {
         quoted.starts_with(entry.typo) and is_quoting(entry.typo.bytes, word.bytes)
       }
@@ -99,14 +120,16 @@ pub spec fn is_intended_in_quotes(entries: [Entry], quoted: [u8]) -> Bool {
 // Whether the reason is true of this entry. Those about the budget are for the compiler to give.
 pub spec fn has_fault(entries: [Entry], good: WordList, index: Int, reason: Reason) -> Bool {
   entry = entries.get(index) else return false
+  typo = if entry.is_starred() { entry.typo.bytes[1..] } else { entry.typo.bytes }
   match reason {
-    :unmatchable_key => not is_spelled(entry.typo.bytes)
-    :too_long => entry.typo.size > 30
-    :good_word => good.words.has(entry.typo)
-    :quoted_good_word => good.protects(entry.typo.bytes)
-    :intended_word(line) => any other in entries {
-      other.line == line and has_word(other.intended, entry.typo.bytes)
-    }
+    :unmatchable_key => not is_spelled(typo)
+    :too_long => typo.size > 30
+    :good_word => not entry.is_starred() and good.words.has(entry.typo)
+    :quoted_good_word => not entry.is_starred() and good.protects(typo)
+    :intended_word(line) => not entry.is_starred()
+      and any other in entries { other.line == line and intends(other, typo) }
+    :part_of(line) => entry.is_starred()
+      and any other in entries { other.line == line and has_part(other, typo) }
     :outranked(line) => any at, other in entries {
       other.line == line and other.typo == entry.typo and outranks(entries, at, index)
     }
@@ -141,6 +164,10 @@ fn Context.new(entries: [Entry], good: WordList) -> Context {
     invariant lists_intended(listed, intended_lines, entries, index)
     invariant ranks(most_frequent, entries, index)
 
+    edit best = most_frequent.get_or_insert(entry.typo, index)
+    if entry.frequency > entries[best].frequency { best = index }
+    if entry.is_starred() { continue }
+
     listed.append(words_in(entry.typo))
     words = words_in(entry.intended)
     spec listed_before = listed
@@ -154,9 +181,6 @@ fn Context.new(entries: [Entry], good: WordList) -> Context {
     }
 
     proof if is_spelled(entry.typo.bytes) { word_list.plain_word_is_read(entry.typo) }
-
-    edit best = most_frequent.get_or_insert(entry.typo, index)
-    if entry.frequency > entries[best].frequency { best = index }
   }
 
   intended = WordList.of(intended_lines.keys())
@@ -165,7 +189,7 @@ fn Context.new(entries: [Entry], good: WordList) -> Context {
 
 fn Context.judge(self, entries: [Entry], index: Int) -> Verdict {
   require 0 <= index < entries.size
-  proved require @covers(entries)
+  proved require @covers(entries) and not entries[index].is_starred()
   claim match result {
     :kept(kept, _) => is_safe(entries, @good, index, kept)
     :dropped(reason) => has_fault(entries, @good, index, reason)

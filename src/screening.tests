@@ -78,3 +78,34 @@ test "what a keyboard can't match or type is dropped" {
   expect verdicts("a".repeat(30) + " -> b 1") is [:kept(_, _)]
   expect verdicts("a".repeat(31) + " -> b 1") == [:dropped(:too_long)]
 }
+
+test "a starred typo spares good and intended words, and isn't dropped for being one" {
+  expect verdicts("*tino -> *tion 1", "Latinos")
+    == [:kept(Rule.starred("tino", "tion", ["latino".bytes]), none)]
+  expect verdicts("*tino -> *tion 1", "'tino'")[0]
+    == :kept(Rule.starred("tino", "tion", ["tino".bytes]), none)
+  expect verdicts("*ign -> *ing 1\nd3sign -> Design 1")[0]
+    == :kept(Rule.starred("ign", "ing", ["design".bytes]), none)
+}
+
+test "a starred line doesn't change a plain typo's verdict or timing" {
+  plain = "tino -> tiny 1\ntion -> ton 1\nhte -> the 1\n'em -> them 1\n"
+  starred = each("*tino -> *tion 9", "*htes -> *tinos 9", "*x -> *email hte 9")
+  expect verdicts(plain + starred)[..4] == verdicts(plain)
+}
+
+test "a starred typo is dropped if it's part of a starred line, and the first is named" {
+  expect verdicts("*ful -> *full 1") == [:dropped(:part_of(1))]
+  expect verdicts("*ab -> *AB 1") == [:dropped(:part_of(1))]
+  expect verdicts("*ab -> *x 9\n*c -> *é ABc 1\n*9ab9 -> *y 1")[0] == :dropped(:part_of(2))
+  expect verdicts("*ab -> *x 9\n*{"z".repeat(40)}ab -> *y 1")[0] == :dropped(:part_of(2))
+  expect verdicts("*ab -> *x 9\ncab -> abc 1")[0] is :kept(_, none)
+}
+
+test "the other reasons apply to what follows the star" {
+  expect verdicts("{each("*th3", "**the", "* the")} -> *x 1") == [:dropped(:unmatchable_key)]
+  expect verdicts("*{"a".repeat(30)} -> *b 1") is [:kept(_, _)]
+  expect verdicts("*{"a".repeat(31)} -> *b 1") == [:dropped(:too_long)]
+  expect verdicts("*cafe -> *café 1") == [:dropped(:untypable_correction)]
+  expect verdicts("*ab -> *x 1\n*Ab -> *y 2") is [:dropped(:outranked(2)), :kept(_, _)]
+}

@@ -40,7 +40,7 @@ pub fn Spared.add_words(edit self, stars: Stars, words: [Text]) {
   quotes = List.filled(most_quotes, u8('\''))
   for word in words {
     for opening in 0..most_quotes + 1 {
-      @add_beginnings(stars, quotes[..opening] + word.bytes + quotes)
+      @add_beginnings(stars, concat([quotes[..opening], word.bytes, quotes]))
     }
   }
 }

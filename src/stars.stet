@@ -32,7 +32,10 @@ pub spec fn fires_at(word: [u8], typo: [u8]) -> Bool {
     and every at in 0..word.size - typo.size { word[at] is 'a'..='z' }
 }
 
-pub fn Stars.found_in(self, text: [u8]) -> List<Place> { @starting_before(text.size, text) }
+// Returns the typos that the text has anywhere.
+pub fn Stars.found_in(self, text: [u8]) -> List<List<u8>> {
+  @starting_before(text.size, text).map(place => text[place.start..place.end])
+}
 
 fn Stars.starting_before(self, limit: Size, text: [u8]) -> List<Place> {
   claim every place: Place {

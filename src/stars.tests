@@ -9,8 +9,7 @@ fn beginnings(typos: Str, word: Str) -> List<Text> {
 }
 
 test "every place is found, even where typos overlap" {
-  expect stars_of("aa b'").found_in("aaa b'").map(place => (place.start, place.end))
-    == [(0, 2), (1, 3), (4, 6)]
+  expect stars_of("aa b'").found_in("aaa b'").map(typo => typo.utf8_lossy()) == ["aa", "aa", "b'"]
   expect stars_of("").found_in("aaa") == [] and stars_of("aa").found_in(each("", "a")) == []
 }
 

@@ -5,14 +5,26 @@ must not panic
 import ./lines { lines_of }
 
 // `typo` is in small letters. Whether a table can hold it is decided later, so that it's listed
-// with the other dropped typos.
+// with the other dropped typos. A starred line keeps both its stars.
 pub data Entry { line: Int, typo: Text, intended: Text, frequency: Int }
-  where frequency >= 0 and not typo.is_empty() and typo.bytes.all(key => key is not 'A'..='Z')
+  where frequency >= 0
+    and not typo.is_empty()
+    and typo.bytes.all(key => key is not 'A'..='Z')
+    and (not typo.starts_with("*") or (is_star_and_more(typo) and is_star_and_more(intended)))
+
+fn is_star_and_more(text: Str) -> Bool { text.size > 1 and text.starts_with("*") }
+
+pub fn Entry.is_starred(self) -> Bool { @typo.starts_with("*") }
+
+// What follows the stars of a starred line.
+pub fn Entry.starred_typo(self) -> [u8] { @typo.trim_prefix("*").bytes }
+pub fn Entry.starred_correction(self) -> [u8] { @intended.trim_prefix("*").bytes }
 
 pub table Problem | message: Str {
   wrong_shape     | "expected TYPO -> CORRECTION FREQUENCY, as in: teh -> the 120"
   bad_frequency   | "expected the line to end with a frequency, a whole number from 0 to 2^63 - 1"
   late_comment    | "a # after a number looks like a comment, which needs a line of its own"
+  wrong_stars     | "expected *TYPO -> *CORRECTION FREQUENCY, as in: *tino -> *tion 80"
 }
 
 pub data InvalidLine { line: Int, problem: Problem }
@@ -40,14 +52,19 @@ pub fn parse(text: Str) -> List<Entry> fails InvalidLine {
 spec fn has_typo(line: [u8]) -> Bool { line.trim().first() is some(first) and first != '#' }
 
 fn parse_entry(content: Str, line: Int) -> Entry fails Problem {
-  (typo, some(rest)) = content.cut_text("->") else fail :wrong_shape
+  (written, some(rest)) = content.cut_text("->") else fail :wrong_shape
   if has_comment(rest) { fail :late_comment }
   var words = rest.words().list()
   digits = words.pop() else fail :wrong_shape
-  if typo.is_blank() or rest.contains("->") { fail :wrong_shape }
+  if written.is_blank() or rest.contains("->") { fail :wrong_shape }
   frequency = digits.parse_digits(10) else fail :bad_frequency
   if words.is_empty() { fail :wrong_shape }
-  Entry { line, typo: typo.trim().lower_ascii(), intended: words.join(" "), frequency }
+  (typo, intended) = (written.trim().lower_ascii(), words.join(" "))
+  if typo.starts_with("*") and not (is_star_and_more(typo) and is_star_and_more(intended)) {
+    fail :wrong_stars
+  }
+
+  Entry { line, typo, intended, frequency }
 }
 
 // Otherwise "the 120 # was 80" would be read as a long correction with a frequency of 80.

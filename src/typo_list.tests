@@ -14,6 +14,20 @@ test "a line with a part missing is refused" {
   expect parse("a -> b 1\n{line}") fails InvalidLine { line: 2, problem: :wrong_shape }
 }
 
+test "a starred line needs both its stars, and something after each" {
+  [entry] = parse("*Tino->*tioN 80") else panic("there's one line")
+  expect entry.is_starred() and (entry.typo, entry.intended) == ("*tino", "*tioN")
+  expect entry.starred_typo() == "tino" and entry.starred_correction() == "tioN"
+  expect parse("**a -> **b 1")[0].starred_typo() == "*a"
+
+  line = each("*tino -> tion 1", "*tino -> * 1", "*tino -> t*ion 1", "* -> *tion 1")
+  expect parse("a -> b 1\n{line}") fails InvalidLine { line: 2, problem: :wrong_stars }
+}
+
+test "any other star is an ordinary character" {
+  expect not parse(each("teh -> *the 1", "teh -> * 1", "t*h -> the 1"))[0].is_starred()
+}
+
 test "a frequency has to be a whole number" {
   frequency = each("", "-1", "1.5", "1,000", "9223372036854775808")
   expect parse("teh -> the {frequency}") fails InvalidLine { line: 1, problem: :bad_frequency }

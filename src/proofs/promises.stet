@@ -36,7 +36,7 @@ spec fn protects(compilation: Compilation, word: [u8]) -> Bool {
 proof fn good_word_is_safe(compilation: Compilation, entries: [Entry], good: WordList, word: Str) {
   require compilation.is_sound(entries, good)
   require good.protects(word.bytes)
-    or any entry in entries { has_word(entry.intended, word.bytes) }
+    or any entry in entries { intends(entry, word.bytes) }
     or is_intended_in_quotes(entries, word.bytes)
   claim protects(compilation, word.bytes)
 }

@@ -22,13 +22,11 @@ spec fn lists_intended(
 ) -> Bool {
   every at, entry in entries {
     every word: Text {
-      if at < count and has_word(entry.intended, word.bytes) {
-        listed.has(word) and lines.has(word)
-      }
+      if at < count and intends(entry, word.bytes) { listed.has(word) and lines.has(word) }
     }
   }
     and every word, line in lines {
-      any entry in entries { entry.line == line and has_word(entry.intended, word.bytes) }
+      any entry in entries { entry.line == line and intends(entry, word.bytes) }
     }
 }
 

@@ -1,0 +1,97 @@
+// Decides which starred typos are safe to correct, and what each of them spares.
+part of screening
+
+// What each starred typo is compared with. It too covers every entry, whether or not that's kept.
+type StarContext {
+  part_of: Map<List<u8>, Int>,  // the first line that a typo is part of
+  spared: Spared,               // for the typos that aren't part of any
+}
+
+// Whether the rule corrects this entry, spares just the listed words, and can't hide another.
+pub spec fn is_safe_starred(entries: [Entry], good: WordList, index: Int, kept: Rule) -> Bool {
+  opaque
+  entry = entries.get(index) else return false
+  entry.is_starred()
+    and kept.pattern == entry.starred_typo()
+    and kept.corrected() == entry.starred_correction()
+    and every start: List<u8> {
+      kept.spares(start)
+        == (fires_at(start, kept.pattern) and begins_listed_word(entries, good, start))
+    }
+    and every at, other in entries {
+      not has_part(other, kept.pattern)
+        and (at == index or other.typo != entry.typo or outranks(entries, index, at))
+    }
+}
+
+// Whether this is the whole or the beginning of a good or intended word, with or without quotes.
+pub spec fn begins_listed_word(entries: [Entry], good: WordList, start: [u8]) -> Bool {
+  any word: Text {
+    begins_in_quotes(word.bytes, start)
+      and (good.words.has(word) or any entry in entries { intends(entry, word.bytes) })
+  }
+}
+
+// Whether the line is starred, and has the typo within a longer typo or within its correction.
+pub spec fn has_part(entry: Entry, typo: [u8]) -> Bool {
+  entry.is_starred()
+    and ((entry.starred_typo().size > typo.size and entry.starred_typo().contains(typo))
+      or entry.starred_correction().lower_ascii().contains(typo))
+}
+
+fn StarContext.new(entries: [Entry], good: WordList, intended: WordList) -> StarContext {
+  var all = Stars.new()
+  for entry in entries {
+    typo = entry.starred_typo()
+    if entry.is_starred() and typo.size <= image.max_typo_size { all.add(typo) }
+  }
+
+  part_of = first_lines_with(all, entries)
+
+  // A short typo that's dropped could have far more to spare than all that are left.
+  var left = Stars.new(), spared = Spared.new()
+  for typo in all.typos {
+    if not part_of.has(typo) and rule.is_word(typo) { left.add(typo) }
+  }
+
+  spared.add_words(left, good.words)
+  spared.add_words(left, intended.words)
+  StarContext { part_of, spared }
+}
+
+// Returns the first line that each of the typos is part of, if there is one.
+fn first_lines_with(stars: Stars, entries: [Entry]) -> Map<List<u8>, Int> {
+  var lines = Map<List<u8>, Int>()
+  for entry in entries {
+    if not entry.is_starred() { continue }
+    for typo in parts_of(entry, stars) { _ = lines.get_or_insert(typo, entry.line) }
+  }
+
+  lines
+}
+
+fn parts_of(entry: Entry, stars: Stars) -> List<List<u8>> {
+  typo = entry.starred_typo()
+  stars.found_in(typo).filter(found => found.size < typo.size)
+    + stars.found_in(entry.starred_correction().lower_ascii())
+}
+
+fn StarContext.judge(
+  self,
+  entries: [Entry],
+  index: Int,
+  most_frequent: Map<Text, Size>,
+) -> Verdict {
+  require 0 <= index < entries.size
+
+  entry = entries[index]
+  (typo, correction) = (entry.starred_typo(), entry.starred_correction())
+  if not typo.all(keys.can_spell_typo) { return :dropped(:unmatchable_key) }
+  if typo.size > image.max_typo_size { return :dropped(:too_long) }
+  if @part_of.get(typo) is some(line) { return :dropped(:part_of(line)) }
+  best = most_frequent.get(entry.typo) else panic("every typo has an entry")
+  if best != index { return :dropped(:outranked(entries[best].line)) }
+  if not correction.all(image.is_printable) { return :dropped(:untypable_correction) }
+
+  :kept(Rule.starred(typo, correction, @spared.by(typo)), none)
+}
