@@ -7,7 +7,8 @@ import ./replay { Replay }
 import ./screening { Reason }
 import ./typo_list { Entry }
 
-// Has a line for each typo that was dropped or has to wait, and then the totals, unless it's quiet.
+// Has a line for each typo that has to wait, spares a word or was dropped, and then the totals,
+// unless it's quiet.
 pub fn of_compilation(
   entries: [Entry],
   compilation: Compilation,
@@ -23,7 +24,7 @@ pub fn of_compilation(
     }
   }
 
-  var waiting = "", dropped = "", kept_count = 0
+  var waiting = "", sparing = "", dropped = "", kept_count = 0
   for index, entry in entries {
     invariant every at in 0..index {
       if compilation.verdicts[at] is :dropped(reason) {
@@ -32,9 +33,12 @@ pub fn of_compilation(
     }
 
     match compilation.verdicts[index] {
-      :kept(_, waits_for) => {
+      :kept(kept, waits_for) => {
         kept_count += 1
         if waits_for is some(word) { waiting.add(note(entry, "\"{word}\" begins with it")) }
+        if kept.star is some(star) and spares(star.spared) is some(remark) {
+          sparing.add(note(entry, remark))
+        }
       }
       :dropped(reason) => dropped.add(note(entry, explain(reason)))
     }
@@ -47,6 +51,7 @@ pub fn of_compilation(
   }
 
   opening = section("Corrected only when the word ends:", waiting)
+    + section("Corrected except in listed words:", sparing)
   spec before = opening.bytes
   whole = opening + section("Dropped:", dropped) + totals
   prove every line: Text {
@@ -81,6 +86,12 @@ fn section(title: Str, lines: Str) -> Text {
 fn note(entry: Entry, remark: Str) -> Text {
   printf.replace_control_chars("  line {entry.line}: {entry.typo} -> {entry.intended}: {remark}")
     + "\n"
+}
+
+fn spares(beginnings: [List<u8>]) -> Text? {
+  first = try beginnings.min()
+  more = beginnings.size - 1
+  "spares {quoted(first)}" + if more == 0 { "" } else { " and {more.with_commas()} more" }
 }
 
 fn explain(reason: Reason) -> Text {
