@@ -15,7 +15,8 @@
 
 #include "typo_table.h"
 
-enum { HEADER_SIZE = 4, HISTORY_SIZE = 32 };
+enum { HEADER_SIZE = 4, HISTORY_SIZE = 32, MAX_TYPO_SIZE = 30 };
+enum { STARRED_MARK = 0x1c, STARRED_HEADER_SIZE = 5 };
 enum { APOSTROPHE = 26, WORD_BREAK = 27, NO_CODE = 32 };
 enum { CHAIN = 0x00, FORK = 0x20, LONG_FORK = 0x40, LEAF = 0x60, TAG = 0xe0, HIGH_BIT = 0x80 };
 
@@ -37,10 +38,10 @@ static uint8_t code_at(uint8_t depth) {
     return WORD_BREAK;
 }
 
-// Returns the offset of the leaf that the recent keys lead to, or 0, and says how many they were.
-static uint16_t find_leaf(uint8_t *size) {
-    uint16_t at = two_bytes_at(2);
-    if (at == sizeof typo_table) return 0;
+// Returns the offset of the leaf that the recent keys lead to in the trie from `at` to `end`, or 0,
+// and says how many they were. The key after those is for the caller to judge.
+static uint16_t follow(uint16_t at, uint16_t end, uint8_t *size) {
+    if (at == end) return 0;
     uint8_t depth = 0;
     for (;;) {
         uint8_t key = code_at(depth), node = BYTE_AT(at), operand = node & ~TAG;
@@ -60,7 +61,7 @@ static uint16_t find_leaf(uint8_t *size) {
             break;
         case LEAF:
             *size = depth;
-            return key == WORD_BREAK ? at : 0;
+            return at;
         default:
             for (int8_t shift = 10; shift >= 0; shift -= 5) {
                 if (code_at(depth++) != (two_bytes_at(at) >> shift & 31)) return 0;
@@ -68,6 +69,30 @@ static uint16_t find_leaf(uint8_t *size) {
             at += 2;
         }
     }
+}
+
+// The same for a leaf whose keys are the whole word.
+static uint16_t find_word(uint16_t at, uint16_t end, uint8_t *size) {
+    uint16_t leaf = follow(at, end, size);
+    return leaf != 0 && code_at(*size) == WORD_BREAK ? leaf : 0;
+}
+
+// Returns the offset of the leaf of the typo that fires, or 0, and says how long its word is.
+static uint16_t find_leaf(uint8_t *size) {
+    uint16_t trie = two_bytes_at(2);
+    if (trie == sizeof typo_table || BYTE_AT(trie) != STARRED_MARK) {
+        return find_word(trie, sizeof typo_table, size);
+    }
+
+    uint16_t spared = two_bytes_at(trie + 1), plain = two_bytes_at(trie + 3);
+    uint16_t leaf = find_word(plain, sizeof typo_table, size);
+    if (leaf != 0) return leaf;
+
+    uint8_t spared_size;
+    leaf = follow(trie + STARRED_HEADER_SIZE, spared, size);
+    if (leaf == 0 || find_word(spared, plain, &spared_size) != 0) return 0;
+    while (code_at(*size) < APOSTROPHE) *size += 1;
+    return *size <= MAX_TYPO_SIZE && code_at(*size) == WORD_BREAK ? leaf : 0;
 }
 
 static uint16_t fix_of_leaf(uint16_t leaf) {

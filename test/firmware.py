@@ -103,6 +103,10 @@ def word():
     return "".join(random.choices("abcdez'", k=random.choice([1, 2, 3, 4, 5, 6, 8, 30])))
 
 
+def letters():
+    return "".join(random.choices("abcdez", k=random.choice([0, 1, 2, 3, 5, 24, 25, 26])))
+
+
 def mistype(intended):
     at = random.randrange(len(intended))
     return intended[:at] + "".join(random.choices("abz", k=2)) + intended[at + 2:]
@@ -123,6 +127,23 @@ def around_every_key(typo):
     """Tries each key before the typo, after it, and in place of its last letter."""
     others = [chr(key) for key in range(256) if chr(key) not in ARROW + "\b\x7f"]
     return "".join(f" {key}{typo} {typo}{key} {typo[:-1]}{key} " for key in others)
+
+
+def compare(keys, budget, fewest_corrections):
+    """Compiles the files typos and good, and types the keys on both keyboards."""
+    run(program, "compile", "typos", "-g", "good", "-o", "image", "-b", str(budget))
+    Path("typo_table.h").write_text(run(program, "export", "image"))
+    run("cc", "-std=c99", *SANITIZE, "-I.", f"-I{FIRMWARE}", "driver.c", "-o", "board")
+    sent = sent_by_firmware(keys)
+    expected, screen = replay(keys)
+    assert len(expected) >= fewest_corrections, f"too little was corrected in {budget} bytes"
+    for at in sorted(sent.keys() | expected.keys()):
+        assert sent.get(at) == expected.get(at), (
+            f"in {budget} bytes, after {keys[max(at - 40, 0):at + 1]!r}, "
+            f"the firmware sends {sent.get(at)!r} and replay sends {expected.get(at)!r}"
+        )
+
+    assert screen_after(keys, sent) + "\n" == screen, f"the screens differ in {budget} bytes"
 
 
 if not shutil.which("cc"):
@@ -149,16 +170,28 @@ keys += "".join(around_every_key(case(a)) for a, _ in frequent for case in [str.
 
 # An empty table, a usual one, and one that needs long forks and long numbers for its fixes.
 for budget, fewest_corrections in [(4, 0), (2048, 100), (65_535, 10_000)]:
-    run(program, "compile", "typos", "-g", "good", "-o", "image", "-b", str(budget))
-    Path("typo_table.h").write_text(run(program, "export", "image"))
-    run("cc", "-std=c99", *SANITIZE, "-I.", f"-I{FIRMWARE}", "driver.c", "-o", "board")
-    sent = sent_by_firmware(keys)
-    expected, screen = replay(keys)
-    assert len(expected) >= fewest_corrections, f"too little was corrected in {budget} bytes"
-    for at in sorted(sent.keys() | expected.keys()):
-        assert sent.get(at) == expected.get(at), (
-            f"in {budget} bytes, after {keys[max(at - 40, 0):at + 1]!r}, "
-            f"the firmware sends {sent.get(at)!r} and replay sends {expected.get(at)!r}"
-        )
+    compare(keys, budget, fewest_corrections)
 
-    assert screen_after(keys, sent) + "\n" == screen, f"the screens differ in {budget} bytes"
+# Starred typos, among plain ones and good words that they have to spare. Their corrections have
+# other letters, so that few are dropped for being part of one.
+habits = {
+    "".join(random.choices("abcdez'", k=5)): "".join(random.choices("mN'", k=6)) for _ in range(400)
+}
+good = [letters() + random.choice(list(habits)) + letters() for _ in range(1500)]
+habits |= {"tino": "tion", "hte": "the", "'nt": "n't", "s'": "s", "qr" * 15: "q"}
+Path("good").write_text("\n".join(good + ["Latino", "dogs"]))
+Path("typos").write_text(
+    "*hte -> *the 999\n*tino -> *tion 998\n"
+    + "".join(f"*{a} -> *{b} {random.randrange(99)}\n" for a, b in habits.items())
+    + "".join(f"{a} -> {b} {random.randrange(99)}\n" for a, b in pairs[:2000])
+)
+starred = [letters() + typo for typo in random.choices(list(habits), k=10_000)]
+typed = starred + good + [typo for typo, _ in pairs[:2000]] + ["hte", "natino", "latino"] * 300
+keys = "hte " + "".join(keystrokes(typo) for typo in typed)
+keys += "".join(interrupted(typo) for typo in starred[:3000] + ["hte", "natino", "latino"] * 200)
+keys += "".join(around_every_key(typo) for typo in ["natino", "HTE", "latino", "cats'", "'nt"])
+keys += "".join(f" {'x' * size}{typo}" for size in range(40) for typo in ["tino", "qr" * 15])
+
+# A starred trie by itself, then with a spared one, and then all three.
+for budget, fewest_corrections in [(17, 300), (32, 600), (2048, 1000), (65_535, 8000)]:
+    compare(keys, budget, fewest_corrections)
