@@ -100,9 +100,12 @@ test "the search keeps what dropping the least valuable typo again and again wou
   typos: List<Typo>,
   budget: SmallBudget,
 ) {
-  entries = entries_of(typos)
+  check_search(entries_of(typos), WordList.new(""), budget)
+}
+
+fn check_search(entries: [Entry], good: WordList, budget: Budget) {
   var left = List<(Entry, Rule)>()
-  for index, verdict in screening.screen(entries, WordList.new("")) {
+  for index, verdict in screening.screen(entries, good) {
     if verdict is :kept(safe, _) and encoder.encode([safe]).bytes.size <= budget {
       left.push((entries[index], safe))
     }
@@ -111,8 +114,123 @@ test "the search keeps what dropping the least valuable typo again and again wou
   left.sort_by(((entry, _)) => (-entry.frequency, entry.line))
   while encoder.encode(left.map(pair => pair.1)).bytes.size > budget { left.pop() }
 
-  compilation = compile(entries, WordList.new(""), budget)
+  compilation = compile(entries, good, budget)
   for index, entry in entries {
     expect (compilation.verdicts[index] is :kept(_, _)) == left.any(pair => pair.0 == entry)
   }
+}
+
+test "a plain typo that's dropped for room spares nothing, and one that's kept pays for it" {
+  // The headers take 9 bytes, the fixes 6, the two typos 4 and 6, and sparing "usign" takes 5.
+  typos = "*ign -> *ing 9\nusignn -> using 1"
+  expect compiled(typos, 30).verdicts is [:kept(_, _), :kept(_, _)]
+  expect replay(compiled(typos, 30).table, "usign usignn").screen == "usign using"
+  expect compiled(typos, 29).verdicts is [:kept(_, _), :dropped(:no_room)]
+  expect replay(compiled(typos, 29).table, "usign usignn").screen == "using usingn"
+}
+
+// A starred correction mostly has other letters than the typos, or few of those would be kept.
+type Line = plain(Typo) | starred(Typo) | starred_alike(Typo)
+
+fn mixed_entries(lines: [Line]) -> List<Entry> {
+  text = lines.map(line => match line {
+    :plain(each) => "{each.typo.text()} -> {each.intended.text()} {each.frequency}"
+    :starred(each) => {
+      correction = each.intended.text().replace("a", "x").replace("'", "Y")
+      "*{each.typo.text()} -> *{correction} {each.frequency}"
+    }
+    :starred_alike(each) => "*{each.typo.text()} -> *{each.intended.text()} {each.frequency}"
+  })
+
+  typo_list.parse(text.join("\n"))
+}
+
+fn good_list(good: [Word]) -> WordList { WordList.new(good.map(word => word.text()).join("\n")) }
+
+fn in_all_quotes(word: Str) -> List<Text> {
+  List.filled_by(8, count => "'".repeat(count) + word + "'".repeat(7))
+}
+
+// Returns the plain line that a starred typo acts as, if one fires just as `typed` is complete.
+fn acts_as(kept: [Entry], listed: [Text], typed: Str) -> (Text, Text)? {
+  if listed.any(word => word.starts_with(typed)) { return none }
+  if kept.any(entry => entry.typo.starts_with(typed)) { return none }
+  for entry in kept {
+    if entry.typo.strip_prefix("*") is some(typo)
+        and typed.strip_suffix(typo) is some(start)
+        and not start.has('\'') {
+      return ("{typed}", start + entry.intended[1..])
+    }
+  }
+
+  none
+}
+
+// The model is in the ticket's words. It never puts a starred rule in an image.
+test "the first typo that fires corrects a word, and a starred one acts as a plain one would" (
+  lines: List<Line>,
+  good: List<Word>,
+  others: List<(Word, Word)>,
+  budget: SmallBudget?,
+) {
+  entries = mixed_entries(lines)
+  Compilation { table, verdicts } = compile(entries, good_list(good), budget else 2048)
+  var kept = List<Entry>(), plain_rules = List<Rule>()
+  var listed = good.flat_map(word => in_all_quotes(word.text().trim_chars("'")))
+  var words = others.map(((start, end)) => start.text() + end.text())
+  for index, entry in entries {
+    if not entry.is_starred() { listed.append(in_all_quotes(entry.intended)) }
+    for start in ["", "a", "ba"] { words.push(start + entry.typo.trim_prefix("*") + "b") }
+    :kept(rule, _) = verdicts[index] else continue
+    kept.push(entry)
+    if not entry.is_starred() { plain_rules.push(rule) }
+  }
+
+  for word in words + listed + kept.map(entry => entry.typo.trim_prefix("*")) {
+    var rules = copy plain_rules
+    for size in 1..=word.size {
+      if acts_as(kept, listed, word[..size]) is some((typo, intended)) {
+        rules.push(Rule(typo, intended, :at_once))
+      }
+    }
+
+    typed = "{word} {word.upper_ascii()}.{word[..1].upper_ascii()}{word[1..]}x\u{8}\n"
+    expect replay(table, typed) == replay(encoder.encode(rules), typed)
+  }
+}
+
+test "apart from room, starred lines don't change a plain typo's verdict" (
+  lines: List<Line>,
+  good: List<Word>,
+) {
+  entries = mixed_entries(lines)
+  plain = entries.filter(entry => not entry.is_starred())
+  var verdicts = List<Verdict>()
+  for index, verdict in compile(entries, good_list(good), 65_535).verdicts {
+    if not entries[index].is_starred() { verdicts.push(verdict) }
+  }
+
+  expect verdicts == compile(plain, good_list(good), 65_535).verdicts
+}
+
+test "a starred typo is dropped for the first line that it's part of" (lines: List<Line>) {
+  entries = mixed_entries(lines)
+  starred = entries.filter(entry => entry.is_starred())
+  for index, verdict in compile(entries, WordList.new(""), 65_535).verdicts {
+    typo = entries[index].typo.strip_prefix("*") else continue
+    first = starred.first_where(
+      other => (other.typo[1..] != typo and other.typo.contains(typo))
+        or other.intended.lower_ascii().contains(typo)
+    )
+
+    expect (if verdict is :dropped(:part_of(line)) { line } else { none }) == first?.line
+  }
+}
+
+test "starred and plain typos share one budget and one ranking" (
+  lines: List<Line>,
+  good: List<Word>,
+  budget: SmallBudget,
+) {
+  check_search(mixed_entries(lines), good_list(good), budget)
 }

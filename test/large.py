@@ -64,3 +64,35 @@ refused = subprocess.run(command, text=True, capture_output=True)
 assert (refused.returncode, refused.stdout) == (1, "")
 assert f"good:{len(good.splitlines()) + 1}: U+00AD" in refused.stderr
 assert Path("image").read_bytes() == image
+
+# 1,000 habits, each with many good words to spare.
+habits = {}
+while len(habits) < 1000:
+    habits["".join(random.choices("etaoinshrdlucmfw", k=5))] = random.randrange(10**6)
+Path("good").write_text(good, encoding="utf-8")
+Path("typos").write_text("".join(f"*{typo} -> *{typo[:3]}z {n}\n" for typo, n in habits.items()))
+report = run("compile", "typos", "-g", "good", "-o", "image", "-b", "65535", "--quiet")
+assert "Dropped:" not in report
+assert run("replay", "image", "good") == "After 0 corrections, the screen shows:\n" + good
+
+beginnings = {w[:end] for w in words for end in range(5, len(w) + 1) if w[end - 5:end] in habits}
+spared = {}
+for start in sorted(beginnings):
+    spared.setdefault(start[-5:], []).append(start)
+assert report == "Corrected except in listed words:\n" + "".join(
+    f'  line {line}: *{typo} -> *{typo[:3]}z: spares "{spared[typo][0]}"'
+    + (f" and {len(spared[typo]) - 1:,} more\n" if len(spared[typo]) > 1 else "\n")
+    for line, typo in enumerate(habits, 1) if typo in spared
+) + "\n"
+
+
+def corrected(typed):
+    for end in range(5, len(typed) + 1):
+        if typed[end - 5:end] in habits and typed[:end] not in beginnings:
+            return typed[:end - 2] + "z" + typed[end:]
+    return typed
+
+
+typed = [word()[:random.randrange(6)] + typo + word() for typo in list(habits) * 100]
+screen = run("replay", "image", keys="\n".join(typed)).split("the screen shows:\n")[1]
+assert screen.splitlines() == [corrected(w) for w in typed]
