@@ -2,10 +2,10 @@
 
 import ./image { Image }
 import ./keys
-import ./rule { Fix, Rule, path_of }
-import ./stars { Stars }
+import ./rule { Fix, Rule, is_word, path_of, word_so_far }
+import ./stars { Stars, fires_at }
 
-part proofs/encoder
+part proofs/encoder, proofs/starred_tries
 
 pub type TooLarge {}
 
@@ -67,16 +67,50 @@ pub fn encode(rules: [Rule]) -> Image fails TooLarge {
   }
 
   (fixes, numbered) = number_fixes(rules)
-  var starred = numbered.filter(leaf => leaf.trie is :starred), spared = spared_leaves(rules)
+  words = spared_words(rules)
+  var spared = words.map(word => Leaf { trie: :spared, path: path_of(word) })
+  var starred = numbered.filter(leaf => leaf.trie is :starred)
+  spec all = numbered
   var plain = take numbered
-  plain.retain(leaf => leaf.trie is :plain)
+  plain.retain(leaf => leaf.trie is not :starred)
+  proof leaves_are_shared_out(all)
+  prove plain.size + starred.size == rules.size
+  prove if rules.all(rule => rule.star is none) { plain == all and starred.is_empty() }
+  prove every leaf: Leaf {
+    plain.has(leaf) == (all.has(leaf) and leaf.trie is not :starred)
+  }
+
+  prove every leaf: Leaf {
+    starred.has(leaf) == (all.has(leaf) and leaf.trie is :starred)
+  }
+
   table =
     assemble(fixes, sorted_trie(edit starred), sorted_trie(edit spared), sorted_trie(edit plain))
-  proof image_holds_rules(table, rules, fixes, plain)
+
+  proof tries_hold_rules(table, rules, all, plain, starred)
+  prove has_spared_trie(table, words, spared)
+  proof image_holds_rules(table, rules, plain, starred, words, spared)
   table
 }
 
 fn assemble(fixes: [u8], starred: [u8], spared: [u8], plain: [u8]) -> Image fails TooLarge {
+  proved require not starred.is_empty()
+    or (spared.is_empty() and plain.first() != image.starred_mark)
+  spec size = image.header_size
+    + fixes.size
+    + starred.size
+    + spared.size
+    + plain.size
+    + if starred.is_empty() { 0 } else { image.starred_header_size }
+  claim fails == (size > image.max_size)
+  claim if succeeds {
+    result.bytes.size == size
+      and fixes_of(result) == fixes
+      and result.bytes[result.tries.starred..result.tries.spared] == starred
+      and result.bytes[result.tries.spared..result.tries.plain] == spared
+      and result.bytes[result.tries.plain..] == plain
+  }
+
   trie_offset = image.header_size + fixes.size
   starred_offset = trie_offset + if starred.is_empty() { 0 } else { image.starred_header_size }
   spared_offset = starred_offset + starred.size
@@ -100,9 +134,21 @@ fn assemble(fixes: [u8], starred: [u8], spared: [u8], plain: [u8]) -> Image fail
 
 // A starred typo spares its own words, and the beginnings of the plain typos among these rules. The
 // whole of a plain pattern needs no leaf, since the plain trie is read first.
-fn spared_leaves(rules: [Rule]) -> List<Leaf> {
+fn spared_words(rules: [Rule]) -> List<List<u8>> {
+  claim are_spared_by(result, rules)
+  claim if rules.all(rule => rule.star is none) { result.is_empty() }
+
   var stars = Stars.new(), words = List<List<u8>>()
-  for rule in rules {
+  for _done, rule in rules {
+    invariant every typo: List<u8> {
+      stars.typos.has(typo)
+        == any each in rules[.._done] { each.star is not none and each.pattern == typo }
+    }
+
+    invariant every word: List<u8> {
+      words.has(word) == any each in rules[.._done] { each.star is not none and each.spares(word) }
+    }
+
     if rule.star is some(star) {
       stars.add(rule.pattern)
       words.extend(star.spared)
@@ -110,19 +156,62 @@ fn spared_leaves(rules: [Rule]) -> List<Leaf> {
   }
 
   if stars.typos.is_empty() { return [] }
-  for rule in rules {
-    if rule.star is not none { continue }
-    for place in stars.firing_in(rule.pattern) {
-      if place.end < rule.pattern.size { words.push(rule.pattern[..place.end]) }
+  for _done, rule in rules {
+    invariant every word: List<u8> {
+      words.has(word) == any at, each in rules {
+        each.spares(word) and (each.star is not none or (at < _done and stars.fire_at(word)))
+      }
     }
+
+    if rule.star is none { words.append(beginnings_to_spare(rule, stars)) }
+  }
+
+  prove every word: List<u8> {
+    stars.fire_at(word)
+      == any rule in rules { rule.star is not none and fires_at(word, rule.pattern) }
+  }
+
+  prove every word in words { is_word(word) } by {
+    if stars.fire_at(word) { prove is_word(word) }
   }
 
   words.sort()
   words.dedup()
-  words.map(word => Leaf { trie: :spared, path: path_of(word) })
+  words
+}
+
+fn beginnings_to_spare(plain: Rule, stars: Stars) -> List<List<u8>> {
+  require plain.star is none
+  claim every word: List<u8> {
+    result.has(word) == (plain.spares(word) and stars.fire_at(word))
+  }
+
+  unfinished = plain.pattern[..plain.pattern.size - 1]
+  places = stars.firing_in(unfinished)
+  prove every word: List<u8> {
+    if plain.spares(word) and stars.fire_at(word) {
+      any place in places { unfinished[..place.end] == word }
+    }
+  } by {
+    prove unfinished[..word.size] == word
+    prove any typo in stars.typos { fires_at(unfinished[..word.size], typo) }
+    prove any place in places { place.end == word.size }
+  }
+
+  places.map(place => unfinished[..place.end])
 }
 
 fn sorted_trie(edit leaves: List<Leaf>) -> List<u8> fails TooLarge {
+  claim is_permutation(leaves, old leaves)
+  claim if succeeds {
+    is_trie_of(result, leaves) and result.first() != image.starred_mark
+  }
+
+  claim if succeeds { leaves.size <= result.size <= most_trie_bytes(leaves) }
+  claim if fails {
+    most_trie_bytes(leaves) > image.max_size or not have_numbers(leaves)
+  }
+
   // A word break has the largest code, so a path sorts after the longer ones that it begins. A leaf
   // has to be its node's last choice.
   leaves.sort_with((a, b) => a.path < b.path)

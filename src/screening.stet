@@ -157,6 +157,7 @@ pub spec fn sets_off(word: [u8], kept: Rule) -> Bool {
 
 fn Context.new(entries: [Entry], good: WordList) -> Context {
   claim result.good == good and result.covers(entries)
+  claim lists_just_intended(result.intended.words, entries)
 
   var listed = List<Text>(), intended_lines = Map<Text, Int>(), most_frequent = Map<Text, Size>()
   for index, entry in entries {

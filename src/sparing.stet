@@ -2,6 +2,8 @@
 
 import ./stars { Stars, fires_at }
 
+part proofs/sparing
+
 // The beginnings, by the typo that they end with.
 pub type Spared { by_typo: Map<List<u8>, Set<List<u8>>> }
 
@@ -38,15 +40,78 @@ pub fn Spared.add_words(edit self, stars: Stars, words: [Text]) {
   // A star only stands for letters, so a quote can only matter as one of the typo's apostrophes.
   most_quotes = stars.typos.map(typo => typo.count(key => key == '\'')).max() else return
   quotes = List.filled(most_quotes, u8('\''))
-  for word in words {
-    for opening in 0..most_quotes + 1 {
-      @add_beginnings(stars, concat([quotes[..opening], word.bytes, quotes]))
+  for _done, word in words {
+    invariant every typo: List<u8> {
+      every start: List<u8> {
+        @has(typo, start)
+          == ((old self).has(typo, start)
+            or (stars.typos.has(typo)
+              and fires_at(start, typo)
+              and any each in words[.._done] { begins_in_quotes(each.bytes, start) }))
+      }
     }
+
+    @add_in_quotes(stars, word.bytes, quotes)
+  }
+}
+
+fn Spared.add_in_quotes(edit self, stars: Stars, word: [u8], quotes: [u8]) {
+  proved require every key in quotes { key == '\'' }
+  proved require every typo in stars.typos { typo.count(key => key == '\'') <= quotes.size }
+  claim every typo: List<u8> {
+    every start: List<u8> {
+      @has(typo, start)
+        == ((old self).has(typo, start)
+          or (stars.typos.has(typo) and fires_at(start, typo) and begins_in_quotes(word, start)))
+    }
+  }
+
+  for opening in 0..quotes.size + 1 {
+    invariant every typo: List<u8> {
+      every start: List<u8> {
+        @has(typo, start)
+          == ((old self).has(typo, start)
+            or (stars.typos.has(typo)
+              and fires_at(start, typo)
+              and any fewer in 0..opening { begins_quoted(fewer, word, quotes, start) }))
+      }
+    }
+
+    @add_beginnings(stars, concat([quotes[..opening], word, quotes]))
+  }
+
+  prove every typo in stars.typos {
+    every start: List<u8> {
+      if fires_at(start, typo) {
+        begins_in_quotes(word, start)
+          == any opening in 0..=quotes.size { begins_quoted(opening, word, quotes, start) }
+      }
+    }
+  } by {
+    quotes_are_enough(word, quotes, typo, start)
   }
 }
 
 fn Spared.add_beginnings(edit self, stars: Stars, word: [u8]) {
-  for place in stars.firing_in(word) {
+  claim every typo: List<u8> {
+    every start: List<u8> {
+      @has(typo, start)
+        == ((old self).has(typo, start)
+          or (stars.typos.has(typo) and fires_at(start, typo) and word.starts_with(start)))
+    }
+  }
+
+  places = stars.firing_in(word)
+  for _done, place in places {
+    invariant every typo: List<u8> {
+      every start: List<u8> {
+        @has(typo, start)
+          == ((old self).has(typo, start) or any each in places[.._done] {
+            word[each.start..each.end] == typo and word[..each.end] == start
+          })
+      }
+    }
+
     @by_typo.get_or_insert(word[place.start..place.end], Set()).add(word[..place.end])
   }
 }

@@ -3,6 +3,7 @@ part of screening
 
 // What each starred typo is compared with. It too covers every entry, whether or not that's kept.
 type StarContext {
+  good: read WordList,
   part_of: Map<List<u8>, Int>,  // the first line that a typo is part of
   spared: Spared,               // for the typos that aren't part of any
 }
@@ -40,8 +41,15 @@ pub spec fn has_part(entry: Entry, typo: [u8]) -> Bool {
 }
 
 fn StarContext.new(entries: [Entry], good: WordList, intended: WordList) -> StarContext {
+  proved require lists_just_intended(intended.words, entries)
+  claim result.good == good and result.covers(entries)
+
   var all = Stars.new()
-  for entry in entries {
+  for _done, entry in entries {
+    invariant every each in entries[.._done] {
+      if is_searched_for(each) { all.typos.has(each.starred_typo()) }
+    }
+
     typo = entry.starred_typo()
     if entry.is_starred() and typo.size <= image.max_typo_size { all.add(typo) }
   }
@@ -51,18 +59,43 @@ fn StarContext.new(entries: [Entry], good: WordList, intended: WordList) -> Star
   // A short typo that's dropped could have far more to spare than all that are left.
   var left = Stars.new(), spared = Spared.new()
   for typo in all.typos {
+    invariant every each in all.typos {
+      if not _rest.has(each) and not part_of.has(each) and rule.is_word(each) {
+        left.typos.has(each)
+      }
+    }
+
     if not part_of.has(typo) and rule.is_word(typo) { left.add(typo) }
+  }
+
+  prove every each in entries {
+    typo = each.starred_typo()
+    if is_searched_for(each) and not part_of.has(typo) and is_spelled(typo) { left.typos.has(typo) }
   }
 
   spared.add_words(left, good.words)
   spared.add_words(left, intended.words)
-  StarContext { part_of, spared }
+  StarContext { good, part_of, spared }
 }
 
 // Returns the first line that each of the typos is part of, if there is one.
 fn first_lines_with(stars: Stars, entries: [Entry]) -> Map<List<u8>, Int> {
+  claim are_parts(result, entries)
+  claim every typo in stars.typos {
+    every entry in entries {
+      if not typo.is_empty() and has_part(entry, typo) { result.has(typo) }
+    }
+  }
+
   var lines = Map<List<u8>, Int>()
-  for entry in entries {
+  for _done, entry in entries {
+    invariant are_parts(lines, entries)
+    invariant every typo in stars.typos {
+      every each in entries[.._done] {
+        if not typo.is_empty() and has_part(each, typo) { lines.has(typo) }
+      }
+    }
+
     if not entry.is_starred() { continue }
     for typo in parts_of(entry, stars) { _ = lines.get_or_insert(typo, entry.line) }
   }
@@ -71,6 +104,11 @@ fn first_lines_with(stars: Stars, entries: [Entry]) -> Map<List<u8>, Int> {
 }
 
 fn parts_of(entry: Entry, stars: Stars) -> List<List<u8>> {
+  require entry.is_starred()
+  claim every typo: List<u8> {
+    result.has(typo) == (stars.typos.has(typo) and not typo.is_empty() and has_part(entry, typo))
+  }
+
   typo = entry.starred_typo()
   stars.found_in(typo).filter(found => found.size < typo.size)
     + stars.found_in(entry.starred_correction().lower_ascii())
@@ -83,6 +121,15 @@ fn StarContext.judge(
   most_frequent: Map<Text, Size>,
 ) -> Verdict {
   require 0 <= index < entries.size
+  proved require entries[index].is_starred() and ranks(most_frequent, entries, entries.size)
+  proved require @covers(entries)
+  claim match result {
+    :kept(kept, waits_for) => waits_for is none
+      and kept.star is not none
+      and kept.pattern == entries[index].typo.bytes[1..]
+      and is_safe_starred(entries, @good, index, kept)
+    :dropped(reason) => has_fault(entries, @good, index, reason)
+  }
 
   entry = entries[index]
   (typo, correction) = (entry.starred_typo(), entry.starred_correction())

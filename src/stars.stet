@@ -32,9 +32,28 @@ pub spec fn fires_at(word: [u8], typo: [u8]) -> Bool {
     and every at in 0..word.size - typo.size { word[at] is 'a'..='z' }
 }
 
+pub spec fn Stars.fire_at(self, word: [u8]) -> Bool {
+  any typo in @typos { fires_at(word, typo) }
+}
+
 // Returns the typos that the text has anywhere.
 pub fn Stars.found_in(self, text: [u8]) -> List<List<u8>> {
-  @starting_before(text.size, text).map(place => text[place.start..place.end])
+  claim every typo: List<u8> {
+    result.has(typo) == (@typos.has(typo) and not typo.is_empty() and text.contains(typo))
+  }
+
+  places = @starting_before(text.size, text)
+  prove every place in places { appears_at(text, text[place.start..place.end], place.start) }
+
+  prove every typo in @typos {
+    every start in 0..text.size {
+      if not typo.is_empty() and appears_at(text, typo, start) {
+        places.has(Place { start, end: start + typo.size })
+      }
+    }
+  }
+
+  places.map(place => text[place.start..place.end])
 }
 
 fn Stars.starting_before(self, limit: Size, text: [u8]) -> List<Place> {
@@ -44,7 +63,17 @@ fn Stars.starting_before(self, limit: Size, text: [u8]) -> List<Place> {
 
   var places = List<Place>()
   for start in 0..limit {
+    invariant every place: Place {
+      places.has(place) == (place.start < start and @is_at(text, place.start, place.end))
+    }
+
     for end in start + 1..min(start + @longest, text.size) + 1 {
+      invariant every place: Place {
+        places.has(place)
+          == ((place.start < start or (place.start == start and place.end < end))
+            and @is_at(text, place.start, place.end))
+      }
+
       if @typos.has(text[start..end]) { places.push(Place { start, end }) }
     }
   }
@@ -64,7 +93,22 @@ pub fn Stars.firing_in(self, word: [u8]) -> List<Place> {
         and fires_at(word[..place.end], word[place.start..place.end]))
   }
 
+  claim every typo in @typos {
+    every end in 0..=word.size {
+      if fires_at(word[..end], typo) {
+        any place in result { place.end == end and word[place.start..end] == typo }
+      }
+    }
+  }
+
   early = word.first_items(max_typo_size)
   letters = early.find_where(key => key is not 'a'..='z') else early.size
-  @starting_before(letters + 1, early)
+  places = @starting_before(letters + 1, early)
+  prove every typo in @typos {
+    every end in 0..=word.size {
+      if fires_at(word[..end], typo) { places.has(Place { start: end - typo.size, end }) }
+    }
+  }
+
+  places
 }

@@ -186,14 +186,13 @@ spec fn is_right_walk(
     :nothing => every leaf in leaves { not leads_to(recent, leaf, is_apart) }
     :leaf(at, size) => every leaf in leaves {
       if leads_to(recent, leaf, is_apart) { size == size_of(leaf) }
-    }
-      and any leaf in leaves {
-        follows(recent, leaf, size)
-          and size == size_of(leaf)
-          and appears_at(bytes, leaf_bytes(leaf), at)
-      }
+    } and any leaf in leaves { is_found(leaf, bytes, at, size, recent) }
     :damaged => false
   }
+}
+
+spec fn is_found(leaf: Leaf, bytes: [u8], at: Int, size: Int, recent: [u8]) -> Bool {
+  size == size_of(leaf) and follows(recent, leaf, size) and appears_at(bytes, leaf_bytes(leaf), at)
 }
 
 proof fn chain_is_read(bytes: [u8], at: Int, recent: [u8], leaf: Leaf, depth: Int, end: Int) {
@@ -298,11 +297,16 @@ proof fn first_fix_ends(listed: [Fix]) {
   claim image.first_fix_size(listed.flat_map(fix_bytes)) == fix_bytes(listed[0]).size
 }
 
+spec fn has_path_of(leaf: Leaf, pattern: [u8]) -> Bool {
+  leaf.path.size == pattern.size + 1 and every age in 0..pattern.size {
+    keys.code(pattern[pattern.size - 1 - age]) == leaf.path[age]
+  }
+}
+
 spec fn has_keys_of(leaf: Leaf, rule: Rule) -> Bool {
-  size = rule.pattern.size
   leaf.tail == rule.tail
-    and leaf.path.size == size + 1
-    and every age in 0..size { keys.code(rule.pattern[size - 1 - age]) == leaf.path[age] }
+    and has_path_of(leaf, rule.pattern)
+    and if rule.star is none { leaf.trie is :plain } else { leaf.trie is :starred }
 }
 
 spec fn stands_for(leaf: Leaf, rule: Rule, fixes: [u8]) -> Bool {
@@ -310,7 +314,7 @@ spec fn stands_for(leaf: Leaf, rule: Rule, fixes: [u8]) -> Bool {
 }
 
 proof fn path_is_pattern(leaf: Leaf, rule: Rule, recent: [u8]) {
-  require has_keys_of(leaf, rule)
+  require has_keys_of(leaf, rule) and rule.star is none
   claim follows(recent, leaf, leaf.path.size) == rule.is_set_off_by(recent)
   claim if rule.is_set_off_by(recent) {
     every age in 1..rule.pattern.size { not keys.ends_word(recent[age]) }
@@ -321,58 +325,160 @@ pub proof fn order_is_ignored(table: Image, rules: [Rule], others: [Rule]) {
   require holds_just(table, rules)
   require rules.all(rule => others.has(rule)) and others.all(rule => rules.has(rule))
   claim holds_just(table, others)
-}
 
-spec fn is_image_of(table: Image, rules: [Rule], fixes: [u8], leaves: [Leaf]) -> Bool {
-  table.bytes[image.header_size..table.trie_offset] == fixes
-    and table.bytes[table.trie_offset..] == trie_bytes(leaves, 0)
-    and (leaves.is_empty() or is_branch(leaves, 0))
-    and table.tries.plain == table.trie_offset
-    and have_numbers(leaves)
-    and every rule in rules {
-      any leaf in leaves { stands_for(leaf, rule, fixes) }
-    }
-    and every leaf in leaves {
-      any rule in rules { stands_for(leaf, rule, fixes) }
-    }
-}
-
-proof fn image_holds_rules(table: Image, rules: [Rule], fixes: [u8], leaves: [Leaf]) {
-  require is_image_of(table, rules, fixes, leaves)
-  claim holds_just(table, rules)
-
-  prove every recent: List<u8> { is_right(table.lookup(recent), rules, recent) } by {
-    lookup_is_right(table, rules, fixes, leaves, recent)
+  prove have_own_endings(rules) == have_own_endings(others)
+  prove every recent: List<u8> { is_right(table.lookup(recent), others, recent) } by {
+    prove is_right(table.lookup(recent), rules, recent)
+    prove every rule in rules { rule.fires(rules, recent) == rule.fires(others, recent) }
   }
 }
 
-proof fn lookup_is_right(table: Image, rules: [Rule], fixes: [u8], leaves: [Leaf], recent: [u8]) {
-  require is_image_of(table, rules, fixes, leaves)
-  claim is_right(table.lookup(recent), rules, recent)
+spec fn fixes_of(table: Image) -> [u8] { table.bytes[image.header_size..table.trie_offset] }
+
+spec fn is_trie_of(bytes: [u8], leaves: [Leaf]) -> Bool {
+  bytes == trie_bytes(leaves, 0)
+    and (if leaves.is_empty() {
+      bytes.is_empty()
+    } else {
+      is_branch(leaves, 0) and not bytes.is_empty()
+    })
+    and have_numbers(leaves)
+}
+
+proof fn whole_trie_is_read(
+  table: Image,
+  start: Int,
+  end: Int,
+  leaves: [Leaf],
+  recent: [u8],
+  is_apart: Bool,
+) {
+  require 0 <= start <= end <= table.bytes.size and is_trie_of(table.bytes[start..end], leaves)
+  require not is_apart or are_apart(leaves)
+  claim is_right_walk(
+    image.walk_trie(table.bytes, start, end, recent),
+    table.bytes,
+    leaves,
+    recent,
+    is_apart,
+  )
 
   if not leaves.is_empty() {
-    prove table.trie_offset < table.bytes.size
-    trie_is_read(table.bytes, table.trie_offset, recent, leaves, 0, false)
-    found = image.walk(table.bytes, table.trie_offset, recent, 0)
-    if found is :leaf(at, size) and image.key_code(recent, size) == keys.word_break {
-      if leaves.first_where(
-        each => follows(recent, each, each.path.size)
-          and size == each.path.size - 1
-          and appears_at(table.bytes, leaf_bytes(each), at)
-      ) is some(leaf) {
-        if rules.first_where(each => stands_for(leaf, each, fixes)) is some(rule) {
-          path_is_pattern(leaf, rule, recent)
-          prove image.is_whole_fix(fix_bytes(rule.fix))
-          prove fix_bytes(rule.fix)[1..] == rule.fix.letters
-          prove table.lookup(recent) == :typo(size, rule.tail, rule.fix.cut, rule.fix.letters)
-        }
+    trie_is_read(table.bytes, start, recent, leaves, 0, is_apart)
+  }
+}
+
+proof fn edit_is_read(table: Image, at: Int, leaf: Leaf, rule: Rule, size: Int, recent: [u8]) {
+  require stands_for(leaf, rule, fixes_of(table)) and leaf.fix_number <= image.max_fix_number
+  require appears_at(table.bytes, leaf_bytes(leaf), at)
+  require rule.pattern.size <= size <= recent.size
+  require every age in 1..size { not keys.ends_word(recent[age]) }
+  claim table.edit_at(at, size, recent) == :typo(size, rule.tail, rule.fix.cut, rule.fix.letters)
+
+  prove image.fix_number_at(table.bytes, at + 1) == leaf.fix_number
+  prove image.is_whole_fix(fix_bytes(rule.fix))
+  prove fix_bytes(rule.fix)[1..] == rule.fix.letters
+}
+
+spec fn has_plain_trie(table: Image, rules: [Rule], leaves: [Leaf]) -> Bool {
+  is_trie_of(table.bytes[table.tries.plain..], leaves)
+    and every rule in rules {
+      rule.star is not none or any leaf in leaves { stands_for(leaf, rule, fixes_of(table)) }
+    }
+    and every leaf in leaves {
+      any rule in rules {
+        rule.star is none and stands_for(leaf, rule, fixes_of(table))
       }
-    } else {
-      prove every rule in rules { not rule.is_set_off_by(recent) } by {
-        if leaves.first_where(each => stands_for(each, rule, fixes)) is some(leaf) {
-          path_is_pattern(leaf, rule, recent)
-        }
+    }
+}
+
+proof fn plain_lookup_is_right(table: Image, rules: [Rule], leaves: [Leaf], recent: [u8]) {
+  require has_plain_trie(table, rules, leaves)
+  claim if table.plain_lookup(recent) is :nothing {
+    every rule in rules { not rule.is_set_off_by(recent) }
+  } else {
+    is_right(table.plain_lookup(recent), rules, recent)
+  }
+
+  whole_trie_is_read(table, table.tries.plain, table.bytes.size, leaves, recent, false)
+  found = image.walk_trie(table.bytes, table.tries.plain, table.bytes.size, recent)
+  if found is :leaf(at, size) and image.key_code(recent, size) == keys.word_break {
+    if leaves.first_where(each => is_found(each, table.bytes, at, size, recent)) is some(leaf) {
+      if rules.first_where(each => each.star is none and stands_for(leaf, each, fixes_of(table)))
+          is some(rule) {
+        path_is_pattern(leaf, rule, recent)
+        edit_is_read(table, at, leaf, rule, size, recent)
+        prove rule.fires(rules, recent)
       }
+    }
+  } else {
+    prove every rule in rules { not rule.is_set_off_by(recent) } by {
+      if rule.star is none
+          and leaves.first_where(each => stands_for(each, rule, fixes_of(table))) is some(leaf) {
+        path_is_pattern(leaf, rule, recent)
+      }
+    }
+  }
+}
+
+proof fn leaves_are_shared_out(leaves: [Leaf]) {
+  decreases leaves.size
+  claim leaves.count(leaf => leaf.trie is :starred)
+      + leaves.count(leaf => leaf.trie is not :starred)
+    == leaves.size
+
+  if not leaves.is_empty() { leaves_are_shared_out(leaves[..leaves.size - 1]) }
+}
+
+proof fn tries_hold_rules(
+  table: Image,
+  rules: [Rule],
+  all: [Leaf],
+  plain: [Leaf],
+  starred: [Leaf],
+) {
+  require all.size == rules.size
+  require every index, rule in rules { stands_for(all[index], rule, fixes_of(table)) }
+  require every leaf: Leaf {
+    plain.has(leaf) == (all.has(leaf) and leaf.trie is not :starred)
+  }
+
+  require every leaf: Leaf {
+    starred.has(leaf) == (all.has(leaf) and leaf.trie is :starred)
+  }
+
+  require is_trie_of(table.bytes[table.tries.plain..], plain)
+  require is_trie_of(table.bytes[table.tries.starred..table.tries.spared], starred)
+  claim has_plain_trie(table, rules, plain)
+  claim has_starred_trie(table, rules, starred)
+
+  prove every leaf in all {
+    any rule in rules { stands_for(leaf, rule, fixes_of(table)) }
+  }
+
+  prove every leaf in plain { all.has(leaf) and leaf.trie is not :starred }
+  prove every leaf in starred { all.has(leaf) and leaf.trie is :starred }
+  prove every index, rule in rules {
+    if rule.star is none { plain.has(all[index]) } else { starred.has(all[index]) }
+  }
+}
+
+proof fn image_holds_rules(
+  table: Image,
+  rules: [Rule],
+  plain: [Leaf],
+  starred: [Leaf],
+  words: [List<u8>],
+  spared: [Leaf],
+) {
+  require has_plain_trie(table, rules, plain) and has_starred_trie(table, rules, starred)
+  require are_spared_by(words, rules) and has_spared_trie(table, words, spared)
+  claim holds_just(table, rules)
+
+  prove every recent: List<u8> { is_right(table.lookup(recent), rules, recent) } by {
+    plain_lookup_is_right(table, rules, plain, recent)
+    if table.plain_lookup(recent) is :nothing {
+      starred_lookup_is_right(table, rules, starred, words, spared, recent)
     }
   }
 }

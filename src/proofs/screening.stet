@@ -40,3 +40,31 @@ spec fn ranks(most_frequent: Map<Text, Size>, entries: [Entry], count: Int) -> B
       }
     }
 }
+
+spec fn lists_just_intended(words: [Text], entries: [Entry]) -> Bool {
+  every word: Text {
+    words.has(word) == any entry in entries { intends(entry, word.bytes) }
+  }
+}
+
+spec fn StarContext.covers(self, entries: [Entry]) -> Bool {
+  are_parts(@part_of, entries) and every entry in entries {
+    typo = entry.starred_typo()
+    if is_searched_for(entry) and is_spelled(typo) and not @part_of.has(typo) {
+      every other in entries { not has_part(other, typo) } and every start: List<u8> {
+        @spared.has(typo, start)
+          == (fires_at(start, typo) and begins_listed_word(entries, @good, start))
+      }
+    }
+  }
+}
+
+spec fn is_searched_for(entry: Entry) -> Bool {
+  entry.is_starred() and entry.starred_typo().size <= image.max_typo_size
+}
+
+spec fn are_parts(lines: Map<List<u8>, Int>, entries: [Entry]) -> Bool {
+  every typo, line in lines {
+    any entry in entries { entry.line == line and has_part(entry, typo) }
+  }
+}
