@@ -7,13 +7,18 @@ import ./encoder
 import ./image { Image, history_size }
 import ./keyboard { capitalized, in_capitals, in_case_of, is_in_capitals }
 import ./keys { ends_word }
+import ./quotes { bare, is_quoted_at, is_quoting }
 import ./replay { Desk, key_byte }
-import ./rule { Rule }
-import ./screening { intends, is_intended_in_quotes, is_safe, is_spelled, sets_off }
+import ./rule { Rule, word_so_far }
+import ./screening {
+  begins_listed_word, intends, is_intended_in_quotes, is_safe, is_spelled, sets_off,
+}
+import ./sparing { begins_after, begins_in_quotes }
+import ./stars { fires_at }
 import ./typo_list { Entry }
 import ./word_list { WordList, has_in_any_quotes, is_word_char, spelling }
 
-part proofs/promises
+part proofs/promises, proofs/starred_promises
 
 // No correction fires while a good word or an intended word is typed, or at the key that follows
 // it. It may be typed in any case, in single quotes, and whatever was typed before it.
@@ -55,8 +60,8 @@ spec fn is_way_to_type(typed: [Char], word: [u8]) -> Bool {
     and spelling(typed[..typed.size - 1]) == word
 }
 
-// Types the typo of entry `index`, in any case, and then a key that ends the word. Returns the
-// screen, or none if that typo was dropped.
+// Types the plain typo of entry `index`, in any case, and then a key that ends the word. Returns
+// the screen, or none if that typo was dropped.
 pub fn screen_after_typo(
   entries: [Entry],
   good: WordList,
@@ -68,7 +73,7 @@ pub fn screen_after_typo(
 ) -> Text? {
   proved require desk.is_at_word_start()
   proved require index < entries.size and typed.lower_ascii() == entries[index].typo.bytes
-  proved require ends_word(ending)
+  proved require not entries[index].is_starred() and ends_word(ending)
   claim succeeds
     and (result is none) == (compile(entries, good, budget).verdicts[index] is :dropped(_))
 

@@ -41,3 +41,24 @@ test "a kept typo becomes its intended word, in any case and before any key" {
     == "{shown}{Char(ending)}"
   expect screen_after_typo(entries, good, 99, Desk(), 1, "form", ending) is none
 }
+
+const habits =
+  "*tino -> *tion 9\n*s' -> *s 8\n*hte -> *the 7\n*ful -> *full 6" + "\nstatinoo -> station 5"
+
+test "a starred typo leaves a good word alone, in any case and in quotes" {
+  (word, typed) = each(("latinos", "LATINOS"), ("latinos'", "Latinos'"), ("'the'", "'The'"))
+  pressed = (typed + each(" ", "—")).char_list()
+  expect is_left_alone(typo_list.parse(habits), "Latinos the", 99, Desk(), word, pressed)
+}
+
+test "a kept plain typo gets its own correction, though a starred one is part of it" {
+  expect screen_after_typo(
+    typo_list.parse(habits),
+    WordList.new(""),
+    99,
+    Desk(),
+    4,
+    "Statinoo",
+    '.',
+  ) == "Station."
+}

@@ -17,7 +17,7 @@ spec fn spells_pattern(pressed: [u8], rule: Rule) -> Bool {
 
 // A rule is set off by the whole of the word so far, and never by a part.
 proof fn whole_word_matches(rule: Rule, latest: [u8], pressed: [u8]) {
-  require pressed.size > 0 and has_typed(latest, pressed)
+  require pressed.size > 0 and has_typed(latest, pressed) and rule.star is none
   require every at in 0..pressed.size - 1 { not ends_word(pressed[at]) }
   claim rule.is_set_off_by(latest) == spells_pattern(pressed, rule)
 }
@@ -29,8 +29,15 @@ spec fn is_plain(rule: Rule) -> Bool {
 
 spec fn protects(compilation: Compilation, word: [u8]) -> Bool {
   rules = kept_rules(compilation.verdicts)
-  encoder.holds_just(compilation.table, rules)
-    and every rule in rules { is_plain(rule) and not sets_off(word, rule) }
+  encoder.holds_just(compilation.table, rules) and every rule in rules { leaves_alone(rule, word) }
+}
+
+spec fn leaves_alone(rule: Rule, word: [u8]) -> Bool {
+  if rule.star is none {
+    is_plain(rule) and not sets_off(word, rule)
+  } else {
+    spares_all_of(rule, word)
+  }
 }
 
 proof fn good_word_is_safe(compilation: Compilation, entries: [Entry], good: WordList, word: Str) {
@@ -39,6 +46,14 @@ proof fn good_word_is_safe(compilation: Compilation, entries: [Entry], good: Wor
     or any entry in entries { intends(entry, word.bytes) }
     or is_intended_in_quotes(entries, word.bytes)
   claim protects(compilation, word.bytes)
+
+  prove every at, verdict in compilation.verdicts {
+    if verdict is :kept(rule, _) { leaves_alone(rule, word.bytes) }
+  } by {
+    if verdict is :kept(kept, _) and kept.star is not none {
+      listed_word_is_spared(entries, good, at, kept, word)
+    }
+  }
 }
 
 proof fn nothing_is_found(
@@ -54,8 +69,14 @@ proof fn nothing_is_found(
 
   pressed = typed.map(key_byte)[..count]
 
-  prove every rule in kept_rules(compilation.verdicts) { not rule.is_set_off_by(latest) } by {
-    if spells_pattern(pressed, rule) { typing_sets_off(rule, word, typed) }
+  rules = kept_rules(compilation.verdicts)
+  prove every rule in rules { not rule.fires(rules, latest) } by {
+    if rule.star is none {
+      if spells_pattern(pressed, rule) { typing_sets_off(rule, word, typed) }
+      whole_word_matches(rule, latest, pressed)
+    } else if rule.fires(rules, latest) {
+      typing_begins_word(rule, word, typed, count, latest)
+    }
   }
 }
 
@@ -108,6 +129,7 @@ proof fn own_rule_is_found(
   require compilation.is_sound(entries, good) and compilation.verdicts.size == entries.size
   require 0 <= index < entries.size and compilation.verdicts[index] is :kept(own, _) and own == kept
   require typed.lower_ascii() == entries[index].typo.bytes and ends_word(ending)
+  require not entries[index].is_starred()
   require 1 <= count <= kept.pattern.size
     and count <= typed.size + 1
     and has_typed(latest, (typed + [ending])[..count])
@@ -124,12 +146,17 @@ proof fn own_rule_is_found(
       at == index and count == kept.pattern.size
     }
   } by {
-    if verdict is :kept(other, _) {
+    if verdict is :kept(other, _) and other.is_set_off_by(latest) {
+      whole_word_matches(other, latest, pressed)
       only_own_rule_matches(entries, good, index, kept, at, other, count)
     }
   }
 
   whole_word_matches(kept, latest, pressed)
+  rules = kept_rules(compilation.verdicts)
+  prove rules.has(kept)
+  plain_typo_is_spared(kept, rules, typed, ending, count, latest)
+  prove encoder.is_right(compilation.table.lookup(latest), rules, latest)
 }
 
 proof fn only_own_rule_matches(
@@ -144,6 +171,7 @@ proof fn only_own_rule_matches(
   require 0 <= index < entries.size
     and is_safe(entries, good, index, kept)
     and is_safe(entries, good, at, other)
+  require kept.star is none and other.star is none
   require 1 <= count <= entries[index].typo.size + 1
   require spells_pattern((entries[index].typo.bytes + [' '])[..count], other)
   claim at == index
