@@ -118,6 +118,62 @@ pub fn screen_after_typo(
   desk.screen
 }
 
+// Presses the last key of `typed`, which is any letters and then the starred typo of entry `index`,
+// in any case. The rest is on the screen, and hasn't been corrected. Returns the screen, or none if
+// that typo was dropped, or a plain one that's kept begins with the word.
+pub fn screen_after_starred_typo(
+  entries: [Entry],
+  good: WordList,
+  budget: Budget,
+  take desk: Desk,
+  index: Size,
+  typed: [u8],
+) -> Text? {
+  proved require index < entries.size and entries[index].is_starred()
+  proved require fires_at(typed.lower_ascii(), entries[index].starred_typo())
+  proved require not begins_listed_word(entries, good, typed.lower_ascii())
+  proved require has_typed(desk.board.history(), typed[..typed.size - 1])
+  proved require desk.screen.bytes.ends_with(typed[..typed.size - 1])
+  spec verdicts = compile(entries, good, budget).verdicts
+  spec begins_plain_typo = any at, entry in entries {
+    verdicts[at] is :kept(_, _) and entry.typo.bytes.starts_with(typed.lower_ascii())
+  }
+
+  claim succeeds and (result is none) == (verdicts[index] is :dropped(_) or begins_plain_typo)
+
+  // The typo becomes its correction, and all that was typed before it stays as it was.
+  spec earlier = (old desk).screen.bytes[..(old desk).screen.size - (typed.size - 1)]
+  spec letters = typed[..typed.size - entries[index].starred_typo().size]
+  claim if succeeds and result is some(screen) {
+    screen.bytes.starts_with(earlier + letters)
+      and is_corrected(
+        screen.bytes[earlier.size..],
+        typed,
+        letters.lower_ascii() + entries[index].starred_correction(),
+      )
+  }
+
+  compilation = compile(entries, good, budget)
+  :kept(_kept, _) = compilation.verdicts[index] else return none
+  word = typed.lower_ascii()
+  for at, entry in entries {
+    if compilation.verdicts[at] is :kept(_, _) and entry.typo.bytes.starts_with(word) {
+      return none
+    }
+  }
+
+  key = typed[typed.size - 1]
+  spec latest = desk.board.history_with(key)
+  prove has_typed(latest, typed)
+  prove desk.screen.bytes == earlier + typed[..typed.size - 1]
+  proof starred_rule_is_found(compilation, entries, good, index, _kept, typed, latest)
+  proof sent_is_edit(_kept, earlier, typed, latest)
+  proof starred_edit_is_right(_kept, typed)
+  press_ascii(edit desk, compilation.table, key)
+  prove desk.screen.bytes == earlier + edited(_kept, typed)
+  desk.screen
+}
+
 // Whether the word that's shown is the intended one, with any capitals that were typed.
 spec fn is_corrected(shown: [u8], typed: [u8], intended: [u8]) -> Bool {
   if typed == typed.lower_ascii() { return shown == intended }

@@ -62,3 +62,17 @@ test "a kept plain typo gets its own correction, though a starred one is part of
     '.',
   ) == "Station."
 }
+
+fn after_habit(index: Size, typed: Str) -> Text? {
+  (entries, good) = (typo_list.parse(habits), WordList.new("Latinos"))
+  table = compile(entries, good, 99).table
+  var desk = Desk()
+  for key in "so {typed[..typed.size - 1]}".chars { _ = desk.press(table, key) }
+  screen_after_starred_typo(entries, good, 99, desk, index, typed)
+}
+
+test "a kept starred typo is corrected, and the letters before it stay as they were typed" {
+  expect after_habit(0, "reLatino") == "so reLation" and after_habit(0, "NATINO") == "so NATION"
+  expect after_habit(1, "cats'") == "so cats" and after_habit(2, "Hte") == "so The"
+  expect after_habit(0, "statino") is none and after_habit(3, "awful") is none
+}

@@ -100,7 +100,7 @@ spec fn edited(rule: Rule, pressed: [u8]) -> [u8] {
 }
 
 proof fn sent_is_edit(rule: Rule, earlier: [u8], pressed: [u8], latest: [u8]) {
-  require pressed.size == rule.pattern.size
+  require rule.pattern.size <= pressed.size < history_size
     and has_typed(latest, pressed)
     and pressed.all(key => key < 0x80)
 

@@ -94,3 +94,144 @@ proof fn plain_typo_is_spared(
     prove kept.spares(word_so_far(latest))
   }
 }
+
+proof fn starred_typos_have_own_endings(
+  compilation: Compilation,
+  entries: [Entry],
+  good: WordList,
+) {
+  require compilation.is_sound(entries, good)
+  claim encoder.have_own_endings(kept_rules(compilation.verdicts))
+
+  prove every index, verdict in compilation.verdicts {
+    every at, other in compilation.verdicts {
+      if verdict is :kept(rule, _)
+          and other is :kept(longer, _)
+          and rule.star is not none
+          and longer.star is not none
+          and longer.pattern.ends_with(rule.pattern) {
+        at == index
+      }
+    }
+  } by {
+    if verdict is :kept(one, _) and other is :kept(two, _) {
+      only_own_ending(entries, good, index, one, at, two)
+    }
+  }
+}
+
+proof fn only_own_ending(
+  entries: [Entry],
+  good: WordList,
+  index: Int,
+  kept: Rule,
+  at: Int,
+  other: Rule,
+) {
+  require screening.is_safe_starred(entries, good, index, kept)
+  require screening.is_safe_starred(entries, good, at, other)
+  require other.pattern.ends_with(kept.pattern)
+  claim at == index
+
+  prove appears_at(other.pattern, kept.pattern, other.pattern.size - kept.pattern.size)
+  prove not screening.has_part(entries[at], kept.pattern)
+  prove other.pattern == kept.pattern
+  prove entries[at].typo == entries[index].typo
+}
+
+proof fn starred_rule_is_found(
+  compilation: Compilation,
+  entries: [Entry],
+  good: WordList,
+  index: Int,
+  kept: Rule,
+  typed: [u8],
+  latest: [u8],
+) {
+  require compilation.is_sound(entries, good) and compilation.verdicts.size == entries.size
+  require 0 <= index < entries.size and compilation.verdicts[index] is :kept(own, _) and own == kept
+  require entries[index].is_starred() and has_typed(latest, typed)
+  require fires_at(typed.lower_ascii(), entries[index].starred_typo())
+  require not begins_listed_word(entries, good, typed.lower_ascii())
+  require every at, entry in entries {
+    not (compilation.verdicts[at] is :kept(_, _)
+      and entry.typo.bytes.starts_with(typed.lower_ascii()))
+  }
+
+  claim kept.star is not none and kept.pattern == entries[index].starred_typo()
+  claim kept.corrected() == entries[index].starred_correction()
+  claim is_spelled(typed.lower_ascii())
+  claim compilation.table.lookup(latest)
+    == :typo(typed.size, kept.tail, kept.fix.cut, kept.fix.letters)
+
+  (word, rules) = (typed.lower_ascii(), kept_rules(compilation.verdicts))
+  prove kept.star is not none and screening.is_safe_starred(entries, good, index, kept)
+  prove is_spelled(word)
+  word_is_pressed(latest, typed)
+  prove every at, verdict in compilation.verdicts {
+    if verdict is :kept(other, _) {
+      not other.is_set_off_by(latest)
+        and not other.spares(word)
+        and (at == index or other.star is none or not fires_at(word, other.pattern))
+    }
+  } by {
+    if verdict is :kept(rule, _) {
+      other_rule_stays_out(entries, good, index, kept, at, rule, typed, latest)
+    }
+  }
+
+  prove rules.has(kept) and kept.fires(rules, latest)
+  prove every rule in rules { rule == kept or not rule.fires(rules, latest) }
+  starred_typos_have_own_endings(compilation, entries, good)
+  prove encoder.is_right(compilation.table.lookup(latest), rules, latest)
+}
+
+proof fn other_rule_stays_out(
+  entries: [Entry],
+  good: WordList,
+  index: Int,
+  kept: Rule,
+  at: Int,
+  other: Rule,
+  typed: [u8],
+  latest: [u8],
+) {
+  spec word = typed.lower_ascii()
+
+  require screening.is_safe_starred(entries, good, index, kept)
+    and is_safe(entries, good, at, other)
+  require fires_at(word, kept.pattern) and is_spelled(word) and has_typed(latest, typed)
+  require not begins_listed_word(entries, good, word)
+  require 0 <= at < entries.size and not entries[at].typo.bytes.starts_with(word)
+
+  claim not other.is_set_off_by(latest) and not other.spares(word)
+  claim at == index or other.star is none or not fires_at(word, other.pattern)
+
+  if other.star is none {
+    whole_word_matches(other, latest, typed)
+    prove is_plain(other)
+    prove if spells_pattern(typed, other) { other.pattern == word }
+  } else if fires_at(word, other.pattern) {
+    if other.pattern.size >= kept.pattern.size {
+      only_own_ending(entries, good, index, kept, at, other)
+    } else {
+      only_own_ending(entries, good, at, other, index, kept)
+    }
+  }
+}
+
+proof fn starred_edit_is_right(rule: Rule, typed: [u8]) {
+  require fires_at(typed.lower_ascii(), rule.pattern)
+
+  spec start = typed[..typed.size - rule.pattern.size]
+  claim edited(rule, typed).starts_with(start)
+  claim is_corrected(edited(rule, typed), typed, start.lower_ascii() + rule.corrected())
+
+  head = typed.size - rule.tail - rule.fix.cut
+  letters = rule.fix.letters + typed[typed.size - rule.tail..].lower_ascii()
+  prove typed[..head].lower_ascii() == start.lower_ascii() + rule.pattern[..head - start.size]
+  prove typed[typed.size - rule.tail..].lower_ascii()
+    == rule.pattern[rule.pattern.size - rule.tail..]
+  prove typed[..head].lower_ascii() + letters == start.lower_ascii() + rule.corrected()
+  case_is_kept(typed, head, letters)
+}
