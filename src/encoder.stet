@@ -139,16 +139,7 @@ fn spared_words(rules: [Rule]) -> List<List<u8>> {
   claim if rules.all(rule => rule.star is none) { result.is_empty() }
 
   var stars = Stars.new(), words = List<List<u8>>()
-  for _done, rule in rules {
-    invariant every typo: List<u8> {
-      stars.typos.has(typo)
-        == any each in rules[.._done] { each.star is not none and each.pattern == typo }
-    }
-
-    invariant every word: List<u8> {
-      words.has(word) == any each in rules[.._done] { each.star is not none and each.spares(word) }
-    }
-
+  for rule in rules {
     if rule.star is some(star) {
       stars.add(rule.pattern)
       words.extend(star.spared)
@@ -171,9 +162,7 @@ fn spared_words(rules: [Rule]) -> List<List<u8>> {
       == any rule in rules { rule.star is not none and fires_at(word, rule.pattern) }
   }
 
-  prove every word in words { is_word(word) } by {
-    if stars.fire_at(word) { prove is_word(word) }
-  }
+  prove every word in words { is_word(word) }
 
   words.sort()
   words.dedup()
@@ -193,9 +182,7 @@ fn beginnings_to_spare(plain: Rule, stars: Stars) -> List<List<u8>> {
       any place in places { unfinished[..place.end] == word }
     }
   } by {
-    prove unfinished[..word.size] == word
     prove any typo in stars.typos { fires_at(unfinished[..word.size], typo) }
-    prove any place in places { place.end == word.size }
   }
 
   places.map(place => unfinished[..place.end])

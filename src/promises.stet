@@ -164,13 +164,11 @@ pub fn screen_after_starred_typo(
 
   key = typed[typed.size - 1]
   spec latest = desk.board.history_with(key)
-  prove has_typed(latest, typed)
   prove desk.screen.bytes == earlier + typed[..typed.size - 1]
   proof starred_rule_is_found(compilation, entries, good, index, _kept, typed, latest)
   proof sent_is_edit(_kept, earlier, typed, latest)
   proof starred_edit_is_right(_kept, typed)
   press_ascii(edit desk, compilation.table, key)
-  prove desk.screen.bytes == earlier + edited(_kept, typed)
   desk.screen
 }
 

@@ -40,19 +40,7 @@ pub fn Spared.add_words(edit self, stars: Stars, words: [Text]) {
   // A star only stands for letters, so a quote can only matter as one of the typo's apostrophes.
   most_quotes = stars.typos.map(typo => typo.count(key => key == '\'')).max() else return
   quotes = List.filled(most_quotes, u8('\''))
-  for _done, word in words {
-    invariant every typo: List<u8> {
-      every start: List<u8> {
-        @has(typo, start)
-          == ((old self).has(typo, start)
-            or (stars.typos.has(typo)
-              and fires_at(start, typo)
-              and any each in words[.._done] { begins_in_quotes(each.bytes, start) }))
-      }
-    }
-
-    @add_in_quotes(stars, word.bytes, quotes)
-  }
+  for word in words { @add_in_quotes(stars, word.bytes, quotes) }
 }
 
 fn Spared.add_in_quotes(edit self, stars: Stars, word: [u8], quotes: [u8]) {

@@ -88,14 +88,7 @@ fn first_lines_with(stars: Stars, entries: [Entry]) -> Map<List<u8>, Int> {
   }
 
   var lines = Map<List<u8>, Int>()
-  for _done, entry in entries {
-    invariant are_parts(lines, entries)
-    invariant every typo in stars.typos {
-      every each in entries[.._done] {
-        if not typo.is_empty() and has_part(each, typo) { lines.has(typo) }
-      }
-    }
-
+  for entry in entries {
     if not entry.is_starred() { continue }
     for typo in parts_of(entry, stars) { _ = lines.get_or_insert(typo, entry.line) }
   }

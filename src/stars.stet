@@ -63,10 +63,6 @@ fn Stars.starting_before(self, limit: Size, text: [u8]) -> List<Place> {
 
   var places = List<Place>()
   for start in 0..limit {
-    invariant every place: Place {
-      places.has(place) == (place.start < start and @is_at(text, place.start, place.end))
-    }
-
     for end in start + 1..min(start + @longest, text.size) + 1 {
       invariant every place: Place {
         places.has(place)

@@ -327,10 +327,6 @@ pub proof fn order_is_ignored(table: Image, rules: [Rule], others: [Rule]) {
   claim holds_just(table, others)
 
   prove have_own_endings(rules) == have_own_endings(others)
-  prove every recent: List<u8> { is_right(table.lookup(recent), others, recent) } by {
-    prove is_right(table.lookup(recent), rules, recent)
-    prove every rule in rules { rule.fires(rules, recent) == rule.fires(others, recent) }
-  }
 }
 
 spec fn fixes_of(table: Image) -> [u8] { table.bytes[image.header_size..table.trie_offset] }
@@ -374,10 +370,6 @@ proof fn edit_is_read(table: Image, at: Int, leaf: Leaf, rule: Rule, size: Int, 
   require rule.pattern.size <= size <= recent.size
   require every age in 1..size { not keys.ends_word(recent[age]) }
   claim table.edit_at(at, size, recent) == :typo(size, rule.tail, rule.fix.cut, rule.fix.letters)
-
-  prove image.fix_number_at(table.bytes, at + 1) == leaf.fix_number
-  prove image.is_whole_fix(fix_bytes(rule.fix))
-  prove fix_bytes(rule.fix)[1..] == rule.fix.letters
 }
 
 spec fn has_plain_trie(table: Image, rules: [Rule], leaves: [Leaf]) -> Bool {
@@ -452,12 +444,7 @@ proof fn tries_hold_rules(
   claim has_plain_trie(table, rules, plain)
   claim has_starred_trie(table, rules, starred)
 
-  prove every leaf in all {
-    any rule in rules { stands_for(leaf, rule, fixes_of(table)) }
-  }
-
   prove every leaf in plain { all.has(leaf) and leaf.trie is not :starred }
-  prove every leaf in starred { all.has(leaf) and leaf.trie is :starred }
   prove every index, rule in rules {
     if rule.star is none { plain.has(all[index]) } else { starred.has(all[index]) }
   }

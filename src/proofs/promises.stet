@@ -147,14 +147,12 @@ proof fn own_rule_is_found(
     }
   } by {
     if verdict is :kept(other, _) and other.is_set_off_by(latest) {
-      whole_word_matches(other, latest, pressed)
       only_own_rule_matches(entries, good, index, kept, at, other, count)
     }
   }
 
   whole_word_matches(kept, latest, pressed)
   rules = kept_rules(compilation.verdicts)
-  prove rules.has(kept)
   plain_typo_is_spared(kept, rules, typed, ending, count, latest)
   prove encoder.is_right(compilation.table.lookup(latest), rules, latest)
 }

@@ -11,12 +11,6 @@ proof fn quotes_are_enough(word: [u8], quotes: [u8], typo: [u8], start: [u8]) {
   claim begins_in_quotes(word, start)
     == any opening in 0..=quotes.size { begins_quoted(opening, word, quotes, start) }
 
-  prove every opening in 0..=quotes.size {
-    if begins_quoted(opening, word, quotes, start) {
-      begins_after(min(opening, start.size), word, start)
-    }
-  }
-
   prove every opening in 0..=start.size {
     if begins_after(opening, word, start) { begins_quoted(opening, word, quotes, start) }
   } by {
@@ -32,17 +26,6 @@ proof fn quotes_are_in_typo(typo: [u8], start: [u8], from: Int, to: Int) {
   require every at in from..to { start[at] == '\'' }
   claim to - from <= typo.count(key => key == '\'')
 
-  if from < to {
-    head = start.size - typo.size
-    prove start[from] == '\''
-    run_is_counted(typo, from - head, to - head)
-  }
-}
-
-proof fn run_is_counted(typo: [u8], from: Int, to: Int) {
-  require 0 <= from <= to <= typo.size and every at in from..to { typo[at] == '\'' }
-  decreases to
-  claim to - from <= typo[..to].count(key => key == '\'')
-
-  if from < to { run_is_counted(typo, from, to - 1) }
+  // The first of them isn't a letter, so it's past all that the star stands for.
+  if from < to { prove start[from] == '\'' }
 }

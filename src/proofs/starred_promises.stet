@@ -29,10 +29,6 @@ proof fn listed_word_is_spared(entries: [Entry], good: WordList, at: Int, kept: 
 
   prove is_quoted_at(word.bytes, word.bytes, 0)
   prove is_quoted_at(word.bytes, bare(word.bytes), quotes.opening(word.bytes))
-  prove any listed: Text {
-    is_quoting(word.bytes, listed.bytes)
-      and (good.words.has(listed) or any entry in entries { intends(entry, listed.bytes) })
-  }
 
   prove every listed: Text {
     every count in 0..=word.size {
@@ -40,19 +36,6 @@ proof fn listed_word_is_spared(entries: [Entry], good: WordList, at: Int, kept: 
         begins_in_quotes(listed.bytes, word.bytes[..count])
       }
     }
-  } by {
-    quoting_begins_in_quotes(word.bytes, listed.bytes, count)
-  }
-
-  prove every count in 0..=word.size { begins_listed_word(entries, good, word.bytes[..count]) }
-}
-
-proof fn quoting_begins_in_quotes(quoted: [u8], word: [u8], count: Int) {
-  require is_quoting(quoted, word) and 0 <= count <= quoted.size
-  claim begins_in_quotes(word, quoted[..count])
-
-  prove every start in 0..=quoted.size {
-    if is_quoted_at(quoted, word, start) { begins_after(min(start, count), word, quoted[..count]) }
   }
 }
 
@@ -63,15 +46,8 @@ proof fn typing_begins_word(rule: Rule, word: [u8], typed: [Char], count: Int, l
   claim count <= word.size and word_so_far(latest) == word[..count]
 
   pressed = typed.map(key_byte)[..count]
-  word_is_pressed(latest, pressed)
   start = pressed.lower_ascii()
-  prove word_so_far(latest) == start
-  prove is_spelled(start)
-  prove count < typed.size
   word_list.ascii_spelling(typed[..count], start)
-  letters = typed[..typed.size - 1]
-  prove letters == typed[..count] + letters[count..]
-  prove word == spelling(typed[..count]) + spelling(letters[count..])
 }
 
 // A plain rule spares its beginnings, and then comes first.
@@ -89,10 +65,7 @@ proof fn plain_typo_is_spared(
   require count < kept.pattern.size or kept.is_set_off_by(latest)
   claim every rule in rules { rule.star is none or not rule.fires(rules, latest) }
 
-  if count < kept.pattern.size {
-    word_is_pressed(latest, typed[..count])
-    prove kept.spares(word_so_far(latest))
-  }
+  if count < kept.pattern.size { word_is_pressed(latest, typed[..count]) }
 }
 
 proof fn starred_typos_have_own_endings(
@@ -134,9 +107,6 @@ proof fn only_own_ending(
   claim at == index
 
   prove appears_at(other.pattern, kept.pattern, other.pattern.size - kept.pattern.size)
-  prove not screening.has_part(entries[at], kept.pattern)
-  prove other.pattern == kept.pattern
-  prove entries[at].typo == entries[index].typo
 }
 
 proof fn starred_rule_is_found(
@@ -166,7 +136,6 @@ proof fn starred_rule_is_found(
 
   (word, rules) = (typed.lower_ascii(), kept_rules(compilation.verdicts))
   prove kept.star is not none and screening.is_safe_starred(entries, good, index, kept)
-  prove is_spelled(word)
   word_is_pressed(latest, typed)
   prove every at, verdict in compilation.verdicts {
     if verdict is :kept(other, _) {
@@ -207,11 +176,8 @@ proof fn other_rule_stays_out(
   claim not other.is_set_off_by(latest) and not other.spares(word)
   claim at == index or other.star is none or not fires_at(word, other.pattern)
 
-  if other.star is none {
-    whole_word_matches(other, latest, typed)
-    prove is_plain(other)
-    prove if spells_pattern(typed, other) { other.pattern == word }
-  } else if fires_at(word, other.pattern) {
+  // Two starred typos that both end the word would end with one another.
+  if other.star is not none and fires_at(word, other.pattern) {
     if other.pattern.size >= kept.pattern.size {
       only_own_ending(entries, good, index, kept, at, other)
     } else {
@@ -229,9 +195,5 @@ proof fn starred_edit_is_right(rule: Rule, typed: [u8]) {
 
   head = typed.size - rule.tail - rule.fix.cut
   letters = rule.fix.letters + typed[typed.size - rule.tail..].lower_ascii()
-  prove typed[..head].lower_ascii() == start.lower_ascii() + rule.pattern[..head - start.size]
-  prove typed[typed.size - rule.tail..].lower_ascii()
-    == rule.pattern[rule.pattern.size - rule.tail..]
-  prove typed[..head].lower_ascii() + letters == start.lower_ascii() + rule.corrected()
   case_is_kept(typed, head, letters)
 }

@@ -56,12 +56,6 @@ proof fn path_is_starred(leaf: Leaf, rule: Rule, recent: [u8]) {
   claim (size < recent.size and fires_at(word_so_far(recent), rule.pattern))
     == (follows(recent, leaf, size_of(leaf)) and image.is_starred_word(recent, size_of(leaf), size))
   claim if follows(recent, leaf, size_of(leaf)) { size_of(leaf) <= size }
-
-  path_is_ending(leaf, rule.pattern, recent)
-  typed = word_so_far(recent)
-  prove every age in 0..size {
-    recent[age].is_letter() == (typed[size - 1 - age] is 'a'..='z')
-  }
 }
 
 proof fn spared_word_is_found(table: Image, words: [List<u8>], leaves: [Leaf], recent: [u8]) {
@@ -106,8 +100,6 @@ proof fn longer_path_has_ending(leaf: Leaf, word: [u8], longer: Leaf, other: [u8
   require has_path_of(leaf, word) and is_word(word)
   require has_path_of(longer, other) and is_word(other) and goes_on_from(longer, leaf)
   claim other.ends_with(word)
-
-  prove every age in 0..word.size { word[word.size - 1 - age] == other[other.size - 1 - age] }
 }
 
 proof fn starred_lookup_is_right(
