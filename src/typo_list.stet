@@ -14,11 +14,24 @@ pub data Entry { line: Int, typo: Text, intended: Text, frequency: Int }
 
 fn is_star_and_more(text: Str) -> Bool { text.size > 1 and text.starts_with("*") }
 
-pub fn Entry.is_starred(self) -> Bool { @typo.starts_with("*") }
+pub fn Entry.is_starred(self) -> Bool {
+  claim result == (@typo[0] == '*')
+
+  @typo.starts_with("*")
+}
 
 // What follows the stars of a starred line.
-pub fn Entry.starred_typo(self) -> [u8] { @typo.trim_prefix("*").bytes }
-pub fn Entry.starred_correction(self) -> [u8] { @intended.trim_prefix("*").bytes }
+pub fn Entry.starred_typo(self) -> [u8] {
+  claim if @is_starred() { result == @typo.bytes[1..] }
+
+  @typo.trim_prefix("*").bytes
+}
+
+pub fn Entry.starred_correction(self) -> [u8] {
+  claim if @is_starred() { result == @intended.bytes[1..] }
+
+  @intended.trim_prefix("*").bytes
+}
 
 pub table Problem | message: Str {
   wrong_shape     | "expected TYPO -> CORRECTION FREQUENCY, as in: teh -> the 120"
