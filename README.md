@@ -27,6 +27,7 @@ Kept 29 of 32 typos, in 251 of 256 bytes.
   in several files, give `--good` for each.
 - **The budget** is from 4 to 65,535 bytes, and 2,048 by default. The rarest typos are dropped until
   the image fits.
+- **`--quiet`** leaves out the line of totals, so that reports compare whatever the sizes.
 
 In both lists, LF, CR LF and a lone CR each end one line, in any mix.
 
@@ -54,6 +55,29 @@ The exit code is 1 for a malformed line, a refused good list or a damaged image,
 option or input that can't be read as UTF-8, and 3 if output couldn't be written. Dropping a typo
 isn't an error.
 
+## Habits
+A plain typo has to begin its word. A starred one is corrected after any letters a to z, or none, so
+one line covers `natino`, `Statinos` and `relatino`:
+
+    *tino -> *tion 80
+
+It fires at its last letter, within a word's first 30 characters. It spares the beginning of each
+good word, intended word and kept plain typo, so with `Latino` and `gelatinous` on the good list:
+
+```
+Corrected except in listed words:
+  line 1: *tino -> *tion: spares "gelatino" and 1 more
+```
+- **It also changes a word that isn't listed.** `Valentino` becomes `Valention`, unless you put it
+  on the good list.
+- **It costs about 9 bytes, and 4 or 5 more for each beginning that it spares.** The first starred
+  typo adds another 5. It's kept with all that it spares or not at all, so a short one that's in
+  hundreds of good words may not fit.
+- **It needs the new firmware,** so copy firmware/typo_fix.c to your build again. An older copy
+  corrects nothing if the image has a starred typo. Old images work with either.
+- **It's dropped if it's part of a longer starred typo or of any starred correction,** as in
+  `*ful -> *full`.
+
 ## Limits
 - A good word that's spelled with look-alikes doesn't protect its plain spelling. So `ﬁle`, with the
   ligature `ﬁ`, doesn't protect `file`.
@@ -67,7 +91,7 @@ isn't an error.
     ./typo-table export typos.bin > firmware/typo_table.h
 
 Add the files in firmware/ to your build, and call them as firmware/typo_fix.h describes. They take
-33 bytes of RAM, and about 1.3 KB of code on x86-64, which the budget doesn't count. They've been
+33 bytes of RAM, and about 1.5 KB of code on x86-64, which the budget doesn't count. They've been
 tested on a PC, but not on a microcontroller.
 
 The format is at the top of src/image.stet. An unbranched chain packs three keys in two bytes. A
@@ -80,22 +104,28 @@ cover the C firmware. They hold for every compile that finishes, and that one al
 tested.
 
 **Proved**
-- **No correction fires on a good word** or an intended word, in any case, or at the key that ends
-  it. A good word may be in single quotes, both on the list and as it's typed. An intended word
-  may be typed in them, unless some of those quotes make it a listed typo, as with `its' -> its`.
-  That runs from the good list's text through the image's bytes to each key. The word is typed with
-  no backspaces, at the very start or after a key that ends a word. Which characters outside ASCII
-  are letters is taken from Stet's library.
+- **No correction, plain or starred, fires on a good word** or an intended word, in any case, or at
+  the key that ends it. A good word may be in single quotes, both on the list and as it's typed. An
+  intended word may be typed in them, unless some of those quotes make it a plain typo, as with
+  `its' -> its`. That runs from the good list's text through the image's bytes to each key. The word
+  is typed with no backspaces, at the very start or after a key that ends a word. Which characters
+  outside ASCII are letters is taken from Stet's library.
 - **An invisible character never splits a good word.** Each word that a file has with them taken out
   is a word that's read from it, or else nothing is compiled. The check refuses a file just when it
   has U+0000 or such a split. That the invisible characters are the eight named above is only
   tested, as are the character and line in the message, and joining several files into one list.
-- **A kept typo becomes its own line's intended word** on the screen, once it has been typed in the
-  same way and its word has ended. The text before it and the key after it stay. Typed in small
-  letters, it becomes exactly that word. A first capital or all capitals carry over, and any other
-  mix gives the right word apart from case. An apostrophe or a character outside ASCII doesn't end a
-  word, so `'teh'` and `“teh”` aren't corrected.
-- **The image finds the kept typos and nothing else,** whatever is typed.
+- **A kept plain typo becomes its own line's intended word** on the screen, once it has been typed
+  in the same way and its word has ended. The text before it and the key after it stay. Typed in
+  small letters, it becomes exactly that word. A first capital or all capitals carry over, and any
+  other mix gives the right word apart from case. An apostrophe or a character outside ASCII doesn't
+  end a word, so `'teh'` and `“teh”` aren't corrected.
+- **A kept starred typo becomes its correction** at its last letter, after any letters, within a
+  word's first 30 characters. That's unless the word so far begins a good or intended word, in any
+  single quotes, or a kept plain typo, or the keyboard has forgotten the word's start, as it does
+  after a correction. The letters and the text before the typo stay as they were typed, and capitals
+  carry over as for a plain typo.
+- **The image finds the kept typos and nothing else,** whatever is typed, and finds no starred typo
+  where it's spared.
 - **The image is never larger than the budget.** What's saved and what's printed come from one
   compilation of the files that you named.
 - **Every dropped typo is printed,** if the compile succeeds. Each line that isn't blank or a
@@ -104,19 +134,24 @@ tested.
   are only tested.
 - **A typo is only dropped for room** if it doesn't fit alone, or if the most frequent typo that's
   left over wouldn't fit along with those that are kept. No rarer typo is kept in place of one that
-  fits alone. Typos always fit if there's room for the header, the keys that set each one off, the
-  letters of its fix, and 7 more bytes for each.
+  fits alone. Plain typos always fit if there's room for the header, the keys that set each one off,
+  the letters of its fix, and 7 more bytes for each. How much room a starred typo takes is only
+  tested.
 - **A correction never erases anything before the current word** on the screen, after any keys and
   backspaces, and even if the image is damaged. The lookup always ends, without a crash.
 
-src/promises.stet states the first two, and `stet prove --list-claims` lists them all.
+src/promises.stet states those about typing a word, and `stet prove --list-claims` lists them all.
 
 **Checked on every compile** as well, by typing on the finished image before it's saved: no good
-word sets off a correction, with or without single quotes, and each kept typo becomes its intended
-word. That uses small letters, with a space after each word.
+word sets off a correction, with or without single quotes, and each kept plain typo becomes its
+intended word. That uses small letters, with a space after each word.
 
 **Only tested**
 - Adding a typo always makes the image larger, so the search keeps as many as it could.
+- Starred lines don't change a plain typo's verdict or timing, apart from room. A starred typo sends
+  the same keys as the whole word's plain typo would.
+- The report's lines about spared words, that `it's part of line N` names the first such line, and
+  `--quiet`.
 - What's corrected in a word that's edited with backspace, and that a word is corrected only once.
 - `replay`'s reading of its input and its report, `export`, the exit codes, and that the image is
   replaced all at once.
@@ -124,3 +159,5 @@ word. That uses small letters, with a space after each word.
   outside ASCII and `typo_fix_forget`. Sanitizers watch for a read outside its table or history. It
   trusts its table to be undamaged.
 - 100,000 typos and 500,000 good words. By hand, those compiled in under 2 seconds and 100 MB.
+- 1,000 starred typos and 500,000 good words. By hand, those took about a second and 45 MB. With
+  typos of three letters and words of 30, which left millions to spare, it was 5 seconds and 900 MB.
