@@ -1,7 +1,9 @@
 # Notes
 
 ## Open questions about the spec
-None.
+- Should a typo in single quotes be corrected where that would break rule 1 or 2? For now it isn't.
+  With `tis -> 'tis`, typing `'tis` is left alone, since it's an intended word. "Rules for words in
+  single quotes" has the cases.
 
 ## Rules that must always hold
 1. No correction, starred or plain, fires while I type a word on a good list that was accepted, or
@@ -15,12 +17,15 @@ None.
 6. A correction never erases anything before the word that I'm typing.
 7. A starred typo that's kept is corrected wherever the rules below say, and the letters before it
    stay as I typed them.
+8. When a word in quotes is corrected, the quotes around it are still there, as I typed them. An
+   apostrophe that's part of the typo isn't one of those.
+9. The firmware sends just what `replay` shows.
 
 ## Other rules
 - A word is a run of letters, apostrophes, digits, underscores and characters outside ASCII. Any
   other key ends it. So a good word with a hyphen protects both its halves.
-- A plain typo has to begin the word. `thier` leaves `wealthier` alone, whether or not that's on the
-  good list, and a typo in quotes, `'teh'` or `“teh”`, isn't corrected.
+- A plain typo has to begin the word, after any single quotes. `thier` leaves `wealthier` alone,
+  whether or not that's on the good list, and a typo in curly quotes, `“teh”`, isn't corrected.
 - A typo is corrected at its last letter. But if a good word begins with a plain one, as `Tehran`
   does with `teh`, the typo is kept and its correction waits for the key that ends the word.
 - A good word counts with any number of apostrophes at each end, both on the list and when it's
@@ -63,7 +68,7 @@ None.
 
 ## Rules for starred typos
 - In `*tino -> *tion`, the `*` stands for any letters a to z that begin the word, or none. So
-  `x2tino`, `my_natino` and `'natino'` are left alone. `*tino` and `tino` are different typos.
+  `x2tino`, `my_natino` and `l'natino` are left alone. `*tino` and `tino` are different typos.
 - What follows the `*` has a typo's usual limits. The line is malformed if nothing follows it, as it
   is with no typo at all, or unless the correction begins with `*` and goes on.
 - A starred typo is corrected at its last letter, just as the whole word's plain typo would be, and
@@ -81,3 +86,22 @@ None.
   kept starred typo spares, and names the first in ASCII order. One counts even if it's also a plain
   typo. A count of 1,000 or more has commas, as the totals do.
 - A list with no starred typo gives an image that the firmware from before starred typos can read.
+
+## Rules for words in single quotes
+- A word may have any number of straight single quotes at either end. What's between them is
+  corrected as it would be with none, by a plain or a starred typo, and with the same capitals. An
+  apostrophe inside a word is part of it, so `l'adn` and a waiting `teh's` are left alone.
+- A typo that waits is corrected at the key that ends the word, and the closing quotes are erased
+  and typed again. `replay` shows the word with its quotes.
+- The word so far can have at most 30 characters, counting its quotes but not the key that ends it.
+- An apostrophe at an end of the word is only taken as a typo's own if the word has no other quotes.
+  So `'em` doesn't fire in `''em`, nor `*s'` in `'cats'`. Such a typo comes before one that's inside
+  the quotes.
+- A typo in quotes is left alone where they may be an intended word's own apostrophes. With the
+  intended word `'twas`, a `twa` that doesn't wait is left alone after one or more opening quotes,
+  whatever comes next. With `goin'`, a waiting `goin` is left alone before one or more closing ones.
+- It's also left alone where the word so far, with just those quotes, begins a longer typo that's
+  kept, plain or starred. With the typo `'twsa`, `tw` is left alone in `'tw`, but not in `''tw`.
+- Those exceptions take room, and a typo is kept with all that it needs, or is dropped. "Alone"
+  counts the ones for intended words. The report doesn't list them.
+- An image that was compiled before this has no exceptions, so it corrects nothing inside quotes.
