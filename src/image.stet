@@ -1,8 +1,8 @@
 // The image's format, and the lookup that a keyboard runs on it after every key.
 //
-//   2 bytes   the size of the image
+//   2 bytes   the size of the image, with every bit flipped
 //   2 bytes   the offset of the trie
-//   the fixes
+//   the fixes, and then any exceptions
 //   the trie, which is empty if there are no typos
 //
 // Numbers of two bytes have their high byte first. The trie is read from the newest key backward,
@@ -29,13 +29,23 @@
 //   the plain trie, which is read first
 //
 // The last two may be empty. No starred typo ends with another, so a lookup never has to go back.
+//
+// If a word has single quotes at its ends, and nothing is found in it, it's looked up again without
+// them. A typo that's found then is corrected unless the word matches an exception:
+//
+//   110ooooo or 111ooooo   The word has at least o opening quotes, or exactly o,
+//   000ccccc               at least c closing ones,
+//   000kkkkk ...           and otherwise these keys, from the newest back to a word break.
+//
+// An older image has its size as it is. It has no exceptions, so quotes are never left out for it.
+// Older firmware reads neither the size nor the exceptions.
 
 // No image, however damaged, can crash the lookup.
 must not panic
 
 import ./keys
 
-part image_format
+part image_format, in_quotes
 
 pub const header_size = 4
 pub const starred_header_size = 5
@@ -50,6 +60,8 @@ pub const chain_tag: u8 = 0b000_00000
 pub const fork_tag: u8 = 0b001_00000
 pub const long_fork_tag: u8 = 0b010_00000
 pub const leaf_tag: u8 = 0b011_00000
+pub const at_least_tag: u8 = 0b110_00000
+pub const exactly_tag: u8 = 0b111_00000
 const tag_mask: u8 = 0b111_00000
 pub const starred_mark: u8 = 0b000_11100
 
@@ -70,6 +82,7 @@ pub type Image {
   pub readonly bytes: List<u8>,
   pub readonly trie_offset: Size,
   pub readonly tries: Tries,
+  pub readonly looks_in_quotes: Bool,
 }
   where header_size <= trie_offset <= tries.starred <= tries.spared <= tries.plain <= bytes.size
     and bytes.size <= max_size
@@ -79,8 +92,10 @@ pub fn Image.new(take bytes: List<u8>) -> Image {
     result.bytes == old bytes and result.bytes.be16(2) == result.trie_offset and result.has_tries()
   }
 
-  size = bytes.be16(0) else fail Damaged { offset: 0 }
-  if size != bytes.size { fail Damaged { offset: 0 } }
+  written_size = bytes.be16(0) else fail Damaged { offset: 0 }
+  size = bytes.size
+  looks_in_quotes = ~written_size == size
+  if not looks_in_quotes and written_size != size { fail Damaged { offset: 0 } }
   trie_offset = bytes.be16(2) else fail Damaged { offset: 2 }
   if not (header_size <= trie_offset <= size) { fail Damaged { offset: 2 } }
 
@@ -93,7 +108,7 @@ pub fn Image.new(take bytes: List<u8>) -> Image {
     if not (tries.starred < tries.spared <= tries.plain <= size) { fail damage }
   }
 
-  Image { bytes, trie_offset, tries }
+  Image { bytes, trie_offset, tries, looks_in_quotes }
 }
 
 // A typo that spans the newest `size` keys, and how to correct it.
@@ -101,6 +116,8 @@ pub data Match { size: Size, tail: Size, cut: Size, letters: [u8] }
 
 // Looks for a typo that ends at the newest key. `recent` has the newest key first.
 pub fn Image.find(self, recent: [u8]) -> Match? {
+  from self
+
   // A match reaches back exactly to the start of a word, and erases nothing before that.
   claim if succeeds and result is some(found) {
     found.size < recent.size
@@ -201,6 +218,7 @@ fn Image.follow(self, start: Size, end: Size, recent: [u8]) -> (Size, Size)? {
 
 // Reads the edit of a leaf that was found in a word of `size` keys.
 fn Image.match_at(self, leaf: Size, size: Size, recent: [u8]) -> Match {
+  from self
   require size < recent.size and leaf < @bytes.size
   claim if succeeds {
     result.size == size

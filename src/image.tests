@@ -114,3 +114,58 @@ test "an image whose tries are out of order or out of reach is refused" {
   expect Image.new(bytes) fails Damaged { offset: 9 }
   expect Image.new([0, 7, 0, 4, starred_mark, 0, 7]) fails Damaged { offset: 4 }
 }
+
+// Flips an older image's size, and adds exceptions after its fixes.
+fn with_exceptions(older: [u8], exceptions: [u8]) -> List<u8> {
+  var bytes = List<u8>()
+  bytes.put_be16(~u16(older.size + exceptions.size))
+  bytes.put_be16(u16(older[3] + exceptions.size))
+  bytes + older[4..older[3]] + exceptions + older[older[3]..]
+}
+
+fn found_in_quotes(bytes: [u8], typed: Str) -> (Int, Int, Int, Text)? {
+  image = Image.new(bytes)
+  found = try image.find_in_quotes(typed.bytes.reversed())
+  (found.size, found.tail, found.cut, found.letters.utf8_lossy())
+}
+
+test "a match spans the quotes, and has the closing ones in its tail" {
+  bytes = with_exceptions(by_hand, [])
+  expect found_in_quotes(bytes, " ''Wierd") == (7, 2, 2, "ei")
+  expect found_in_quotes(bytes, "('teh)") == (5, 1, 2, "he")
+  expect found_in_quotes(bytes, " teh''.") == (6, 3, 2, "he")
+  expect found_in_quotes(with_exceptions(starred_by_hand, []), " 'natino") == (7, 0, 2, "on")
+}
+
+test "only quotes at a word's ends are left out" {
+  typed = each(" l'wierd", " 2'wierd", "'wierd", " 'wierd'", " 'teh'", " teh's ", " '' ", " ", "")
+  expect found_in_quotes(with_exceptions(by_hand, []), typed) is none
+}
+
+test "the quotes count toward 30 characters, and the key that ends the word doesn't" {
+  bytes = with_exceptions(by_hand, [])
+  expect found_in_quotes(bytes, " {"'".repeat(25)}wierd") == (30, 2, 2, "ei")
+  expect found_in_quotes(bytes, " {"'".repeat(26)}wierd") is none
+  expect found_in_quotes(bytes, " 'teh{"'".repeat(26)} ") == (31, 27, 2, "he")
+  expect found_in_quotes(bytes, " 'teh{"'".repeat(27)} ") is none
+}
+
+test "exceptions, worked by hand" {
+  wierd: List<u8> = [0b111_00010, 0, 3, 17, 4, 8, 22, keys.word_break]
+  teh: List<u8> = [0b110_00001, 2, keys.word_break, 7, 4, 19, keys.word_break]
+  bytes = with_exceptions(by_hand, wierd + teh)
+  expect found_in_quotes(bytes, each(" ''wierd", " 'teh'' ", " ''TEH'''.")) is none
+  expect found_in_quotes(bytes, each(" 'wierd", " '''wierd", " ''recieve", " 'teh' ", " teh'' "))
+    is not none
+  expect found_in(bytes, " wierd") == (5, 2, 2, "ei")
+}
+
+test "nothing is found inside quotes in an older image, which has no exceptions" {
+  expect found_in_quotes(by_hand, each(" 'wierd", " 'teh' ")) is none
+}
+
+test "an image with a flipped size is refused if it's cut short or has grown" {
+  bytes = with_exceptions(by_hand, [])
+  expect Image.new(bytes[..each(0..bytes.size)]) fails Damaged { offset: 0 }
+  expect Image.new(bytes + [0]) fails Damaged { offset: 0 }
+}

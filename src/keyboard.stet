@@ -59,7 +59,7 @@ pub fn Keyboard.press(edit self, table: Image, key: u8) -> Correction? {
   @recent[0] = key
   @known = min(@known + 1, history_size)
   prove @recent[..@known] == latest
-  found = try table.find(@recent[..@known])
+  found = try (table.find(@recent[..@known]) else table.find_in_quotes(@recent[..@known]))
   typo = @recent[..found.size].reversed()
   letters = replacement(typo, found)
 
