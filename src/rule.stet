@@ -13,13 +13,29 @@ pub data Fix { cut: Size, letters: List<u8> } where letters.all(image.is_printab
 // `spared` has the beginnings of good and intended words at which a starred typo mustn't fire.
 pub data Star { spared: List<List<u8>> } where spared.all(is_word)
 
+// No typo is corrected inside the quotes of a word that has this pattern between them, and at least
+// this many at each end. If it's exact, the word can't have more opening ones.
+pub data Exception { opening: Size, pattern: List<u8>, closing: Size, is_exact: Bool }
+  where opening + closing <= image.max_typo_size and is_pattern(pattern)
+
 // `pattern` has the oldest key first, and a space in it stands for any word break. If there's a
-// star, any letters may come before it.
-pub data Rule { pattern: List<u8>, tail: Size, fix: Fix, star: Frozen<Star>? = none }
+// star, any letters may come before it. The exceptions keep it from changing an intended word.
+pub data Rule {
+  pattern: List<u8>,
+  tail: Size,
+  fix: Fix,
+  star: Frozen<Star>? = none,
+  exceptions: List<Exception> = [],
+}
   where 1 <= tail + fix.cut <= pattern.size < image.history_size
+    and is_pattern(pattern)
+    and (star is none or is_word(pattern))
+
+fn is_pattern(pattern: [u8]) -> Bool {
+  not pattern.is_empty()
     and pattern.all(key => keys.code(key) is not none)
     and not pattern[..pattern.size - 1].any(keys.ends_word)
-    and (star is none or is_word(pattern))
+}
 
 pub fn is_word(word: [u8]) -> Bool {
   not word.is_empty() and word.all(key => key is 'a'..='z' | '\'')
@@ -56,6 +72,15 @@ fn with_ending(word: [u8], timing: Timing) -> List<u8> {
     :at_once => word
     :at_word_end => word + [' ']
   }
+}
+
+// Whether a word with these keys would set off the rule, if nothing spared it.
+pub fn Rule.applies_to(self, word: [u8]) -> Bool {
+  claim result == if @star is none { word == @pattern } else { fires_at(word, @pattern) }
+
+  start = word.strip_suffix(@pattern) else return false
+  if @star is none { return start.is_empty() }
+  word.size <= image.max_typo_size and start.all(key => key is 'a'..='z')
 }
 
 // Whether the rule turns the typo into the intended word. One that waits for the word to end has

@@ -1,5 +1,6 @@
 // Decides which typos are safe to correct, and when each correction may fire.
 
+import ./exceptions
 import ./image
 import ./keys
 import ./quotes { is_quoting }
@@ -61,11 +62,26 @@ pub fn screen(entries: [Entry], good: WordList) -> List<Verdict> {
 
   context = Context.new(entries, good)
   starred = StarContext.new(entries, good, context.intended)
-  List.filled_by(entries.size, index => if entries[index].is_starred() {
+  var verdicts = List.filled_by(entries.size, index => if entries[index].is_starred() {
     starred.judge(entries, index, context.most_frequent)
   } else {
     context.judge(entries, index)
   })
+
+  add_exceptions(edit verdicts, context.intended)
+  verdicts
+}
+
+// A good word needs none, since it's protected without the apostrophes at its ends.
+fn add_exceptions(edit verdicts: List<Verdict>, intended: WordList) {
+  wanted = intended.words.flat_map(word => exceptions.for_intended(word.bytes))
+  if wanted.is_empty() { return }
+
+  rules = verdicts.filter_map(verdict => if verdict is :kept(kept, _) { kept } else { none })
+  clashes = exceptions.Clashes.new(rules, wanted)
+  for edit verdict in verdicts {
+    if edit verdict is :kept(kept, _) { kept.exceptions = clashes.of(kept) }
+  }
 }
 
 pub spec fn is_safe(entries: [Entry], good: WordList, index: Int, kept: Rule) -> Bool {

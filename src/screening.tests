@@ -109,3 +109,14 @@ test "the other reasons apply to what follows the star" {
   expect verdicts("*cafe -> *café 1") == [:dropped(:untypable_correction)]
   expect verdicts("*ab -> *x 1\n*Ab -> *y 2") is [:dropped(:outranked(2)), :kept(_, _)]
 }
+
+fn exception_count(typos: Str, good: Str = "") -> Int {
+  :kept(kept, _) = verdicts(typos, good)[0] else panic("the first typo is kept")
+  kept.exceptions.size
+}
+
+test "a typo has an exception for an intended word's own apostrophe, even a dropped line's" {
+  expect exception_count(each("tis -> 'tis 1", "goin -> goin' 1")) == 1
+  expect exception_count("{each("twa -> two", "*wa -> *aw")} 1\ntw4s -> ’Twas 1") == 1
+  expect exception_count("teh -> the 1\ntis -> 'tis 1", "'Tehran'") == 0
+}
