@@ -1,8 +1,9 @@
 // Writes rules as an image, in the format that image.stet describes.
 
+import ./exceptions { Clashes }
 import ./image { Image }
 import ./keys
-import ./rule { Fix, Rule, is_word, path_of, word_so_far }
+import ./rule { Exception, Fix, Rule, is_word, path_of, word_so_far }
 import ./stars { Stars, fires_at }
 
 part proofs/encoder, proofs/starred_tries
@@ -84,8 +85,12 @@ pub fn encode(rules: [Rule]) -> Image fails TooLarge {
     starred.has(leaf) == (all.has(leaf) and leaf.trie is :starred)
   }
 
-  table =
-    assemble(fixes, sorted_trie(edit starred), sorted_trie(edit spared), sorted_trie(edit plain))
+  table = assemble(
+    fixes + exceptions_of(rules).flat_map(write_exception),
+    sorted_trie(edit starred),
+    sorted_trie(edit spared),
+    sorted_trie(edit plain),
+  )
 
   proof tries_hold_rules(table, rules, all, plain, starred)
   prove has_spared_trie(table, words, spared)
@@ -186,6 +191,26 @@ fn beginnings_to_spare(plain: Rule, stars: Stars) -> List<List<u8>> {
   }
 
   places.map(place => unfinished[..place.end])
+}
+
+// Returns the rules' own exceptions, and those that keep one from firing inside the opening quotes
+// of another's typo, before that's complete.
+fn exceptions_of(rules: [Rule]) -> List<Exception> {
+  var all = Set<Exception>()
+  for rule in rules { all.extend(rule.exceptions) }
+
+  wanted = rules.flat_map(exceptions.for_typo)
+  if not wanted.is_empty() {
+    clashes = Clashes(rules, wanted)
+    for rule in rules { all.extend(clashes.of(rule)) }
+  }
+
+  all.keys()
+}
+
+fn write_exception(exception: Exception) -> List<u8> {
+  tag = if exception.is_exact { image.exactly_tag } else { image.at_least_tag }
+  [tag + u8(exception.opening), u8(exception.closing)] + path_of(exception.pattern)
 }
 
 fn sorted_trie(edit leaves: List<Leaf>) -> List<u8> fails TooLarge {

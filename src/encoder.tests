@@ -27,6 +27,29 @@ test "the format with a starred typo, worked by hand" {
   expect encode(rules).bytes == header + fixes + offsets + starred + spared + plain
 }
 
+test "the format with exceptions, worked by hand" {
+  goin = Exception { opening: 0, pattern: "goin ".bytes, closing: 1, is_exact: false }
+  rules = [
+    Rule { ..Rule("goin", "goin'", :at_word_end), exceptions: [goin] },
+    Rule("'em", "'am", :at_once),
+    Rule("e", "a", :at_once),
+  ]
+  fixes: List<u8> = [0x80, '\'', 0x81, 'a']
+  for_intended: List<u8> = [0b110_00000, 1, 27, 13, 8, 14, 6, 27]
+  for_typo: List<u8> = [0b111_00001, 0, 4, 27]
+  expect fixes_and_exceptions(rules) == fixes + for_intended + for_typo
+}
+
+fn fixes_and_exceptions(rules: [Rule]) -> List<u8> {
+  built = encode(rules)
+  built.bytes[image.header_size..built.trie_offset]
+}
+
+test "a typo with an opening quote takes no more room, unless another would fire inside it" {
+  rules = [Rule("'em", "'am", :at_once), Rule(each("em", "m"), "a", :at_once)]
+  expect fixes_and_exceptions(rules).all(byte => byte < image.at_least_tag)
+}
+
 fn distinct_rules(drawn: [(Word, Word, Timing)]) -> List<Rule> {
   var rules = List<Rule>()
   for (typo, intended, timing) in drawn {
