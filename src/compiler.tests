@@ -12,7 +12,7 @@ test "the rarest typos are dropped until the image fits, and the later line lose
   expect compiled(typos, 29).table.bytes.size == 29
   expect compiled(typos, 28).verdicts is [:kept(_, _), :kept(_, _), :dropped(:no_room)]
   expect compiled(typos, 13).verdicts is [:dropped(:no_room), :kept(_, _), :dropped(:no_room)]
-  expect compiled(typos, 4).table.bytes == [0, 4, 0, 4]
+  expect compiled(typos, 4).table.bytes == [0xff, 0xff - 4, 0, 4]
 }
 
 test "a typo that can never fit doesn't push out the others" {
@@ -71,7 +71,12 @@ test "good words are left alone, kept typos are corrected, and other words stay 
   var typed = "", expected = ""
   for entry in entries {
     typed.add("{entry.typo} {entry.intended}, ")
-    expected.add("{corrections.get(entry.typo) else entry.typo} {entry.intended}, ")
+    var shown = corrections.get(entry.typo) else entry.typo
+    if not corrections.has(entry.typo) and has_quotes(entry.typo) {
+      shown = shown_by_model(entries, verdicts, good, entry.typo)
+    }
+
+    expected.add("{shown} {entry.intended}, ")
   }
 
   expect replay(table, typed).screen == expected
@@ -195,8 +200,58 @@ test "the first typo that fires corrects a word, and a starred one acts as a pla
     }
 
     typed = "{word} {word.upper_ascii()}.{word[..1].upper_ascii()}{word[1..]}x\u{8}\n"
-    expect replay(table, typed) == replay(encoder.encode(rules), typed)
+    plain = encoder.encode(rules)
+    expect replay(as_older(table), typed) == replay(as_older(plain), typed)
+    expect has_quotes(word) or replay(table, typed) == replay(plain, typed)
   }
+}
+
+fn has_quotes(word: Str) -> Bool { word.trim_chars("'") != word }
+
+// The same table, for a keyboard that never looks inside quotes.
+fn as_older(table: Image) -> Image {
+  Image.new(u16(table.bytes.size).be_bytes().list() + table.bytes[2..])
+}
+
+// Types a word in small letters and then a space, and returns what the word has become. This is in
+// the ticket's words, and has no image and no exceptions.
+fn shown_by_model(entries: [Entry], verdicts: [Verdict], good: [Word], word: Str) -> Text {
+  var kept = List<Entry>(), patterns = List<Text>(), intended = List<Text>()
+  for index, entry in entries {
+    if not entry.is_starred() { intended.push(entry.intended) }
+    :kept(_, waits_for) = verdicts[index] else continue
+    kept.push(entry)
+    patterns.push(entry.typo + if waits_for is none { "" } else { " " })
+  }
+
+  listed = (intended + good.map(each => "{each.text().trim_chars("'")}")).flat_map(
+    each => in_all_quotes(each)
+  )
+  for size in 1..=word.size {
+    (so_far, rest) = (word[..size], word[size..])
+    if at_once(kept, patterns, listed, so_far) is some(fixed) { return fixed + rest }
+
+    inside = so_far.trim_chars("'")
+    is_protected = listed.any(each => each.starts_with(so_far))
+      or patterns.any(each => each.trim_prefix("*").starts_with(so_far))
+    if size <= 30
+        and not so_far.ends_with("'")
+        and not is_protected
+        and at_once(kept, patterns, listed, inside) is some(fixed) {
+      return so_far[..size - inside.size] + fixed + rest
+    }
+  }
+
+  if patterns.find("{word} ") is some(at) { return kept[at].intended }
+  inside = word.trim_chars("'")
+  at = patterns.find("{inside} ") else return word
+  is_intended = intended.any(each => each.trim_chars("'") == inside and word.contains(each))
+  if word.size > 30 or is_intended { word } else { word.replace(inside, kept[at].intended) }
+}
+
+fn at_once(kept: [Entry], patterns: [Text], listed: [Text], typed: Str) -> Text? {
+  if patterns.find("{typed}") is some(at) { return kept[at].intended }
+  acts_as(kept, listed, typed).map(((_, intended)) => intended)
 }
 
 test "apart from room, starred lines don't change a plain typo's verdict" (

@@ -122,7 +122,7 @@ fn assemble(fixes: [u8], starred: [u8], spared: [u8], plain: [u8]) -> Image fail
   plain_offset = spared_offset + spared.size
 
   var bytes = List<u8>()
-  bytes.put_be16(u16.of(plain_offset + plain.size) else fail TooLarge {})
+  bytes.put_be16(~(u16.of(plain_offset + plain.size) else fail TooLarge {}))
   bytes.put_be16(u16(trie_offset))
   bytes.extend(fixes)
   if not starred.is_empty() {

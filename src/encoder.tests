@@ -7,18 +7,18 @@ test "the format, worked by hand" {
     Rule("wierd", "weird", :at_once),
     Rule("thier", "their", :at_once),
   ]
-  header: List<u8> = [0, 29, 0, 10]
+  header: List<u8> = [0xff, 0xff - 29, 0, 10]
   fixes: List<u8> = [0x82, 'h', 'e', 0x82, 'e', 'i']
   wierd: List<u8> = [0b001_00011, 5, 0b1_10001_00, 0b100_01000, 0b000_10110, 0b011_00010, 1]
   thier: List<u8> = [0b001_10001, 5, 0b1_00100_01, 0b000_00111, 0b000_10011, 0b011_00001, 1]
   teh: List<u8> = [0b1_11011_00, 0b111_00100, 0b000_10011, 0b011_00001, 0]
   expect encode(rules).bytes == header + fixes + wierd + thier + teh
-  expect encode([]).bytes == [0, 4, 0, 4]
+  expect encode([]).bytes == [0xff, 0xff - 4, 0, 4]
 }
 
 test "the format with a starred typo, worked by hand" {
   rules = [Rule.starred("tino", "tion", ["latino".bytes]), Rule("tino", "tiny", :at_once)]
-  header: List<u8> = [0, 29, 0, 9]
+  header: List<u8> = [0xff, 0xff - 29, 0, 9]
   fixes: List<u8> = [0x82, 'o', 'n', 0x81, 'y']
   offsets: List<u8> = [0b000_11100, 0, 19, 0, 24]
   starred: List<u8> = [0b1_01110_01, 0b101_01000, 0b000_10011, 0b011_00000, 0]

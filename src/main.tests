@@ -384,6 +384,123 @@ test "a starred typo with a plain correction is malformed" with scenarios {
   })
 }
 
+const quoted_typos = "teh -> the 120\nrecieve -> receive 30\nalot -> a lot 20\nadn -> and 15\n"
+  + "dont -> don't 10\nwit -> with 5\n"
+
+fn check_in_quotes(typed: Str, replayed: Str) {
+  compiled = """
+    Corrected only when the word ends:
+      line 1: teh -> the: "tehran" begins with it
+      line 6: wit -> with: "with" begins with it
+
+    Kept 6 of 6 typos, in 56 of 2,048 bytes.
+
+    """
+  with_tool(() => {
+    write_file("typos", quoted_typos)
+    write_file("good", "Tehran\nother\n")
+    expect run_command("compile typos -g good -o image") == CommandResult { stdout: compiled }
+    expect run_command("replay image", input: typed) == CommandResult { stdout: replayed }
+  })
+}
+
+test "a typo in single quotes is corrected, and the quotes stay" with scenarios {
+  typed = "'teh' 'recieve it' 'I saw teh'. 'teh end'\n"
+  replayed = """
+    1:6: "'teh' " sends 3 backspaces and "he' "
+    1:14: "'recieve" sends 3 backspaces and "eive"
+    1:31: "teh'." sends 3 backspaces and "he'."
+    1:37: "'teh " sends 2 backspaces and "he "
+    After 4 corrections, the screen shows:
+    'the' 'receive it' 'I saw the'. 'the end'
+
+    """
+  check_in_quotes(typed, replayed)
+}
+
+test "a typo keeps its capitals in any number of quotes" with scenarios {
+  typed = "'Teh', 'TEH' '''Alot''' 'Dont' ('ADN') ''wit''\n"
+  replayed = """
+    1:6: "'Teh'," sends 3 backspaces and "he',"
+    1:13: "'TEH' " sends 3 backspaces and "HE' "
+    1:20: "'''Alot" sends 2 backspaces and " lot"
+    1:29: "'Dont" sends 0 backspaces and "'t"
+    1:36: "'ADN" sends 1 backspace and "ND"
+    1:47: "''wit''\\n" sends 2 backspaces and "h''\\n"
+    After 6 corrections, the screen shows:
+    'The', 'THE' '''A lot''' 'Don't' ('AND') ''with''
+
+    """
+  check_in_quotes(typed, replayed)
+}
+
+test "an apostrophe inside a word is part of it, and a curly quote is too" with scenarios {
+  typed = "teh's 'teh's' l'adn 2'adn 'teh'2 'xadn' ‘adn’\n'tex\u{8}h' x\u{8}'adn's'\n"
+  replayed = """
+    2:8: "'teh' " sends 3 backspaces and "he' "
+    2:14: "'adn" sends 1 backspace and "nd"
+    After 2 corrections, the screen shows:
+    teh's 'teh's' l'adn 2'adn 'teh'2 'xadn' ‘adn’
+    'the' 'and's'
+
+    """
+  check_in_quotes(typed, replayed)
+}
+
+test "the quotes count toward a word's 30 characters" with scenarios {
+  typed = """
+    '''''''''''''''''''''''''''adn
+    ''''''''''''''''''''''''''''adn
+    'teh''''''''''''''''''''''''''.
+    'teh'''''''''''''''''''''''''''.
+
+    """
+  replayed = """
+    1:30: "'''''''''''''''''''''''''''adn" sends 1 backspace and "nd"
+    3:31: "'teh''''''''''''''''''''''''''." sends 28 backspaces and "he''''''''''''''''''''''''''."
+    After 2 corrections, the screen shows:
+    '''''''''''''''''''''''''''and
+    ''''''''''''''''''''''''''''adn
+    'the''''''''''''''''''''''''''.
+    'teh'''''''''''''''''''''''''''.
+
+    """
+  check_in_quotes(typed, replayed)
+}
+
+test "a starred typo fires in quotes, and one with its own apostrophe doesn't" with scenarios {
+  typed = "'natino' ''Statinos'' 'TINO' 'did'nt' 'x2tino' l'natino 'em ''em\n"
+  replayed = """
+    1:7: "'natino" sends 1 backspace and "on"
+    1:18: "''Statino" sends 1 backspace and "on"
+    1:27: "'TINO" sends 1 backspace and "ON"
+    1:36: "'did'nt" sends 2 backspaces and "n't"
+    1:59: "'em" sends 2 backspaces and "them"
+    After 5 corrections, the screen shows:
+    'nation' ''Stations'' 'TION' 'didn't' 'x2tino' l'natino them ''em
+
+    """
+  with_tool(() => {
+    write_file("typos", "*tino -> *tion 80\n*'nt -> *n't 20\n'em -> them 5\n")
+    write_file("good", "other\n")
+    expect run_command("compile typos -g good -o image --quiet") == CommandResult {}
+    expect run_command("replay image", input: typed) == CommandResult { stdout: replayed }
+  })
+}
+
+test "an image from before quotes were left out still corrects just what it did" with scenarios {
+  stdout = """
+    1:3: "tis" sends 2 backspaces and "'tis"
+    After 1 correction, the screen shows:
+    'tis 'tis
+
+    """
+  with_tool(() => {
+    write_file("image", [u8(0), 10, 0, 6, 0x80, '\'', 0xc9, 0x13, 0x63, 0])
+    expect run_command("replay image", input: "tis 'tis\n") == CommandResult { stdout }
+  })
+}
+
 test "a second good list doesn't replace the first" with scenarios {
   with_tool(() => {
     write_file("dictionary", "form")

@@ -117,6 +117,17 @@ def keystrokes(typo):
     return case(typo) + random.choice([" ", " ", ".", "\n", "", "2", "_", "\b", "x\b ", " \b\b"])
 
 
+def quoted(word):
+    counts = [0, 1, 1, 1, 2, 3, 12, 26]
+    return "'" * random.choice(counts) + word + "'" * random.choice(counts)
+
+
+def at_the_limit(typo):
+    """Tries each number of quotes at one end, with few or none at the other."""
+    runs = ["'" * count for count in range(34)]
+    return "".join(f" {many}{typo}{few} {few}{typo}{many}." for many in runs for few in runs[:3])
+
+
 def interrupted(typo):
     at = random.randint(0, len(typo))
     between = random.choice([ARROW, ARROW + " ", ARROW + "\b", "é", "é\b", "x" * 33 + "\b" * 33])
@@ -129,9 +140,13 @@ def around_every_key(typo):
     return "".join(f" {key}{typo} {typo}{key} {typo[:-1]}{key} " for key in others)
 
 
-def compare(keys, budget, fewest_corrections):
+def compare(keys, budget, fewest_corrections, is_older=False):
     """Compiles the files typos and good, and types the keys on both keyboards."""
     run(program, "compile", "typos", "-g", "good", "-o", "image", "-b", str(budget))
+    if is_older:
+        image = Path("image").read_bytes()
+        Path("image").write_bytes(len(image).to_bytes(2, "big") + image[2:])
+
     Path("typo_table.h").write_text(run(program, "export", "image"))
     run("cc", "-std=c99", *SANITIZE, "-I.", f"-I{FIRMWARE}", "driver.c", "-o", "board")
     sent = sent_by_firmware(keys)
@@ -167,6 +182,10 @@ Path("driver.c").write_text(DRIVER)
 keys = "hte " + "".join(keystrokes(random.choice(pairs)[0]) for _ in range(50_000))
 keys += "".join(interrupted(typo) for typo, _ in random.choices(pairs, k=3000) + frequent * 200)
 keys += "".join(around_every_key(case(a)) for a, _ in frequent for case in [str.lower, str.upper])
+keys += " " + "".join(keystrokes(quoted(random.choice(pairs)[0])) for _ in range(20_000))
+keys += "".join(interrupted(quoted(typo)) for typo, _ in frequent * 200)
+keys += "".join(around_every_key(typo) for typo in ["'teh'", "'Hte", "TEH''"])
+keys += at_the_limit("teh") + at_the_limit("hte")
 
 # An empty table, a usual one, and one that needs long forks and long numbers for its fixes.
 for budget, fewest_corrections in [(4, 0), (2048, 100), (65_535, 10_000)]:
@@ -191,7 +210,20 @@ keys = "hte " + "".join(keystrokes(typo) for typo in typed)
 keys += "".join(interrupted(typo) for typo in starred[:3000] + ["hte", "natino", "latino"] * 200)
 keys += "".join(around_every_key(typo) for typo in ["natino", "HTE", "latino", "cats'", "'nt"])
 keys += "".join(f" {'x' * size}{typo}" for size in range(40) for typo in ["tino", "qr" * 15])
+keys += " " + "".join(keystrokes(quoted(word)) for word in typed)
+keys += at_the_limit("natino") + at_the_limit("latino") + around_every_key("'natino")
 
 # A starred trie by itself, then with a spared one, and then all three.
 for budget, fewest_corrections in [(17, 300), (32, 600), (2048, 1000), (65_535, 8000)]:
     compare(keys, budget, fewest_corrections)
+
+# Exceptions of each kind, and then the same table with an older image's header.
+Path("good").write_text("")
+Path("typos").write_text(
+    "tis -> 'tis 1\ngoin -> goin' 1\nn -> ''n'' 1\ntw -> to 1\n''twsa -> it 1\n*wa -> *aw 1\n"
+    "swsa -> 'swas 1\ne -> a 1\n*'em -> *them 1\n"
+)
+typed = ["tis", "goin", "n", "tw", "twsa", "swas", "ewa", "e", "em"]
+keys = "".join(keystrokes(quoted(word)) for word in typed * 500)
+for is_older, fewest_corrections in [(False, 500), (True, 200)]:
+    compare(keys, 2048, fewest_corrections, is_older)
