@@ -254,6 +254,55 @@ fn at_once(kept: [Entry], patterns: [Text], listed: [Text], typed: Str) -> Text?
   acts_as(kept, listed, typed).map(((_, intended)) => intended)
 }
 
+test "a word in quotes is corrected inside them, unless it's an intended word or a longer typo" (
+  lines: List<Line>,
+  good: List<Word>,
+  budget: SmallBudget?,
+) {
+  entries = mixed_entries(lines)
+  Compilation { table, verdicts } = compile(entries, good_list(good), budget else 2048)
+  for entry in entries {
+    typo = entry.typo.trim_prefix("*")
+    inside = typo.trim_chars("'")
+    intended = entry.intended.trim_prefix("*").lower_ascii()
+    words: List<Text> = [
+      typo,
+      "'{typo}'",
+      "'{inside}",
+      "{inside}'",
+      "''{inside}''",
+      "'b{typo}a",
+      "'{intended}",
+    ]
+    for word in words {
+      expect replay(table, "{word} ").screen == shown_by_model(entries, verdicts, good, word) + " "
+    }
+  }
+}
+
+type QuoteCount = Int where 0 <= it <= 11
+
+test "if no line has an apostrophe at an end, quotes change nothing, in any case" (
+  lines: List<Line>,
+  good: List<Word>,
+  opening: QuoteCount,
+  closing: QuoteCount,
+) {
+  entries = mixed_entries(lines).filter(entry => {
+    not has_quotes(entry.typo.trim_prefix("*")) and not has_quotes(entry.intended)
+  })
+
+  table = compile(entries, good_list(good), 2048).table
+  (before, after) = ("'".repeat(opening), "'".repeat(closing))
+  for entry in entries {
+    word = entry.typo.replace("*", "ab")
+    for typed in [word, word.upper_ascii(), word[..1].upper_ascii() + word[1..]] {
+      shown = replay(table, "{typed}.").screen.trim_suffix(".")
+      expect replay(table, "({before}{typed}{after})").screen == "({before}{shown}{after})"
+    }
+  }
+}
+
 test "apart from room, starred lines don't change a plain typo's verdict" (
   lines: List<Line>,
   good: List<Word>,

@@ -488,6 +488,36 @@ test "a starred typo fires in quotes, and one with its own apostrophe doesn't" w
   })
 }
 
+fn check_screen(list: Str, typed: Str, shown: Str) {
+  with_tool(() => {
+    write_file("typos", list)
+    expect run_command("compile typos -g good -o image").exit_code == 0
+    expect run_command("replay image", input: "{typed}\n").stdout.ends_with("shows:\n{shown}\n")
+  })
+}
+
+test "an intended word's own apostrophe isn't taken for a quote" with scenarios {
+  (list, typed, shown) = each(
+    ("tis -> 'tis 1", "tis 'tis ''Tis' tis'", "'tis 'tis ''Tis' 'tis'"),
+    ("goin -> goin' 1", "goin goin' 'goin'' 'goin", "goin' goin' 'goin'' 'goin'"),
+    ("twa -> two 2\ntw4s -> ''twas 1", "twa 'twa ''twas '''twas", "two 'two ''twas '''twas"),
+    ("*wa -> *aw 2\ntwsa -> 'twas 1", "twa 'twas 'swa", "taw 'twas 'saw"),
+  )
+
+  check_screen(list, typed, shown)
+}
+
+test "a kept typo with its own apostrophe isn't cut short by one inside it" with scenarios {
+  (list, typed, shown) = each(
+    ("tw -> to 2\n'twsa -> it was 1", "tw 'twsa ''tw", "to it was ''to"),
+    ("e -> a 2\n*'em -> *them 1", "e 'em ''em", "a them ''am"),
+    ("em -> me 2\n'em -> them 1", "em 'em ''em", "me them ''me"),
+    ("tw -> to 2\n'twsa -> é 1", "'twsa", "'tosa"),
+  )
+
+  check_screen(list, typed, shown)
+}
+
 test "an image from before quotes were left out still corrects just what it did" with scenarios {
   stdout = """
     1:3: "tis" sends 2 backspaces and "'tis"

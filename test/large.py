@@ -47,6 +47,11 @@ for budget in [2048, 65_535]:
     typed = "".join(f"{typo}\n" for typo, _, _ in entries)
     assert run("replay", "image", keys=typed).split("the screen shows:\n")[1] == expected
 
+    # The same holds in quotes.
+    in_quotes = "".join(f"'{typo}'\n" for typo in typed.split())
+    screen = run("replay", "image", keys=in_quotes).split("the screen shows:\n")[1]
+    assert screen.split() == [f"'{shown}'" for shown in expected.split()]
+
     kept = [entry[2] for at, entry in enumerate(entries) if at not in reasons]
     crowded_out = [entries[at][2] for at, reason in reasons.items() if "no room" in reason]
     assert min(kept) >= max(crowded_out), "a typo was dropped to keep a rarer one"
@@ -96,3 +101,17 @@ def corrected(typed):
 typed = [word()[:random.randrange(6)] + typo + word() for typo in list(habits) * 100]
 screen = run("replay", "image", keys="\n".join(typed)).split("the screen shows:\n")[1]
 assert screen.splitlines() == [corrected(w) for w in typed]
+
+# 100,000 typos, each of which is its intended word without an apostrophe, and needs an exception.
+bare = random.sample(sorted(set(words)), 100_000)
+meant = [random.choice([f"'{w}", f"{w}'"]) for w in bare]
+Path("good").write_text("")
+Path("typos").write_text("".join(f"{a} -> {b} 1\n" for a, b in zip(bare, meant)))
+report = run("compile", "typos", "-g", "good", "-o", "image", "-b", "65535")
+dropped = {int(line) - 1 for line in re.findall(r"line (\d+):", report.split("Dropped:")[1])}
+assert len(bare) - len(dropped) > 2000
+screen = run("replay", "image", keys="\n".join(meant)).split("the screen shows:\n")[1]
+assert screen.split() == meant, "an intended word was changed"
+kept = [at for at in range(len(bare)) if at not in dropped]
+screen = run("replay", "image", keys="".join(f"{bare[at]}\n" for at in kept)).split("shows:\n")[1]
+assert screen.split() == [meant[at] for at in kept]
