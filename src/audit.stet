@@ -11,8 +11,9 @@ import ./typo_list { Entry }
 pub fn passes(table: Image, good: [Text], entries: [Entry], verdicts: [Verdict]) -> Bool {
   require entries.size == verdicts.size
 
+  // Erasing the space to add a closing quote saves typing the word again.
   for word in good {
-    typed = replay(table, "{word} '{word} {word}' '{word}' ") catch _ { return false }
+    typed = replay(table, "{word} \u{8}' '{word} \u{8}' ") catch _ { return false }
     if not typed.events.is_empty() { return false }
   }
 

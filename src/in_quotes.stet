@@ -28,6 +28,7 @@ pub fn Image.find_in_quotes(self, recent: [u8]) -> Match? {
 // Returns none if there are no quotes or nothing else, or if the word is too long. Quotes aren't
 // known to be closing ones until the word has ended.
 fn quotes_around(recent: [u8]) -> Quotes? {
+  if not recent.has('\'') { return none }  // This only saves time.
   ending = if keys.ends_word(try recent.first()) { 1 } else { 0 }
   size = ending + try recent[ending..].find_where(keys.ends_word)
   word = recent[ending..size]
