@@ -15,9 +15,11 @@ pub data Compilation { table: Image, verdicts: List<Verdict> }
 
 // Whether the image finds just the rules that are kept, and each of those is safe.
 pub spec fn Compilation.is_sound(self, entries: [Entry], good: WordList) -> Bool {
-  encoder.holds_just(@table, kept_rules(@verdicts)) and every index, verdict in @verdicts {
-    if verdict is :kept(kept, _) { is_safe(entries, good, index, kept) }
-  }
+  encoder.holds_just(@table, kept_rules(@verdicts))
+    and encoder.holds_exceptions(@table, kept_rules(@verdicts))
+    and every index, verdict in @verdicts {
+      if verdict is :kept(kept, _) { is_safe(entries, good, index, kept) }
+    }
 }
 
 pub spec fn kept_rules(verdicts: [Verdict]) -> [Rule] {
@@ -142,6 +144,7 @@ fn rules_of(ranked: [Candidate]) -> List<Rule> { ranked.map(each => each.rule) }
 fn most_that_fit(rules: [Rule], budget: Budget) -> (Int, Image) {
   claim result.1.bytes.size <= budget
   claim 0 <= result.0 <= rules.size and encoder.holds_just(result.1, rules[..result.0])
+  claim encoder.holds_exceptions(result.1, rules[..result.0])
   claim result.0 == rules.size or encode_within(rules[..result.0 + 1], budget) is none
 
   var table = encode_within([], budget) else panic("every budget has room for the header")
@@ -166,7 +169,10 @@ fn most_that_fit(rules: [Rule], budget: Budget) -> (Int, Image) {
 fn encode_within(rules: [Rule], budget: Budget) -> Image? {
   claim if encoder.encode(rules) returns table { (result is none) == (table.bytes.size > budget) }
   claim if rules.all(rule => rule.star is none)
-      and 4 + rules.sum(rule => 7 + rule.pattern.size + rule.fix.letters.size) <= budget {
+      and 4
+          + rules.sum(rule => 7 + rule.pattern.size + rule.fix.letters.size)
+          + encoder.exceptions_of(rules).sum(each => 3 + each.pattern.size)
+        <= budget {
     result is not none
   }
 

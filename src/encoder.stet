@@ -6,7 +6,7 @@ import ./keys
 import ./rule { Exception, Fix, Rule, is_word, path_of, word_so_far }
 import ./stars { Stars, fires_at }
 
-part proofs/encoder, proofs/starred_tries
+part proofs/encoder, proofs/exceptions, proofs/starred_tries
 
 pub type TooLarge {}
 
@@ -58,16 +58,26 @@ pub spec fn have_own_endings(rules: [Rule]) -> Bool {
 // image larger, which the search for the most rules that fit relies on. That's why the fixes are
 // numbered in the order of their first use: a new rule can't lengthen an earlier one's number.
 pub fn encode(rules: [Rule]) -> Image fails TooLarge {
-  claim if succeeds { holds_just(result, rules) }
+  claim if succeeds {
+    holds_just(result, rules) and holds_exceptions(result, rules)
+  }
 
-  // A rule takes at least a byte. Plain ones take at most seven more than their keys and letters.
+  // A rule takes at least a byte. Plain ones take at most seven more than their keys and letters,
+  // and an exception takes three more than its keys.
   claim if succeeds { image.header_size + rules.size <= result.bytes.size }
-  spec most = image.header_size + rules.sum(rule => 7 + rule.pattern.size + rule.fix.letters.size)
+  spec most = image.header_size
+    + rules.sum(rule => 7 + rule.pattern.size + rule.fix.letters.size)
+    + exceptions_of(rules).sum(each => 3 + each.pattern.size)
   claim if rules.all(rule => rule.star is none) {
     if succeeds { result.bytes.size <= most } else { most > image.max_size }
   }
 
-  (fixes, numbered) = number_fixes(rules)
+  (own_fixes, numbered) = number_fixes(rules)
+  fixes = with_exceptions(own_fixes, exceptions_of(rules))
+  prove every index, rule in rules { stands_for(numbered[index], rule, fixes) } by {
+    fixes_come_first(own_fixes, fixes[own_fixes.size..], numbered[index].fix_number)
+  }
+
   words = spared_words(rules)
   var spared = words.map(word => Leaf { trie: :spared, path: path_of(word) })
   var starred = numbered.filter(leaf => leaf.trie is :starred)
@@ -85,16 +95,13 @@ pub fn encode(rules: [Rule]) -> Image fails TooLarge {
     starred.has(leaf) == (all.has(leaf) and leaf.trie is :starred)
   }
 
-  table = assemble(
-    fixes + exceptions_of(rules).flat_map(write_exception),
-    sorted_trie(edit starred),
-    sorted_trie(edit spared),
-    sorted_trie(edit plain),
-  )
+  table =
+    assemble(fixes, sorted_trie(edit starred), sorted_trie(edit spared), sorted_trie(edit plain))
 
   proof tries_hold_rules(table, rules, all, plain, starred)
   prove has_spared_trie(table, words, spared)
   proof image_holds_rules(table, rules, plain, starred, words, spared)
+  proof image_holds_exceptions(table, rules, exceptions_of(rules))
   table
 }
 
@@ -110,6 +117,7 @@ fn assemble(fixes: [u8], starred: [u8], spared: [u8], plain: [u8]) -> Image fail
   claim fails == (size > image.max_size)
   claim if succeeds {
     result.bytes.size == size
+      and result.looks_in_quotes
       and fixes_of(result) == fixes
       and result.bytes[result.tries.starred..result.tries.spared] == starred
       and result.bytes[result.tries.spared..result.tries.plain] == spared
@@ -195,20 +203,66 @@ fn beginnings_to_spare(plain: Rule, stars: Stars) -> List<List<u8>> {
 
 // Returns the rules' own exceptions, and those that keep one from firing inside the opening quotes
 // of another's typo, before that's complete.
-fn exceptions_of(rules: [Rule]) -> List<Exception> {
-  var all = Set<Exception>()
-  for rule in rules { all.extend(rule.exceptions) }
+pub fn exceptions_of(rules: [Rule]) -> List<Exception> {
+  claim every each: Exception { result.has(each) == is_needed(each, rules) }
 
-  wanted = rules.flat_map(exceptions.for_typo)
+  var all = Set<Exception>(), wanted = List<Exception>()
+  for _done, rule in rules {
+    invariant every each: Exception {
+      all.has(each) == any done in rules[.._done] { done.exceptions.has(each) }
+    }
+
+    invariant every each: Exception {
+      wanted.has(each) == any done in rules[.._done] { exceptions.is_for_typo(each, done) }
+    }
+
+    all.extend(rule.exceptions)
+    wanted.append(exceptions.for_typo(rule))
+  }
+
   if not wanted.is_empty() {
     clashes = Clashes(rules, wanted)
-    for rule in rules { all.extend(clashes.of(rule)) }
+    spec own = all
+    for _done, rule in rules {
+      invariant every each: Exception {
+        all.has(each)
+          == (own.has(each)
+            or (wanted.has(each) and any done in rules[.._done] { done.applies_to(each.pattern) }))
+      }
+
+      all.extend(clashes.of(rule))
+    }
   }
 
   all.keys()
 }
 
-fn write_exception(exception: Exception) -> List<u8> {
+fn with_exceptions(fixes: [u8], needed: [Exception]) -> List<u8> {
+  proved require every byte in fixes { byte < image.at_least_tag }
+  claim result.size == fixes.size + needed.sum(each => 3 + each.pattern.size)
+  claim result.starts_with(fixes)
+  claim result.size == fixes.size or result[fixes.size] >= image.high_bit
+  claim has_just(result, needed)
+
+  var bytes = copy fixes
+  for _done, exception in needed {
+    invariant bytes.size == fixes.size + needed[.._done].sum(each => 3 + each.pattern.size)
+    invariant bytes.starts_with(fixes)
+    invariant bytes.size == fixes.size or bytes[fixes.size] >= image.high_bit
+    invariant has_just(bytes, needed[.._done])
+
+    added = exception_bytes(exception)
+    proof one_more_is_read(bytes, added, needed[.._done], exception)
+    prove needed[.._done + 1] == needed[.._done] + [exception]
+    bytes.append(added)
+  }
+
+  bytes
+}
+
+fn exception_bytes(exception: Exception) -> List<u8> {
+  claim is_written_as(exception, result)
+
   tag = if exception.is_exact { image.exactly_tag } else { image.at_least_tag }
   [tag + u8(exception.opening), u8(exception.closing)] + path_of(exception.pattern)
 }
@@ -237,12 +291,14 @@ fn number_fixes(rules: [Rule]) -> (List<u8>, List<Leaf>) {
   claim result.0.size + most_trie_bytes(result.1)
     <= rules.sum(rule => 7 + rule.pattern.size + rule.fix.letters.size)
   claim every index, rule in rules { stands_for(result.1[index], rule, result.0) }
+  claim every byte in result.0 { byte < image.at_least_tag }
 
   var numbers = Map<Fix, Size>(), fixes = List<u8>(), leaves = List<Leaf>()
   spec var listed = List<Fix>()
   for _done, rule in rules {
     invariant fixes == listed.flat_map(fix_bytes) and listed.size == numbers.size
     invariant every fix, number in numbers { listed.get(number) == fix }
+    invariant every byte in fixes { byte < image.at_least_tag }
     invariant leaves.size == _done and listed.size <= _done
     invariant fixes.size + most_trie_bytes(leaves)
       <= rules[.._done].sum(each => 7 + each.pattern.size + each.fix.letters.size)

@@ -92,6 +92,10 @@ pub fn Image.new(take bytes: List<u8>) -> Image {
     result.bytes == old bytes and result.bytes.be16(2) == result.trie_offset and result.has_tries()
   }
 
+  claim if succeeds {
+    result.looks_in_quotes == (result.bytes.be16(0) != result.bytes.size)
+  }
+
   written_size = bytes.be16(0) else fail Damaged { offset: 0 }
   size = bytes.size
   looks_in_quotes = ~written_size == size

@@ -76,6 +76,84 @@ pub spec fn Image.edit_at(self, at: Int, size: Int, recent: [u8]) -> Lookup {
   :typo(size, tail, cut, fix[1..])
 }
 
+// What the image says of the word as it's typed, or else of what's inside its quotes.
+pub spec fn Image.full_lookup(self, recent: [u8]) -> Lookup {
+  if @lookup(recent) is :nothing { @quoted_lookup(recent) } else { @lookup(recent) }
+}
+
+pub spec fn Image.quoted_lookup(self, recent: [u8]) -> Lookup {
+  if not @looks_in_quotes { return :nothing }
+  quotes = quotes_of(recent) else return :nothing
+  inside = quotes.inside(recent)
+  match @lookup(inside) {
+    :nothing => :nothing
+    :damaged => :damaged
+    :typo(_, tail, cut, letters) => {
+      if excepts(@bytes[header_size..@trie_offset], quotes, inside) { return :nothing }
+      :typo(quotes.size, tail + quotes.closing, cut, letters)
+    }
+  }
+}
+
+// Returns 1 if the newest key ended a word.
+pub spec fn ending_size(recent: [u8]) -> Int {
+  if recent.first() is some(key) and keys.ends_word(key) { 1 } else { 0 }
+}
+
+// Whether these are all the quotes at the ends of the latest word, and may be left out.
+pub spec fn Quotes.are_around(self, recent: [u8]) -> Bool {
+  ending = ending_size(recent)
+  (start, end) = (ending + @closing, @size - @opening)
+  @opening + @closing > 0
+    and (@closing == 0 or ending == 1)
+    and start < end
+    and @size <= ending + max_typo_size
+    and @size < recent.size
+    and keys.ends_word(recent[@size])
+    and recent[start] != '\''
+    and recent[end - 1] != '\''
+    and every age in ending..@size {
+      not keys.ends_word(recent[age]) and (start <= age < end or recent[age] == '\'')
+    }
+}
+
+pub spec fn quotes_of(recent: [u8]) -> Quotes? {
+  opaque
+
+  claim if result is some(quotes) { quotes.are_around(recent) }
+  claim every quotes: Quotes {
+    if quotes.are_around(recent) { result == quotes }
+  }
+
+  ending = ending_size(recent)
+  size = ending + word_size(recent[ending..])
+  closing = try recent[ending..size].find_where(key => key != '\'')
+  last = try recent[ending..size].find_last_where(key => key != '\'')
+  if size > ending + max_typo_size { return none }
+  quotes = Quotes { opening: size - ending - 1 - last, closing, size }
+  if quotes.are_around(recent) { quotes } else { none }
+}
+
+// The latest word without its quotes, and a word break before it.
+pub spec fn Quotes.inside(self, recent: [u8]) -> [u8] {
+  if recent.size < @size { return [] }
+  [recent[0]] + recent[1 + @closing..@size - @opening] + [' ']
+}
+
+// Whether the fixes are followed by an exception for the word.
+pub spec fn excepts(fixes: [u8], quotes: Quotes, inside: [u8]) -> Bool {
+  any at in 0..fixes.size { is_exception_at(fixes, at, quotes, inside) }
+}
+
+pub spec fn is_exception_at(fixes: [u8], at: Int, quotes: Quotes, inside: [u8]) -> Bool {
+  0 <= at
+    and at + 2 + inside.size <= fixes.size
+    and (fixes[at] == exactly_tag + quotes.opening
+      or at_least_tag <= fixes[at] <= at_least_tag + quotes.opening)
+    and fixes[at + 1] <= quotes.closing
+    and every age in 0..inside.size { key_code(inside, age) == fixes[at + 2 + age] }
+}
+
 // Returns -1 if there's no such key, or it has no code.
 pub spec fn key_code(recent: [u8], age: Int) -> Int {
   if 0 <= age < recent.size and keys.code(recent[age]) is some(code) { code } else { -1 }

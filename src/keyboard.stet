@@ -43,8 +43,8 @@ pub fn Keyboard.press(edit self, table: Image, key: u8) -> Correction? {
   }
 
   // It sends just what the image says.
-  claim if table.lookup(latest) is :nothing { succeeds and result is none }
-  claim if table.lookup(latest) is :typo(size, tail, cut, fix) {
+  claim if table.full_lookup(latest) is :nothing { succeeds and result is none }
+  claim if table.full_lookup(latest) is :typo(size, tail, cut, fix) {
     succeeds
       and result is some(sent)
       and sent.backspaces == tail + cut - 1

@@ -4,12 +4,13 @@
 
 import ./compiler { Budget, Compilation, compile, kept_rules }
 import ./encoder
-import ./image { Image, history_size }
+import ./exceptions { is_beginning, is_whole }
+import ./image { Image, Quotes, history_size }
 import ./keyboard { capitalized, in_capitals, in_case_of, is_in_capitals }
 import ./keys { ends_word }
-import ./quotes { bare, is_quoted_at, is_quoting }
+import ./quotes { bare, is_quoted_at, is_quoting, opening }
 import ./replay { Desk, key_byte }
-import ./rule { Rule, word_so_far }
+import ./rule { Exception, Rule, word_so_far }
 import ./screening {
   begins_listed_word, intends, is_intended_in_quotes, is_safe, is_spelled, sets_off,
 }
@@ -18,7 +19,7 @@ import ./stars { fires_at }
 import ./typo_list { Entry }
 import ./word_list { WordList, has_in_any_quotes, is_word_char, spelling }
 
-part proofs/promises, proofs/starred_promises
+part proofs/promises, proofs/quoted_promises, proofs/starred_promises
 
 // No correction fires while a good word or an intended word is typed, or at the key that follows
 // it. It may be typed in any case, in single quotes, and whatever was typed before it.
@@ -40,6 +41,7 @@ pub fn is_left_alone(
   good = WordList.new(good_text)
   compilation = compile(entries, good, budget)
   spec pressed = typed.map(key_byte)
+  proof typed_word_has_no_space(typed[..typed.size - 1])
   proof good_word_is_safe(compilation, entries, good, word)
   for _done, key in typed {
     invariant _done == typed.size or has_typed(desk.board.history(), pressed[.._done])

@@ -45,6 +45,7 @@ pub fn is_word(word: [u8]) -> Bool {
 pub fn Rule.new(typo: [u8], intended: [u8], timing: Timing) -> Rule {
   require 1 <= typo.size <= image.max_typo_size
   claim result.pattern == with_ending(typo, timing) and result.star is none
+  claim result.exceptions.is_empty()
   claim result.corrected() == with_ending(intended, timing)
   claim if not typo.has(' ') { result.corrects(typo, intended) }
 
@@ -62,6 +63,7 @@ pub fn Rule.new(typo: [u8], intended: [u8], timing: Timing) -> Rule {
 pub fn Rule.starred(typo: [u8], correction: [u8], take spared: List<List<u8>>) -> Rule {
   require 1 <= typo.size <= image.max_typo_size
   claim result.pattern == typo and result.corrected() == correction
+  claim result.exceptions.is_empty()
   claim result.star is some(star) and star.spared == old spared
 
   Rule { ..Rule(typo, correction, :at_once), star: Frozen.of(Star { spared }) }
@@ -122,6 +124,17 @@ pub spec fn Rule.is_set_off_by(self, recent: [u8]) -> Bool {
   @star is none and size < recent.size and keys.ends_word(recent[size]) and every age in 0..size {
     keys.code(recent[age]) == keys.code(@pattern[size - 1 - age])
   }
+}
+
+// Whether the exception is for the word that has these quotes, and these keys inside them.
+pub spec fn Exception.covers(self, quotes: image.Quotes, inside: [u8]) -> Bool {
+  size = @pattern.size
+  (if @is_exact { @opening == quotes.opening } else { @opening <= quotes.opening })
+    and @closing <= quotes.closing
+    and inside.size == size + 1
+    and every age in 0..size {
+      keys.code(inside[age]) == keys.code(@pattern[size - 1 - age])
+    }
 }
 
 // Returns the codes of the keys that a lookup reads: the pattern's, newest first, and then the word

@@ -4,7 +4,7 @@ import ./exceptions
 import ./image
 import ./keys
 import ./quotes { is_quoting }
-import ./rule { Rule, Timing }
+import ./rule { Exception, Rule, Timing }
 import ./sparing { Spared, begins_in_quotes }
 import ./stars { Stars, fires_at }
 import ./typo_list { Entry }
@@ -68,27 +68,83 @@ pub fn screen(entries: [Entry], good: WordList) -> List<Verdict> {
     context.judge(entries, index)
   })
 
+  spec judged = verdicts
   add_exceptions(edit verdicts, context.intended)
+  prove every index, verdict in verdicts {
+    if verdict is :kept(kept, _) { is_safe(entries, good, index, kept) }
+  } by {
+    if judged[index] is :kept(before, _) and verdict is :kept(after, _) {
+      exceptions_make_safe(entries, good, context.intended, index, before, after)
+    }
+  }
+
   verdicts
 }
 
 // A good word needs none, since it's protected without the apostrophes at its ends.
 fn add_exceptions(edit verdicts: List<Verdict>, intended: WordList) {
-  wanted = intended.words.flat_map(word => exceptions.for_intended(word.bytes))
+  proved require every verdict in verdicts {
+    if verdict is :kept(kept, _) { kept.exceptions.is_empty() }
+  }
+
+  claim verdicts.size == old verdicts.size
+  claim every index, verdict in verdicts {
+    gains_exceptions((old verdicts)[index], verdict, intended)
+  }
+
+  var wanted = List<Exception>()
+  for _done, word in intended.words {
+    invariant every each: Exception {
+      wanted.has(each)
+        == any done in intended.words[.._done] { exceptions.is_for_intended(each, done.bytes) }
+    }
+
+    wanted.append(exceptions.for_intended(word.bytes))
+  }
+
   if wanted.is_empty() { return }
 
   rules = verdicts.filter_map(verdict => if verdict is :kept(kept, _) { kept } else { none })
   clashes = exceptions.Clashes.new(rules, wanted)
-  for edit verdict in verdicts {
-    if edit verdict is :kept(kept, _) { kept.exceptions = clashes.of(kept) }
+  prove every verdict in verdicts {
+    if verdict is :kept(kept, _) { rules.has(kept) }
+  }
+
+  for index in 0..verdicts.size {
+    invariant verdicts.size == old verdicts.size
+    invariant every at, verdict in verdicts {
+      if at < index {
+        gains_exceptions((old verdicts)[at], verdict, intended)
+      } else {
+        verdict == (old verdicts)[at]
+      }
+    }
+
+    if edit verdicts[index] is :kept(kept, _) { kept.exceptions = clashes.of(kept) }
   }
 }
 
 pub spec fn is_safe(entries: [Entry], good: WordList, index: Int, kept: Rule) -> Bool {
+  is_safe_as_typed(entries, good, index, kept) and has_own_exceptions(entries, kept)
+}
+
+pub spec fn is_safe_as_typed(entries: [Entry], good: WordList, index: Int, kept: Rule) -> Bool {
   if kept.star is none {
     is_safe_plain(entries, good, index, kept)
   } else {
     is_safe_starred(entries, good, index, kept)
+  }
+}
+
+// Whether the rule's exceptions are just where it would fire inside an intended word's apostrophes.
+pub spec fn has_own_exceptions(entries: [Entry], kept: Rule) -> Bool {
+  opaque
+  every each: Exception {
+    kept.exceptions.has(each)
+      == (kept.applies_to(each.pattern) and any word: Text {
+        exceptions.is_for_intended(each, word.bytes)
+          and any entry in entries { intends(entry, word.bytes) }
+      })
   }
 }
 
@@ -208,7 +264,7 @@ fn Context.judge(self, entries: [Entry], index: Int) -> Verdict {
   require 0 <= index < entries.size
   proved require @covers(entries) and not entries[index].is_starred()
   claim match result {
-    :kept(kept, _) => is_safe(entries, @good, index, kept)
+    :kept(kept, _) => is_safe_as_typed(entries, @good, index, kept) and kept.exceptions.is_empty()
     :dropped(reason) => has_fault(entries, @good, index, reason)
   }
 

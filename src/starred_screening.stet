@@ -119,6 +119,7 @@ fn StarContext.judge(
   claim match result {
     :kept(kept, waits_for) => waits_for is none
       and kept.star is not none
+      and kept.exceptions.is_empty()
       and kept.pattern == entries[index].typo.bytes[1..]
       and is_safe_starred(entries, @good, index, kept)
     :dropped(reason) => has_fault(entries, @good, index, reason)

@@ -322,10 +322,12 @@ proof fn path_is_pattern(leaf: Leaf, rule: Rule, recent: [u8]) {
 }
 
 pub proof fn order_is_ignored(table: Image, rules: [Rule], others: [Rule]) {
-  require holds_just(table, rules)
+  require holds_just(table, rules) and holds_exceptions(table, rules)
   require rules.all(rule => others.has(rule)) and others.all(rule => rules.has(rule))
   claim holds_just(table, others)
+  claim holds_exceptions(table, others)
 
+  prove every each: Exception { is_needed(each, rules) == is_needed(each, others) }
   prove have_own_endings(rules) == have_own_endings(others)
 }
 

@@ -29,7 +29,8 @@ spec fn is_plain(rule: Rule) -> Bool {
 
 spec fn protects(compilation: Compilation, word: [u8]) -> Bool {
   rules = kept_rules(compilation.verdicts)
-  encoder.holds_just(compilation.table, rules) and every rule in rules { leaves_alone(rule, word) }
+  holds_rules(compilation.table, rules)
+    and every rule in rules { leaves_alone(rule, word) and stays_out_of(rule, word) }
 }
 
 spec fn leaves_alone(rule: Rule, word: [u8]) -> Bool {
@@ -45,8 +46,16 @@ proof fn good_word_is_safe(compilation: Compilation, entries: [Entry], good: Wor
   require good.protects(word.bytes)
     or any entry in entries { intends(entry, word.bytes) }
     or is_intended_in_quotes(entries, word.bytes)
+  require not word.has(' ')
   claim protects(compilation, word.bytes)
 
+  prove every at, verdict in compilation.verdicts {
+    if verdict is :kept(rule, _) { stays_out_of(rule, word.bytes) }
+  } by {
+    if verdict is :kept(kept, _) { rule_stays_out(entries, good, at, kept, word) }
+  }
+
+  sound_table_holds_rules(compilation, entries, good)
   prove every at, verdict in compilation.verdicts {
     if verdict is :kept(rule, _) { leaves_alone(rule, word.bytes) }
   } by {
@@ -65,7 +74,7 @@ proof fn nothing_is_found(
 ) {
   require protects(compilation, word) and is_way_to_type(typed, word)
   require 1 <= count <= typed.size and has_typed(latest, typed.map(key_byte)[..count])
-  claim compilation.table.lookup(latest) is :nothing
+  claim compilation.table.full_lookup(latest) is :nothing
 
   pressed = typed.map(key_byte)[..count]
 
@@ -78,6 +87,10 @@ proof fn nothing_is_found(
       typing_begins_word(rule, word, typed, count, latest)
     }
   }
+
+  prove compilation.table.lookup(latest) is :nothing
+  typing_is_on_way(word, typed, count)
+  exceptions_are_enough(compilation.table, rules, latest, pressed, word)
 }
 
 proof fn typing_sets_off(rule: Rule, word: [u8], typed: [Char]) {
@@ -140,6 +153,8 @@ proof fn own_rule_is_found(
       :typo(count, kept.tail, kept.fix.cut, kept.fix.letters)
     }
 
+  claim compilation.table.full_lookup(latest) == compilation.table.lookup(latest)
+
   pressed = (typed + [ending])[..count]
   prove every at, verdict in compilation.verdicts {
     if verdict is :kept(rule, _) and rule.is_set_off_by(latest) {
@@ -155,6 +170,11 @@ proof fn own_rule_is_found(
   rules = kept_rules(compilation.verdicts)
   plain_typo_is_spared(kept, rules, typed, ending, count, latest)
   prove encoder.is_right(compilation.table.lookup(latest), rules, latest)
+  if count < kept.pattern.size {
+    sound_table_holds_rules(compilation, entries, good)
+    safe_rule_has_typo(entries, good, index, kept)
+    typo_is_not_cut_short(compilation.table, rules, kept, latest, pressed)
+  }
 }
 
 proof fn only_own_rule_matches(
@@ -221,7 +241,7 @@ proof fn case_is_kept(typed: [u8], head: Int, letters: [u8]) {
 proof fn one_key_is_no_typo(compilation: Compilation, latest: [u8]) {
   require encoder.holds_just(compilation.table, kept_rules(compilation.verdicts))
     and latest.size == 1
-  claim compilation.table.lookup(latest) is :nothing
+  claim compilation.table.full_lookup(latest) is :nothing
 }
 
 // Joins the claims of the keyboard and of the desk, for a key in ASCII.
@@ -229,11 +249,11 @@ fn press_ascii(edit desk: Desk, table: Image, key: u8) {
   require key < 0x80
   spec latest = (old desk).board.history_with(key)
   spec shown = (old desk).screen.bytes
-  claim if table.lookup(latest) is :nothing {
+  claim if table.full_lookup(latest) is :nothing {
     succeeds and desk.board.history() == latest and desk.screen.bytes == shown + [key]
   }
 
-  claim if table.lookup(latest) is :typo(size, tail, cut, fix) {
+  claim if table.full_lookup(latest) is :typo(size, tail, cut, fix) {
     letters = fix + latest[..tail].reversed().lower_ascii()
     succeeds
       and (ends_word(key) or desk.board.history().is_empty())

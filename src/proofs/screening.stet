@@ -68,3 +68,34 @@ spec fn are_parts(lines: Map<List<u8>, Int>, entries: [Entry]) -> Bool {
     any entry in entries { entry.line == line and has_part(entry, typo) }
   }
 }
+
+spec fn gains_exceptions(before: Verdict, after: Verdict, intended: WordList) -> Bool {
+  :kept(rule, waits_for) = before else return after == before
+  after is :kept(kept, word) and word == waits_for and has_gained(rule, kept, intended)
+}
+
+spec fn has_gained(before: Rule, after: Rule, intended: WordList) -> Bool {
+  after.pattern == before.pattern
+    and after.tail == before.tail
+    and after.fix == before.fix
+    and after.star == before.star
+    and every each: Exception {
+      after.exceptions.has(each)
+        == (before.applies_to(each.pattern)
+          and any word in intended.words { exceptions.is_for_intended(each, word.bytes) })
+    }
+}
+
+proof fn exceptions_make_safe(
+  entries: [Entry],
+  good: WordList,
+  intended: WordList,
+  index: Int,
+  before: Rule,
+  after: Rule,
+) {
+  require lists_just_intended(intended.words, entries) and has_gained(before, after, intended)
+  require is_safe_as_typed(entries, good, index, before)
+  claim is_safe_as_typed(entries, good, index, after)
+  claim has_own_exceptions(entries, after)
+}

@@ -28,7 +28,7 @@ proof fn listed_word_is_spared(entries: [Entry], good: WordList, at: Int, kept: 
   claim spares_all_of(kept, word.bytes)
 
   prove is_quoted_at(word.bytes, word.bytes, 0)
-  prove is_quoted_at(word.bytes, bare(word.bytes), quotes.opening(word.bytes))
+  prove is_quoted_at(word.bytes, bare(word.bytes), opening(word.bytes))
 
   prove every listed: Text {
     every count in 0..=word.size {

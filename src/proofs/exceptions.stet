@@ -1,0 +1,131 @@
+// Why a lookup finds just the exceptions that the rules need.
+part of encoder
+
+// Whether the image has the exceptions that the rules need and no others, and is marked for quotes.
+pub spec fn holds_exceptions(table: Image, rules: [Rule]) -> Bool {
+  opaque
+  table.looks_in_quotes and every quotes: image.Quotes {
+    every inside: List<u8> {
+      if is_one_word(inside) {
+        image.excepts(fixes_of(table), quotes, inside) == any exception: Exception {
+          is_needed(exception, rules) and exception.covers(quotes, inside)
+        }
+      }
+    }
+  }
+}
+
+pub spec fn is_needed(exception: Exception, rules: [Rule]) -> Bool {
+  any rule in rules { rule.exceptions.has(exception) }
+    or (any rule in rules { rule.applies_to(exception.pattern) }
+      and any rule in rules { exceptions.is_for_typo(exception, rule) })
+}
+
+pub spec fn is_one_word(inside: [u8]) -> Bool {
+  inside.size >= 2 and keys.ends_word(inside[inside.size - 1])
+}
+
+pub proof fn exceptions_are_read(table: Image, rules: [Rule], quotes: image.Quotes, inside: [u8]) {
+  require holds_exceptions(table, rules) and is_one_word(inside)
+  require inside.size <= image.history_size
+  claim image.excepts(table.bytes[image.header_size..table.trie_offset], quotes, inside)
+    == any exception: Exception {
+      is_needed(exception, rules) and exception.covers(quotes, inside)
+    }
+}
+
+spec fn is_written_as(exception: Exception, bytes: [u8]) -> Bool {
+  size = exception.pattern.size
+  tag = if exception.is_exact { image.exactly_tag } else { image.at_least_tag }
+  bytes.size == size + 3
+    and bytes[0] == tag + exception.opening
+    and bytes[1] == exception.closing
+    and bytes[size + 2] == keys.word_break
+    and every age in 0..size {
+      keys.code(exception.pattern[size - 1 - age]) == bytes[2 + age]
+    }
+}
+
+spec fn has_just(bytes: [u8], listed: [Exception]) -> Bool {
+  opaque
+  every quotes: image.Quotes {
+    every inside: List<u8> {
+      if is_one_word(inside) {
+        image.excepts(bytes, quotes, inside)
+          == any exception in listed { exception.covers(quotes, inside) }
+      }
+    }
+  }
+}
+
+proof fn image_holds_exceptions(table: Image, rules: [Rule], listed: [Exception]) {
+  require table.looks_in_quotes and has_just(fixes_of(table), listed)
+  require every each: Exception { listed.has(each) == is_needed(each, rules) }
+  claim holds_exceptions(table, rules)
+}
+
+proof fn one_more_is_read(before: [u8], bytes: [u8], listed: [Exception], exception: Exception) {
+  require has_just(before, listed) and is_written_as(exception, bytes)
+  claim has_just(before + bytes, listed + [exception])
+
+  prove every quotes: image.Quotes {
+    every inside: List<u8> {
+      if is_one_word(inside) {
+        image.excepts(before + bytes, quotes, inside)
+          == (image.excepts(before, quotes, inside) or exception.covers(quotes, inside))
+      }
+    }
+  } by {
+    exception_is_read(before, bytes, exception, quotes, inside)
+  }
+}
+
+// Only an exception's first byte has a tag, so a match can't begin inside one or run on into one.
+proof fn exception_is_read(
+  before: [u8],
+  bytes: [u8],
+  exception: Exception,
+  quotes: image.Quotes,
+  inside: [u8],
+) {
+  require is_written_as(exception, bytes) and is_one_word(inside)
+  claim image.excepts(before + bytes, quotes, inside)
+    == (image.excepts(before, quotes, inside) or exception.covers(quotes, inside))
+
+  all = before + bytes
+  prove every at in 1..bytes.size { bytes[at] < 32 }
+  prove every at in 0..before.size {
+    image.is_exception_at(all, at, quotes, inside)
+      == image.is_exception_at(before, at, quotes, inside)
+  } by {
+    if at + 2 <= before.size < at + 2 + inside.size {
+      prove image.key_code(inside, before.size - at - 2) != all[before.size]
+    }
+  }
+
+  prove every at in before.size + 1..all.size { not image.is_exception_at(all, at, quotes, inside) }
+  prove every age in 1..exception.pattern.size { bytes[2 + age] != keys.word_break }
+  prove image.key_code(inside, inside.size - 1) == keys.word_break
+  prove image.is_exception_at(all, before.size, quotes, inside) == exception.covers(quotes, inside)
+}
+
+// The exceptions come after the fixes, and don't change how those are counted.
+proof fn fixes_come_first(fixes: [u8], after: [u8], number: Int) {
+  require after.is_empty() or after[0] >= image.high_bit
+  require not image.fixes_from(fixes, number).is_empty()
+  decreases max(number, 0)
+  claim image.fixes_from(fixes + after, number) == image.fixes_from(fixes, number) + after
+  claim image.nth_fix(fixes + after, number) == image.nth_fix(fixes, number)
+
+  if number > 0 {
+    fixes_come_first(fixes, after, number - 1)
+    first_fix_stays(image.fixes_from(fixes, number - 1), after)
+  }
+
+  first_fix_stays(image.fixes_from(fixes, number), after)
+}
+
+proof fn first_fix_stays(fixes: [u8], after: [u8]) {
+  require not fixes.is_empty() and (after.is_empty() or after[0] >= image.high_bit)
+  claim image.first_fix_size(fixes + after) == image.first_fix_size(fixes)
+}
