@@ -12,14 +12,14 @@ import ./quotes { bare, is_quoted_at, is_quoting, opening }
 import ./replay { Desk, key_byte }
 import ./rule { Exception, Rule, word_so_far }
 import ./screening {
-  begins_listed_word, intends, is_intended_in_quotes, is_safe, is_spelled, sets_off,
+  Verdict, begins_listed_word, intends, is_intended_in_quotes, is_safe, is_spelled, sets_off,
 }
 import ./sparing { begins_after, begins_in_quotes }
 import ./stars { fires_at }
 import ./typo_list { Entry }
 import ./word_list { WordList, has_in_any_quotes, is_word_char, spelling }
 
-part proofs/promises, proofs/quoted_promises, proofs/starred_promises
+part proofs/promises, proofs/quoted_edits, proofs/quoted_promises, proofs/starred_promises
 
 // No correction fires while a good word or an intended word is typed, or at the key that follows
 // it. It may be typed in any case, in single quotes, and whatever was typed before it.
@@ -172,6 +172,133 @@ pub fn screen_after_starred_typo(
   proof starred_edit_is_right(_kept, typed)
   press_ascii(edit desk, compilation.table, key)
   desk.screen
+}
+
+// Presses the last key of `before + typed + after`. `before` is any single quotes, and `after` is
+// either nothing, or any single quotes and a key that ends the word. The rest is on the screen, and
+// hasn't been corrected. Returns the screen.
+pub fn screen_in_quotes(
+  entries: [Entry],
+  good: WordList,
+  budget: Budget,
+  take desk: Desk,
+  before: [u8],
+  typed: [u8],
+  after: [u8],
+) -> Text {
+  spec pressed = before + typed + after
+  proved require is_in_quotes(before, typed, after)
+  proved require has_typed(desk.board.history(), pressed[..pressed.size - 1])
+  proved require desk.screen.bytes.ends_with(pressed[..pressed.size - 1])
+  claim succeeds
+
+  // The quotes stay as they were typed, unless they're a kept typo's own apostrophes.
+  spec verdicts = compile(entries, good, budget).verdicts
+  spec word = pressed[..pressed.size - min(after.size, 1)].lower_ascii()
+  spec start = (old desk).screen.bytes[..(old desk).screen.size - (pressed.size - 1)] + before
+  claim if succeeds and not is_kept_typo(entries, verdicts, word) {
+    result.size >= start.size + after.size
+      and result.bytes.starts_with(start)
+      and result.bytes.ends_with(after)
+  }
+
+  // If the list has no apostrophes to mistake for quotes, what's between them is corrected.
+  claim if succeeds and word.size <= 30 and has_no_quotes(entries) {
+    result.size >= start.size + after.size and every index in 0..entries.size {
+      if meant(entries, good, verdicts, index, typed, after) is some(intended) {
+        is_corrected(result.bytes[start.size..result.size - after.size], typed, intended)
+      }
+    }
+  }
+
+  compilation = compile(entries, good, budget)
+  key = after.last() else typed[typed.size - 1]
+  spec latest = desk.board.history_with(key)
+  spec earlier = desk.screen.bytes[..desk.screen.size - (pressed.size - 1)]
+  spec shown = shown_inside(compilation.table.full_lookup(latest), typed, after)
+  prove key == pressed[pressed.size - 1] and has_typed(latest, pressed)
+  prove desk.screen.bytes == earlier + pressed[..pressed.size - 1]
+  proof only_inside_is_found(compilation, entries, good, before, typed, after, latest)
+  proof if not is_kept_typo(entries, verdicts, word) {
+    inside_is_sent(compilation.table.full_lookup(latest), earlier, before, typed, after, latest)
+  }
+
+  proof if has_no_quotes(entries) {
+    quoted_word_is_no_typo(entries, verdicts, before, typed, after)
+  }
+
+  prove every index in 0..entries.size {
+    if word.size <= 30
+        and has_no_quotes(entries)
+        and meant(entries, good, verdicts, index, typed, after) is some(intended) {
+      is_corrected(shown, typed, intended)
+    }
+  } by {
+    inside_is_corrected(compilation, entries, good, index, before, typed, after, latest)
+  }
+
+  press_ascii(edit desk, compilation.table, key)
+  prove if not is_kept_typo(entries, verdicts, word) { desk.screen.bytes == start + shown + after }
+  prove if not is_kept_typo(entries, verdicts, word) {
+    desk.screen.bytes[start.size..desk.screen.size - after.size] == shown
+  }
+
+  desk.screen
+}
+
+// Whether there's at least one quote, and a word of letters and inner apostrophes between them.
+spec fn is_in_quotes(before: [u8], typed: [u8], after: [u8]) -> Bool {
+  (before.size > 0 or after.size > 1)
+    and every key in before { key == '\'' }
+    and typed.size > 0
+    and every key in typed { key.is_letter() or key == '\'' }
+    and typed[0] != '\''
+    and typed[typed.size - 1] != '\''
+    and every at, key in after {
+      if at < after.size - 1 { key == '\'' } else { ends_word(key) }
+    }
+}
+
+spec fn is_kept_typo(entries: [Entry], verdicts: [Verdict], word: [u8]) -> Bool {
+  any at, entry in entries {
+    verdicts.get(at) is some(:kept(_, _)) and entry.starred_typo() == word
+  }
+}
+
+// Whether no typo and no intended word has an apostrophe at an end.
+spec fn has_no_quotes(entries: [Entry]) -> Bool {
+  every entry in entries {
+    entry.starred_typo().first() != '\''
+      and entry.starred_typo().last() != '\''
+      and every word: Text {
+        if intends(entry, word.bytes) { bare(word.bytes) == word.bytes }
+      }
+  }
+}
+
+// What entry `index` would make of `typed` at this key, if there were no quotes.
+spec fn meant(
+  entries: [Entry],
+  good: WordList,
+  verdicts: [Verdict],
+  index: Int,
+  typed: [u8],
+  after: [u8],
+) -> [u8]? {
+  entry = try entries.get(index)
+  some(:kept(kept, _)) = verdicts.get(index) else return none
+  word = typed.lower_ascii()
+  if not entry.is_starred() {
+    is_due = kept.pattern.size == word.size + min(after.size, 1)
+    return if is_due and word == entry.typo.bytes { entry.intended.bytes } else { none }
+  }
+
+  is_spared = begins_listed_word(entries, good, word) or any at, other in entries {
+    verdicts.get(at) is some(:kept(_, _)) and other.typo.bytes.starts_with(word)
+  }
+
+  if is_spared or not after.is_empty() or not fires_at(word, entry.starred_typo()) { return none }
+  word[..word.size - entry.starred_typo().size] + entry.starred_correction()
 }
 
 // Whether the word that's shown is the intended one, with any capitals that were typed.

@@ -76,3 +76,21 @@ test "a kept starred typo is corrected, and the letters before it stay as they w
   expect after_habit(1, "cats'") == "so cats" and after_habit(2, "Hte") == "so The"
   expect after_habit(0, "statino") is none and after_habit(3, "awful") is none
 }
+
+fn in_quotes(list: Str, before: Str, typed: Str, after: Str) -> Text {
+  (entries, good) = (typo_list.parse(list), WordList.new("Tehran"))
+  table = compile(entries, good, 99).table
+  pressed = "so {before}{typed}{after}"
+  var desk = Desk()
+  for key in pressed[..pressed.size - 1].chars { _ = desk.press(table, key) }
+  screen_in_quotes(entries, good, 99, desk, before, typed, after)
+}
+
+test "a typo in quotes is corrected, and they stay unless they're its own" {
+  list = "teh -> the 9\n*tino -> *tion 8"
+  expect in_quotes(list, "''", "Teh", "'.") == "so ''The'."
+  expect in_quotes(list, "", "TEH", "' ") == "so THE' "
+  expect in_quotes(list, "'", "natino", "") == "so 'nation"
+  expect in_quotes("'em -> them 1", "'", "em", "") == "so them"
+  expect in_quotes("'em -> them 1", "''", "em", "") == "so ''em"
+}
