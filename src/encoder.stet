@@ -246,15 +246,10 @@ fn with_exceptions(fixes: [u8], needed: [Exception]) -> List<u8> {
 
   var bytes = copy fixes
   for _done, exception in needed {
-    invariant bytes.size == fixes.size + needed[.._done].sum(each => 3 + each.pattern.size)
-    invariant bytes.starts_with(fixes)
-    invariant bytes.size == fixes.size or bytes[fixes.size] >= image.high_bit
+    // Only an exception's first byte has a tag, so no match begins inside one or runs on into one.
     invariant has_just(bytes, needed[.._done])
 
-    added = exception_bytes(exception)
-    proof one_more_is_read(bytes, added, needed[.._done], exception)
-    prove needed[.._done + 1] == needed[.._done] + [exception]
-    bytes.append(added)
+    bytes.append(exception_bytes(exception))
   }
 
   bytes
@@ -298,7 +293,6 @@ fn number_fixes(rules: [Rule]) -> (List<u8>, List<Leaf>) {
   for _done, rule in rules {
     invariant fixes == listed.flat_map(fix_bytes) and listed.size == numbers.size
     invariant every fix, number in numbers { listed.get(number) == fix }
-    invariant every byte in fixes { byte < image.at_least_tag }
     invariant leaves.size == _done and listed.size <= _done
     invariant fixes.size + most_trie_bytes(leaves)
       <= rules[.._done].sum(each => 7 + each.pattern.size + each.fix.letters.size)

@@ -66,7 +66,6 @@ fn for_beginnings(word: [u8], is_exact: Bool) -> List<Exception> {
   opening = word.skip(0, "'")
   if opening == 0 { return found }
   for last in opening..min(word.size, max_typo_size) {
-    invariant every at in opening..last { keys.can_spell_typo(word[at]) }
     invariant every each: Exception {
       found.has(each)
         == (each.is_exact == is_exact

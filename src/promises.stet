@@ -216,7 +216,6 @@ pub fn screen_in_quotes(
   spec latest = desk.board.history_with(key)
   spec earlier = desk.screen.bytes[..desk.screen.size - (pressed.size - 1)]
   spec shown = shown_inside(compilation.table.full_lookup(latest), typed, after)
-  prove key == pressed[pressed.size - 1] and has_typed(latest, pressed)
   prove desk.screen.bytes == earlier + pressed[..pressed.size - 1]
   proof only_inside_is_found(compilation, entries, good, before, typed, after, latest)
   proof if not is_kept_typo(entries, verdicts, word) {
@@ -238,11 +237,9 @@ pub fn screen_in_quotes(
   }
 
   press_ascii(edit desk, compilation.table, key)
-  prove if not is_kept_typo(entries, verdicts, word) { desk.screen.bytes == start + shown + after }
-  prove if not is_kept_typo(entries, verdicts, word) {
-    desk.screen.bytes[start.size..desk.screen.size - after.size] == shown
-  }
 
+  // Both claims follow from this.
+  prove if not is_kept_typo(entries, verdicts, word) { desk.screen.bytes == start + shown + after }
   desk.screen
 }
 

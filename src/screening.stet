@@ -106,12 +106,8 @@ fn add_exceptions(edit verdicts: List<Verdict>, intended: WordList) {
 
   rules = verdicts.filter_map(verdict => if verdict is :kept(kept, _) { kept } else { none })
   clashes = exceptions.Clashes.new(rules, wanted)
-  prove every verdict in verdicts {
-    if verdict is :kept(kept, _) { rules.has(kept) }
-  }
 
   for index in 0..verdicts.size {
-    invariant verdicts.size == old verdicts.size
     invariant every at, verdict in verdicts {
       if at < index {
         gains_exceptions((old verdicts)[at], verdict, intended)
@@ -243,9 +239,7 @@ fn Context.new(entries: [Entry], good: WordList) -> Context {
 
     listed.append(words_in(entry.typo))
     words = words_in(entry.intended)
-    spec listed_before = listed
     for _done, word in words {
-      invariant every each in listed_before { listed.has(each) }
       invariant lists_intended(listed, intended_lines, entries, index)
       invariant every each in words[.._done] { listed.has(each) and intended_lines.has(each) }
 

@@ -445,11 +445,6 @@ proof fn tries_hold_rules(
   require is_trie_of(table.bytes[table.tries.starred..table.tries.spared], starred)
   claim has_plain_trie(table, rules, plain)
   claim has_starred_trie(table, rules, starred)
-
-  prove every leaf in plain { all.has(leaf) and leaf.trie is not :starred }
-  prove every index, rule in rules {
-    if rule.star is none { plain.has(all[index]) } else { starred.has(all[index]) }
-  }
 }
 
 proof fn image_holds_rules(

@@ -64,51 +64,6 @@ proof fn image_holds_exceptions(table: Image, rules: [Rule], listed: [Exception]
   claim holds_exceptions(table, rules)
 }
 
-proof fn one_more_is_read(before: [u8], bytes: [u8], listed: [Exception], exception: Exception) {
-  require has_just(before, listed) and is_written_as(exception, bytes)
-  claim has_just(before + bytes, listed + [exception])
-
-  prove every quotes: image.Quotes {
-    every inside: List<u8> {
-      if is_one_word(inside) {
-        image.excepts(before + bytes, quotes, inside)
-          == (image.excepts(before, quotes, inside) or exception.covers(quotes, inside))
-      }
-    }
-  } by {
-    exception_is_read(before, bytes, exception, quotes, inside)
-  }
-}
-
-// Only an exception's first byte has a tag, so a match can't begin inside one or run on into one.
-proof fn exception_is_read(
-  before: [u8],
-  bytes: [u8],
-  exception: Exception,
-  quotes: image.Quotes,
-  inside: [u8],
-) {
-  require is_written_as(exception, bytes) and is_one_word(inside)
-  claim image.excepts(before + bytes, quotes, inside)
-    == (image.excepts(before, quotes, inside) or exception.covers(quotes, inside))
-
-  all = before + bytes
-  prove every at in 1..bytes.size { bytes[at] < 32 }
-  prove every at in 0..before.size {
-    image.is_exception_at(all, at, quotes, inside)
-      == image.is_exception_at(before, at, quotes, inside)
-  } by {
-    if at + 2 <= before.size < at + 2 + inside.size {
-      prove image.key_code(inside, before.size - at - 2) != all[before.size]
-    }
-  }
-
-  prove every at in before.size + 1..all.size { not image.is_exception_at(all, at, quotes, inside) }
-  prove every age in 1..exception.pattern.size { bytes[2 + age] != keys.word_break }
-  prove image.key_code(inside, inside.size - 1) == keys.word_break
-  prove image.is_exception_at(all, before.size, quotes, inside) == exception.covers(quotes, inside)
-}
-
 // The exceptions come after the fixes, and don't change how those are counted.
 proof fn fixes_come_first(fixes: [u8], after: [u8], number: Int) {
   require after.is_empty() or after[0] >= image.high_bit
@@ -117,15 +72,5 @@ proof fn fixes_come_first(fixes: [u8], after: [u8], number: Int) {
   claim image.fixes_from(fixes + after, number) == image.fixes_from(fixes, number) + after
   claim image.nth_fix(fixes + after, number) == image.nth_fix(fixes, number)
 
-  if number > 0 {
-    fixes_come_first(fixes, after, number - 1)
-    first_fix_stays(image.fixes_from(fixes, number - 1), after)
-  }
-
-  first_fix_stays(image.fixes_from(fixes, number), after)
-}
-
-proof fn first_fix_stays(fixes: [u8], after: [u8]) {
-  require not fixes.is_empty() and (after.is_empty() or after[0] >= image.high_bit)
-  claim image.first_fix_size(fixes + after) == image.first_fix_size(fixes)
+  if number > 0 { fixes_come_first(fixes, after, number - 1) }
 }

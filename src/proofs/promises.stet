@@ -55,7 +55,6 @@ proof fn good_word_is_safe(compilation: Compilation, entries: [Entry], good: Wor
     if verdict is :kept(kept, _) { rule_stays_out(entries, good, at, kept, word) }
   }
 
-  sound_table_holds_rules(compilation, entries, good)
   prove every at, verdict in compilation.verdicts {
     if verdict is :kept(rule, _) { leaves_alone(rule, word.bytes) }
   } by {
@@ -88,7 +87,6 @@ proof fn nothing_is_found(
     }
   }
 
-  prove compilation.table.lookup(latest) is :nothing
   typing_is_on_way(word, typed, count)
   exceptions_are_enough(compilation.table, rules, latest, pressed, word)
 }

@@ -37,9 +37,6 @@ proof fn quoted_word_is_no_typo(
 ) {
   require is_in_quotes(before, typed, after) and has_no_quotes(entries)
   claim not is_kept_typo(entries, verdicts, without_ending(before, typed, after))
-
-  word = without_ending(before, typed, after)
-  prove word[0] == '\'' or word[word.size - 1] == '\''
 }
 
 proof fn keys_are_in_word(before: [u8], typed: [u8], after: [u8]) {
@@ -66,15 +63,7 @@ proof fn firing_rule_has_quotes(
   claim rule.pattern
     == without_ending(before, typed, after) + if after.is_empty() { [] } else { [' '] }
 
-  pressed = before + typed + after
   keys_are_in_word(before, typed, after)
-  firing_rule_applies(rule, rules, latest, pressed)
-  prove as_pattern(pressed)
-    == without_ending(before, typed, after) + if after.is_empty() { [] } else { [' '] }
-  if rule.star is not none {
-    prove as_pattern(pressed)[0] == '\''
-    prove rule.pattern.size == pressed.size
-  }
 }
 
 proof fn nothing_is_found_as_typed(
@@ -92,30 +81,14 @@ proof fn nothing_is_found_as_typed(
   claim compilation.table.lookup(latest) is :nothing
 
   rules = kept_rules(compilation.verdicts)
-  word = without_ending(before, typed, after)
-  prove not word.has(' ')
   prove every at, verdict in compilation.verdicts {
     if verdict is :kept(rule, _) { not rule.fires(rules, latest) }
   } by {
     if verdict is :kept(kept, _) and kept.fires(rules, latest) {
       safe_rule_has_typo(entries, good, at, kept)
       firing_rule_has_quotes(kept, rules, before, typed, after, latest)
-      same_typo(kept.pattern, entries[at].starred_typo(), word)
     }
   }
-
-  prove encoder.is_right(compilation.table.lookup(latest), rules, latest)
-}
-
-proof fn same_typo(pattern: [u8], typo: [u8], word: [u8]) {
-  require is_spelled(typo) and not word.has(' ')
-  require pattern == typo or pattern == typo + [' ']
-  require pattern == word or pattern == word + [' ']
-  claim typo == word
-
-  prove if pattern.size > typo.size { pattern[typo.size] == ' ' }
-  prove if pattern.size > word.size { pattern[word.size] == ' ' }
-  prove typo.size == word.size
 }
 
 // The lookup leaves out just `before`, and the quotes in `after`.
@@ -130,15 +103,9 @@ proof fn quotes_are_found(before: [u8], typed: [u8], after: [u8], latest: [u8]) 
   }
 
   pressed = before + typed + after
-  keys_are_in_word(before, typed, after)
   if without_ending(before, typed, after).size <= 30 {
     own = Quotes { opening: before.size, closing: max(after.size - 1, 0), size: pressed.size }
-    prove has_quotes(pressed, own)
     quotes_were_pressed(latest, pressed, own)
-    prove without(own, pressed) == typed + after[own.closing..]
-    prove image.quotes_of(latest) == own
-  } else if image.quotes_of(latest) is some(other) {
-    quotes_were_pressed(latest, pressed, other)
   }
 }
 
@@ -204,17 +171,12 @@ proof fn inside_is_sent(
       ) == earlier + before + shown_inside(found, typed, after) + after
   }
 
-  keys_are_in_word(before, typed, after)
   if found is :typo(size, tail, cut, fix) {
     kept = typed[typed.size - (tail - after.size)..]
     letters = fix + kept.lower_ascii()
     prove latest[..size].reversed() == pressed
-    prove latest[..tail].reversed() == kept + after
-    prove after.lower_ascii() == after
     prove fix + latest[..tail].reversed().lower_ascii() == letters + after
     quotes_have_no_case(before, typed, after, tail + cut - after.size, letters)
-    prove screen[..screen.size - (tail + cut - 1)]
-      == earlier + before + typed[..typed.size - (tail + cut - after.size)]
   }
 }
 
@@ -226,9 +188,6 @@ proof fn quotes_have_no_case(before: [u8], typed: [u8], after: [u8], replaced: I
   prove every key in before { not key.is_letter() }
   prove every key in after { not key.is_letter() }
   prove is_in_capitals(before + typed + after) == is_in_capitals(typed)
-  prove opening(before + typed + after) == before.size and opening(typed) == 0
-  prove in_capitals(letters + after) == in_capitals(letters) + after
-  prove capitalized(letters + after) == capitalized(letters) + after
 }
 
 proof fn no_exception_is_needed(compilation: Compilation, entries: [Entry], good: WordList) {
@@ -254,8 +213,6 @@ proof fn rule_needs_no_exception(entries: [Entry], good: WordList, at: Int, kept
   require is_safe(entries, good, at, kept) and has_no_quotes(entries)
   claim needs_no_exception(kept)
 
-  safe_rule_has_typo(entries, good, at, kept)
-  prove kept.pattern[0] != '\''
   prove every word: Text {
     every each: Exception {
       if bare(word.bytes) == word.bytes { not exceptions.is_for_intended(each, word.bytes) }

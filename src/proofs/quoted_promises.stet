@@ -86,12 +86,6 @@ proof fn quotes_were_pressed(latest: [u8], pressed: [u8], around: Quotes) {
     has_typed(around.inside(latest), without(around, pressed))
       and around.inside(latest).size == without(around, pressed).size + 1
   }
-
-  prove if around.are_around(latest) { around.size == pressed.size }
-
-  if around.size == pressed.size {
-    prove every at in 0..pressed.size { pressed[at] == latest[pressed.size - 1 - at] }
-  }
 }
 
 // The keys as a pattern has them.
@@ -113,14 +107,6 @@ proof fn firing_rule_applies(rule: Rule, rules: [Rule], latest: [u8], pressed: [
       and not rule.spares(as_pattern(pressed))
       and not ends_word(pressed[pressed.size - 1])
   }
-
-  if rule.star is none {
-    whole_word_matches(rule, latest, pressed)
-  } else {
-    word_is_pressed(latest, pressed)
-    prove as_pattern(pressed) == pressed.lower_ascii()
-    prove is_spelled(pressed.lower_ascii())
-  }
 }
 
 proof fn place_is_reached(place: Exception, around: Quotes, pressed: [u8], word: [u8]) {
@@ -130,18 +116,10 @@ proof fn place_is_reached(place: Exception, around: Quotes, pressed: [u8], word:
   require place.pattern == as_pattern(without(around, pressed))
   claim is_reached(place, word, pressed)
 
-  inside = without(around, pressed)
-  prove every at in around.opening..pressed.size - 1 - around.closing {
-    pressed[at] == inside[at - around.opening]
-  }
-
-  prove pressed[pressed.size - 1] == inside[inside.size - 1]
-  prove every key in pressed { keys.code(key) is not none }
   if ends_word(pressed[pressed.size - 1]) {
     ends_are_found(word, around.opening, word.size - around.closing)
   } else {
     prove every at in 0..pressed.size { word[at] == pressed[at].lower_ascii() }
-    prove opening(word) == around.opening
   }
 }
 
@@ -178,7 +156,6 @@ proof fn exceptions_are_enough(
     (inside, left) = (around.inside(latest), without(around, pressed))
     prove encoder.is_right(table.lookup(inside), rules, inside)
     if rules.first_where(each => each.fires(rules, inside)) is some(rule) {
-      prove every at in 0..left.size - 1 { not ends_word(left[at]) }
       firing_rule_applies(rule, rules, inside, left)
       place = Exception {
         opening: around.opening,
@@ -229,9 +206,6 @@ proof fn rule_stays_out(entries: [Entry], good: WordList, at: Int, kept: Rule, w
   if good.words.first_where(each => each.bytes == bare(word.bytes)) is some(listed) {
     prove is_quoted_at(word.bytes, listed.bytes, opening(word.bytes))
     prove bare(listed.bytes) == listed.bytes
-    prove is_listed(entries, good, listed)
-  } else {
-    prove is_quoted_at(word.bytes, word.bytes, 0)
   }
 }
 
@@ -253,7 +227,6 @@ proof fn listed_word_is_left(entries: [Entry], good: WordList, at: Int, kept: Ru
   claim leaves_alone(kept, word.bytes)
   claim has_exceptions_for(kept, word.bytes)
 
-  safe_rule_has_typo(entries, good, at, kept)
   if kept.star is not none { listed_word_is_spared(entries, good, at, kept, word) }
 }
 
@@ -305,12 +278,8 @@ proof fn beginning_is_left(rule: Rule, word: [u8], start: [u8]) {
     not fires_at(start, rule.pattern) or rule.spares(start)
   }
 
-  prove word[..start.size] == start
-
   if rule.star is some(star) and fires_at(start, rule.pattern) {
     prove fires_at(word[..start.size], rule.pattern)
-    prove rule.spares(word[..start.size])
-    prove any each in star.spared { each == start }
   }
 }
 
@@ -361,15 +330,6 @@ proof fn typo_is_not_cut_short(
   claim table.quoted_lookup(latest) is :nothing
 
   word = kept.pattern[..kept.pattern.size - 1]
-  prove every at in 0..pressed.size { pressed[at].lower_ascii() == word[at] }
-  prove every key in pressed { not ends_word(key) }
-  prove every rule in rules {
-    every place: Exception {
-      if place.is_exact and is_reached(place, word, pressed) and would_fire(rule, place) {
-        encoder.is_needed(place, rules) and includes(place, place)
-      }
-    }
-  }
 
   exceptions_are_enough(table, rules, latest, pressed, word)
 }
