@@ -44,14 +44,15 @@ static uint8_t code_of(uint8_t age) {
 }
 
 // The newest key is never a quote that's left out, and a word break stands for the opening ones.
-static uint8_t code_at(Quotes quotes, uint8_t depth) {
-    uint8_t age = depth == 0 ? 0 : depth + quotes.closing;
-    return quotes.opening > 0 && age == quotes.size - quotes.opening ? WORD_BREAK : code_of(age);
+static uint8_t code_at(const Quotes *quotes, uint8_t depth) {
+    uint8_t age = depth == 0 ? 0 : depth + quotes->closing;
+    if (quotes->opening > 0 && age == quotes->size - quotes->opening) return WORD_BREAK;
+    return code_of(age);
 }
 
 // Returns the offset of the leaf that the recent keys lead to in the trie from `at` to `end`, or 0,
 // and says how many they were. The key after those is for the caller to judge.
-static uint16_t follow(Quotes quotes, uint16_t at, uint16_t end, uint8_t *size) {
+static uint16_t follow(const Quotes *quotes, uint16_t at, uint16_t end, uint8_t *size) {
     if (at == end) return 0;
     uint8_t depth = 0;
     for (;;) {
@@ -83,13 +84,13 @@ static uint16_t follow(Quotes quotes, uint16_t at, uint16_t end, uint8_t *size) 
 }
 
 // The same for a leaf whose keys are the whole word.
-static uint16_t find_word(Quotes quotes, uint16_t at, uint16_t end, uint8_t *size) {
+static uint16_t find_word(const Quotes *quotes, uint16_t at, uint16_t end, uint8_t *size) {
     uint16_t leaf = follow(quotes, at, end, size);
     return leaf != 0 && code_at(quotes, *size) == WORD_BREAK ? leaf : 0;
 }
 
 // Returns the offset of the leaf of the typo that fires, or 0, and says how long its word is.
-static uint16_t find_leaf(Quotes quotes, uint8_t *size) {
+static uint16_t find_leaf(const Quotes *quotes, uint8_t *size) {
     uint16_t trie = two_bytes_at(2);
     if (trie == sizeof typo_table || BYTE_AT(trie) != STARRED_MARK) {
         return find_word(quotes, trie, sizeof typo_table, size);
@@ -120,12 +121,12 @@ static bool find_quotes(Quotes *quotes) {
 }
 
 // `size` is how many keys the word has without its quotes.
-static bool has_exception(Quotes quotes, uint8_t size) {
+static bool has_exception(const Quotes *quotes, uint8_t size) {
     for (uint16_t at = HEADER_SIZE, trie = two_bytes_at(2); at < trie; at++) {
         uint8_t tag = BYTE_AT(at) & TAG, opening = BYTE_AT(at) & ~TAG, depth = 0;
-        bool has_opening = (tag == AT_LEAST && opening <= quotes.opening)
-            || (tag == EXACTLY && opening == quotes.opening);
-        if (!has_opening || BYTE_AT(at + 1) > quotes.closing) continue;
+        bool has_opening = (tag == AT_LEAST && opening <= quotes->opening)
+            || (tag == EXACTLY && opening == quotes->opening);
+        if (!has_opening || BYTE_AT(at + 1) > quotes->closing) continue;
         while (depth <= size && BYTE_AT(at + 2 + depth) == code_at(quotes, depth)) depth += 1;
         if (depth > size) return true;
     }
@@ -137,8 +138,8 @@ static uint16_t find_in_quotes(Quotes *quotes) {
     bool is_older_table = two_bytes_at(0) == sizeof typo_table;
     if (is_older_table || !find_quotes(quotes)) return 0;
     uint8_t size;
-    uint16_t leaf = find_leaf(*quotes, &size);
-    return leaf != 0 && !has_exception(*quotes, size) ? leaf : 0;
+    uint16_t leaf = find_leaf(quotes, &size);
+    return leaf != 0 && !has_exception(quotes, size) ? leaf : 0;
 }
 
 static uint16_t fix_of_leaf(uint16_t leaf) {
@@ -199,7 +200,7 @@ bool typo_fix_press(uint8_t key) {
 
     uint8_t size;
     Quotes quotes = {0, 0, 0};
-    uint16_t leaf = find_leaf(quotes, &size);
+    uint16_t leaf = find_leaf(&quotes, &size);
     if (leaf == 0) {
         leaf = find_in_quotes(&quotes);
         if (leaf == 0) return false;
