@@ -94,9 +94,9 @@
 - A typo that waits is corrected at the key that ends the word, and the closing quotes are erased
   and typed again. `replay` shows the word with its quotes.
 - The word so far can have at most 30 characters, counting its quotes but not the key that ends it.
-- An apostrophe at an end of the word is only taken as a typo's own if the word has no other quotes.
-  So `'em` doesn't fire in `''em`, nor `*s'` in `'cats'`. Such a typo comes before one that's inside
-  the quotes.
+- An apostrophe at an end of the word so far is only taken as a typo's own if there are no other
+  quotes. So `'em` doesn't fire in `''em`, nor `*s'` in `'cats'`. Such a typo comes before one
+  that's inside the quotes.
 - A typo in quotes is left alone where they may be an intended word's own apostrophes. With the
   intended word `'twas`, a `twa` that doesn't wait is left alone after one or more opening quotes,
   whatever comes next. With `goin'`, a waiting `goin` is left alone before one or more closing ones.

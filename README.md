@@ -78,6 +78,29 @@ Corrected except in listed words:
 - **It's dropped if it's part of a longer starred typo or of any starred correction,** as in
   `*ful -> *full`.
 
+## Single quotes
+A word may have any number of straight single quotes at either end. What's between them is corrected
+as it would be with none, by a plain or a starred typo, and the quotes stay:
+
+    echo "'Teh', she said, 'recieve it'" | ./typo-table replay typos.bin
+
+```
+1:6: "'Teh'," sends 3 backspaces and "he',"
+1:25: "'recieve" sends 3 backspaces and "eive"
+After 2 corrections, the screen shows:
+'The', she said, 'receive it'
+```
+- **Compile again, and copy the new firmware/typo_fix.c to your build.** With an old image or old
+  firmware, everything is corrected as before, and nothing inside quotes. An old copy of this
+  command refuses a new image.
+- **The quotes count toward a word's 30 characters.** A longer word is left alone, as is one in
+  curly quotes. An apostrophe inside a word is part of it, as in `l'adn` and `teh's`.
+- **A typo with its own apostrophe at an end, such as `'em`, doesn't fire in more quotes.**
+- **An intended word's own apostrophe isn't taken for a quote.** With `tis -> 'tis`, typing `'tis`
+  changes nothing. Nor is `tw` corrected in `'tw` if `'twsa` is a typo that's kept.
+- **Only those exceptions take room,** at 3 bytes and one for each key between the quotes. A list
+  with no apostrophe at either end of a typo or an intended word is the same size as before.
+
 ## Limits
 - A good word that's spelled with look-alikes doesn't protect its plain spelling. So `ﬁle`, with the
   ligature `ﬁ`, doesn't protect `file`.
@@ -91,7 +114,7 @@ Corrected except in listed words:
     ./typo-table export typos.bin > firmware/typo_table.h
 
 Add the files in firmware/ to your build, and call them as firmware/typo_fix.h describes. They take
-33 bytes of RAM, and about 1.5 KB of code on x86-64, which the budget doesn't count. They've been
+33 bytes of RAM, and about 2.2 KB of code on x86-64, which the budget doesn't count. They've been
 tested on a PC, but not on a microcontroller.
 
 The format is at the top of src/image.stet. An unbranched chain packs three keys in two bytes. A
@@ -118,14 +141,20 @@ tested.
   in the same way and its word has ended. The text before it and the key after it stay. Typed in
   small letters, it becomes exactly that word. A first capital or all capitals carry over, and any
   other mix gives the right word apart from case. An apostrophe or a character outside ASCII doesn't
-  end a word, so `'teh'` and `“teh”` aren't corrected.
+  end a word.
 - **A kept starred typo becomes its correction** at its last letter, after any letters, within a
   word's first 30 characters. That's unless the word so far begins a good or intended word, in any
   single quotes, or a kept plain typo, or the keyboard has forgotten the word's start, as it does
   after a correction. The letters and the text before the typo stay as they were typed, and capitals
   carry over as for a plain typo.
-- **The image finds the kept typos and nothing else,** whatever is typed, and finds no starred typo
-  where it's spared.
+- **The single quotes around a word stay as they were typed,** at each of its letters and at the key
+  that ends it, and so do that key and the text before them. That's unless the word with its quotes
+  is itself a kept typo, such as `'em`. A typo such as `*s'` also replaces its own apostrophe.
+- **A kept typo in single quotes becomes what it would without them,** with the same capitals, at
+  the key at which it's due, within 30 characters. That's if the keyboard remembers the word's
+  start, and for a list with no apostrophe at either end of a typo or an intended word.
+- **The image finds the kept typos and nothing else,** in a word as it's typed or inside its single
+  quotes, whatever is typed. It finds no starred typo where it's spared.
 - **The image is never larger than the budget.** What's saved and what's printed come from one
   compilation of the files that you named.
 - **Every dropped typo is printed,** if the compile succeeds. Each line that isn't blank or a
@@ -135,8 +164,8 @@ tested.
 - **A typo is only dropped for room** if it doesn't fit alone, or if the most frequent typo that's
   left over wouldn't fit along with those that are kept. No rarer typo is kept in place of one that
   fits alone. Plain typos always fit if there's room for the header, the keys that set each one off,
-  the letters of its fix, and 7 more bytes for each. How much room a starred typo takes is only
-  tested.
+  the letters of its fix, 7 more bytes for each, and any exceptions for quotes. How much room a
+  starred typo takes is only tested.
 - **A correction never erases anything before the current word** on the screen, after any keys and
   backspaces, and even if the image is damaged. The lookup always ends, without a crash.
 
@@ -150,6 +179,9 @@ intended word. That uses small letters, with a space after each word.
 - Adding a typo always makes the image larger, so the search keeps as many as it could.
 - Starred lines don't change a plain typo's verdict or timing, apart from room. A starred typo sends
   the same keys as the whole word's plain typo would.
+- Which typos are corrected in quotes if the list has an apostrophe at either end of a typo or an
+  intended word, and that no other typo fires earlier in a quoted word. That a list without one is
+  the same size as before, and that an old image corrects nothing inside quotes.
 - The report's lines about spared words, that `it's part of line N` names the first such line, and
   `--quiet`.
 - What's corrected in a word that's edited with backspace, and that a word is corrected only once.
@@ -161,3 +193,5 @@ intended word. That uses small letters, with a space after each word.
 - 100,000 typos and 500,000 good words. By hand, those compiled in under 2 seconds and 100 MB.
 - 1,000 starred typos and 500,000 good words. By hand, those took about a second and 45 MB. With
   typos of three letters and words of 30, which left millions to spare, it was 5 seconds and 900 MB.
+- 100,000 intended words with an apostrophe at an end. By hand, with 28 letters after an opening
+  one and 500,000 good words, that took about 3 seconds and 400 MB.
