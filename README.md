@@ -126,46 +126,51 @@ The proofs are about the command and its model of the keyboard, which `replay` u
 cover the C firmware. They hold for every compile that finishes, and that one always does is only
 tested.
 
-**Proved**
+**Proved about typing a word**
+
+These are for a word that's typed with no backspaces, at the very start or after a key that ends a
+word. An apostrophe or a character outside ASCII doesn't end one.
 - **No correction, plain or starred, fires on a good word** or an intended word, in any case, or at
   the key that ends it. A good word may be in single quotes, both on the list and as it's typed. An
   intended word may be typed in them, unless some of those quotes make it a plain typo, as with
-  `its' -> its`. That runs from the good list's text through the image's bytes to each key. The word
-  is typed with no backspaces, at the very start or after a key that ends a word. Which characters
-  outside ASCII are letters is taken from Stet's library.
-- **An invisible character never splits a good word.** Each word that a file has with them taken out
-  is a word that's read from it, or else nothing is compiled. The check refuses a file just when it
-  has U+0000 or such a split. That the invisible characters are the eight named above is only
-  tested, as are the character and line in the message, and joining several files into one list.
-- **A kept plain typo becomes its own line's intended word** on the screen, once it has been typed
-  in the same way and its word has ended. The text before it and the key after it stay. Typed in
-  small letters, it becomes exactly that word. A first capital or all capitals carry over, and any
-  other mix gives the right word apart from case. An apostrophe or a character outside ASCII doesn't
-  end a word.
+  `its' -> its`.
+- **A kept plain typo becomes its own line's intended word** by the time that its word has ended.
+  The text before it and the key after it stay. Typed in small letters, it becomes exactly that
+  word. A first capital or all capitals carry over, and any other mix gives the right word apart
+  from case.
+
+The next three are proved for one key at a time, if no earlier key has corrected the word.
 - **A kept starred typo becomes its correction** at its last letter, after any letters, within a
   word's first 30 characters. That's unless the word so far begins a good or intended word, in any
-  single quotes, or a kept plain typo, or the keyboard has forgotten the word's start, as it does
-  after a correction. The letters and the text before the typo stay as they were typed, and capitals
-  carry over as for a plain typo.
-- **The single quotes around a word stay as they were typed,** at each of its letters and at the key
-  that ends it, and so do that key and the text before them. That's unless the word with its quotes
-  is itself a kept typo, such as `'em`. A typo such as `*s'` also replaces its own apostrophe.
-- **A kept typo in single quotes becomes what it would without them,** with the same capitals, at
-  the key at which it's due, within 30 characters. That's if the keyboard remembers the word's
-  start, and for a list with no apostrophe at either end of a typo or an intended word.
-- **The image finds the kept typos and nothing else,** in a word as it's typed or inside its single
-  quotes, whatever is typed. It finds no starred typo where it's spared.
+  single quotes, or a kept plain typo. All that's before the typo stays as it was typed, and
+  capitals carry over as for a plain typo.
+- **The single quotes around a word stay as they were typed,** and so do the text before them and
+  the key that ends the word. But a typo with its own apostrophe at an end can take one. With
+  `'em -> them`, an unlisted `'emoji'` becomes `themoji'`, and with `*s' -> *s`, `'I like cats'`
+  loses its closing quote.
+- **A kept typo in single quotes becomes what it would without them,** with the same capitals,
+  within 30 characters. That's proved only if no typo or intended word in your whole list has an
+  apostrophe at either end, so one line such as `tis -> 'tis` leaves it only tested.
+
+**Proved about the rest**
+- **Only kept typos are corrected,** in or out of single quotes, whatever is typed. A starred typo
+  never fires where it's spared.
+- **The eight invisible characters named above never split a good word.** A list is refused just
+  when one would, or when it has U+0000. Others, such as U+202C, aren't looked for, and a word with
+  one inside it isn't protected. Which eight are looked for is only tested, as are the character and
+  line in the message, and joining several files into one list. Which characters outside ASCII are
+  letters is taken from Stet's library.
 - **The image is never larger than the budget.** What's saved and what's printed come from one
   compilation of the files that you named.
 - **Every dropped typo is printed,** if the compile succeeds. Each line that isn't blank or a
   comment gets a verdict, whichever way it ends, and each reason is true of its typo. Numbering the
   lines, splitting one into its three fields, and the words of a dropped typo's line in the report
   are only tested.
-- **A typo is only dropped for room** if it doesn't fit alone, or if the most frequent typo that's
-  left over wouldn't fit along with those that are kept. No rarer typo is kept in place of one that
-  fits alone. Plain typos always fit if there's room for the header, the keys that set each one off,
-  the letters of its fix, 7 more bytes for each, and any exceptions for quotes. How much room a
-  starred typo takes is only tested.
+- **A typo loses its place to the budget only if** it doesn't fit alone, or the most frequent typo
+  that's left over wouldn't fit along with those that are kept. No rarer typo is kept in place of
+  one that fits alone. Plain typos always fit if there's room for the header, the keys that set each
+  one off, the letters of its fix, 7 more bytes for each, and any exceptions for quotes. How much
+  room a starred typo takes is only tested.
 - **A correction never erases anything before the current word** on the screen, after any keys and
   backspaces, and even if the image is damaged. The lookup always ends, without a crash.
 
@@ -176,12 +181,13 @@ word sets off a correction, with or without single quotes, and each kept plain t
 intended word. That uses small letters, with a space after each word.
 
 **Only tested**
+- A plain typo is corrected at its last letter unless it has to wait for a longer word.
 - Adding a typo always makes the image larger, so the search keeps as many as it could.
 - Starred lines don't change a plain typo's verdict or timing, apart from room. A starred typo sends
   the same keys as the whole word's plain typo would.
-- Which typos are corrected in quotes if the list has an apostrophe at either end of a typo or an
-  intended word, and that no other typo fires earlier in a quoted word. That a list without one is
-  the same size as before, and that an old image corrects nothing inside quotes.
+- No other typo fires earlier in a quoted word.
+- A list with no apostrophe at either end of a typo or an intended word is the same size as it was
+  before quotes were corrected, and an old image corrects nothing inside quotes.
 - The report's lines about spared words, that `it's part of line N` names the first such line, and
   `--quiet`.
 - What's corrected in a word that's edited with backspace, and that a word is corrected only once.
