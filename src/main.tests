@@ -258,6 +258,41 @@ test "a starred typo is corrected in any word but those that it spares" with sce
   })
 }
 
+test "a starred typo leaves a name in mixed capitals alone" with scenarios {
+  compiled = """
+    Corrected except in listed words:
+      line 1: *ign -> *ing: spares "assign"
+
+
+    """
+  typed = """
+    visitAssign LaunchTemplate getHte getNatino JSONSign NAtino natinO 'getNatino'
+    Natino NATINO 'Natino' natinoState aDn
+    naT\u{8}tino
+
+    """
+  replayed = """
+    2:6: "Natino" sends 1 backspace and "on"
+    2:13: "NATINO" sends 1 backspace and "ON"
+    2:21: "'Natino" sends 1 backspace and "on"
+    2:29: "natino" sends 1 backspace and "on"
+    2:38: "aDn" sends 1 backspace and "nd"
+    3:8: "natino" sends 1 backspace and "on"
+    After 6 corrections, the screen shows:
+    visitAssign LaunchTemplate getHte getNatino JSONSign NAtino natinO 'getNatino'
+    Nation NATION 'Nation' nationState and
+    nation
+
+    """
+  with_tool(() => {
+    write_file("typos", "*ign -> *ing 50\n*hte -> *the 40\n*tino -> *tion 30\nadn -> and 20\n")
+    write_file("good", "visit\nassign\nlaunch\ntemplate\n")
+    expect run_command("compile typos -g good -o image --quiet")
+      == CommandResult { stdout: compiled }
+    expect run_command("replay image", input: typed) == CommandResult { stdout: replayed }
+  })
+}
+
 test "a starred typo spares a kept plain typo, and a word in quotes" with scenarios {
   list = """
     *ign -> *ing 50
