@@ -303,6 +303,53 @@ test "if no line has an apostrophe at an end, quotes change nothing, in any case
   }
 }
 
+type Case = small | capital
+type Cases = List<Case> where 1 <= it.size <= 5
+
+// The cases repeat if the word is longer.
+fn in_cases(word: Str, cases: Cases) -> Text {
+  List
+    .filled_by(word.size, at => match cases[at % cases.size] {
+      :small => word[at]
+      :capital => word[at].upper_ascii()
+    })
+    .into_text_lossy()
+}
+
+test "a starred typo only fires in small letters, in capitals or after a first capital" (
+  lines: List<Line>,
+  cases: Cases,
+) {
+  entries = mixed_entries(lines)
+  Compilation { table, verdicts } = compile(entries, WordList.new(""), 2048)
+  plain = encoder.encode(
+    verdicts.filter_map(verdict => if verdict is :kept(rule, _) and rule.star is none {
+      rule
+    } else {
+      none
+    })
+  )
+
+  for entry in entries {
+    for start in ["", "b", "ba", "'", "''b"] {
+      word = start + entry.typo.trim_prefix("*")
+      typed = in_cases(word, cases)
+      fired = replay(table, typed).events.map(event => event.column)
+      fired_in_small = replay(table, word).events.map(event => event.column)
+      if fired_in_small.any(column => column < word.size) { continue }
+      letters = typed.replace("'", "")
+      is_usual = letters.is_empty()
+        or letters == letters.upper_ascii()
+        or letters[1..] == letters[1..].lower_ascii()
+      if is_usual {
+        expect fired == fired_in_small
+      } else if not fired.is_empty() {
+        expect replay(table, typed) == replay(plain, typed)
+      }
+    }
+  }
+}
+
 test "apart from room, starred lines don't change a plain typo's verdict" (
   lines: List<Line>,
   good: List<Word>,

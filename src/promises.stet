@@ -174,6 +174,34 @@ pub fn screen_after_starred_typo(
   desk.screen
 }
 
+// Presses the last key of a name such as "visitAssign", in any single quotes. The rest hasn't been
+// corrected. Nothing fires, whatever the starred typos are, unless the name is a plain typo.
+pub fn is_name_left_alone(
+  entries: [Entry],
+  good: WordList,
+  budget: Budget,
+  take desk: Desk,
+  typed: [u8],
+) -> Bool {
+  proved require is_mixed(typed) and every key in typed { key.is_letter() or key == '\'' }
+  proved require has_typed(desk.board.history(), typed[..typed.size - 1])
+  proved require every entry in entries { not is_quoting(typed.lower_ascii(), entry.typo.bytes) }
+  claim succeeds and result
+
+  compilation = compile(entries, good, budget)
+  key = typed[typed.size - 1]
+  spec latest = desk.board.history_with(key)
+  proof nothing_is_found_in_name(compilation, entries, good, typed, latest)
+  desk.press(compilation.table, Char(key)) is none
+}
+
+// Whether the word has both a small letter and a capital that isn't its first letter.
+spec fn is_mixed(word: [u8]) -> Bool {
+  word.any(key => key is 'a'..='z') and any at, key in word {
+    key is 'A'..='Z' and any earlier in 0..at { word[earlier].is_letter() }
+  }
+}
+
 // Presses the last key of `before + typed + after`. `before` is any single quotes, and `after` is
 // either nothing, or any single quotes and a key that ends the word. The rest is on the screen, and
 // hasn't been corrected. Returns the screen.

@@ -197,3 +197,16 @@ proof fn starred_edit_is_right(rule: Rule, typed: [u8]) {
   letters = rule.fix.letters + typed[typed.size - rule.tail..].lower_ascii()
   case_is_kept(typed, head, letters)
 }
+
+proof fn nothing_is_found_in_name(
+  compilation: Compilation,
+  entries: [Entry],
+  good: WordList,
+  typed: [u8],
+  latest: [u8],
+) {
+  require compilation.is_sound(entries, good) and has_typed(latest, typed)
+  require is_mixed(typed) and every key in typed { key.is_letter() or key == '\'' }
+  require every entry in entries { not is_quoting(typed.lower_ascii(), entry.typo.bytes) }
+  claim compilation.table.full_lookup(latest) is :nothing
+}
