@@ -75,6 +75,8 @@
   never waits. It has to end within the word's first 30 characters.
 - It doesn't fire if the word so far is the whole or the beginning of a good or intended word, with
   any number of single quotes at each end, or of a plain typo that's kept.
+- Nor does it fire if the word so far has both a small letter and a capital that isn't its first
+  letter, whatever its single quotes. A plain typo is corrected in any mix of capitals.
 - It isn't dropped for being a good or intended word. In place of those reasons, it's dropped if
   it's found, in either case, within a longer starred typo or any starred correction, even its own
   or a dropped line's. The report names the first such line.

@@ -70,11 +70,16 @@ Corrected except in listed words:
 ```
 - **It also changes a word that isn't listed.** `Valentino` becomes `Valention`, unless you put it
   on the good list.
+- **It leaves a word in mixed capitals alone,** so that `*ign -> *ing` doesn't change `visitAssign`.
+  That's when the word so far has both a small letter and a capital that isn't its first letter,
+  with or without single quotes. So `Natino` and `NATINO` are corrected, but `getNatino` and
+  `NAtino` aren't. A plain typo is corrected in any mix.
 - **It costs about 9 bytes, and 4 or 5 more for each beginning that it spares.** The first starred
   typo adds another 5. It's kept with all that it spares or not at all, so a short one that's in
   hundreds of good words may not fit.
 - **It needs the new firmware,** so copy firmware/typo_fix.c to your build again. An older copy
-  corrects nothing if the image has a starred typo. Old images work with either.
+  either corrects nothing if the image has a starred typo, or still changes words in mixed capitals.
+  Old images work with the new one, and needn't be compiled again.
 - **It's dropped if it's part of a longer starred typo or of any starred correction,** as in
   `*ful -> *full`.
 
@@ -139,11 +144,13 @@ word. An apostrophe or a character outside ASCII doesn't end one.
   word. A first capital or all capitals carry over, and any other mix gives the right word apart
   from case.
 
-The next three are proved for one key at a time, if no earlier key has corrected the word.
+The next four are proved for one key at a time, if no earlier key has corrected the word.
 - **A kept starred typo becomes its correction** at its last letter, after any letters, within a
   word's first 30 characters. That's unless the word so far begins a good or intended word, in any
-  single quotes, or a kept plain typo. All that's before the typo stays as it was typed, and
-  capitals carry over as for a plain typo.
+  single quotes, or a kept plain typo, or is in mixed capitals. All that's before the typo stays as
+  it was typed, and capitals carry over as for a plain typo.
+- **A word of letters and apostrophes in mixed capitals is left alone,** unless the word so far is
+  one of your plain typos, in or out of single quotes.
 - **The single quotes around a word stay as they were typed,** and so do the text before them and
   the key that ends the word. But a typo with its own apostrophe at an end can take one. With
   `'em -> them`, an unlisted `'emoji'` becomes `themoji'`, and with `*s' -> *s`, `'I like cats'`
@@ -154,7 +161,7 @@ The next three are proved for one key at a time, if no earlier key has corrected
 
 **Proved about the rest**
 - **Only kept typos are corrected,** in or out of single quotes, whatever is typed. A starred typo
-  never fires where it's spared.
+  never fires where it's spared, or in mixed capitals.
 - **The eight invisible characters named above never split a good word.** A list is refused just
   when one would, or when it has U+0000. Others, such as U+202C, aren't looked for, and a word with
   one inside it isn't protected. Which eight are looked for is only tested, as are the character and

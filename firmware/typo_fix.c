@@ -89,6 +89,18 @@ static uint16_t find_word(const Quotes *quotes, uint16_t at, uint16_t end, uint8
     return leaf != 0 && code_at(quotes, *size) == WORD_BREAK ? leaf : 0;
 }
 
+// Whether the newest `size` keys have a small letter, and a capital that isn't their first letter.
+static bool is_in_mixed_capitals(uint8_t size) {
+    bool has_letter = false, has_small = false, has_later_capital = false;
+    while (size > 0) {
+        uint8_t key = recent[--size];
+        has_small |= is_small(key);
+        has_later_capital |= has_letter && is_capital(key);
+        has_letter |= key != '\'';
+    }
+    return has_small && has_later_capital;
+}
+
 // Returns the offset of the leaf of the typo that fires, or 0, and says how long its word is.
 static uint16_t find_leaf(const Quotes *quotes, uint8_t *size) {
     uint16_t trie = two_bytes_at(2);
@@ -104,7 +116,10 @@ static uint16_t find_leaf(const Quotes *quotes, uint8_t *size) {
     leaf = follow(quotes, trie + STARRED_HEADER_SIZE, spared, size);
     if (leaf == 0 || find_word(quotes, spared, plain, &spared_size) != 0) return 0;
     while (code_at(quotes, *size) < APOSTROPHE) *size += 1;
-    return *size <= MAX_TYPO_SIZE && code_at(quotes, *size) == WORD_BREAK ? leaf : 0;
+    if (*size > MAX_TYPO_SIZE || code_at(quotes, *size) != WORD_BREAK) return 0;
+
+    // A starred typo never waits, so there are no closing quotes to step over.
+    return is_in_mixed_capitals(*size) ? 0 : leaf;
 }
 
 // Returns false if there are no quotes or nothing else, or if the word is too long. Quotes aren't

@@ -343,8 +343,8 @@ test "a starred typo only fires in small letters, in capitals or after a first c
         or letters[1..] == letters[1..].lower_ascii()
       if is_usual {
         expect fired == fired_in_small
-      } else if not fired.is_empty() {
-        expect replay(table, typed) == replay(plain, typed)
+      } else {
+        expect fired.is_empty() or replay(table, typed) == replay(plain, typed)
       }
     }
   }

@@ -29,6 +29,7 @@
 //   the plain trie, which is read first
 //
 // The last two may be empty. No starred typo ends with another, so a lookup never has to go back.
+// None fires in a word that has both a small letter and a capital that isn't its first letter.
 //
 // If a word has single quotes at its ends, and nothing is found in it, it's looked up again without
 // them. A typo that's found then is corrected unless the word matches an exception:
@@ -149,6 +150,7 @@ pub fn Image.find(self, recent: [u8]) -> Match? {
 
   (leaf, typo_size) = try @follow(@tries.starred, @tries.spared, recent)
   size = try starred_word_size(recent, typo_size)
+  if is_in_mixed_capitals(recent[..size]) { return none }
   if @follow(@tries.spared, @tries.plain, recent) is some((_, spared_size))
       and spared_size == size {
     return none
@@ -172,6 +174,15 @@ fn starred_word_size(recent: [u8], typo_size: Size) -> Size? {
   }
 
   none
+}
+
+// A word such as "visitAssign" is likely to be a name that joins several. It has the newest key
+// first, so its first letter is the last one here.
+fn is_in_mixed_capitals(word: [u8]) -> Bool {
+  claim result == has_mixed_capitals(word, word.size)
+
+  first = word.find_last_where(key => key.is_letter()) else return false
+  word.any(key => key is 'a'..='z') and word[..first].any(key => key is 'A'..='Z')
 }
 
 // Returns the leaf that the recent keys lead to in the trie from `start` to `end`, and how many

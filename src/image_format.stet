@@ -44,6 +44,7 @@ pub spec fn Image.starred_lookup(self, recent: [u8]) -> Lookup {
 
       size = word_size(recent)
       if not is_starred_word(recent, typo_size, size) { return :nothing }
+      if has_mixed_capitals(recent, size) { return :nothing }
       match walk_trie(@bytes, @tries.spared, @tries.plain, recent) {
         :damaged => :damaged
         :leaf(_, spared_size) if spared_size == size => :nothing
@@ -62,6 +63,13 @@ pub spec fn is_starred_word(recent: [u8], typo_size: Int, size: Int) -> Bool {
     and size < recent.size
     and keys.ends_word(recent[size])
     and every age in typo_size..size { recent[age].is_letter() }
+}
+
+// Whether the newest `size` keys have a small letter, and a capital that came after some letter.
+pub spec fn has_mixed_capitals(recent: [u8], size: Int) -> Bool {
+  size <= recent.size and any age in 0..size { recent[age] is 'a'..='z' } and any older in 0..size {
+    recent[older].is_letter() and any age in 0..older { recent[age] is 'A'..='Z' }
+  }
 }
 
 // What the leaf at `at` does to a word of `size` keys.

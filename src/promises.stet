@@ -121,8 +121,8 @@ pub fn screen_after_typo(
 }
 
 // Presses the last key of `typed`, which is any letters and then the starred typo of entry `index`,
-// in any case. The rest is on the screen, and hasn't been corrected. Returns the screen, or none if
-// that typo was dropped, or a plain one that's kept begins with the word.
+// and isn't in mixed capitals. The rest is on the screen, and hasn't been corrected. Returns the
+// screen, or none if that typo was dropped, or a plain one that's kept begins with the word.
 pub fn screen_after_starred_typo(
   entries: [Entry],
   good: WordList,
@@ -133,6 +133,7 @@ pub fn screen_after_starred_typo(
 ) -> Text? {
   proved require index < entries.size and entries[index].is_starred()
   proved require fires_at(typed.lower_ascii(), entries[index].starred_typo())
+    and not is_mixed(typed)
   proved require not begins_listed_word(entries, good, typed.lower_ascii())
   proved require has_typed(desk.board.history(), typed[..typed.size - 1])
   proved require desk.screen.bytes.ends_with(typed[..typed.size - 1])
@@ -322,7 +323,8 @@ spec fn meant(
     verdicts.get(at) is some(:kept(_, _)) and other.typo.bytes.starts_with(word)
   }
 
-  if is_spared or not after.is_empty() or not fires_at(word, entry.starred_typo()) { return none }
+  if is_spared or is_mixed(typed) { return none }
+  if not after.is_empty() or not fires_at(word, entry.starred_typo()) { return none }
   word[..word.size - entry.starred_typo().size] + entry.starred_correction()
 }
 

@@ -72,9 +72,18 @@ fn after_habit(index: Size, typed: Str) -> Text? {
 }
 
 test "a kept starred typo is corrected, and the letters before it stay as they were typed" {
-  expect after_habit(0, "reLatino") == "so reLation" and after_habit(0, "NATINO") == "so NATION"
+  expect after_habit(0, "Relatino") == "so Relation" and after_habit(0, "NATINO") == "so NATION"
   expect after_habit(1, "cats'") == "so cats" and after_habit(2, "Hte") == "so The"
   expect after_habit(0, "statino") is none and after_habit(3, "awful") is none
+}
+
+test "a name in mixed capitals is left alone, in or out of quotes" {
+  typed = each("reLatino", "NAtino", "natinO", "''getHte", "myCats'")
+  (entries, good) = (typo_list.parse(habits), WordList.new(""))
+  table = compile(entries, good, 99).table
+  var desk = Desk()
+  for key in "so {typed[..typed.size - 1]}".chars { _ = desk.press(table, key) }
+  expect is_name_left_alone(entries, good, 99, desk, typed)
 }
 
 fn in_quotes(list: Str, before: Str, typed: Str, after: Str) -> Text {

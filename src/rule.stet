@@ -104,6 +104,7 @@ pub spec fn Rule.fires(self, rules: [Rule], recent: [u8]) -> Bool {
   word = word_so_far(recent)
   image.word_size(recent) < recent.size
     and fires_at(word, @pattern)
+    and not image.has_mixed_capitals(recent, word.size)
     and every other in rules { not other.is_set_off_by(recent) and not other.spares(word) }
 }
 

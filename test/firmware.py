@@ -1,6 +1,7 @@
 #!/usr/bin/env python3
 """Builds firmware/typo_fix.c with exported tables, and checks that it sends what replay does."""
 import ast
+import itertools
 import os
 import random
 import re
@@ -117,6 +118,11 @@ def keystrokes(typo):
     return case(typo) + random.choice([" ", " ", ".", "\n", "", "2", "_", "\b", "x\b ", " \b\b"])
 
 
+def in_every_case(word):
+    cases = itertools.product(*[sorted({key, key.upper()}) for key in word])
+    return "".join(f" {''.join(keys)}" for keys in cases)
+
+
 def quoted(word):
     counts = [0, 1, 1, 1, 2, 3, 12, 26]
     return "'" * random.choice(counts) + word + "'" * random.choice(counts)
@@ -212,6 +218,8 @@ keys += "".join(around_every_key(typo) for typo in ["natino", "HTE", "latino", "
 keys += "".join(f" {'x' * size}{typo}" for size in range(40) for typo in ["tino", "qr" * 15])
 keys += " " + "".join(keystrokes(quoted(word)) for word in typed)
 keys += at_the_limit("natino") + at_the_limit("latino") + around_every_key("'natino")
+keys += "".join(map(in_every_case, ["hte", "natino", "''natino'", "'nt", "did'nt", "as'"]))
+keys += "".join(f" X{'x' * size}tino xX{'x' * size}tino x{'X' * size}TINO" for size in range(30))
 
 # A starred trie by itself, then with a spared one, and then all three.
 for budget, fewest_corrections in [(17, 300), (32, 600), (2048, 1000), (65_535, 8000)]:

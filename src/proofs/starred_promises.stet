@@ -13,6 +13,13 @@ proof fn word_is_pressed(latest: [u8], pressed: [u8]) {
   }
 }
 
+proof fn capitals_are_pressed(latest: [u8], pressed: [u8]) {
+  require has_typed(latest, pressed) and pressed.size < history_size
+  claim image.has_mixed_capitals(latest, pressed.size) == is_mixed(pressed)
+
+  prove every at, key in pressed { latest[pressed.size - 1 - at] == key }
+}
+
 // Whether the starred rule spares each beginning of the word at which it could fire.
 spec fn spares_all_of(rule: Rule, word: [u8]) -> Bool {
   every count in 0..=word.size {
@@ -121,7 +128,7 @@ proof fn starred_rule_is_found(
   require compilation.is_sound(entries, good) and compilation.verdicts.size == entries.size
   require 0 <= index < entries.size and compilation.verdicts[index] is :kept(own, _) and own == kept
   require entries[index].is_starred() and has_typed(latest, typed)
-  require fires_at(typed.lower_ascii(), entries[index].starred_typo())
+  require fires_at(typed.lower_ascii(), entries[index].starred_typo()) and not is_mixed(typed)
   require not begins_listed_word(entries, good, typed.lower_ascii())
   require every at, entry in entries {
     not (compilation.verdicts[at] is :kept(_, _)
@@ -137,6 +144,7 @@ proof fn starred_rule_is_found(
   (word, rules) = (typed.lower_ascii(), kept_rules(compilation.verdicts))
   prove kept.star is not none and screening.is_safe_starred(entries, good, index, kept)
   word_is_pressed(latest, typed)
+  capitals_are_pressed(latest, typed)
   prove every at, verdict in compilation.verdicts {
     if verdict is :kept(other, _) {
       not other.is_set_off_by(latest)
@@ -209,4 +217,53 @@ proof fn nothing_is_found_in_name(
   require is_mixed(typed) and every key in typed { key.is_letter() or key == '\'' }
   require every entry in entries { not is_quoting(typed.lower_ascii(), entry.typo.bytes) }
   claim compilation.table.full_lookup(latest) is :nothing
+
+  (table, rules) = (compilation.table, kept_rules(compilation.verdicts))
+  prove is_quoted_at(typed.lower_ascii(), typed.lower_ascii(), 0)
+  name_is_no_typo(compilation, entries, good, typed, latest)
+  if image.quotes_of(latest) is some(around) {
+    quotes_were_pressed(latest, typed, around)
+    left = without(around, typed)
+    prove left == typed[around.opening..]
+    prove is_quoted_at(typed.lower_ascii(), left.lower_ascii(), around.opening)
+    quotes_have_no_capitals(typed, around.opening)
+    name_is_no_typo(compilation, entries, good, left, around.inside(latest))
+  }
+}
+
+proof fn quotes_have_no_capitals(typed: [u8], count: Int) {
+  require is_mixed(typed)
+    and 0 <= count <= typed.size
+    and every at in 0..count { typed[at] == '\'' }
+  claim is_mixed(typed[count..])
+
+  prove every at in count..typed.size { typed[count..][at - count] == typed[at] }
+}
+
+proof fn name_is_no_typo(
+  compilation: Compilation,
+  entries: [Entry],
+  good: WordList,
+  typed: [u8],
+  latest: [u8],
+) {
+  require compilation.is_sound(entries, good) and has_typed(latest, typed)
+  require is_mixed(typed) and every key in typed { key.is_letter() or key == '\'' }
+  require every entry in entries { entry.typo.bytes != typed.lower_ascii() }
+  claim compilation.table.lookup(latest) is :nothing
+
+  rules = kept_rules(compilation.verdicts)
+  word_is_pressed(latest, typed)
+  if typed.size < history_size { capitals_are_pressed(latest, typed) }
+  prove every at, verdict in compilation.verdicts {
+    if verdict is :kept(rule, _) { not rule.fires(rules, latest) }
+  } by {
+    if verdict is :kept(kept, _) and kept.star is none and kept.fires(rules, latest) {
+      safe_rule_has_typo(entries, good, at, kept)
+      firing_rule_applies(kept, rules, latest, typed)
+      prove as_pattern(typed) == typed.lower_ascii()
+    }
+  }
+
+  prove encoder.is_right(compilation.table.lookup(latest), rules, latest)
 }

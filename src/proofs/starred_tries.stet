@@ -141,7 +141,8 @@ proof fn starred_lookup_is_right(
         each => each.star is not none and stands_for(leaf, each, fixes_of(table))
       ) is some(rule) {
     path_is_starred(leaf, rule, recent)
-    if image.is_starred_word(recent, typo_size, size) {
+    if image.is_starred_word(recent, typo_size, size)
+        and not image.has_mixed_capitals(recent, size) {
       edit_is_read(table, at, leaf, rule, size, recent)
       prove rule.fires(rules, recent) == not any word in words { word == word_so_far(recent) }
     }
