@@ -419,6 +419,18 @@ test "a starred typo with a plain correction is malformed" with scenarios {
   })
 }
 
+test "a comment at the end of a line is malformed" with scenarios {
+  line =
+    each("teh -> the 1,200 # was 80", "teh -> the 120 times # in 2026", "teh -> the # seen in 2024")
+
+  with_tool(() => {
+    write_file("typos", "adn -> and 5\n{line}\n")
+    refused = run_command("compile typos -g good -o image")
+    expect refused.exit_code == 1 and refused.stdout == ""
+    expect refused.stderr.starts_with("typo-table: typos:2: a # after ")
+  })
+}
+
 const quoted_typos = "teh -> the 120\nrecieve -> receive 30\nalot -> a lot 20\nadn -> and 15\n"
   + "dont -> don't 10\nwit -> with 5\n"
 
