@@ -90,6 +90,8 @@ table Piece | text: Str {
   word      | "was"
   number    | "80"
   space     | " "
+  tab       | "\t"
+  comma     | ","
   hash      | "#"
 }
 
@@ -97,6 +99,21 @@ test "a comment after a whole line is refused, whatever it says" (comment: List<
   line = "teh -> {each("the", "C#", "Windows 10")} 120{each("", " ", "\t")}"
   text = comment.map(piece => piece.text).join("")
   expect parse("{line}#{text}") fails InvalidLine { line: 1, problem: :late_comment }
+}
+
+test "a line is read just if each # is in its first word, and ahead of any digit" (
+  pieces: List<Piece>,
+) {
+  written = each("the", "C#", "#", "*tion") + pieces.map(piece => piece.text).join("")
+  line = "{if written.starts_with("*") { "*tino" } else { "b2" }} ->{each("", " \t")}{written} 3"
+  words = written.words().list()
+  is_comment = words[1..].any(word => word.has('#'))
+    or (words[0].cut('8').1 is some(after_digit) and after_digit.has('#'))
+  if is_comment {
+    expect parse(line) fails InvalidLine { line: 1, problem: :late_comment }
+  } else {
+    expect parse(line).map(entry => entry.intended) == [words.join(" ")]
+  }
 }
 
 test "a correction may have a # or a number of its own" {
