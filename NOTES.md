@@ -37,8 +37,8 @@
   character. So a UTF-16 list exits with 2 if its bytes aren't valid UTF-8.
 - A typo has 1 to 30 of the letters a to z and apostrophes, and a correction is printable ASCII, with
   single spaces between its words. Any other is dropped, but a malformed line stops the compile.
-- A line with a `#` after a number is malformed, since that looks like a comment. So a correction
-  can be `C#` or `#include`, but not `Route 66 #4`.
+- In README.md's rule for a `#` after the arrow, the correction's first word ends at a space or a
+  tab, and a digit before the arrow doesn't count. So `c3 -> C#` isn't malformed.
 - Typos and good words match in either case. A correction keeps a first capital, which comes after
   any apostrophes, as in `'Tis`. It keeps a word of two or more capitals in capitals. A typo that
   differs from its correction only in case is dropped.

@@ -19,8 +19,11 @@ Dropped:
 Kept 29 of 32 typos, in 251 of 256 bytes.
 ```
 - **The typos** have a line each, as in `teh -> the 120` or `alot -> a lot 30`. The number is how
-  often you make the mistake. Blank lines and lines that begin with `#` are skipped. A comment
-  needs a line of its own.
+  often you make the mistake. Blank lines and lines that begin with `#` are skipped.
+- **A comment needs a line of its own.** After the arrow, a `#` makes the line malformed if it comes
+  anywhere after a digit, or anywhere after the correction's first word. So `C#` and `#include` are
+  corrections, but `learn C#` isn't. No other mark, such as `//`, begins a comment, so what follows
+  one is taken for more of the correction.
 - **The good list** has a word on each line. A typo is corrected at its last letter unless a word
   that the compiler knows begins with it, so give it a whole dictionary, along with your own names
   and jargon. Without `other` on the list, `ot -> to` would turn that into `toher`. If the words are
@@ -171,8 +174,8 @@ The next four are proved for one key at a time, if no earlier key has corrected 
   compilation of the files that you named.
 - **Every dropped typo is printed,** if the compile succeeds. Each line that isn't blank or a
   comment gets a verdict, whichever way it ends, and each reason is true of its typo. Numbering the
-  lines, splitting one into its three fields, and the words of a dropped typo's line in the report
-  are only tested.
+  lines, splitting one into its three fields, refusing one that ends in a comment, and the words of
+  a dropped typo's line in the report are only tested.
 - **A typo loses its place to the budget only if** it doesn't fit alone, or the most frequent typo
   that's left over wouldn't fit along with those that are kept. No rarer typo is kept in place of
   one that fits alone. Plain typos always fit if there's room for the header, the keys that set each

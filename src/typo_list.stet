@@ -36,7 +36,7 @@ pub fn Entry.starred_correction(self) -> [u8] {
 pub table Problem | message: Str {
   wrong_shape     | "expected TYPO -> CORRECTION FREQUENCY, as in: teh -> the 120"
   bad_frequency   | "expected the line to end with a frequency, a whole number from 0 to 2^63 - 1"
-  late_comment    | "a # after a number looks like a comment, which needs a line of its own"
+  late_comment    | "a # after a digit or the first word looks like a comment: give it its own line"
   wrong_stars     | "expected *TYPO -> *CORRECTION FREQUENCY, as in: *tino -> *tion 80"
 }
 
@@ -80,10 +80,9 @@ fn parse_entry(content: Str, line: Int) -> Entry fails Problem {
   Entry { line, typo, intended, frequency }
 }
 
-// Otherwise "the 120 # was 80" would be read as a long correction with a frequency of 80.
+// Whether a # comes anywhere after a digit or the first word. Otherwise "the 120 # was 80" would be
+// read as a long correction with a frequency of 80.
 fn has_comment(rest: Str) -> Bool {
-  (before_last, some(_)) = rest.cut_last('#') else return false
-  before_last.split('#').any(part => {
-    part.words().last() is some(word) and word.bytes.all(key => key.is_digit())
-  })
+  (before_last, some(_)) = rest.trim_start().cut_last('#') else return false
+  before_last.bytes.any(key => key.is_digit() or key.is_space())
 }

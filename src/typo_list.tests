@@ -117,6 +117,11 @@ test "a line is read just if each # is in its first word, and ahead of any digit
 }
 
 test "a correction may have a # or a number of its own" {
-  intended = each("C#", "#include", "we're #1", "Windows 10", "# 5")
+  intended = each("C#", "#include", "C# 12", "Windows 10", "# 5")
   expect parse("teh -> {intended} 3") == [Entry { line: 1, typo: "teh", intended, frequency: 3 }]
+}
+
+test "but not a # after a digit or after its first word" {
+  intended = each("learn C#", "we're #1", "F7#", "# #")
+  expect parse("teh -> {intended} 3") fails InvalidLine { line: 1, problem: :late_comment }
 }
