@@ -191,6 +191,44 @@ test "a good list is refused, or else the word that a person sees is left alone"
   })
 }
 
+test "an invisible character inside an intended word is malformed" with scenarios {
+  with_tool(() => {
+    write_file("typos", "teh -> the 5\nthran -> Te\u{ad}\u{200b}hran 4\n")
+    write_file("good", "other\n")
+    expect run_command("compile typos -g good -o image")
+      == failure(1, "typos:2: U+00AD is invisible, and would split the word that it's in")
+    expect read_file("image") is none
+  })
+}
+
+test "one beside it, or in a comment, a starred line or a typo, is accepted" with scenarios {
+  list = """
+    # from Te\u{ad}hran, 2026 # mine
+    csharp -> C# 9
+    incldue -> #include 8
+    teh -> the 5
+    thran -> Tehran\u{ad} 4
+    *tino -> *ti\u{ad}on 3
+    ad\u{ad}n -> and 2
+    """
+  stdout = """
+    Corrected only when the word ends:
+      line 4: teh -> the: "tehran" begins with it
+
+    Dropped:
+      line 5: thran -> Tehran\u{ad}: a correction can only have printable ASCII
+      line 6: *tino -> *ti\u{ad}on: a correction can only have printable ASCII
+      line 7: ad\u{ad}n -> and: a typo can only have the letters a to z and apostrophes
+
+
+    """
+  with_tool(() => {
+    write_file("typos", list)
+    write_file("good", "other\n")
+    expect run_command("compile typos -g good -o image --quiet") == CommandResult { stdout }
+  })
+}
+
 test "a lone carriage return ends a line of typos" with scenarios {
   stdout = """
     Dropped:
