@@ -44,10 +44,11 @@ fn compile(typos: cli.File, options: Compile) {
   claim never uses files except [files.read, io.save]
 
   // What's saved and what's printed come from one compilation, of the files that were named, and
-  // no hidden character has split a good word.
+  // no hidden character has split a good word or an intended one.
   claim compiler.compile.calls.size <= 1
   claim before compiler.compile(entries, good, budget) {
     budget == options.budget
+      and every entry in entries { entry.is_starred() or hidden.is_read_as_seen(entry.intended) }
       and any read_text(file) returned text {
         file == typos and typo_list.parse(text) returns parsed and parsed == entries
       }

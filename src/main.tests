@@ -172,15 +172,18 @@ test "an invisible character beside a good word is accepted" with scenarios {
   })
 }
 
-test "a good list is refused, or else the word that a person sees is left alone" (
+test "a list is refused, or else the good or intended word that a person sees is left alone" (
   before: Word?,
   unseen: List<Invisible>,
   after: Word?,
 ) with scenarios {
   (start, end) = (before?.text() else "", after?.text() else "")
+  written = start + unseen.map(each => "{each.character}").join("") + end
+  (good, intended) = each((written, ""), ("", written))
+  list = "a -> x 1\nb -> x 1\nab -> x 1\nba -> x 1\naa -> x 1\nbb -> x 1\nz -> x {intended} 1"
   with_tool(() => {
-    write_file("typos", "a -> x 1\nb -> x 1\nab -> x 1\nba -> x 1\naa -> x 1\nbb -> x 1")
-    write_file("good", start + unseen.map(each => "{each.character}").join("") + end)
+    write_file("typos", list)
+    write_file("good", good)
     exit_code = run_command("compile typos -g good -o image").exit_code
     is_split = before is not none and after is not none and not unseen.is_empty()
     expect exit_code == if is_split { 1 } else { 0 }
