@@ -8,7 +8,7 @@
 ## Rules that must always hold
 1. No correction, starred or plain, fires while I type a word on a good list that was accepted, or
    an intended word, even in quotes, unless the quotes make an intended word a plain typo. An
-   invisible character that README.md names never splits a good word.
+   invisible character that README.md names never splits a good word or an intended one.
 2. Every plain typo that's kept becomes exactly the word that I meant.
 3. The image is never larger than my budget.
 4. Every typo in my file is kept or listed with its reason, whether lines end with LF, CR LF or CR.
@@ -33,8 +33,8 @@
   listed as dropped, as `goin` is if the list has `goin'`.
 - In the good list, a curly apostrophe counts as a straight one, and any other character outside
   ASCII that isn't a letter separates words, unless it's one for which the list is refused.
-- A file that can't be read as UTF-8, or an `--out` that's an input, is reported ahead of a refused
-  character. So a UTF-16 list exits with 2 if its bytes aren't valid UTF-8.
+- A file that can't be read as UTF-8, or an `--out` that's an input, is reported ahead of a good
+  list's refused character. So a UTF-16 list exits with 2 if its bytes aren't valid UTF-8.
 - A typo has 1 to 30 of the letters a to z and apostrophes, and a correction is printable ASCII, with
   single spaces between its words. Any other is dropped, but a malformed line stops the compile.
 - In README.md's rule for a `#` after the arrow, the correction's first word ends at a space or a

@@ -34,8 +34,9 @@ Kept 29 of 32 typos, in 251 of 256 bytes.
 
 In both lists, LF, CR LF and a lone CR each end one line, in any mix.
 
-A good list is refused if it has either of these, since they'd leave a word unprotected. The message
-gives the file, line and code of the first one, and any old image stays as it was.
+A good list is refused if it has either of these, since they'd leave a word unprotected, and a plain
+line is malformed if its correction does. The message gives the file, line and code of the first
+one, and any old image stays as it was.
 - U+0000 anywhere, as in a list that was saved as UTF-16 with no byte-order mark.
 - One or more invisible characters with a character of a word directly on each side, such as a soft
   hyphen in `Tehran`. Those are U+00AD, U+200B to U+200F, U+2060 and U+FEFF. Anywhere else they're
@@ -165,11 +166,12 @@ The next four are proved for one key at a time, if no earlier key has corrected 
 **Proved about the rest**
 - **Only kept typos are corrected,** in or out of single quotes, whatever is typed. A starred typo
   never fires where it's spared, or in mixed capitals.
-- **The eight invisible characters named above never split a good word.** A list is refused just
-  when one would, or when it has U+0000. Others, such as U+202C, aren't looked for, and a word with
-  one inside it isn't protected. Which eight are looked for is only tested, as are the character and
-  line in the message, and joining several files into one list. Which characters outside ASCII are
-  letters is taken from Stet's library.
+- **The eight invisible characters named above never split a good word or an intended word.** A good
+  list is refused just when one would, or when it has U+0000. Others, such as U+202C, aren't looked
+  for, and a word with one inside it isn't protected. Which eight are looked for is only tested, as
+  are the character and line in the message, joining several files into one list, and that they're
+  accepted elsewhere in the typos. Which characters outside ASCII are letters is taken from Stet's
+  library.
 - **The image is never larger than the budget.** What's saved and what's printed come from one
   compilation of the files that you named.
 - **Every dropped typo is printed,** if the compile succeeds. Each line that isn't blank or a

@@ -1,4 +1,4 @@
-// Characters that can't be seen, and would leave a word on the good list unprotected.
+// Characters that can't be seen, and would leave a good or intended word unprotected.
 
 import ./lines { lines_of }
 import ./word_list { has_word, is_in_word, is_word_at, is_word_char, spelling }
@@ -26,9 +26,9 @@ fn is_invisible(character: Char) -> Bool {
 
 pub data Hidden { line: Int, character: Char }
 
-pub fn Hidden.message(self) -> Text {
-  code = "U+{Int(@character).hex(4).upper_ascii()}"
-  if @character == '\u{0}' {
+pub fn explain(character: Char) -> Text {
+  code = "U+{Int(character).hex(4).upper_ascii()}"
+  if character == '\u{0}' {
     "{code} isn't allowed, so if this file is UTF-16, save it as UTF-8"
   } else {
     "{code} is invisible, and would split the word that it's in"
@@ -50,6 +50,8 @@ pub fn first_in(text: Str) -> Hidden? {
     invariant not chars[..done].has('\u{0}') and not has_gap(chars, done)
     invariant follows_word == (start > 0 and is_word_char(chars[start - 1]))
     invariant (gap is not none) == (follows_word and start < done)
+    invariant text.slice(end, text.size) == _rest
+    invariant if gap is some((_, first_end)) { text.is_boundary(first_end) }
 
     proof invisible_is_no_letter()
     end += character.utf8_size()
@@ -86,5 +88,7 @@ spec fn is_gap(chars: [Char], start: Int, end: Int) -> Bool {
 }
 
 fn locate(text: Str, character: Char, end: Int) -> Hidden {
+  require text.is_boundary(end)
+
   Hidden { line: lines_of(text[..end]).size, character }
 }

@@ -73,7 +73,7 @@ fn compile(typos: cli.File, options: Compile) {
 
   typos_text = read_text(typos)
   entries = typo_list.parse(typos_text) catch e {
-    fail Failure.invalid_input("{typos.text()}:{e.line}: {e.problem.message}")
+    fail Failure.invalid_input("{typos.text()}:{e.line}: {e.problem.message()}")
   }
 
   good_texts = read_texts(options.good)
@@ -116,7 +116,7 @@ fn refuse_to_overwrite(input: cli.File, out: cli.File) {
 
 fn refuse_hidden(file: cli.File, text: Str) {
   if hidden.first_in(text) is some(found) {
-    fail Failure.invalid_input("{file.text()}:{found.line}: {found.message()}")
+    fail Failure.invalid_input("{file.text()}:{found.line}: {hidden.explain(found.character)}")
   }
 }
 

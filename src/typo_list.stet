@@ -2,6 +2,7 @@
 
 must not panic
 
+import ./hidden
 import ./lines { lines_of }
 
 // `typo` is in small letters. Whether a table can hold it is decided later, so that it's listed
@@ -33,11 +34,17 @@ pub fn Entry.starred_correction(self) -> [u8] {
   @intended.trim_prefix("*").bytes
 }
 
-pub table Problem | message: Str {
-  wrong_shape     | "expected TYPO -> CORRECTION FREQUENCY, as in: teh -> the 120"
-  bad_frequency   | "expected the line to end with a frequency, a whole number from 0 to 2^63 - 1"
-  late_comment    | "a # after a digit or the first word looks like a comment: give it its own line"
-  wrong_stars     | "expected *TYPO -> *CORRECTION FREQUENCY, as in: *tino -> *tion 80"
+pub type Problem = wrong_shape | bad_frequency | late_comment | wrong_stars | hidden(Char)
+
+pub fn Problem.message(self) -> Text {
+  match self {
+    :wrong_shape => "expected TYPO -> CORRECTION FREQUENCY, as in: teh -> the 120"
+    :bad_frequency => "expected the line to end with a frequency, a whole number from 0 to 2^63 - 1"
+    :late_comment =>
+      "a # after a digit or the first word looks like a comment: give it its own line"
+    :wrong_stars => "expected *TYPO -> *CORRECTION FREQUENCY, as in: *tino -> *tion 80"
+    :hidden(character) => hidden.explain(character)
+  }
 }
 
 pub data InvalidLine { line: Int, problem: Problem }
@@ -49,6 +56,10 @@ pub fn parse(text: Str) -> List<Entry> fails InvalidLine {
   claim if succeeds {
     result.map(entry => entry.line - 1)
       == range_list(0, lines.size).filter(index => has_typo(lines[index]))
+  }
+
+  claim if succeeds {
+    every entry in result { entry.is_starred() or hidden.is_read_as_seen(entry.intended) }
   }
 
   var entries = List<Entry>()
@@ -75,6 +86,11 @@ fn parse_entry(content: Str, line: Int) -> Entry fails Problem {
   (typo, intended) = (written.trim().lower_ascii(), words.join(" "))
   if typo.starts_with("*") and not (is_star_and_more(typo) and is_star_and_more(intended)) {
     fail :wrong_stars
+  }
+
+  // A plain line's intended words are protected as good words are, even if it's dropped.
+  if not typo.starts_with("*") and hidden.first_in(intended) is some(found) {
+    fail :hidden(found.character)
   }
 
   Entry { line, typo, intended, frequency }

@@ -125,3 +125,19 @@ test "but not a # after a digit or after its first word" {
   intended = each("learn C#", "we're #1", "F7#", "# #")
   expect parse("teh -> {intended} 3") fails InvalidLine { line: 1, problem: :late_comment }
 }
+
+test "a plain line is refused for the first hidden character in its correction" {
+  (intended, character) = each(
+    ("a\u{ad} b\u{200d}\u{ad}c\u{0}", '\u{200d}'),
+    ("\u{0}a\u{ad}b", '\u{0}'),
+    ("a \u{0}", '\u{0}'),
+    ("*é\u{feff}'", '\u{feff}'),
+  )
+
+  expect parse("a -> b 1\r{each("teh", "t3h")} -> {intended} 1") fails InvalidLine {
+    line: 2,
+    problem: :hidden(character),
+  }
+
+  expect parse("*teh -> *{intended} 1\n# {intended}").size == 1
+}
