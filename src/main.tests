@@ -407,6 +407,9 @@ test "a starred typo that's part of a starred line is dropped" with scenarios {
   })
 }
 
+const words_with_ign = "campaign\nsovereign\nforeign\nbenign\nmalign\ndignity\nlignite\nensign\n"
+  + "consign\nreign\npoignant\nindignant\nmisaligned\nunassigned\n"
+
 test "the words that a starred typo spares count toward the budget" with scenarios {
   list = """
     *ign -> *ing 50
@@ -421,13 +424,46 @@ test "the words that a starred typo spares count toward the budget" with scenari
     """
   with_tool(() => {
     write_file("typos", list)
-    write_file(
-      "good",
-      "campaign\nsovereign\nforeign\nbenign\nmalign\ndignity\nlignite\nensign\nconsign\n"
-        + "reign\npoignant\nindignant\nmisaligned\nunassigned\n",
-    )
+    write_file("good", words_with_ign)
     expect run_command("compile typos -g good -o image --budget 20")
       == CommandResult { stdout: compiled }
+  })
+}
+
+test "a starred typo that doesn't fit leaves its room to the rarer typos" with scenarios {
+  long = "with best wishes from all of us here, and see you all again very soon"
+  list = """
+    teh -> the 90
+    *ign -> *ing 50
+    *tino -> *tion 40
+    adn -> and 30
+    bw -> {long} 5
+    wiht -> with 1
+    """
+  compiled = """
+    Dropped:
+      line 2: *ign -> *ing: there's no room left in the budget
+      line 5: bw -> {long}: there's no room left in the budget
+      line 6: wiht -> with: there's no room left in the budget
+
+    Kept 3 of 6 typos, in 33 of 80 bytes.
+
+    """
+  replayed = """
+    1:3: "teh" sends 1 backspace and "he"
+    1:16: "natino" sends 1 backspace and "on"
+    1:20: "adn" sends 1 backspace and "nd"
+    After 3 corrections, the screen shows:
+    the goign nation and bw wiht
+
+    """
+  with_tool(() => {
+    write_file("typos", list)
+    write_file("good", words_with_ign)
+    expect run_command("compile typos -g good -o image --budget 80")
+      == CommandResult { stdout: compiled }
+    expect run_command("replay image", input: "teh goign natino adn bw wiht\n")
+      == CommandResult { stdout: replayed }
   })
 }
 
