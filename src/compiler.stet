@@ -38,19 +38,24 @@ pub fn compile(entries: [Entry], good: WordList, budget: Budget) -> Compilation 
     verdict == screened[index] or (screened[index] is :kept(_, _) and verdict is :dropped(:no_room))
   }
 
-  // It's only dropped if the next most frequent typo wouldn't fit along with those that are kept.
+  // Until a plain typo is dropped, each is only dropped if it doesn't fit along with the more
+  // frequent ones that are kept. So a starred typo that's dropped costs no other its room.
   spec queue = rank(entries, screened)
   claim every place, next in queue {
     if result.verdicts[next.index] is :dropped(_)
-        and (place == 0 or result.verdicts[queue[place - 1].index] is :kept(_, _)) {
-      encode_within(rules_of(queue)[..place + 1], budget) is none
+        and keeps_all_plain(result.verdicts, queue[..place]) {
+      encode_within(kept_among(result.verdicts, queue[..place]) + [next.rule], budget) is none
     }
   }
 
-  // No typo is dropped for room while a rarer one is kept.
+  // No plain typo is dropped for room while a rarer typo of either kind is kept.
   claim every kept, verdict in result.verdicts {
     every dropped, other in result.verdicts {
-      if verdict is :kept(_, _) and other is :dropped(:no_room) { outranks(entries, kept, dropped) }
+      if verdict is :kept(_, _)
+          and other is :dropped(:no_room)
+          and not entries[dropped].is_starred() {
+        outranks(entries, kept, dropped)
+      }
     }
   }
 
@@ -104,6 +109,18 @@ fn screen_for_budget(entries: [Entry], good: WordList, budget: Budget) -> List<V
 
 // A typo that's kept if there's room. `index` is its entry's.
 type Candidate { index: Size, rule: Rule }
+
+spec fn Candidate.is_kept(self, verdicts: [Verdict]) -> Bool {
+  verdicts.get(@index) is some(:kept(_, _))
+}
+
+spec fn kept_among(verdicts: [Verdict], ranked: [Candidate]) -> [Rule] {
+  ranked.filter(each => each.is_kept(verdicts)).map(each => each.rule)
+}
+
+spec fn keeps_all_plain(verdicts: [Verdict], ranked: [Candidate]) -> Bool {
+  every each in ranked { each.rule.star is not none or each.is_kept(verdicts) }
+}
 
 // Returns the typos that have passed the screening, with the most frequent first.
 fn rank(entries: [Entry], verdicts: [Verdict]) -> List<Candidate> {

@@ -105,10 +105,14 @@ test "the search keeps what dropping the least valuable typo again and again wou
   typos: List<Typo>,
   budget: SmallBudget,
 ) {
-  check_search(entries_of(typos), WordList.new(""), budget)
+  (entries, good) = (entries_of(typos), WordList.new(""))
+  var left = most_frequent_first(entries, good, budget)
+  while encoder.encode(left.map(pair => pair.1)).bytes.size > budget { left.pop() }
+  expect_kept(entries, good, budget, left)
 }
 
-fn check_search(entries: [Entry], good: WordList, budget: Budget) {
+// Returns the safe typos that fit alone.
+fn most_frequent_first(entries: [Entry], good: WordList, budget: Budget) -> List<(Entry, Rule)> {
   var left = List<(Entry, Rule)>()
   for index, verdict in screening.screen(entries, good) {
     if verdict is :kept(safe, _) and encoder.encode([safe]).bytes.size <= budget {
@@ -117,11 +121,13 @@ fn check_search(entries: [Entry], good: WordList, budget: Budget) {
   }
 
   left.sort_by(((entry, _)) => (-entry.frequency, entry.line))
-  while encoder.encode(left.map(pair => pair.1)).bytes.size > budget { left.pop() }
+  left
+}
 
+fn expect_kept(entries: [Entry], good: WordList, budget: Budget, kept: [(Entry, Rule)]) {
   compilation = compile(entries, good, budget)
   for index, entry in entries {
-    expect (compilation.verdicts[index] is :kept(_, _)) == left.any(pair => pair.0 == entry)
+    expect (compilation.verdicts[index] is :kept(_, _)) == kept.any(pair => pair.0 == entry)
   }
 }
 
@@ -378,10 +384,38 @@ test "a starred typo is dropped for the first line that it's part of" (lines: Li
   }
 }
 
+// The model tries one typo at a time, in the ticket's words.
 test "starred and plain typos share one budget and one ranking" (
   lines: List<Line>,
   good: List<Word>,
   budget: SmallBudget,
 ) {
-  check_search(mixed_entries(lines), good_list(good), budget)
+  entries = mixed_entries(lines)
+  var kept = List<(Entry, Rule)>()
+  for (entry, safe) in most_frequent_first(entries, good_list(good), budget) {
+    if encoder.encode(kept.map(pair => pair.1) + [safe]).bytes.size <= budget {
+      kept.push((entry, safe))
+    } else if not entry.is_starred() {
+      break
+    }
+  }
+
+  expect_kept(entries, good_list(good), budget, kept)
+}
+
+// Few budgets are just too small for a starred typo, so this tries a range of them.
+test "deleting the starred lines that were dropped makes room for nothing more" (
+  lines: List<Line>,
+  good: List<Word>,
+) {
+  (entries, listed) = (mixed_entries(lines), good_list(good))
+  for budget in 16..48 by 2 {
+    Compilation { table, verdicts } = compile(entries, listed, budget)
+    var left = List<Entry>()
+    for index, entry in entries {
+      if not entry.is_starred() or verdicts[index] is :kept(_, _) { left.push(entry) }
+    }
+
+    expect compile(left, listed, budget).table.bytes == table.bytes
+  }
 }
