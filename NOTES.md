@@ -12,8 +12,9 @@
 2. Every plain typo that's kept becomes exactly the word that I meant.
 3. The image is never larger than my budget.
 4. Every typo in my file is kept or listed with its reason, whether lines end with LF, CR LF or CR.
-5. A typo is only dropped for room if it doesn't fit along with all that are more frequent, and
-   never to keep a rarer one.
+5. A typo is only dropped for room if it doesn't fit along with the more frequent ones that are
+   kept, or if a more frequent plain typo didn't. A starred typo that doesn't fit never costs
+   another typo its room, and a plain one is never dropped to keep a rarer one.
 6. A correction never erases anything before the word that I'm typing.
 7. A starred typo that's kept is corrected wherever the rules below say, and the letters before it
    stay as I typed them.
@@ -53,8 +54,8 @@
   typo or an intended word, or else an intended word after the fewest quotes.
 - If several lines have the same typo, only the most frequent is used, and their frequencies aren't
   added. Here and at the budget's edge, the earlier line wins a tie.
-- A typo's value is its frequency alone. Typos are dropped from the rarest up, so a rarer one never
-  uses the bytes that are left when a more frequent one didn't fit.
+- A typo's value is its frequency alone. Once a plain typo doesn't fit, every rarer typo of both
+  kinds is told that there's no room left, even one that would fit in the bytes that remain.
 - A typo that wouldn't fit in the budget even alone is dropped first, however frequent it is.
 - The key that sets off a correction is held back, so Enter is sent after the corrected word.
 - A word is corrected at most once, by the first typo that fires, so erasing a correction and typing

@@ -28,8 +28,9 @@ Kept 29 of 32 typos, in 251 of 256 bytes.
   that the compiler knows begins with it, so give it a whole dictionary, along with your own names
   and jargon. Without `other` on the list, `ot -> to` would turn that into `toher`. If the words are
   in several files, give `--good` for each.
-- **The budget** is from 4 to 65,535 bytes, and 2,048 by default. The rarest typos are dropped until
-  the image fits.
+- **The budget** is from 4 to 65,535 bytes, and 2,048 by default. Typos are taken from the most
+  frequent down. A starred one that doesn't fit is dropped, and the rarer ones are still tried. The
+  first plain one that doesn't fit is dropped along with all that are rarer, of both kinds.
 - **`--quiet`** leaves out the line of totals, so that reports compare whatever the sizes.
 
 In both lists, LF, CR LF and a lone CR each end one line, in any mix.
@@ -80,7 +81,7 @@ Corrected except in listed words:
   `NAtino` aren't. A plain typo is corrected in any mix.
 - **It costs about 9 bytes, and 4 or 5 more for each beginning that it spares.** The first starred
   typo adds another 5. It's kept with all that it spares or not at all, so a short one that's in
-  hundreds of good words may not fit.
+  hundreds of good words may not fit. Its room then goes to the rarer typos.
 - **It needs the new firmware,** so copy firmware/typo_fix.c to your build again. An older copy
   either corrects nothing if the image has a starred typo, or still changes words in mixed capitals.
   Old images work with the new one, and needn't be compiled again.
@@ -113,8 +114,12 @@ After 2 corrections, the screen shows:
 ## Limits
 - A good word that's spelled with look-alikes doesn't protect its plain spelling. So `ﬁle`, with the
   ligature `ﬁ`, doesn't protect `file`.
-- Typos are dropped from the rarest up, so one long correction that just misses can leave bytes
-  unused.
+- Nothing is kept after the first plain typo that doesn't fit, so one long correction that just
+  misses can leave bytes unused.
+- A large starred typo that just fits takes the room of many rarer ones, so a larger budget can
+  still keep fewer typos.
+- Each starred typo that doesn't fit takes a few milliseconds to try at the largest budget, so
+  10,000 of them add about 15 seconds.
 - A correction's own capitals are always typed, so write `teh -> the`, and not `Teh -> The`.
 - Only the last number on a line is its frequency, so write `1200`, and not `1 200`.
 - An image has no checksum, so `export` doesn't notice a changed byte in its body.
@@ -178,11 +183,11 @@ The next four are proved for one key at a time, if no earlier key has corrected 
   comment gets a verdict, whichever way it ends, and each reason is true of its typo. Numbering the
   lines, splitting one into its three fields, refusing one that ends in a comment, and the words of
   a dropped typo's line in the report are only tested.
-- **A typo loses its place to the budget only if** it doesn't fit alone, or the most frequent typo
-  that's left over wouldn't fit along with those that are kept. No rarer typo is kept in place of
-  one that fits alone. Plain typos always fit if there's room for the header, the keys that set each
-  one off, the letters of its fix, 7 more bytes for each, and any exceptions for quotes. How much
-  room a starred typo takes is only tested.
+- **A typo loses its place to the budget only if** it doesn't fit alone, or it doesn't fit along
+  with the more frequent ones that are kept, or a more frequent plain typo didn't fit in that way.
+  No rarer typo is kept in place of a plain one that fits alone. Plain typos always fit if there's
+  room for the header, the keys that set each one off, the letters of its fix, 7 more bytes for
+  each, and any exceptions for quotes. How much room a starred typo takes is only tested.
 - **A correction never erases anything before the current word** on the screen, after any keys and
   backspaces, and even if the image is damaged. The lookup always ends, without a crash.
 
@@ -211,5 +216,6 @@ intended word. That uses small letters, with a space after each word.
 - 100,000 typos and 500,000 good words. By hand, those compiled in under 2 seconds and 100 MB.
 - 1,000 starred typos and 500,000 good words. By hand, those took about a second and 45 MB. With
   typos of three letters and words of 30, which left millions to spare, it was 5 seconds and 900 MB.
+  With over 900 of them tried against a full image of 65,535 bytes, it was about 5 seconds too.
 - 100,000 intended words with an apostrophe at an end. By hand, with 28 letters after an opening
   one and 500,000 good words, that took about 3 seconds and 400 MB.

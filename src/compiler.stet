@@ -8,6 +8,8 @@ import ./screening { Verdict, has_fault, is_safe, outranks }
 import ./typo_list { Entry }
 import ./word_list { WordList }
 
+part proofs/compiler
+
 pub type Budget = Int where image.header_size <= it <= image.max_size
 
 // There's a verdict for each entry, in the same order.
@@ -61,22 +63,46 @@ pub fn compile(entries: [Entry], good: WordList, budget: Budget) -> Compilation 
 
   var verdicts = screen_for_budget(entries, good, budget)
   ranked = rank(entries, verdicts)
-  (count, table) = most_that_fit(rules_of(ranked), budget)
-  for place in count..ranked.size {
+  (is_kept, table) = fill(rules_of(ranked), budget)
+  for place, next in ranked {
     invariant every index, verdict in verdicts {
       verdict == screened[index]
         or (screened[index] is :kept(_, _) and verdict is :dropped(:no_room))
     }
 
-    invariant every at, each in ranked {
-      (verdicts[each.index] is :dropped(_)) == (count <= at < place)
-    }
+    invariant every at, each in ranked { each.is_kept(verdicts) == (is_kept[at] or place <= at) }
 
-    verdicts[ranked[place].index] = :dropped(:no_room)
+    if not is_kept[place] { verdicts[next.index] = :dropped(:no_room) }
   }
 
   prove identical(queue, ranked)
-  proof encoder.order_is_ignored(table, rules_of(ranked)[..count], kept_rules(verdicts))
+  prove every place in 0..=ranked.size {
+    identical(kept_among(verdicts, ranked[..place]), chosen(rules_of(ranked), is_kept[..place]))
+      and keeps_all_plain(verdicts, ranked[..place])
+        == has_all_plain(rules_of(ranked), is_kept[..place])
+  } by {
+    chosen_are_kept(verdicts, ranked, rules_of(ranked), is_kept, place)
+  }
+
+  prove every place, next in ranked {
+    if not is_kept[place] and keeps_all_plain(verdicts, ranked[..place]) {
+      encode_within(kept_among(verdicts, ranked[..place]) + [next.rule], budget) is none
+    }
+  }
+
+  prove every next in ranked {
+    entries[next.index].is_starred() == (next.rule.star is not none)
+  } by {
+    safe_rule_has_star(entries, good, next.index, next.rule)
+  }
+
+  prove every later in 0..ranked.size {
+    every earlier in 0..later {
+      if is_kept[later] and ranked[earlier].rule.star is none { is_kept[earlier] }
+    }
+  }
+
+  proof encoder.order_is_ignored(table, kept_among(verdicts, ranked), kept_rules(verdicts))
   if not audit.passes(table, good.words, entries, verdicts) {
     panic("the image corrects a good word, or doesn't correct a kept typo")
   }
@@ -156,31 +182,69 @@ fn rank(entries: [Entry], verdicts: [Verdict]) -> List<Candidate> {
 
 fn rules_of(ranked: [Candidate]) -> List<Rule> { ranked.map(each => each.rule) }
 
-// Returns how many of the first rules fit, and their image. Each rule makes the image larger, so a
-// binary search finds the same count as dropping the last rule again and again would.
-fn most_that_fit(rules: [Rule], budget: Budget) -> (Int, Image) {
-  claim result.1.bytes.size <= budget
-  claim 0 <= result.0 <= rules.size and encoder.holds_just(result.1, rules[..result.0])
-  claim encoder.holds_exceptions(result.1, rules[..result.0])
-  claim result.0 == rules.size or encode_within(rules[..result.0 + 1], budget) is none
-
-  var table = encode_within([], budget) else panic("every budget has room for the header")
-
-  // Each rule takes more than a byte, so there's no need to try more rules than there are bytes.
-  var fitting = 0, too_many = min(rules.size, budget) + 1
-  while too_many - fitting > 1 {
-    invariant too_many == min(rules.size, budget) + 1
-      or encode_within(rules[..too_many], budget) is none
-
-    count = (fitting + too_many) / 2
-    if encode_within(rules[..count], budget) is some(larger) {
-      (fitting, table) = (count, larger)
+// Takes the rules in order, skips each starred one that doesn't fit, and stops at the first plain
+// one that doesn't. Returns whether each rule is kept, and the image.
+fn fill(take rules: List<Rule>, budget: Budget) -> (List<Bool>, Image) {
+  spec all = old rules
+  claim result.0.size == all.size and result.1.bytes.size <= budget
+  claim encoder.holds_just(result.1, chosen(all, result.0))
+  claim encoder.holds_exceptions(result.1, chosen(all, result.0))
+  claim every place in 0..all.size {
+    if has_all_plain(all, result.0[..place]) {
+      result.0[place]
+        or encode_within(chosen(all, result.0[..place]) + [all[place]], budget) is none
     } else {
-      too_many = count
+      not result.0[place]
     }
   }
 
-  (fitting, table)
+  // A rule that's skipped is removed, so that the first `count` are those kept so far.
+  total = rules.size
+  var is_kept = List<Bool>(), count = 0, fitting = most_that_fit(rules, 0, budget)
+  while count < rules.size {
+    invariant is_kept.size <= total and has_all_plain(all, is_kept)
+    invariant count == chosen(all, is_kept).size and count <= fitting <= rules.size
+    invariant identical(rules[..], chosen(all, is_kept) + all[is_kept.size..])
+    invariant fitting == rules.size or encode_within(rules[..fitting + 1], budget) is none
+    invariant every place, flag in is_kept {
+      flag or encode_within(chosen(all, is_kept[..place]) + [all[place]], budget) is none
+    }
+
+    if count < fitting {
+      is_kept.push(true)
+      count += 1
+    } else if rules[count].star is none {
+      break
+    } else {
+      is_kept.push(false)
+      _ = rules.remove(count)
+      fitting = most_that_fit(rules, count, budget)
+    }
+  }
+
+  spec tried = is_kept.size
+  is_kept.grow_to(total, false)
+  proof rest_is_not_chosen(all, is_kept, tried)
+  (is_kept, encode_within(rules[..count], budget) else panic("those rules were found to fit"))
+}
+
+// Returns how many of the first rules fit, given that `known` of them do. Each rule makes the image
+// larger, so a search finds the same count as adding one at a time would. Its steps start small and
+// double, since after a skipped rule there's seldom room for many more.
+fn most_that_fit(rules: [Rule], known: Int, budget: Budget) -> Int {
+  require 0 <= known <= rules.size
+  claim known <= result <= rules.size
+  claim result == rules.size or encode_within(rules[..result + 1], budget) is none
+
+  var fitting = known, too_many = rules.size + 1
+  while too_many - fitting > 1 {
+    invariant too_many == rules.size + 1 or encode_within(rules[..too_many], budget) is none
+
+    count = min(fitting + (fitting - known) + 1, (fitting + too_many) / 2)
+    if encode_within(rules[..count], budget) is none { too_many = count } else { fitting = count }
+  }
+
+  fitting
 }
 
 fn encode_within(rules: [Rule], budget: Budget) -> Image? {

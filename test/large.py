@@ -102,6 +102,21 @@ typed = [word()[:random.randrange(6)] + typo + word() for typo in list(habits) *
 screen = run("replay", "image", keys="\n".join(typed)).split("the screen shows:\n")[1]
 assert screen.splitlines() == [corrected(w) for w in typed]
 
+# 1,000 short habits, of which only a few dozen fit, and then a plain typo that's rarer than all.
+habits = sorted({"".join(random.choices("etaoinshrdlucmfw", k=3)) for _ in range(1300)})[:1000]
+assert len(habits) == 1000
+random.shuffle(habits)
+lines = [f"*{typo} -> *{typo[:2]}z 1\n" for typo in habits] + ["q -> z 0\n"]
+Path("typos").write_text("".join(lines))
+report = run("compile", "typos", "-g", "good", "-o", "image", "-b", "65535")
+dropped = {int(line) - 1 for line in re.findall(r"line (\d+): .*: there's no room", report)}
+kept = [at for at in range(len(lines)) if at not in dropped]
+assert len(dropped) > 900 and kept[-1] == 1000 and kept[-2] > min(dropped)
+image = Path("image").read_bytes()
+Path("typos").write_text("".join(lines[at] for at in kept))
+assert "Dropped:" not in run("compile", "typos", "-g", "good", "-o", "image", "-b", "65535")
+assert Path("image").read_bytes() == image, "a habit that was dropped changed the image"
+
 # 100,000 typos, each of which is its intended word without an apostrophe, and needs an exception.
 bare = random.sample(sorted(set(words)), 100_000)
 meant = [random.choice([f"'{w}", f"{w}'"]) for w in bare]
