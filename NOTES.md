@@ -1,9 +1,9 @@
 # Notes
 
 ## Open questions about the spec
-- Should a typo in single quotes be corrected where that would break rule 1 or 2? For now it isn't.
-  With `tis -> 'tis`, typing `'tis` is left alone, since it's an intended word. "Rules for words in
-  single quotes" has the cases.
+- Should a starred typo that would fit be kept after a more frequent plain one that didn't? For now
+  it isn't. The owner said that the first plain typo that doesn't fit ends it for both kinds, and
+  that's taken to come before the rule that a starred typo is only dropped if it doesn't fit.
 
 ## Rules that must always hold
 1. No correction, starred or plain, fires while I type a word on a good list that was accepted, or
@@ -100,6 +100,8 @@
 - An apostrophe at an end of the word so far is only taken as a typo's own if there are no other
   quotes. So `'em` doesn't fire in `''em`, nor `*s'` in `'cats'`. Such a typo comes before one
   that's inside the quotes.
+- A typo in quotes isn't corrected where that would break rule 1 or 2. With `tis -> 'tis`, typing
+  `'tis` changes nothing, since it's an intended word. The next two rules give the cases.
 - A typo in quotes is left alone where they may be an intended word's own apostrophes. With the
   intended word `'twas`, a `twa` that doesn't wait is left alone after one or more opening quotes,
   whatever comes next. With `goin'`, a waiting `goin` is left alone before one or more closing ones.
