@@ -75,6 +75,7 @@ pub fn compile(entries: [Entry], good: WordList, budget: Budget) -> Compilation 
     if not is_kept[place] { verdicts[next.index] = :dropped(:no_room) }
   }
 
+  // What `fill` says of the rules is so of the verdicts.
   prove identical(queue, ranked)
   prove every place in 0..=ranked.size {
     identical(kept_among(verdicts, ranked[..place]), chosen(rules_of(ranked), is_kept[..place]))
@@ -90,6 +91,7 @@ pub fn compile(entries: [Entry], good: WordList, budget: Budget) -> Compilation 
     }
   }
 
+  // Nothing is kept after a plain line that was dropped.
   prove every next in ranked {
     entries[next.index].is_starred() == (next.rule.star is not none)
   } by {

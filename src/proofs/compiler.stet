@@ -41,10 +41,7 @@ proof fn chosen_are_kept(
   claim identical(kept_among(verdicts, ranked[..count]), chosen(rules, is_kept[..count]))
   claim keeps_all_plain(verdicts, ranked[..count]) == has_all_plain(rules, is_kept[..count])
 
-  if count > 0 {
-    chosen_are_kept(verdicts, ranked, rules, is_kept, count - 1)
-    prove identical(ranked[..count], ranked[..count - 1] + [ranked[count - 1]])
-  }
+  if count > 0 { chosen_are_kept(verdicts, ranked, rules, is_kept, count - 1) }
 }
 
 proof fn safe_rule_has_star(entries: [Entry], good: WordList, index: Int, kept: Rule) {

@@ -16,8 +16,6 @@ proof fn word_is_pressed(latest: [u8], pressed: [u8]) {
 proof fn capitals_are_pressed(latest: [u8], pressed: [u8]) {
   require has_typed(latest, pressed) and pressed.size < history_size
   claim image.has_mixed_capitals(latest, pressed.size) == is_mixed(pressed)
-
-  prove every at, key in pressed { latest[pressed.size - 1 - at] == key }
 }
 
 // Whether the starred rule spares each beginning of the word at which it could fire.
@@ -224,20 +222,9 @@ proof fn nothing_is_found_in_name(
   if image.quotes_of(latest) is some(around) {
     quotes_were_pressed(latest, typed, around)
     left = without(around, typed)
-    prove left == typed[around.opening..]
     prove is_quoted_at(typed.lower_ascii(), left.lower_ascii(), around.opening)
-    quotes_have_no_capitals(typed, around.opening)
     name_is_no_typo(compilation, entries, good, left, around.inside(latest))
   }
-}
-
-proof fn quotes_have_no_capitals(typed: [u8], count: Int) {
-  require is_mixed(typed)
-    and 0 <= count <= typed.size
-    and every at in 0..count { typed[at] == '\'' }
-  claim is_mixed(typed[count..])
-
-  prove every at in count..typed.size { typed[count..][at - count] == typed[at] }
 }
 
 proof fn name_is_no_typo(
