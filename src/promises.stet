@@ -176,24 +176,27 @@ pub fn screen_after_starred_typo(
 }
 
 // Presses the last key of a name such as "visitAssign", in any single quotes. The rest hasn't been
-// corrected. Nothing fires, whatever the starred typos are, unless the name is a plain typo.
-pub fn is_name_left_alone(
+// corrected, and it isn't a plain typo. Returns the screen.
+pub fn screen_after_name(
   entries: [Entry],
   good: WordList,
   budget: Budget,
   take desk: Desk,
   typed: [u8],
-) -> Bool {
+) -> Text {
   proved require is_mixed(typed) and every key in typed { key.is_letter() or key == '\'' }
   proved require has_typed(desk.board.history(), typed[..typed.size - 1])
   proved require every entry in entries { not is_quoting(typed.lower_ascii(), entry.typo.bytes) }
-  claim succeeds and result
+
+  // Whatever the starred typos are, the key is shown as it was typed, and nothing else changes.
+  claim succeeds and result.bytes == (old desk).screen.bytes + [typed[typed.size - 1]]
 
   compilation = compile(entries, good, budget)
   key = typed[typed.size - 1]
   spec latest = desk.board.history_with(key)
   proof nothing_is_found_in_name(compilation, entries, good, typed, latest)
-  desk.press(compilation.table, Char(key)) is none
+  press_ascii(edit desk, compilation.table, key)
+  desk.screen
 }
 
 // Whether the word has both a small letter and a capital that isn't its first letter.

@@ -83,7 +83,7 @@ test "a name in mixed capitals is left alone, in or out of quotes" {
   table = compile(entries, good, 99).table
   var desk = Desk()
   for key in "so {typed[..typed.size - 1]}".chars { _ = desk.press(table, key) }
-  expect is_name_left_alone(entries, good, 99, desk, typed)
+  expect screen_after_name(entries, good, 99, desk, typed) == "so {typed}"
 }
 
 fn in_quotes(list: Str, before: Str, typed: Str, after: Str) -> Text {
