@@ -213,7 +213,7 @@ intended word. That uses small letters, with a space after each word.
 - The C firmware sends the same backspaces and letters as `replay` at each key, including keys
   outside ASCII and `typo_fix_forget`. Sanitizers watch for a read outside its table or history. It
   trusts its table to be undamaged.
-- 100,000 typos and 500,000 good words. By hand, those compiled in under 2 seconds and 100 MB.
+- 100,000 plain typos and 500,000 good words. By hand, those compiled in under 2 seconds and 100 MB.
 - 1,000 starred typos and 500,000 good words. By hand, those took about a second and 45 MB. With
   typos of three letters and words of 30, which left millions to spare, it was 5 seconds and 900 MB.
   With over 900 of them tried against a full image of 65,535 bytes, it was about 5 seconds too.
