@@ -1,79 +1,73 @@
-// These tests run the real main on a simulated machine.
+// Runs the real main on a simulated machine, for the tests in end_to_end/.
 import server/scenarios {
   CommandResult, check_all_or_nothing, check_concurrent, read_file, read_file_bytes, run_command,
   write_file,
 }
 import ./samples { Invisible, Word }
 
-const typos = "teh -> the 120\nwierd -> weird 30\nform -> from 20\nthier -> their 10\n"
+pub const usual_typos = "teh -> the 120\nwierd -> weird 30\nform -> from 20\nthier -> their 10\n"
 
-fn with_tool(scene: fn()) {
-  scenarios.run(
-    main,
-    autostart: false,
-    files: [("typos", typos), ("good", "Tehran\nform\n")],
-    scene,
-  )
+// What's in the files `typos` and `good`, and any more options for compiling them. Each method
+// starts on a new machine.
+pub data Setup { typos: Text = usual_typos, good: Text = "Tehran\nform\n", options: Text = "" }
+
+// For a test that runs its own commands.
+pub fn Setup.run(self, scene: fn()) {
+  scenarios.run(main, autostart: false, files: [("typos", @typos), ("good", @good)], scene)
 }
 
-fn failure(exit_code: u8, message: Str) -> CommandResult {
+// The same, once the lists have been compiled to the file `image`. The scene gets the report.
+pub fn Setup.after_compile(self, scene: fn(Str)) {
+  @run(() => scene(printed_by("compile typos -g good -o image {@options}")))
+}
+
+// Returns what `compile` prints.
+pub fn Setup.report(self) -> Text {
+  var printed = ""
+  @after_compile(report => { printed = report })
+  printed
+}
+
+// Returns what `replay` prints for these keys.
+pub fn Setup.replay(self, typed: Str) -> Text {
+  var printed = ""
+  @after_compile(_ => { printed = printed_by("replay image", input: typed) })
+  printed
+}
+
+// Returns what the screen shows after these keys and Enter, without the line end.
+pub fn Setup.screen(self, typed: Str) -> Text {
+  replayed = @replay("{typed}\n")
+  (_, some(shown)) = replayed.cut_text("shows:\n") else panic("replay shows the screen")
+  shown.strip_suffix("\n") else panic("Enter was typed last")
+}
+
+// Returns how `compile` ends, and expects it to save nothing.
+pub fn Setup.refusal(self) -> CommandResult {
+  var ended = CommandResult {}
+  @run(() => {
+    ended = run_command("compile typos -g good -o image {@options}")
+    expect read_file("image") is none
+  })
+
+  ended
+}
+
+// Returns what a command prints, and expects it to succeed with no message.
+pub fn printed_by(command: Str, input: Str = "") -> Text {
+  CommandResult { exit_code, stdout, stderr } = run_command(command, input)
+  expect exit_code == 0 and stderr == ""
+  stdout
+}
+
+// What `replay` prints if nothing is corrected in this line.
+pub fn uncorrected(line: Str) -> Text { "After 0 corrections, the screen shows:\n{line}\n" }
+
+pub fn failure(exit_code: u8, message: Str) -> CommandResult {
   CommandResult { exit_code, stderr: "typo-table: {message}\n" }
 }
 
-test "compile saves the image, and says what was dropped" with scenarios {
-  stdout = """
-    Corrected only when the word ends:
-      line 1: teh -> the: "tehran" begins with it
-
-    Dropped:
-      line 3: form -> from: it's on the good list
-      line 4: thier -> their: there's no room left in the budget
-
-    Kept 2 of 4 typos, in 22 of 24 bytes.
-
-    """
-  with_tool(() => {
-    expect run_command("compile typos -g good -o image -b 24") == CommandResult { stdout }
-    expect read_file_bytes("image")?.size == 22
-  })
-}
-
-test "--quiet leaves out the totals, and nothing else" with scenarios {
-  with_tool(() => {
-    whole = run_command("compile typos -g good -o image -b 24").stdout
-    stdout = whole.trim_suffix("Kept 2 of 4 typos, in 22 of 24 bytes.\n")
-    expect stdout.ends_with("in the budget\n\n")
-    expect run_command("compile typos -g good -o quiet -b 24 --quiet") == CommandResult { stdout }
-    expect read_file_bytes("quiet") == read_file_bytes("image")
-
-    write_file("good", "")
-    expect run_command("compile typos -g good -o quiet --quiet") == CommandResult {}
-  })
-}
-
-test "every other reason for dropping a typo is explained" with scenarios {
-  long = "a".repeat(31)
-  list = "t\u{1b}he -> the 1\n{long} -> b 1\nthe -> they 1\nteh -> ten 1\nteh -> the 2\n"
-    + "cafe -> café 1\nbrb -> be right back 1\nwere' -> we're 1\n"
-  stdout = """
-    Dropped:
-      line 1: t\u{fffd}he -> the: a typo can only have the letters a to z and apostrophes
-      line 2: {long} -> b: it's longer than 30 letters
-      line 3: the -> they: it's an intended word on line 1
-      line 4: teh -> ten: line 5 has the same typo, and is at least as frequent
-      line 6: cafe -> café: a correction can only have printable ASCII
-      line 7: brb -> be right back: it wouldn't fit in the budget even alone
-      line 8: were' -> we're: it's on the good list, apart from the apostrophes at its ends
-
-    Kept 1 of 8 typos, in 11 of 16 bytes.
-
-    """
-  with_tool(() => {
-    write_file("typos", list)
-    write_file("good", "were")
-    expect run_command("compile typos -g good -o image -b 16") == CommandResult { stdout }
-  })
-}
+fn with_tool(scene: fn()) { Setup {}.run(scene) }
 
 test "a good word in curly quotes is left alone" with scenarios {
   with_tool(() => {
@@ -407,66 +401,6 @@ test "a starred typo that's part of a starred line is dropped" with scenarios {
   })
 }
 
-const words_with_ign = "campaign\nsovereign\nforeign\nbenign\nmalign\ndignity\nlignite\nensign\n"
-  + "consign\nreign\npoignant\nindignant\nmisaligned\nunassigned\n"
-
-test "the words that a starred typo spares count toward the budget" with scenarios {
-  list = """
-    *ign -> *ing 50
-    teh -> the 3
-    """
-  compiled = """
-    Dropped:
-      line 1: *ign -> *ing: it wouldn't fit in the budget even alone
-
-    Kept 1 of 2 typos, in 11 of 20 bytes.
-
-    """
-  with_tool(() => {
-    write_file("typos", list)
-    write_file("good", words_with_ign)
-    expect run_command("compile typos -g good -o image --budget 20")
-      == CommandResult { stdout: compiled }
-  })
-}
-
-test "a starred typo that doesn't fit leaves its room to the rarer typos" with scenarios {
-  long = "with best wishes from all of us here, and see you all again very soon"
-  list = """
-    teh -> the 90
-    *ign -> *ing 50
-    *tino -> *tion 40
-    adn -> and 30
-    bw -> {long} 5
-    wiht -> with 1
-    """
-  compiled = """
-    Dropped:
-      line 2: *ign -> *ing: there's no room left in the budget
-      line 5: bw -> {long}: there's no room left in the budget
-      line 6: wiht -> with: there's no room left in the budget
-
-    Kept 3 of 6 typos, in 33 of 80 bytes.
-
-    """
-  replayed = """
-    1:3: "teh" sends 1 backspace and "he"
-    1:16: "natino" sends 1 backspace and "on"
-    1:20: "adn" sends 1 backspace and "nd"
-    After 3 corrections, the screen shows:
-    the goign nation and bw wiht
-
-    """
-  with_tool(() => {
-    write_file("typos", list)
-    write_file("good", words_with_ign)
-    expect run_command("compile typos -g good -o image --budget 80")
-      == CommandResult { stdout: compiled }
-    expect run_command("replay image", input: "teh goign natino adn bw wiht\n")
-      == CommandResult { stdout: replayed }
-  })
-}
-
 test "a starred typo isn't the same as its plain one" with scenarios {
   list = """
     *tino -> *tion 80
@@ -716,7 +650,7 @@ test "compile won't overwrite an input, and reports an image that it can't save"
     write_file("names", "")
     expect run_command("compile typos -g names -g good -g names -o good")
       == failure(2, "--out would overwrite good")
-    expect read_file("typos") == typos
+    expect read_file("typos") == usual_typos
     expect run_command("compile typos -g good -o missing/image").exit_code == 3
   })
 }
@@ -748,7 +682,7 @@ test "replay shows the backspaces and letters that the keyboard sends" with scen
     """
   typed = "Teh wierd form in Tehran\n\"untill teh\"teh\n"
   with_tool(() => {
-    write_file("typos", typos + "untill -> until 1")
+    write_file("typos", usual_typos + "untill -> until 1")
     write_file("keys", typed)
     expect run_command("compile typos -g good -o image").exit_code == 0
     expect run_command("replay image", input: typed) == CommandResult { stdout }
