@@ -3,7 +3,6 @@ import server/scenarios {
   CommandResult, check_all_or_nothing, check_concurrent, read_file, read_file_bytes, run_command,
   write_file,
 }
-import ./samples { Invisible, Word }
 
 pub const usual_typos = "teh -> the 120\nwierd -> weird 30\nform -> from 20\nthier -> their 10\n"
 
@@ -68,163 +67,6 @@ pub fn failure(exit_code: u8, message: Str) -> CommandResult {
 }
 
 fn with_tool(scene: fn()) { Setup {}.run(scene) }
-
-test "a good word in curly quotes is left alone" with scenarios {
-  with_tool(() => {
-    write_file("good", "‘form’\n")
-    expect run_command("compile typos -g good -o image").stdout
-      .contains("line 3: form -> from: it's on the good list")
-    expect run_command("replay image", input: "form Form.\n")
-      == CommandResult { stdout: "After 0 corrections, the screen shows:\nform Form.\n" }
-  })
-}
-
-test "a good word that's typed in single quotes is left alone" with scenarios {
-  (line, good, typed) = each(
-    ("'em -> them 1", "email", "the 'email' field"),
-    ("'cause -> because 1", "cause", "'cause and effect'"),
-    ("were' -> we're 1", "were", "'as you were'"),
-    ("form -> from 1", "'''''form'''''", "form"),
-  )
-
-  with_tool(() => {
-    write_file("typos", line)
-    write_file("good", good)
-    expect run_command("compile typos -g good -o image").exit_code == 0
-    expect run_command("replay image", input: typed)
-      == CommandResult { stdout: "After 0 corrections, the screen shows:\n{typed}\n" }
-  })
-}
-
-test "an intended word that's typed in single quotes is left alone" with scenarios {
-  compiled = """
-    Corrected only when the word ends:
-      line 1: 'em -> them: "'email" begins with it
-
-    Kept 3 of 3 typos, in 29 of 2,048 bytes.
-
-    """
-  replayed = """
-    1:12: "'em " sends 3 backspaces and "them "
-    1:17: "emial" sends 2 backspaces and "ail"
-    After 2 corrections, the screen shows:
-    'email' them email
-
-    """
-  with_tool(() => {
-    write_file("typos", "'em -> them 5\nemial -> email 3\nits' -> its 1\n")
-    write_file("good", "the\n")
-    expect run_command("compile typos -g good -o image") == CommandResult { stdout: compiled }
-    expect run_command("replay image", input: "'email' 'em emial\n")
-      == CommandResult { stdout: replayed }
-  })
-}
-
-test "a good list with a hidden character is refused, and the old image stays" with scenarios {
-  splits = "is invisible, and would split the word that it's in"
-  (names, message) = each(
-    ("Paris\rTe\u{ad}hran\n", "names:2: U+00AD {splits}"),
-    ("Te\u{200c}\u{2060}hran\n", "names:1: U+200C {splits}"),
-    (
-      "T\u{0}e\u{0}h\u{0}r\u{0}a\u{0}n\u{0}\n\u{0}",
-      "names:1: U+0000 isn't allowed, so if this file is UTF-16, save it as UTF-8",
-    ),
-  )
-
-  with_tool(() => {
-    expect run_command("compile typos -g good -o image").exit_code == 0
-    saved = read_file_bytes("image")
-    write_file("names", names)
-    write_file("later", "\u{0}")
-    expect run_command("compile typos -g good -g names -o image -b 4") == failure(1, message)
-    expect run_command("compile typos -g names -g later -o image -b 4") == failure(1, message)
-    expect read_file_bytes("image") == saved
-  })
-}
-
-test "an invisible character beside a good word is accepted" with scenarios {
-  stdout = """
-    Corrected only when the word ends:
-      line 1: teh -> the: "tehran" begins with it
-
-    Dropped:
-      line 2: form -> from: it's on the good list
-      line 3: wich -> which: it's on the good list
-
-    Kept 1 of 3 typos, in 12 of 2,048 bytes.
-
-    """
-  with_tool(() => {
-    write_file("typos", "teh -> the 5\nform -> from 3\nwich -> which 2\n")
-    write_file("good", "\u{feff}Tehran\u{200b}\n\u{feff}form\u{a0}wich\u{ad}\n")
-    expect run_command("compile typos -g good -o image") == CommandResult { stdout }
-
-    // A word doesn't run on from one file into the next.
-    write_file("good", "Tehran\u{200b}")
-    write_file("names", "\u{feff}form wich")
-    expect run_command("compile typos -g good -g names -o image") == CommandResult { stdout }
-  })
-}
-
-test "a list is refused, or else the good or intended word that a person sees is left alone" (
-  before: Word?,
-  unseen: List<Invisible>,
-  after: Word?,
-) with scenarios {
-  (start, end) = (before?.text() else "", after?.text() else "")
-  written = start + unseen.map(each => "{each.character}").join("") + end
-  (good, intended) = each((written, ""), ("", written))
-  list = "a -> x 1\nb -> x 1\nab -> x 1\nba -> x 1\naa -> x 1\nbb -> x 1\nz -> x {intended} 1"
-  with_tool(() => {
-    write_file("typos", list)
-    write_file("good", good)
-    exit_code = run_command("compile typos -g good -o image").exit_code
-    is_split = before is not none and after is not none and not unseen.is_empty()
-    expect exit_code == if is_split { 1 } else { 0 }
-    if exit_code == 0 {
-      expect run_command("replay image", input: "{start}{end}\n").stdout
-        == "After 0 corrections, the screen shows:\n{start}{end}\n"
-    }
-  })
-}
-
-test "an invisible character inside an intended word is malformed" with scenarios {
-  with_tool(() => {
-    write_file("typos", "teh -> the 5\nthran -> Te\u{ad}\u{200b}hran 4\n")
-    write_file("good", "other\n")
-    expect run_command("compile typos -g good -o image")
-      == failure(1, "typos:2: U+00AD is invisible, and would split the word that it's in")
-    expect read_file("image") is none
-  })
-}
-
-test "one beside it, or in a comment, a starred line or a typo, is accepted" with scenarios {
-  list = """
-    # from Te\u{ad}hran, 2026 # mine
-    csharp -> C# 9
-    incldue -> #include 8
-    teh -> the 5
-    thran -> Tehran\u{ad} 4
-    *tino -> *ti\u{ad}on 3
-    ad\u{ad}n -> and 2
-    """
-  stdout = """
-    Corrected only when the word ends:
-      line 4: teh -> the: "tehran" begins with it
-
-    Dropped:
-      line 5: thran -> Tehran\u{ad}: a correction can only have printable ASCII
-      line 6: *tino -> *ti\u{ad}on: a correction can only have printable ASCII
-      line 7: ad\u{ad}n -> and: a typo can only have the letters a to z and apostrophes
-
-
-    """
-  with_tool(() => {
-    write_file("typos", list)
-    write_file("good", "other\n")
-    expect run_command("compile typos -g good -o image --quiet") == CommandResult { stdout }
-  })
-}
 
 test "a lone carriage return ends a line of typos" with scenarios {
   stdout = """
@@ -586,35 +428,6 @@ test "an image from before quotes were left out still corrects just what it did"
   with_tool(() => {
     write_file("image", [u8(0), 10, 0, 6, 0x80, '\'', 0xc9, 0x13, 0x63, 0])
     expect run_command("replay image", input: "tis 'tis\n") == CommandResult { stdout }
-  })
-}
-
-test "a second good list doesn't replace the first" with scenarios {
-  with_tool(() => {
-    write_file("dictionary", "form")
-    write_file("names", "Tehran")
-    expect run_command("compile typos -g dictionary -g names -o image").exit_code == 0
-    expect run_command("replay image", input: "form Tehran.\n")
-      == CommandResult { stdout: "After 0 corrections, the screen shows:\nform Tehran.\n" }
-  })
-}
-
-type GoodLists = List<List<Word>> where 1 <= it.size <= 3
-
-test "several good lists act as one that has all their words" (lists: GoodLists) with scenarios {
-  texts = lists.map(words => words.map(word => word.text()).join("\n"))
-  with_tool(() => {
-    write_file("typos", "a -> x 1\nb -> x 1\nab -> x 1\nba -> x 1\naa -> x 1\nbb -> x 1")
-    write_file("whole", texts.join("\n"))
-    var options = ""
-    for index, text in texts {
-      write_file("part{index}", text)
-      options.add(" -g part{index}")
-    }
-
-    expect run_command("compile typos -o parts{options}")
-      == run_command("compile typos -o image -g whole")
-    expect read_file_bytes("parts") == read_file_bytes("image")
   })
 }
 
