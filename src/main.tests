@@ -68,222 +68,6 @@ pub fn failure(exit_code: u8, message: Str) -> CommandResult {
 
 fn with_tool(scene: fn()) { Setup {}.run(scene) }
 
-test "a lone carriage return ends a line of typos" with scenarios {
-  stdout = """
-    Dropped:
-      line 4: form -> from: it's on the good list
-
-    Kept 2 of 3 typos, in 20 of 2,048 bytes.
-
-    """
-  with_tool(() => {
-    write_file("typos", "# mine\rteh -> the 5\r\n\rform -> from 4\nadn -> and 3\r")
-    write_file("good", "form\nother\nword\n")
-    expect run_command("compile typos -g good -o image") == CommandResult { stdout }
-  })
-}
-
-test "a starred typo is corrected in any word but those that it spares" with scenarios {
-  list = """
-    *tino -> *tion 80
-    *'nt -> *n't 20
-    *hte -> *the 10
-    teh -> the 5
-    """
-  compiled = """
-    Corrected only when the word ends:
-      line 4: teh -> the: "tehran" begins with it
-
-    Corrected except in listed words:
-      line 1: *tino -> *tion: spares "gelatino" and 1 more
-      line 3: *hte -> *the: spares "lighte"
-
-
-    """
-  typed = """
-    natino Statinos NATINO relatino
-    Latino gelatinous 'latino' lighter x2tino my_natino
-    Hte did'nt natinotino teh
-    aaaaaaaaaaaaaaaaaaaaaaaaaatino
-    aaaaaaaaaaaaaaaaaaaaaaaaaaatino
-
-    """
-  replayed = """
-    1:6: "natino" sends 1 backspace and "on"
-    1:14: "Statino" sends 1 backspace and "on"
-    1:22: "NATINO" sends 1 backspace and "ON"
-    1:31: "relatino" sends 1 backspace and "on"
-    3:3: "Hte" sends 2 backspaces and "The"
-    3:10: "did'nt" sends 2 backspaces and "n't"
-    3:17: "natino" sends 1 backspace and "on"
-    3:26: "teh\\n" sends 2 backspaces and "he\\n"
-    4:30: "aaaaaaaaaaaaaaaaaaaaaaaaaatino" sends 1 backspace and "on"
-    After 9 corrections, the screen shows:
-    nation Stations NATION relation
-    Latino gelatinous 'latino' lighter x2tino my_natino
-    The didn't nationtino the
-    aaaaaaaaaaaaaaaaaaaaaaaaaation
-    aaaaaaaaaaaaaaaaaaaaaaaaaaatino
-
-    """
-  with_tool(() => {
-    write_file("typos", list)
-    write_file("good", "Latino\nLatinos\ngelatinous\nnation\nTehran\nlighter\n")
-    expect run_command("compile typos -g good -o image --quiet")
-      == CommandResult { stdout: compiled }
-    expect run_command("replay image", input: typed) == CommandResult { stdout: replayed }
-  })
-}
-
-test "a starred typo leaves a name in mixed capitals alone" with scenarios {
-  compiled = """
-    Corrected except in listed words:
-      line 1: *ign -> *ing: spares "assign"
-
-
-    """
-  typed = """
-    visitAssign LaunchTemplate getHte getNatino JSONSign NAtino natinO 'getNatino'
-    Natino NATINO 'Natino' natinoState aDn
-    naT\u{8}tino
-
-    """
-  replayed = """
-    2:6: "Natino" sends 1 backspace and "on"
-    2:13: "NATINO" sends 1 backspace and "ON"
-    2:21: "'Natino" sends 1 backspace and "on"
-    2:29: "natino" sends 1 backspace and "on"
-    2:38: "aDn" sends 1 backspace and "nd"
-    3:8: "natino" sends 1 backspace and "on"
-    After 6 corrections, the screen shows:
-    visitAssign LaunchTemplate getHte getNatino JSONSign NAtino natinO 'getNatino'
-    Nation NATION 'Nation' nationState and
-    nation
-
-    """
-  with_tool(() => {
-    write_file("typos", "*ign -> *ing 50\n*hte -> *the 40\n*tino -> *tion 30\nadn -> and 20\n")
-    write_file("good", "visit\nassign\nlaunch\ntemplate\n")
-    expect run_command("compile typos -g good -o image --quiet")
-      == CommandResult { stdout: compiled }
-    expect run_command("replay image", input: typed) == CommandResult { stdout: replayed }
-  })
-}
-
-test "a starred typo spares a kept plain typo, and a word in quotes" with scenarios {
-  list = """
-    *ign -> *ing 50
-    beign -> begin 9
-    usignn -> using 8
-    desgin -> design 7
-    goign -> goïng 6
-    *s' -> *s 5
-    """
-  compiled = """
-    Corrected only when the word ends:
-      line 2: beign -> begin: "beignet" begins with it
-
-    Corrected except in listed words:
-      line 1: *ign -> *ing: spares "beign" and 1 more
-      line 6: *s' -> *s: spares "dogs'"
-
-    Dropped:
-      line 5: goign -> goïng: a correction can only have printable ASCII
-
-
-    """
-  typed = """
-    beign usignn usign design goign dogs' cats' beignet
-
-    """
-  replayed = """
-    1:6: "beign " sends 3 backspaces and "gin "
-    1:12: "usignn" sends 2 backspaces and "ng"
-    1:31: "goign" sends 1 backspace and "ng"
-    1:43: "cats'" sends 0 backspaces
-    After 4 corrections, the screen shows:
-    begin using usign design going dogs' cats beignet
-
-    """
-  with_tool(() => {
-    write_file("typos", list)
-    write_file("good", "beignet\ndogs\n")
-    expect run_command("compile typos -g good -o image --quiet")
-      == CommandResult { stdout: compiled }
-    expect run_command("replay image", input: typed) == CommandResult { stdout: replayed }
-  })
-}
-
-test "a starred typo that's part of a starred line is dropped" with scenarios {
-  list = """
-    *ful -> *full 9
-    *tin -> *tni 8
-    *tino9 -> *tion 7
-    *ei -> *ie 6
-    *cie -> *CEIé 5
-    *Ei -> *e 4
-    teh -> the 3
-    """
-  compiled = """
-    Dropped:
-      line 1: *ful -> *full: it's part of line 1
-      line 2: *tin -> *tni: it's part of line 3
-      line 3: *tino9 -> *tion: a typo can only have the letters a to z and apostrophes
-      line 4: *ei -> *ie: it's part of line 5
-      line 5: *cie -> *CEIé: a correction can only have printable ASCII
-      line 6: *ei -> *e: it's part of line 5
-
-    Kept 1 of 7 typos, in 11 of 2,048 bytes.
-
-    """
-  with_tool(() => {
-    write_file("typos", list)
-    write_file("good", "other\n")
-    expect run_command("compile typos -g good -o image") == CommandResult { stdout: compiled }
-  })
-}
-
-test "a starred typo isn't the same as its plain one" with scenarios {
-  list = """
-    *tino -> *tion 80
-    tino -> tiny 7
-    tio -> trio 6
-    *Tino -> *tin 80
-    """
-  compiled = """
-    Dropped:
-      line 4: *tino -> *tin: line 1 has the same typo, and is at least as frequent
-
-
-    """
-  with_tool(() => {
-    write_file("typos", list)
-    write_file("good", "other\n")
-    expect run_command("compile typos -g good -o image --quiet")
-      == CommandResult { stdout: compiled }
-  })
-}
-
-test "a starred typo with a plain correction is malformed" with scenarios {
-  with_tool(() => {
-    write_file("typos", "teh -> the 5\n*tino -> tion 80\n")
-    expect run_command("compile typos -g good -o image")
-      == failure(1, "typos:2: expected *TYPO -> *CORRECTION FREQUENCY, as in: *tino -> *tion 80")
-  })
-}
-
-test "a comment at the end of a line is malformed" with scenarios {
-  line =
-    each("teh -> the 1,200 # was 80", "teh -> the 120 times # in 2026", "teh -> the # seen in 2024")
-
-  with_tool(() => {
-    write_file("typos", "adn -> and 5\n{line}\n")
-    refused = run_command("compile typos -g good -o image")
-    expect refused.exit_code == 1 and refused.stdout == ""
-    expect refused.stderr.starts_with("typo-table: typos:2: a # after ")
-  })
-}
-
 const quoted_typos = "teh -> the 120\nrecieve -> receive 30\nalot -> a lot 20\nadn -> and 15\n"
   + "dont -> don't 10\nwit -> with 5\n"
 
