@@ -2,10 +2,11 @@
 import server/scenarios { CommandResult, read_file, run_command }
 
 pub const usual_typos = "teh -> the 120\nwierd -> weird 30\nform -> from 20\nthier -> their 10\n"
+pub const usual_good = "Tehran\nform\n"
 
 // What's in the files `typos` and `good`, and any more options for compiling them. Each method
 // starts on a new machine.
-pub data Setup { typos: Text = usual_typos, good: Text = "Tehran\nform\n", options: Text = "" }
+pub data Setup { typos: Text = usual_typos, good: Text = usual_good, options: Text = "" }
 
 // For a test that runs its own commands.
 pub fn Setup.run(self, scene: fn()) {

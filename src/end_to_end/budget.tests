@@ -1,6 +1,6 @@
 // Which typos are kept when they don't all fit.
 import server/scenarios
-import /src/main { Setup }
+import /src/main { Setup, printed_by }
 
 const words_with_ign = "campaign\nsovereign\nforeign\nbenign\nmalign\ndignity\nlignite\nensign\n"
   + "consign\nreign\npoignant\nindignant\nmisaligned\nunassigned\n"
@@ -44,4 +44,25 @@ test "a starred typo that doesn't fit leaves its room to the rarer typos" with s
     the goign nation and bw wiht
 
     """
+}
+
+test "no starred typo is kept after a plain one that doesn't fit" with scenarios {
+  typos = "teh -> the 9\nbw -> with best wishes too 5\n*tino -> *tion 1\n"
+  Setup { typos, good: "other\n", options: "--budget 30" }.after_compile(report => {
+    expect report == """
+      Dropped:
+        line 2: bw -> with best wishes too: there's no room left in the budget
+        line 3: *tino -> *tion: there's no room left in the budget
+
+      Kept 1 of 3 typos, in 11 of 30 bytes.
+
+      """
+    expect printed_by("export image") == """
+      // Made by typo-table, for typo_fix.c.
+      static const uint8_t typo_table[11] TYPO_TABLE_STORAGE = \{
+          0xff, 0xf4, 0x00, 0x07, 0x82, 0x68, 0x65, 0x9c, 0x93, 0x60, 0x00,
+      };
+
+      """
+  })
 }

@@ -2,7 +2,7 @@
 import server/scenarios {
   check_all_or_nothing, check_concurrent, read_file, run_command, write_file,
 }
-import /src/main { Setup, failure, usual_typos }
+import /src/main { Setup, failure, usual_good, usual_typos }
 
 test "an option that takes one value is refused if it has two" with scenarios {
   (option, value) = each(("--out", "other"), ("--budget", "99"))
@@ -36,7 +36,7 @@ test "compile won't overwrite an input, and reports an image that it can't save"
     write_file("names", "")
     expect run_command("compile typos -g names -g good -g names -o good")
       == failure(2, "--out would overwrite good")
-    expect read_file("typos") == usual_typos
+    expect read_file("typos") == usual_typos and read_file("good") == usual_good
     expect run_command("compile typos -g good -o missing/image").exit_code == 3
   })
 }

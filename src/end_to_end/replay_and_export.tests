@@ -23,9 +23,32 @@ test "replay shows the backspaces and letters that the keyboard sends" with scen
   })
 }
 
+test "replay shows a quote that's added, and takes BS and DEL for backspace" with scenarios {
+  typos = "tis -> 'tis 5\ngoin -> goin' 4\nadn -> and 3\n"
+  setup = Setup { typos, good: "other\n", options: "--quiet" }
+  expect setup.report() == """
+    Corrected only when the word ends:
+      line 2: goin -> goin': "goin'" begins with it
+
+
+    """
+  expect setup.replay("tis 'tis goin goin'\nadx\u{7f}n adn\u{8}\u{8}\u{8}adn\n") == """
+    1:3: "tis" sends 2 backspaces and "'tis"
+    1:14: "goin " sends 0 backspaces and "' "
+    2:5: "adn" sends 1 backspace and "nd"
+    2:9: "adn" sends 1 backspace and "nd"
+    After 4 corrections, the screen shows:
+    'tis 'tis goin' goin'
+    and adn
+
+    """
+}
+
 test "replay refuses what isn't an image" with scenarios {
   Setup {}.run(() => {
     expect run_command("replay typos good")
+      == failure(1, "typos: not a typo table, or damaged at byte 0")
+    expect run_command("replay typos", input: "adn\n")
       == failure(1, "typos: not a typo table, or damaged at byte 0")
     write_file("image", [u8(0), 5, 0, 4, 0xff])
     expect run_command("replay image good")

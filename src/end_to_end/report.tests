@@ -58,3 +58,25 @@ test "a dropped typo is listed with the reason that applies to it" with scenario
 
     """
 }
+
+test "a reason may name a later line, and the later line loses a tie" with scenarios {
+  long = "a".repeat(31)
+  typos = """
+    {long} -> b 1
+    lot -> lost 9
+    alot -> a lot 5
+    were' -> we're 4
+    teh -> ten 2
+    teh -> the 2
+
+    """
+  expect Setup { typos, good: "were\n", options: "--quiet" }.report() == """
+    Dropped:
+      line 1: {long} -> b: it's longer than 30 letters
+      line 2: lot -> lost: it's an intended word on line 3
+      line 4: were' -> we're: it's on the good list, apart from the apostrophes at its ends
+      line 6: teh -> the: line 5 has the same typo, and is at least as frequent
+
+
+    """
+}
