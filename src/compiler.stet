@@ -36,9 +36,7 @@ pub fn compile(entries: [Entry], good: WordList, budget: Budget) -> Compilation 
 
   // A typo that passes the screening is only dropped for room.
   spec screened = screen_for_budget(entries, good, budget)
-  claim every index, verdict in result.verdicts {
-    verdict == screened[index] or (screened[index] is :kept(_, _) and verdict is :dropped(:no_room))
-  }
+  claim drops_only_for_room(screened, result.verdicts)
 
   // Until a plain typo is dropped, each is only dropped if it doesn't fit along with the more
   // frequent ones that are kept. So a starred typo that's dropped costs no other its room.
@@ -62,49 +60,7 @@ pub fn compile(entries: [Entry], good: WordList, budget: Budget) -> Compilation 
   }
 
   var verdicts = screen_for_budget(entries, good, budget)
-  ranked = rank(entries, verdicts)
-  (is_kept, table) = fill(rules_of(ranked), budget)
-  for place, next in ranked {
-    invariant every index, verdict in verdicts {
-      verdict == screened[index]
-        or (screened[index] is :kept(_, _) and verdict is :dropped(:no_room))
-    }
-
-    invariant every at, each in ranked { each.is_kept(verdicts) == (is_kept[at] or place <= at) }
-
-    if not is_kept[place] { verdicts[next.index] = :dropped(:no_room) }
-  }
-
-  // What `fill` says of the rules is so of the verdicts.
-  prove identical(queue, ranked)
-  prove every place in 0..=ranked.size {
-    identical(kept_among(verdicts, ranked[..place]), chosen(rules_of(ranked), is_kept[..place]))
-      and keeps_all_plain(verdicts, ranked[..place])
-        == has_all_plain(rules_of(ranked), is_kept[..place])
-  } by {
-    chosen_are_kept(verdicts, ranked, rules_of(ranked), is_kept, place)
-  }
-
-  prove every place, next in ranked {
-    if not is_kept[place] and keeps_all_plain(verdicts, ranked[..place]) {
-      encode_within(kept_among(verdicts, ranked[..place]) + [next.rule], budget) is none
-    }
-  }
-
-  // Nothing is kept after a plain line that was dropped.
-  prove every next in ranked {
-    entries[next.index].is_starred() == (next.rule.star is not none)
-  } by {
-    safe_rule_has_star(entries, good, next.index, next.rule)
-  }
-
-  prove every later in 0..ranked.size {
-    every earlier in 0..later {
-      if is_kept[later] and ranked[earlier].rule.star is none { is_kept[earlier] }
-    }
-  }
-
-  proof encoder.order_is_ignored(table, kept_among(verdicts, ranked), kept_rules(verdicts))
+  table = fill(edit verdicts, rank(entries, verdicts), budget)
   if not audit.passes(table, good.words, entries, verdicts) {
     panic("the image corrects a good word, or doesn't correct a kept typo")
   }
@@ -117,8 +73,9 @@ fn screen_for_budget(entries: [Entry], good: WordList, budget: Budget) -> List<V
   claim result.size == entries.size
   claim every index, verdict in result {
     match verdict {
-      :kept(kept, _) =>
-        is_safe(entries, good, index, kept) and encode_within([kept], budget) is not none
+      :kept(kept, _) => is_safe(entries, good, index, kept)
+        and entries[index].is_starred() == (kept.star is not none)
+        and encode_within([kept], budget) is not none
       :dropped(:too_large) => screening.screen(entries, good)[index] is :kept(safe, _)
         and encode_within([safe], budget) is none
       :dropped(reason) => has_fault(entries, good, index, reason)
@@ -146,6 +103,25 @@ spec fn kept_among(verdicts: [Verdict], ranked: [Candidate]) -> [Rule] {
   ranked.filter(each => each.is_kept(verdicts)).map(each => each.rule)
 }
 
+spec fn drops_only_for_room(before: [Verdict], after: [Verdict]) -> Bool {
+  after.size == before.size and every index, verdict in after {
+    verdict == before[index] or (before[index] is :kept(_, _) and verdict is :dropped(:no_room))
+  }
+}
+
+// Whether the queue has each typo that's kept, once, and no other.
+spec fn lists_kept(queue: [Candidate], verdicts: [Verdict]) -> Bool {
+  every each in queue {
+    verdicts.get(each.index) is some(:kept(safe, _)) and safe == each.rule
+  }
+    and every index, verdict in verdicts {
+      verdict is :dropped(_) or any each in queue { each.index == index }
+    }
+    and every later in 0..queue.size {
+      every earlier in 0..later { queue[earlier].index != queue[later].index }
+    }
+}
+
 spec fn keeps_all_plain(verdicts: [Verdict], ranked: [Candidate]) -> Bool {
   every each in ranked { each.rule.star is not none or each.is_kept(verdicts) }
 }
@@ -153,14 +129,7 @@ spec fn keeps_all_plain(verdicts: [Verdict], ranked: [Candidate]) -> Bool {
 // Returns the typos that have passed the screening, with the most frequent first.
 fn rank(entries: [Entry], verdicts: [Verdict]) -> List<Candidate> {
   require entries.size == verdicts.size
-  claim every each in result {
-    verdicts.get(each.index) is some(:kept(safe, _)) and safe == each.rule
-  }
-
-  claim every index, verdict in verdicts {
-    verdict is :dropped(_) or any each in result { each.index == index }
-  }
-
+  claim lists_kept(result, verdicts)
   claim every later in 0..result.size {
     every earlier in 0..later {
       outranks(entries, result[earlier].index, result[later].index)
@@ -182,52 +151,61 @@ fn rank(entries: [Entry], verdicts: [Verdict]) -> List<Candidate> {
   ranked
 }
 
-fn rules_of(ranked: [Candidate]) -> List<Rule> { ranked.map(each => each.rule) }
-
-// Takes the rules in order, skips each starred one that doesn't fit, and stops at the first plain
-// one that doesn't. Returns whether each rule is kept, and the image.
-fn fill(take rules: List<Rule>, budget: Budget) -> (List<Bool>, Image) {
-  spec all = old rules
-  claim result.0.size == all.size and result.1.bytes.size <= budget
-  claim encoder.holds_just(result.1, chosen(all, result.0))
-  claim encoder.holds_exceptions(result.1, chosen(all, result.0))
-  claim every place in 0..all.size {
-    if has_all_plain(all, result.0[..place]) {
-      result.0[place]
-        or encode_within(chosen(all, result.0[..place]) + [all[place]], budget) is none
+// Takes the typos in order, skips each starred one that doesn't fit, and stops at the first plain
+// one that doesn't. Those that are left out get a new verdict. Returns the image of the others.
+fn fill(edit verdicts: List<Verdict>, queue: [Candidate], budget: Budget) -> Image {
+  proved require lists_kept(queue, verdicts)
+  claim result.bytes.size <= budget
+  claim encoder.holds_just(result, kept_rules(verdicts))
+  claim encoder.holds_exceptions(result, kept_rules(verdicts))
+  claim drops_only_for_room(old verdicts, verdicts)
+  claim every place, next in queue {
+    if keeps_all_plain(verdicts, queue[..place]) {
+      next.is_kept(verdicts)
+        or encode_within(kept_among(verdicts, queue[..place]) + [next.rule], budget) is none
     } else {
-      not result.0[place]
+      not next.is_kept(verdicts)
     }
   }
 
   // A rule that's skipped is removed, so that the first `count` are those kept so far.
-  total = rules.size
-  var is_kept = List<Bool>(), count = 0, fitting = most_that_fit(rules, 0, budget)
-  while count < rules.size {
-    invariant is_kept.size <= total and has_all_plain(all, is_kept)
-    invariant count == chosen(all, is_kept).size and count <= fitting <= rules.size
-    invariant identical(rules[..], chosen(all, is_kept) + all[is_kept.size..])
+  var rules = queue.map(each => each.rule), count = 0, is_full = false
+  var fitting = most_that_fit(rules, 0, budget)
+  for place, next in queue {
+    invariant drops_only_for_room(old verdicts, verdicts)
+    invariant every at, each in queue { at < place or each.is_kept(verdicts) }
+    invariant is_full == not keeps_all_plain(verdicts, queue[..place])
+    invariant 0 <= count <= fitting <= rules.size and (not is_full or count == fitting)
+    invariant identical(rules[..count], kept_among(verdicts, queue[..place]))
+    invariant is_full or identical(rules[count..], queue[place..].map(each => each.rule))
     invariant fitting == rules.size or encode_within(rules[..fitting + 1], budget) is none
-    invariant every place, flag in is_kept {
-      flag or encode_within(chosen(all, is_kept[..place]) + [all[place]], budget) is none
+    invariant every at in 0..place {
+      if keeps_all_plain(verdicts, queue[..at]) {
+        queue[at].is_kept(verdicts)
+          or encode_within(kept_among(verdicts, queue[..at]) + [queue[at].rule], budget) is none
+      } else {
+        not queue[at].is_kept(verdicts)
+      }
     }
 
     if count < fitting {
-      is_kept.push(true)
       count += 1
-    } else if rules[count].star is none {
-      break
-    } else {
-      is_kept.push(false)
+      continue
+    }
+
+    spec before = verdicts
+    verdicts[next.index] = :dropped(:no_room)
+    proof earlier_are_unchanged(before, verdicts, queue, place)
+    if next.rule.star is none { is_full = true }
+    if not is_full {
       _ = rules.remove(count)
       fitting = most_that_fit(rules, count, budget)
     }
   }
 
-  spec tried = is_kept.size
-  is_kept.grow_to(total, false)
-  proof rest_is_not_chosen(all, is_kept, tried)
-  (is_kept, encode_within(rules[..count], budget) else panic("those rules were found to fit"))
+  table = encode_within(rules[..count], budget) else panic("those rules were found to fit")
+  proof table_holds_kept_rules(table, old verdicts, verdicts, queue)
+  table
 }
 
 // Returns how many of the first rules fit, given that `known` of them do. Each rule makes the image
