@@ -18,7 +18,7 @@ pub fn passes(table: Image, good: [Text], entries: [Entry], verdicts: [Verdict])
   }
 
   for index, entry in entries {
-    if verdicts[index] is not :kept(_, _) or entry.is_starred() { continue }
+    if verdicts[index] is not :kept(_, _) or entry.is_starred { continue }
     typed = replay(table, "{entry.typo} ") catch _ { return false }
     if typed.screen != "{entry.intended} " { return false }
   }

@@ -53,7 +53,7 @@ pub fn compile(entries: [Entry], good: WordList, budget: Budget) -> Compilation 
     every dropped, other in result.verdicts {
       if verdict is :kept(_, _)
           and other is :dropped(:no_room)
-          and not entries[dropped].is_starred() {
+          and not entries[dropped].is_starred {
         outranks(entries, kept, dropped)
       }
     }
@@ -74,7 +74,7 @@ fn screen_for_budget(entries: [Entry], good: WordList, budget: Budget) -> List<V
   claim every index, verdict in result {
     match verdict {
       :kept(kept, _) => is_safe(entries, good, index, kept)
-        and entries[index].is_starred() == (kept.star is not none)
+        and entries[index].is_starred == (kept.star is not none)
         and encode_within([kept], budget) is not none
       :dropped(:too_large) => screening.screen(entries, good)[index] is :kept(safe, _)
         and encode_within([safe], budget) is none

@@ -165,12 +165,10 @@ fn in_all_quotes(word: Str) -> List<Text> {
 // Returns the plain line that a starred typo acts as, if one fires just as `typed` is complete.
 fn acts_as(kept: [Entry], listed: [Text], typed: Str) -> (Text, Text)? {
   if listed.any(word => word.starts_with(typed)) { return none }
-  if kept.any(entry => entry.typo.starts_with(typed)) { return none }
+  if kept.any(entry => not entry.is_starred and entry.typo.starts_with(typed)) { return none }
   for entry in kept {
-    if entry.typo.strip_prefix("*") is some(typo)
-        and typed.strip_suffix(typo) is some(start)
-        and not start.has('\'') {
-      return ("{typed}", start + entry.intended[1..])
+    if entry.is_starred and typed.strip_suffix(entry.typo) is some(start) and not start.has('\'') {
+      return ("{typed}", start + entry.intended)
     }
   }
 
@@ -190,14 +188,14 @@ test "the first typo that fires corrects a word, and a starred one acts as a pla
   var listed = good.flat_map(word => in_all_quotes(word.text().trim_chars("'")))
   var words = others.map(((start, end)) => start.text() + end.text())
   for index, entry in entries {
-    if not entry.is_starred() { listed.append(in_all_quotes(entry.intended)) }
-    for start in ["", "a", "ba"] { words.push(start + entry.typo.trim_prefix("*") + "b") }
+    if not entry.is_starred { listed.append(in_all_quotes(entry.intended)) }
+    for start in ["", "a", "ba"] { words.push(start + entry.typo + "b") }
     :kept(rule, _) = verdicts[index] else continue
     kept.push(entry)
-    if not entry.is_starred() { plain_rules.push(rule) }
+    if not entry.is_starred { plain_rules.push(rule) }
   }
 
-  for word in words + listed + kept.map(entry => entry.typo.trim_prefix("*")) {
+  for word in words + listed + kept.map(entry => entry.typo) {
     var rules = copy plain_rules
     for size in 1..=word.size {
       if acts_as(kept, listed, word[..size]) is some((typo, intended)) {
@@ -223,11 +221,14 @@ fn as_older(table: Image) -> Image {
 // the ticket's words, and has no image and no exceptions.
 fn shown_by_model(entries: [Entry], verdicts: [Verdict], good: [Word], word: Str) -> Text {
   var kept = List<Entry>(), patterns = List<Text>(), intended = List<Text>()
+  var plain = Map<Text, Text>()  // what each kept plain typo's pattern becomes
   for index, entry in entries {
-    if not entry.is_starred() { intended.push(entry.intended) }
+    if not entry.is_starred { intended.push(entry.intended) }
     :kept(_, waits_for) = verdicts[index] else continue
     kept.push(entry)
-    patterns.push(entry.typo + if waits_for is none { "" } else { " " })
+    pattern = entry.typo + if waits_for is none { "" } else { " " }
+    patterns.push(pattern)
+    if not entry.is_starred { plain[pattern] = entry.intended }
   }
 
   listed = (intended + good.map(each => "{each.text().trim_chars("'")}")).flat_map(
@@ -235,28 +236,28 @@ fn shown_by_model(entries: [Entry], verdicts: [Verdict], good: [Word], word: Str
   )
   for size in 1..=word.size {
     (so_far, rest) = (word[..size], word[size..])
-    if at_once(kept, patterns, listed, so_far) is some(fixed) { return fixed + rest }
+    if at_once(kept, plain, listed, so_far) is some(fixed) { return fixed + rest }
 
     inside = so_far.trim_chars("'")
-    is_protected = listed.any(each => each.starts_with(so_far))
-      or patterns.any(each => each.trim_prefix("*").starts_with(so_far))
+    is_protected =
+      listed.any(each => each.starts_with(so_far)) or patterns.any(each => each.starts_with(so_far))
     if size <= 30
         and not so_far.ends_with("'")
         and not is_protected
-        and at_once(kept, patterns, listed, inside) is some(fixed) {
+        and at_once(kept, plain, listed, inside) is some(fixed) {
       return so_far[..size - inside.size] + fixed + rest
     }
   }
 
-  if patterns.find("{word} ") is some(at) { return kept[at].intended }
+  if plain.get("{word} ") is some(fixed) { return fixed }
   inside = word.trim_chars("'")
-  at = patterns.find("{inside} ") else return word
+  fixed = plain.get("{inside} ") else return word
   is_intended = intended.any(each => each.trim_chars("'") == inside and word.contains(each))
-  if word.size > 30 or is_intended { word } else { word.replace(inside, kept[at].intended) }
+  if word.size > 30 or is_intended { word } else { word.replace(inside, fixed) }
 }
 
-fn at_once(kept: [Entry], patterns: [Text], listed: [Text], typed: Str) -> Text? {
-  if patterns.find("{typed}") is some(at) { return kept[at].intended }
+fn at_once(kept: [Entry], plain: Map<Text, Text>, listed: [Text], typed: Str) -> Text? {
+  if plain.get(typed) is some(fixed) { return fixed }
   acts_as(kept, listed, typed).map(((_, intended)) => intended)
 }
 
@@ -268,9 +269,9 @@ test "a word in quotes is corrected inside them, unless it's an intended word or
   entries = mixed_entries(lines)
   Compilation { table, verdicts } = compile(entries, good_list(good), budget else 2048)
   for entry in entries {
-    typo = entry.typo.trim_prefix("*")
+    typo = entry.typo
     inside = typo.trim_chars("'")
-    intended = entry.intended.trim_prefix("*").lower_ascii()
+    intended = entry.intended.lower_ascii()
     words: List<Text> = [
       typo,
       "'{typo}'",
@@ -288,20 +289,20 @@ test "a word in quotes is corrected inside them, unless it's an intended word or
 
 type QuoteCount = Int where 0 <= it <= 11
 
-test "if no line has an apostrophe at an end, quotes change nothing, in any case" (
+test "if no typo or intended word has an apostrophe at an end, quotes change nothing, in any case" (
   lines: List<Line>,
   good: List<Word>,
   opening: QuoteCount,
   closing: QuoteCount,
 ) {
   entries = mixed_entries(lines).filter(entry => {
-    not has_quotes(entry.typo.trim_prefix("*")) and not has_quotes(entry.intended)
+    not has_quotes(entry.typo) and (entry.is_starred or not has_quotes(entry.intended))
   })
 
   table = compile(entries, good_list(good), 2048).table
   (before, after) = ("'".repeat(opening), "'".repeat(closing))
   for entry in entries {
-    word = entry.typo.replace("*", "ab")
+    word = if entry.is_starred { "ab{entry.typo}" } else { entry.typo }
     for typed in [word, word.upper_ascii(), word[..1].upper_ascii() + word[1..]] {
       shown = replay(table, "{typed}.").screen.trim_suffix(".")
       expect replay(table, "({before}{typed}{after})").screen == "({before}{shown}{after})"
@@ -338,7 +339,7 @@ test "a starred typo only fires in small letters, in capitals or after a first c
 
   for entry in entries {
     for start in ["", "b", "ba", "'", "''b"] {
-      word = start + entry.typo.trim_prefix("*")
+      word = start + entry.typo
       typed = in_cases(word, cases)
       fired = replay(table, typed).events.map(event => event.column)
       fired_in_small = replay(table, word).events.map(event => event.column)
@@ -361,10 +362,10 @@ test "apart from room, starred lines don't change a plain typo's verdict" (
   good: List<Word>,
 ) {
   entries = mixed_entries(lines)
-  plain = entries.filter(entry => not entry.is_starred())
+  plain = entries.filter(entry => not entry.is_starred)
   var verdicts = List<Verdict>()
   for index, verdict in compile(entries, good_list(good), 65_535).verdicts {
-    if not entries[index].is_starred() { verdicts.push(verdict) }
+    if not entries[index].is_starred { verdicts.push(verdict) }
   }
 
   expect verdicts == compile(plain, good_list(good), 65_535).verdicts
@@ -372,11 +373,12 @@ test "apart from room, starred lines don't change a plain typo's verdict" (
 
 test "a starred typo is dropped for the first line that it's part of" (lines: List<Line>) {
   entries = mixed_entries(lines)
-  starred = entries.filter(entry => entry.is_starred())
+  starred = entries.filter(entry => entry.is_starred)
   for index, verdict in compile(entries, WordList.new(""), 65_535).verdicts {
-    typo = entries[index].typo.strip_prefix("*") else continue
+    if not entries[index].is_starred { continue }
+    typo = entries[index].typo
     first = starred.first_where(
-      other => (other.typo[1..] != typo and other.typo.contains(typo))
+      other => (other.typo != typo and other.typo.contains(typo))
         or other.intended.lower_ascii().contains(typo)
     )
 
@@ -395,7 +397,7 @@ test "starred and plain typos share one budget and one ranking" (
   for (entry, safe) in most_frequent_first(entries, good_list(good), budget) {
     if encoder.encode(kept.map(pair => pair.1) + [safe]).bytes.size <= budget {
       kept.push((entry, safe))
-    } else if not entry.is_starred() {
+    } else if not entry.is_starred {
       break
     }
   }
@@ -413,7 +415,7 @@ test "deleting the starred lines that were dropped makes room for nothing more" 
     Compilation { table, verdicts } = compile(entries, listed, budget)
     var left = List<Entry>()
     for index, entry in entries {
-      if not entry.is_starred() or verdicts[index] is :kept(_, _) { left.push(entry) }
+      if not entry.is_starred or verdicts[index] is :kept(_, _) { left.push(entry) }
     }
 
     expect compile(left, listed, budget).table.bytes == table.bytes

@@ -48,7 +48,7 @@ fn compile(typos: cli.File, options: Compile) {
   claim compiler.compile.calls.size <= 1
   claim before compiler.compile(entries, good, budget) {
     budget == options.budget
-      and every entry in entries { entry.is_starred() or hidden.is_read_as_seen(entry.intended) }
+      and every entry in entries { entry.is_starred or hidden.is_read_as_seen(entry.intended) }
       and any read_text(file) returned text {
         file == typos and typo_list.parse(text) returns parsed and parsed == entries
       }

@@ -75,7 +75,7 @@ pub fn screen_after_typo(
 ) -> Text? {
   proved require desk.is_at_word_start()
   proved require index < entries.size and typed.lower_ascii() == entries[index].typo.bytes
-  proved require not entries[index].is_starred() and ends_word(ending)
+  proved require not entries[index].is_starred and ends_word(ending)
   claim succeeds
     and (result is none) == (compile(entries, good, budget).verdicts[index] is :dropped(_))
 
@@ -131,28 +131,24 @@ pub fn screen_after_starred_typo(
   index: Size,
   typed: [u8],
 ) -> Text? {
-  proved require index < entries.size and entries[index].is_starred()
-  proved require fires_at(typed.lower_ascii(), entries[index].starred_typo())
-    and not is_mixed(typed)
+  proved require index < entries.size and entries[index].is_starred
+  proved require fires_at(typed.lower_ascii(), entries[index].typo.bytes) and not is_mixed(typed)
   proved require not begins_listed_word(entries, good, typed.lower_ascii())
   proved require has_typed(desk.board.history(), typed[..typed.size - 1])
   proved require desk.screen.bytes.ends_with(typed[..typed.size - 1])
   spec verdicts = compile(entries, good, budget).verdicts
-  spec begins_plain_typo = any at, entry in entries {
-    verdicts[at] is :kept(_, _) and entry.typo.bytes.starts_with(typed.lower_ascii())
-  }
-
-  claim succeeds and (result is none) == (verdicts[index] is :dropped(_) or begins_plain_typo)
+  spec is_spared = begins_kept_plain_typo(entries, verdicts, typed.lower_ascii())
+  claim succeeds and (result is none) == (verdicts[index] is :dropped(_) or is_spared)
 
   // The typo becomes its correction, and all that was typed before it stays as it was.
   spec earlier = (old desk).screen.bytes[..(old desk).screen.size - (typed.size - 1)]
-  spec letters = typed[..typed.size - entries[index].starred_typo().size]
+  spec letters = typed[..typed.size - entries[index].typo.size]
   claim if succeeds and result is some(screen) {
     screen.bytes.starts_with(earlier + letters)
       and is_corrected(
         screen.bytes[earlier.size..],
         typed,
-        letters.lower_ascii() + entries[index].starred_correction(),
+        letters.lower_ascii() + entries[index].intended.bytes,
       )
   }
 
@@ -160,7 +156,9 @@ pub fn screen_after_starred_typo(
   :kept(_kept, _) = compilation.verdicts[index] else return none
   word = typed.lower_ascii()
   for at, entry in entries {
-    if compilation.verdicts[at] is :kept(_, _) and entry.typo.bytes.starts_with(word) {
+    if compilation.verdicts[at] is :kept(_, _)
+        and not entry.is_starred
+        and entry.typo.bytes.starts_with(word) {
       return none
     }
   }
@@ -175,6 +173,14 @@ pub fn screen_after_starred_typo(
   desk.screen
 }
 
+spec fn begins_kept_plain_typo(entries: [Entry], verdicts: [Verdict], word: [u8]) -> Bool {
+  any at, entry in entries {
+    verdicts.get(at) is some(:kept(_, _))
+      and not entry.is_starred
+      and entry.typo.bytes.starts_with(word)
+  }
+}
+
 // Presses the last key of a name such as "visitAssign", in any single quotes. The rest hasn't been
 // corrected, and it isn't a plain typo. Returns the screen.
 pub fn screen_after_name(
@@ -186,7 +192,9 @@ pub fn screen_after_name(
 ) -> Text {
   proved require is_mixed(typed) and every key in typed { key.is_letter() or key == '\'' }
   proved require has_typed(desk.board.history(), typed[..typed.size - 1])
-  proved require every entry in entries { not is_quoting(typed.lower_ascii(), entry.typo.bytes) }
+  proved require every entry in entries {
+    entry.is_starred or not is_quoting(typed.lower_ascii(), entry.typo.bytes)
+  }
 
   // Whatever the starred typos are, the key is shown as it was typed, and nothing else changes.
   claim succeeds and result.bytes == (old desk).screen.bytes + [typed[typed.size - 1]]
@@ -290,18 +298,16 @@ spec fn is_in_quotes(before: [u8], typed: [u8], after: [u8]) -> Bool {
 
 spec fn is_kept_typo(entries: [Entry], verdicts: [Verdict], word: [u8]) -> Bool {
   any at, entry in entries {
-    verdicts.get(at) is some(:kept(_, _)) and entry.starred_typo() == word
+    verdicts.get(at) is some(:kept(_, _)) and entry.typo.bytes == word
   }
 }
 
 // Whether no typo and no intended word has an apostrophe at an end.
 spec fn has_no_quotes(entries: [Entry]) -> Bool {
   every entry in entries {
-    entry.starred_typo().first() != '\''
-      and entry.starred_typo().last() != '\''
-      and every word: Text {
-        if intends(entry, word.bytes) { bare(word.bytes) == word.bytes }
-      }
+    entry.typo.bytes.first() != '\'' and entry.typo.bytes.last() != '\'' and every word: Text {
+      if intends(entry, word.bytes) { bare(word.bytes) == word.bytes }
+    }
   }
 }
 
@@ -317,18 +323,16 @@ spec fn meant(
   entry = try entries.get(index)
   some(:kept(kept, _)) = verdicts.get(index) else return none
   word = typed.lower_ascii()
-  if not entry.is_starred() {
+  if not entry.is_starred {
     is_due = kept.pattern.size == word.size + min(after.size, 1)
     return if is_due and word == entry.typo.bytes { entry.intended.bytes } else { none }
   }
 
-  is_spared = begins_listed_word(entries, good, word) or any at, other in entries {
-    verdicts.get(at) is some(:kept(_, _)) and other.typo.bytes.starts_with(word)
-  }
-
+  is_spared =
+    begins_listed_word(entries, good, word) or begins_kept_plain_typo(entries, verdicts, word)
   if is_spared or is_mixed(typed) { return none }
-  if not after.is_empty() or not fires_at(word, entry.starred_typo()) { return none }
-  word[..word.size - entry.starred_typo().size] + entry.starred_correction()
+  if not after.is_empty() or not fires_at(word, entry.typo.bytes) { return none }
+  word[..word.size - entry.typo.size] + entry.intended.bytes
 }
 
 // Whether the word that's shown is the intended one, with any capitals that were typed.

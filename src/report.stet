@@ -84,8 +84,8 @@ fn section(title: Str, lines: Str) -> Text {
 }
 
 fn note(entry: Entry, remark: Str) -> Text {
-  printf.replace_control_chars("  line {entry.line}: {entry.typo} -> {entry.intended}: {remark}")
-    + "\n"
+  written = "{entry.star()}{entry.typo} -> {entry.star()}{entry.intended}"
+  printf.replace_control_chars("  line {entry.line}: {written}: {remark}") + "\n"
 }
 
 fn spares(beginnings: [List<u8>]) -> Text? {

@@ -35,7 +35,7 @@ type Context {
   listed: WordList,  // the plain typos and the intended words
   intended: WordList,
   intended_lines: Map<Text, Int>,
-  most_frequent: Map<Text, Size>,  // the index of the entry that's used for each typo
+  most_frequent: Map<(Bool, Str), Size>,  // the index of the entry that's used for each typo
 }
 
 // Returns a verdict for each entry.
@@ -53,16 +53,16 @@ pub fn screen(entries: [Entry], good: WordList) -> List<Verdict> {
     if verdict is :kept(kept, waits_for) {
       typo = entries[index].typo
       if waits_for is some(word) {
-        word != typo and word.starts_with(typo) and not entries[index].is_starred()
+        word != typo and word.starts_with(typo) and not entries[index].is_starred
       } else {
-        kept.pattern == if entries[index].is_starred() { typo.bytes[1..] } else { typo.bytes }
+        kept.pattern == typo.bytes
       }
     }
   }
 
   context = Context.new(entries, good)
   starred = StarContext.new(entries, good, context.intended)
-  var verdicts = List.filled_by(entries.size, index => if entries[index].is_starred() {
+  var verdicts = List.filled_by(entries.size, index => if entries[index].is_starred {
     starred.judge(entries, index, context.most_frequent)
   } else {
     context.judge(entries, index)
@@ -148,7 +148,8 @@ pub spec fn has_own_exceptions(entries: [Entry], kept: Rule) -> Bool {
 pub spec fn is_safe_plain(entries: [Entry], good: WordList, index: Int, kept: Rule) -> Bool {
   opaque
   entry = entries.get(index) else return false
-  is_spelled(entry.typo.bytes)
+  not entry.is_starred
+    and is_spelled(entry.typo.bytes)
     and kept.corrects(entry.typo.bytes, entry.intended.bytes)
     and every word: Text {
       if good.protects(word.bytes) or is_intended_in_quotes(entries, word.bytes) {
@@ -161,7 +162,10 @@ pub spec fn is_safe_plain(entries: [Entry], good: WordList, index: Int, kept: Ru
       }
     }
     and every at, other in entries {
-      if at != index and is_spelled(other.typo.bytes) and sets_off(other.typo.bytes, kept) {
+      if at != index
+          and not other.is_starred
+          and is_spelled(other.typo.bytes)
+          and sets_off(other.typo.bytes, kept) {
         other.typo == entry.typo and outranks(entries, index, at)
       }
     }
@@ -169,7 +173,7 @@ pub spec fn is_safe_plain(entries: [Entry], good: WordList, index: Int, kept: Ru
 
 // A starred correction is only part of a word.
 pub spec fn intends(entry: Entry, word: [u8]) -> Bool {
-  not entry.is_starred() and has_word(entry.intended, word)
+  not entry.is_starred and has_word(entry.intended, word)
 }
 
 // Whether this is an intended word in single quotes. One whose quotes make it a listed typo doesn't
@@ -180,7 +184,9 @@ pub spec fn is_intended_in_quotes(entries: [Entry], quoted: [u8]) -> Bool {
     is_quoting(quoted, word.bytes)
       and any entry in entries { intends(entry, word.bytes) }
       and not any entry in entries {
-        quoted.starts_with(entry.typo) and is_quoting(entry.typo.bytes, word.bytes)
+        not entry.is_starred
+          and quoted.starts_with(entry.typo)
+          and is_quoting(entry.typo.bytes, word.bytes)
       }
   }
 }
@@ -188,18 +194,18 @@ pub spec fn is_intended_in_quotes(entries: [Entry], quoted: [u8]) -> Bool {
 // Whether the reason is true of this entry. Those about the budget are for the compiler to give.
 pub spec fn has_fault(entries: [Entry], good: WordList, index: Int, reason: Reason) -> Bool {
   entry = entries.get(index) else return false
-  typo = if entry.is_starred() { entry.typo.bytes[1..] } else { entry.typo.bytes }
+  typo = entry.typo.bytes
   match reason {
     :unmatchable_key => not is_spelled(typo)
     :too_long => typo.size > 30
-    :good_word => not entry.is_starred() and good.words.has(entry.typo)
-    :quoted_good_word => not entry.is_starred() and good.protects(typo)
-    :intended_word(line) => not entry.is_starred()
+    :good_word => not entry.is_starred and good.words.has(entry.typo)
+    :quoted_good_word => not entry.is_starred and good.protects(typo)
+    :intended_word(line) => not entry.is_starred
       and any other in entries { other.line == line and intends(other, typo) }
-    :part_of(line) => entry.is_starred()
+    :part_of(line) => entry.is_starred
       and any other in entries { other.line == line and has_part(other, typo) }
     :outranked(line) => any at, other in entries {
-      other.line == line and other.typo == entry.typo and outranks(entries, at, index)
+      other.line == line and other.key() == entry.key() and outranks(entries, at, index)
     }
     :untypable_correction => any letter in entry.intended.bytes { letter is not ' '..='~' }
     :too_large | :no_room => false
@@ -227,15 +233,17 @@ fn Context.new(entries: [Entry], good: WordList) -> Context {
   claim result.good == good and result.covers(entries)
   claim lists_just_intended(result.intended.words, entries)
 
-  var listed = List<Text>(), intended_lines = Map<Text, Int>(), most_frequent = Map<Text, Size>()
+  var listed = List<Text>()
+  var intended_lines = Map<Text, Int>()
+  var most_frequent = Map<(Bool, Str), Size>()
   for index, entry in entries {
     invariant lists_typos(listed, entries, index)
     invariant lists_intended(listed, intended_lines, entries, index)
     invariant ranks(most_frequent, entries, index)
 
-    edit best = most_frequent.get_or_insert(entry.typo, index)
+    edit best = most_frequent.get_or_insert(entry.key(), index)
     if entry.frequency > entries[best].frequency { best = index }
-    if entry.is_starred() { continue }
+    if entry.is_starred { continue }
 
     listed.append(words_in(entry.typo))
     words = words_in(entry.intended)
@@ -256,7 +264,7 @@ fn Context.new(entries: [Entry], good: WordList) -> Context {
 
 fn Context.judge(self, entries: [Entry], index: Int) -> Verdict {
   require 0 <= index < entries.size
-  proved require @covers(entries) and not entries[index].is_starred()
+  proved require @covers(entries) and not entries[index].is_starred
   claim match result {
     :kept(kept, _) => is_safe_as_typed(entries, @good, index, kept) and kept.exceptions.is_empty()
     :dropped(reason) => has_fault(entries, @good, index, reason)
@@ -269,7 +277,7 @@ fn Context.judge(self, entries: [Entry], index: Int) -> Verdict {
   if @good.has(typo) { return :dropped(:good_word) }
   if @good.has(typo.trim_chars("'")) { return :dropped(:quoted_good_word) }
   if @intended_lines.get(typo) is some(line) { return :dropped(:intended_word(line)) }
-  best = @most_frequent.get(typo) else panic("every typo has an entry")
+  best = @most_frequent.get(entry.key()) else panic("every typo has an entry")
   if best != index { return :dropped(:outranked(entries[best].line)) }
   if not entry.intended.bytes.all(image.is_printable) { return :dropped(:untypable_correction) }
 

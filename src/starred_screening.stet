@@ -12,16 +12,16 @@ type StarContext {
 pub spec fn is_safe_starred(entries: [Entry], good: WordList, index: Int, kept: Rule) -> Bool {
   opaque
   entry = entries.get(index) else return false
-  entry.is_starred()
-    and kept.pattern == entry.starred_typo()
-    and kept.corrected() == entry.starred_correction()
+  entry.is_starred
+    and kept.pattern == entry.typo.bytes
+    and kept.corrected() == entry.intended.bytes
     and every start: List<u8> {
       kept.spares(start)
         == (fires_at(start, kept.pattern) and begins_listed_word(entries, good, start))
     }
     and every at, other in entries {
       not has_part(other, kept.pattern)
-        and (at == index or other.typo != entry.typo or outranks(entries, index, at))
+        and (at == index or other.key() != entry.key() or outranks(entries, index, at))
     }
 }
 
@@ -35,9 +35,9 @@ pub spec fn begins_listed_word(entries: [Entry], good: WordList, start: [u8]) ->
 
 // Whether the line is starred, and has the typo within a longer typo or within its correction.
 pub spec fn has_part(entry: Entry, typo: [u8]) -> Bool {
-  entry.is_starred()
-    and ((entry.starred_typo().size > typo.size and entry.starred_typo().contains(typo))
-      or entry.starred_correction().lower_ascii().contains(typo))
+  entry.is_starred
+    and ((entry.typo.size > typo.size and entry.typo.bytes.contains(typo))
+      or entry.intended.bytes.lower_ascii().contains(typo))
 }
 
 fn StarContext.new(entries: [Entry], good: WordList, intended: WordList) -> StarContext {
@@ -47,11 +47,10 @@ fn StarContext.new(entries: [Entry], good: WordList, intended: WordList) -> Star
   var all = Stars.new()
   for _done, entry in entries {
     invariant every each in entries[.._done] {
-      if is_searched_for(each) { all.typos.has(each.starred_typo()) }
+      if is_searched_for(each) { all.typos.has(each.typo.bytes) }
     }
 
-    typo = entry.starred_typo()
-    if entry.is_starred() and typo.size <= image.max_typo_size { all.add(typo) }
+    if entry.is_starred and entry.typo.size <= image.max_typo_size { all.add(entry.typo) }
   }
 
   part_of = first_lines_with(all, entries)
@@ -69,7 +68,7 @@ fn StarContext.new(entries: [Entry], good: WordList, intended: WordList) -> Star
   }
 
   prove every each in entries {
-    typo = each.starred_typo()
+    typo = each.typo.bytes
     if is_searched_for(each) and not part_of.has(typo) and is_spelled(typo) { left.typos.has(typo) }
   }
 
@@ -89,7 +88,7 @@ fn first_lines_with(stars: Stars, entries: [Entry]) -> Map<List<u8>, Int> {
 
   var lines = Map<List<u8>, Int>()
   for entry in entries {
-    if not entry.is_starred() { continue }
+    if not entry.is_starred { continue }
     for typo in parts_of(entry, stars) { _ = lines.get_or_insert(typo, entry.line) }
   }
 
@@ -97,40 +96,40 @@ fn first_lines_with(stars: Stars, entries: [Entry]) -> Map<List<u8>, Int> {
 }
 
 fn parts_of(entry: Entry, stars: Stars) -> List<List<u8>> {
-  require entry.is_starred()
+  require entry.is_starred
   claim every typo: List<u8> {
     result.has(typo) == (stars.typos.has(typo) and not typo.is_empty() and has_part(entry, typo))
   }
 
-  typo = entry.starred_typo()
+  typo = entry.typo.bytes
   stars.found_in(typo).filter(found => found.size < typo.size)
-    + stars.found_in(entry.starred_correction().lower_ascii())
+    + stars.found_in(entry.intended.bytes.lower_ascii())
 }
 
 fn StarContext.judge(
   self,
   entries: [Entry],
   index: Int,
-  most_frequent: Map<Text, Size>,
+  most_frequent: Map<(Bool, Str), Size>,
 ) -> Verdict {
   require 0 <= index < entries.size
-  proved require entries[index].is_starred() and ranks(most_frequent, entries, entries.size)
+  proved require entries[index].is_starred and ranks(most_frequent, entries, entries.size)
   proved require @covers(entries)
   claim match result {
     :kept(kept, waits_for) => waits_for is none
       and kept.star is not none
       and kept.exceptions.is_empty()
-      and kept.pattern == entries[index].typo.bytes[1..]
+      and kept.pattern == entries[index].typo.bytes
       and is_safe_starred(entries, @good, index, kept)
     :dropped(reason) => has_fault(entries, @good, index, reason)
   }
 
   entry = entries[index]
-  (typo, correction) = (entry.starred_typo(), entry.starred_correction())
+  (typo, correction) = (entry.typo.bytes, entry.intended.bytes)
   if not typo.all(keys.can_spell_typo) { return :dropped(:unmatchable_key) }
   if typo.size > image.max_typo_size { return :dropped(:too_long) }
   if @part_of.get(typo) is some(line) { return :dropped(:part_of(line)) }
-  best = most_frequent.get(entry.typo) else panic("every typo has an entry")
+  best = most_frequent.get(entry.key()) else panic("every typo has an entry")
   if best != index { return :dropped(:outranked(entries[best].line)) }
   if not correction.all(image.is_printable) { return :dropped(:untypable_correction) }
 

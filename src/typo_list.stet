@@ -6,33 +6,20 @@ import ./hidden
 import ./lines { lines_of }
 
 // `typo` is in small letters. Whether a table can hold it is decided later, so that it's listed
-// with the other dropped typos. A starred line keeps both its stars.
-pub data Entry { line: Int, typo: Text, intended: Text, frequency: Int }
+// with the other dropped typos. A starred line's two stars are in neither text.
+pub data Entry { line: Int, is_starred: Bool = false, typo: Text, intended: Text, frequency: Int }
   where frequency >= 0
     and not typo.is_empty()
     and typo.bytes.all(key => key is not 'A'..='Z')
-    and (not typo.starts_with("*") or (is_star_and_more(typo) and is_star_and_more(intended)))
+    and not (is_starred and intended.is_empty())
 
-fn is_star_and_more(text: Str) -> Bool { text.size > 1 and text.starts_with("*") }
-
-pub fn Entry.is_starred(self) -> Bool {
-  claim result == (@typo[0] == '*')
-
-  @typo.starts_with("*")
+// What the line has before its typo, and before its correction.
+pub fn Entry.star(self) -> Str {
+  if @is_starred { "*" } else { "" }
 }
 
-// What follows the stars of a starred line.
-pub fn Entry.starred_typo(self) -> [u8] {
-  claim if @is_starred() { result == @typo.bytes[1..] }
-
-  @typo.trim_prefix("*").bytes
-}
-
-pub fn Entry.starred_correction(self) -> [u8] {
-  claim if @is_starred() { result == @intended.bytes[1..] }
-
-  @intended.trim_prefix("*").bytes
-}
+// Two lines have the same typo if this is the same, so `*tino` and `tino` are different typos.
+pub fn Entry.key(self) -> (Bool, Str) { (@is_starred, @typo) }
 
 pub type Problem = wrong_shape | bad_frequency | late_comment | wrong_stars | hidden(Char)
 
@@ -59,7 +46,7 @@ pub fn parse(text: Str) -> List<Entry> fails InvalidLine {
   }
 
   claim if succeeds {
-    every entry in result { entry.is_starred() or hidden.is_read_as_seen(entry.intended) }
+    every entry in result { entry.is_starred or hidden.is_read_as_seen(entry.intended) }
   }
 
   var entries = List<Entry>()
@@ -83,17 +70,34 @@ fn parse_entry(content: Str, line: Int) -> Entry fails Problem {
   if written.is_blank() or rest.contains("->") { fail :wrong_shape }
   frequency = digits.parse_digits(10) else fail :bad_frequency
   if words.is_empty() { fail :wrong_shape }
-  (typo, intended) = (written.trim().lower_ascii(), words.join(" "))
-  if typo.starts_with("*") and not (is_star_and_more(typo) and is_star_and_more(intended)) {
-    fail :wrong_stars
-  }
+  entry = take_off_stars(Entry {
+    line,
+    typo: written.trim().lower_ascii(),
+    intended: words.join(" "),
+    frequency,
+  })
 
   // A plain line's intended words are protected as good words are, even if it's dropped.
-  if not typo.starts_with("*") and hidden.first_in(intended) is some(found) {
+  if not entry.is_starred and hidden.first_in(entry.intended) is some(found) {
     fail :hidden(found.character)
   }
 
-  Entry { line, typo, intended, frequency }
+  entry
+}
+
+// A star before the typo makes the line a starred one, and then the correction needs one too.
+fn take_off_stars(take written: Entry) -> Entry fails Problem {
+  require not written.is_starred
+  claim if succeeds {
+    result.is_starred == ((old written).typo[0] == '*')
+      and result.star().bytes + result.typo.bytes == (old written).typo.bytes
+      and result.star().bytes + result.intended.bytes == (old written).intended.bytes
+  }
+
+  typo = written.typo.strip_prefix("*") else return written
+  intended = written.intended.strip_prefix("*") else fail :wrong_stars
+  if typo.is_empty() or intended.is_empty() { fail :wrong_stars }
+  Entry { ..written, is_starred: true, typo, intended }
 }
 
 // Whether a # comes anywhere after a digit or the first word. Otherwise "the 120 # was 80" would be

@@ -15,17 +15,17 @@ test "a line with a part missing is refused" {
 }
 
 test "a starred line needs both its stars, and something after each" {
-  [entry] = parse("*Tino->*tioN 80") else panic("there's one line")
-  expect entry.is_starred() and (entry.typo, entry.intended) == ("*tino", "*tioN")
-  expect entry.starred_typo() == "tino" and entry.starred_correction() == "tioN"
-  expect parse("**a -> **b 1")[0].starred_typo() == "*a"
+  expect parse("*Tino->*tioN 80\n**a -> **b 1") == [
+    Entry { line: 1, is_starred: true, typo: "tino", intended: "tioN", frequency: 80 },
+    Entry { line: 2, is_starred: true, typo: "*a", intended: "*b", frequency: 1 },
+  ]
 
   line = each("*tino -> tion 1", "*tino -> * 1", "*tino -> t*ion 1", "* -> *tion 1")
   expect parse("a -> b 1\n{line}") fails InvalidLine { line: 2, problem: :wrong_stars }
 }
 
 test "any other star is an ordinary character" {
-  expect not parse(each("teh -> *the 1", "teh -> * 1", "t*h -> the 1"))[0].is_starred()
+  expect not parse(each("teh -> *the 1", "teh -> * 1", "t*h -> the 1"))[0].is_starred
 }
 
 test "a frequency has to be a whole number" {
@@ -112,7 +112,7 @@ test "a line is read just if each # is in its first word, and ahead of any digit
   if is_comment {
     expect parse(line) fails InvalidLine { line: 1, problem: :late_comment }
   } else {
-    expect parse(line).map(entry => entry.intended) == [words.join(" ")]
+    expect parse(line).map(entry => "{entry.star()}{entry.intended}") == [words.join(" ")]
   }
 }
 

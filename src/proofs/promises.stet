@@ -140,7 +140,7 @@ proof fn own_rule_is_found(
   require compilation.is_sound(entries, good) and compilation.verdicts.size == entries.size
   require 0 <= index < entries.size and compilation.verdicts[index] is :kept(own, _) and own == kept
   require typed.lower_ascii() == entries[index].typo.bytes and ends_word(ending)
-  require not entries[index].is_starred()
+  require not entries[index].is_starred
   require 1 <= count <= kept.pattern.size
     and count <= typed.size + 1
     and has_typed(latest, (typed + [ending])[..count])

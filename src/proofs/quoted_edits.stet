@@ -268,7 +268,7 @@ proof fn inside_is_corrected(
     safe_rule_has_typo(entries, good, index, kept)
     found: image.Lookup =
       :typo(around.size, kept.tail + around.closing, kept.fix.cut, kept.fix.letters)
-    if entries[index].is_starred() {
+    if entries[index].is_starred {
       prove typed + after[around.closing..] == typed
       starred_rule_is_found(compilation, entries, good, index, kept, typed, inside)
       starred_edit_is_right(kept, typed)

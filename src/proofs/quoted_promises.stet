@@ -48,11 +48,11 @@ proof fn sound_table_holds_rules(compilation: Compilation, entries: [Entry], goo
 
 proof fn safe_rule_has_typo(entries: [Entry], good: WordList, at: Int, kept: Rule) {
   require screening.is_safe_as_typed(entries, good, at, kept)
-  claim 0 <= at < entries.size and entries[at].is_starred() == (kept.star is not none)
+  claim 0 <= at < entries.size and entries[at].is_starred == (kept.star is not none)
   claim kept.star is not none or is_plain(kept)
-  claim is_spelled(entries[at].starred_typo())
-  claim kept.pattern == entries[at].starred_typo()
-    or (kept.star is none and kept.pattern == entries[at].starred_typo() + [' '] and kept.tail >= 1)
+  claim is_spelled(entries[at].typo.bytes)
+  claim kept.pattern == entries[at].typo.bytes
+    or (kept.star is none and kept.pattern == entries[at].typo.bytes + [' '] and kept.tail >= 1)
 }
 
 // The keys that are left when the quotes are taken out.

@@ -10,7 +10,9 @@ spec fn Context.covers(self, entries: [Entry]) -> Bool {
 
 spec fn lists_typos(listed: [Text], entries: [Entry], count: Int) -> Bool {
   every at, entry in entries {
-    if at < count and is_spelled(entry.typo.bytes) { listed.has(entry.typo) }
+    if at < count and not entry.is_starred and is_spelled(entry.typo.bytes) {
+      listed.has(entry.typo)
+    }
   }
 }
 
@@ -30,13 +32,13 @@ spec fn lists_intended(
     }
 }
 
-spec fn ranks(most_frequent: Map<Text, Size>, entries: [Entry], count: Int) -> Bool {
-  every typo, best in most_frequent {
-    best < count and best < entries.size and entries[best].typo == typo
+spec fn ranks(most_frequent: Map<(Bool, Str), Size>, entries: [Entry], count: Int) -> Bool {
+  every key, best in most_frequent {
+    best < count and best < entries.size and entries[best].key() == key
   }
     and every at, entry in entries {
       if at < count {
-        most_frequent.get(entry.typo) is some(best) and (best == at or outranks(entries, best, at))
+        most_frequent.get(entry.key()) is some(best) and (best == at or outranks(entries, best, at))
       }
     }
 }
@@ -49,7 +51,7 @@ spec fn lists_just_intended(words: [Text], entries: [Entry]) -> Bool {
 
 spec fn StarContext.covers(self, entries: [Entry]) -> Bool {
   are_parts(@part_of, entries) and every entry in entries {
-    typo = entry.starred_typo()
+    typo = entry.typo.bytes
     if is_searched_for(entry) and is_spelled(typo) and not @part_of.has(typo) {
       every other in entries { not has_part(other, typo) } and every start: List<u8> {
         @spared.has(typo, start)
@@ -60,7 +62,7 @@ spec fn StarContext.covers(self, entries: [Entry]) -> Bool {
 }
 
 spec fn is_searched_for(entry: Entry) -> Bool {
-  entry.is_starred() and entry.starred_typo().size <= image.max_typo_size
+  entry.is_starred and entry.typo.size <= image.max_typo_size
 }
 
 spec fn are_parts(lines: Map<List<u8>, Int>, entries: [Entry]) -> Bool {

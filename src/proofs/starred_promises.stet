@@ -125,16 +125,13 @@ proof fn starred_rule_is_found(
 ) {
   require compilation.is_sound(entries, good) and compilation.verdicts.size == entries.size
   require 0 <= index < entries.size and compilation.verdicts[index] is :kept(own, _) and own == kept
-  require entries[index].is_starred() and has_typed(latest, typed)
-  require fires_at(typed.lower_ascii(), entries[index].starred_typo()) and not is_mixed(typed)
+  require entries[index].is_starred and has_typed(latest, typed)
+  require fires_at(typed.lower_ascii(), entries[index].typo.bytes) and not is_mixed(typed)
   require not begins_listed_word(entries, good, typed.lower_ascii())
-  require every at, entry in entries {
-    not (compilation.verdicts[at] is :kept(_, _)
-      and entry.typo.bytes.starts_with(typed.lower_ascii()))
-  }
+  require not begins_kept_plain_typo(entries, compilation.verdicts, typed.lower_ascii())
 
-  claim kept.star is not none and kept.pattern == entries[index].starred_typo()
-  claim kept.corrected() == entries[index].starred_correction()
+  claim kept.star is not none and kept.pattern == entries[index].typo.bytes
+  claim kept.corrected() == entries[index].intended.bytes
   claim is_spelled(typed.lower_ascii())
   claim compilation.table.lookup(latest)
     == :typo(typed.size, kept.tail, kept.fix.cut, kept.fix.letters)
@@ -177,7 +174,8 @@ proof fn other_rule_stays_out(
     and is_safe(entries, good, at, other)
   require fires_at(word, kept.pattern) and is_spelled(word) and has_typed(latest, typed)
   require not begins_listed_word(entries, good, word)
-  require 0 <= at < entries.size and not entries[at].typo.bytes.starts_with(word)
+  require 0 <= at < entries.size
+  require entries[at].is_starred or not entries[at].typo.bytes.starts_with(word)
 
   claim not other.is_set_off_by(latest) and not other.spares(word)
   claim at == index or other.star is none or not fires_at(word, other.pattern)
@@ -213,7 +211,10 @@ proof fn nothing_is_found_in_name(
 ) {
   require compilation.is_sound(entries, good) and has_typed(latest, typed)
   require is_mixed(typed) and every key in typed { key.is_letter() or key == '\'' }
-  require every entry in entries { not is_quoting(typed.lower_ascii(), entry.typo.bytes) }
+  require every entry in entries {
+    entry.is_starred or not is_quoting(typed.lower_ascii(), entry.typo.bytes)
+  }
+
   claim compilation.table.full_lookup(latest) is :nothing
 
   (table, rules) = (compilation.table, kept_rules(compilation.verdicts))
@@ -236,7 +237,7 @@ proof fn name_is_no_typo(
 ) {
   require compilation.is_sound(entries, good) and has_typed(latest, typed)
   require is_mixed(typed) and every key in typed { key.is_letter() or key == '\'' }
-  require every entry in entries { entry.typo.bytes != typed.lower_ascii() }
+  require every entry in entries { entry.is_starred or entry.typo.bytes != typed.lower_ascii() }
   claim compilation.table.lookup(latest) is :nothing
 
   rules = kept_rules(compilation.verdicts)
