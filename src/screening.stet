@@ -10,7 +10,7 @@ import ./stars { Stars, fires_at }
 import ./typo_list { Entry }
 import ./word_list { WordList, has_word, words_in }
 
-part starred_screening, proofs/screening
+part plain_screening, starred_screening, proofs/screening
 
 // Why a typo was dropped.
 pub type Reason =
@@ -31,11 +31,9 @@ pub type Verdict = kept(rule: Rule, waits_for: Text?) | dropped(Reason)
 // What each typo is compared with. It covers every entry, whether or not that's kept, so that a
 // typo's timing doesn't depend on the budget, and a dropped typo can't set off a shorter one.
 type Context {
-  good: read WordList,
-  listed: WordList,  // the plain typos and the intended words
-  intended: WordList,
-  intended_lines: Map<Text, Int>,
-  most_frequent: Map<(Bool, Str), Size>,  // the index of the entry that's used for each typo
+  plain: PlainContext,
+  starred: StarContext,
+  most_frequent: Map<(Bool, Str), Size>,  // the index of the entry that's used for each key
 }
 
 // Returns a verdict for each entry.
@@ -61,24 +59,68 @@ pub fn screen(entries: [Entry], good: WordList) -> List<Verdict> {
   }
 
   context = Context.new(entries, good)
-  starred = StarContext.new(entries, good, context.intended)
-  var verdicts = List.filled_by(entries.size, index => if entries[index].is_starred {
-    starred.judge(entries, index, context.most_frequent)
-  } else {
-    context.judge(entries, index)
-  })
-
+  var verdicts = List.filled_by(entries.size, index => context.judge(entries, index))
   spec judged = verdicts
-  add_exceptions(edit verdicts, context.intended)
+  add_exceptions(edit verdicts, context.plain.intended)
   prove every index, verdict in verdicts {
     if verdict is :kept(kept, _) { is_safe(entries, good, index, kept) }
   } by {
     if judged[index] is :kept(before, _) and verdict is :kept(after, _) {
-      exceptions_make_safe(entries, good, context.intended, index, before, after)
+      exceptions_make_safe(entries, good, context.plain.intended, index, before, after)
     }
   }
 
   verdicts
+}
+
+fn Context.new(entries: [Entry], good: WordList) -> Context {
+  claim result.plain.good == good and result.covers(entries)
+  claim lists_just_intended(result.plain.intended.words, entries)
+
+  plain = PlainContext.new(entries, good)
+  starred = StarContext.new(entries, good, plain.intended)
+  Context { plain, starred, most_frequent: most_frequent_in(entries) }
+}
+
+fn most_frequent_in(entries: [Entry]) -> Map<(Bool, Str), Size> {
+  claim ranks(result, entries, entries.size)
+
+  var most_frequent = Map<(Bool, Str), Size>()
+  for index, entry in entries {
+    invariant ranks(most_frequent, entries, index)
+
+    edit best = most_frequent.get_or_insert(entry.key(), index)
+    if entry.frequency > entries[best].frequency { best = index }
+  }
+
+  most_frequent
+}
+
+// If a typo has several faults, the report gives the first that's found here.
+fn Context.judge(self, entries: [Entry], index: Int) -> Verdict {
+  require 0 <= index < entries.size
+  proved require @covers(entries)
+  claim match result {
+    :kept(kept, _) =>
+      is_safe_as_typed(entries, @plain.good, index, kept) and kept.exceptions.is_empty()
+    :dropped(reason) => has_fault(entries, @plain.good, index, reason)
+  }
+
+  entry = entries[index]
+  if not entry.typo.bytes.all(keys.can_spell_typo) { return :dropped(:unmatchable_key) }
+  if entry.typo.size > image.max_typo_size { return :dropped(:too_long) }
+  conflict = if entry.is_starred {
+    @starred.conflict(entry.typo)
+  } else {
+    @plain.conflict(entry.typo)
+  }
+
+  if conflict is some(reason) { return :dropped(reason) }
+  best = @most_frequent.get(entry.key()) else panic("every typo has an entry")
+  if best != index { return :dropped(:outranked(entries[best].line)) }
+  if not entry.intended.bytes.all(image.is_printable) { return :dropped(:untypable_correction) }
+
+  if entry.is_starred { @starred.keep(entry) } else { @plain.keep(entry) }
 }
 
 // A good word needs none, since it's protected without the apostrophes at its ends.
@@ -144,51 +186,9 @@ pub spec fn has_own_exceptions(entries: [Entry], kept: Rule) -> Bool {
   }
 }
 
-// Whether the rule corrects this entry, and isn't set off by anything else that the lists have.
-pub spec fn is_safe_plain(entries: [Entry], good: WordList, index: Int, kept: Rule) -> Bool {
-  opaque
-  entry = entries.get(index) else return false
-  not entry.is_starred
-    and is_spelled(entry.typo.bytes)
-    and kept.corrects(entry.typo.bytes, entry.intended.bytes)
-    and every word: Text {
-      if good.protects(word.bytes) or is_intended_in_quotes(entries, word.bytes) {
-        not sets_off(word.bytes, kept)
-      }
-    }
-    and every other in entries {
-      every word: Text {
-        if intends(other, word.bytes) { not sets_off(word.bytes, kept) }
-      }
-    }
-    and every at, other in entries {
-      if at != index
-          and not other.is_starred
-          and is_spelled(other.typo.bytes)
-          and sets_off(other.typo.bytes, kept) {
-        other.typo == entry.typo and outranks(entries, index, at)
-      }
-    }
-}
-
 // A starred correction is only part of a word.
 pub spec fn intends(entry: Entry, word: [u8]) -> Bool {
   not entry.is_starred and has_word(entry.intended, word)
-}
-
-// Whether this is an intended word in single quotes. One whose quotes make it a listed typo doesn't
-// count, since `its' -> its` is meant to fire.
-pub spec fn is_intended_in_quotes(entries: [Entry], quoted: [u8]) -> Bool {
-  opaque
-  any word: Text {
-    is_quoting(quoted, word.bytes)
-      and any entry in entries { intends(entry, word.bytes) }
-      and not any entry in entries {
-        not entry.is_starred
-          and quoted.starts_with(entry.typo)
-          and is_quoting(entry.typo.bytes, word.bytes)
-      }
-  }
 }
 
 // Whether the reason is true of this entry. Those about the budget are for the compiler to give.
@@ -222,68 +222,4 @@ pub spec fn outranks(entries: [Entry], one: Int, other: Int) -> Bool {
 
 pub spec fn is_spelled(typo: [u8]) -> Bool {
   every key in typo { key is 'a'..='z' | '\'' }
-}
-
-// Whether typing the word, and then a word break, goes through the rule's pattern.
-pub spec fn sets_off(word: [u8], kept: Rule) -> Bool {
-  not word.has(' ') and (word.starts_with(kept.pattern) or word + [' '] == kept.pattern)
-}
-
-fn Context.new(entries: [Entry], good: WordList) -> Context {
-  claim result.good == good and result.covers(entries)
-  claim lists_just_intended(result.intended.words, entries)
-
-  var listed = List<Text>()
-  var intended_lines = Map<Text, Int>()
-  var most_frequent = Map<(Bool, Str), Size>()
-  for index, entry in entries {
-    invariant lists_typos(listed, entries, index)
-    invariant lists_intended(listed, intended_lines, entries, index)
-    invariant ranks(most_frequent, entries, index)
-
-    edit best = most_frequent.get_or_insert(entry.key(), index)
-    if entry.frequency > entries[best].frequency { best = index }
-    if entry.is_starred { continue }
-
-    listed.append(words_in(entry.typo))
-    words = words_in(entry.intended)
-    for _done, word in words {
-      invariant lists_intended(listed, intended_lines, entries, index)
-      invariant every each in words[.._done] { listed.has(each) and intended_lines.has(each) }
-
-      listed.push(word)
-      _ = intended_lines.get_or_insert(word, entry.line)
-    }
-
-    proof if is_spelled(entry.typo.bytes) { word_list.plain_word_is_read(entry.typo) }
-  }
-
-  intended = WordList.of(intended_lines.keys())
-  Context { good, listed: WordList.of(listed), intended, intended_lines, most_frequent }
-}
-
-fn Context.judge(self, entries: [Entry], index: Int) -> Verdict {
-  require 0 <= index < entries.size
-  proved require @covers(entries) and not entries[index].is_starred
-  claim match result {
-    :kept(kept, _) => is_safe_as_typed(entries, @good, index, kept) and kept.exceptions.is_empty()
-    :dropped(reason) => has_fault(entries, @good, index, reason)
-  }
-
-  entry = entries[index]
-  typo = entry.typo
-  if not typo.bytes.all(keys.can_spell_typo) { return :dropped(:unmatchable_key) }
-  if typo.size > image.max_typo_size { return :dropped(:too_long) }
-  if @good.has(typo) { return :dropped(:good_word) }
-  if @good.has(typo.trim_chars("'")) { return :dropped(:quoted_good_word) }
-  if @intended_lines.get(typo) is some(line) { return :dropped(:intended_word(line)) }
-  best = @most_frequent.get(entry.key()) else panic("every typo has an entry")
-  if best != index { return :dropped(:outranked(entries[best].line)) }
-  if not entry.intended.bytes.all(image.is_printable) { return :dropped(:untypable_correction) }
-
-  waits_for = @good.continuing_in_quotes(typo)
-    else @listed.continuing(typo)
-    else @intended.continuing_in_quotes(typo)
-  timing: Timing = if waits_for is none { :at_once } else { :at_word_end }
-  :kept(Rule(typo, entry.intended, timing), waits_for)
 }

@@ -1,7 +1,7 @@
 // Decides which starred typos are safe to correct, and what each of them spares.
 part of screening
 
-// What each starred typo is compared with. It too covers every entry, whether or not that's kept.
+// What each starred typo is compared with.
 type StarContext {
   good: read WordList,
   part_of: Map<List<u8>, Int>,  // the first line that a typo is part of
@@ -41,6 +41,7 @@ pub spec fn has_part(entry: Entry, typo: [u8]) -> Bool {
 }
 
 fn StarContext.new(entries: [Entry], good: WordList, intended: WordList) -> StarContext {
+  from good
   proved require lists_just_intended(intended.words, entries)
   claim result.good == good and result.covers(entries)
 
@@ -106,32 +107,10 @@ fn parts_of(entry: Entry, stars: Stars) -> List<List<u8>> {
     + stars.found_in(entry.intended.bytes.lower_ascii())
 }
 
-fn StarContext.judge(
-  self,
-  entries: [Entry],
-  index: Int,
-  most_frequent: Map<(Bool, Str), Size>,
-) -> Verdict {
-  require 0 <= index < entries.size
-  proved require entries[index].is_starred and ranks(most_frequent, entries, entries.size)
-  proved require @covers(entries)
-  claim match result {
-    :kept(kept, waits_for) => waits_for is none
-      and kept.star is not none
-      and kept.exceptions.is_empty()
-      and kept.pattern == entries[index].typo.bytes
-      and is_safe_starred(entries, @good, index, kept)
-    :dropped(reason) => has_fault(entries, @good, index, reason)
-  }
+// Returns why the typo can't be kept, if it's part of a starred line.
+fn StarContext.conflict(self, typo: [u8]) -> Reason? { :part_of(try @part_of.get(typo)) }
 
-  entry = entries[index]
-  (typo, correction) = (entry.typo.bytes, entry.intended.bytes)
-  if not typo.all(keys.can_spell_typo) { return :dropped(:unmatchable_key) }
-  if typo.size > image.max_typo_size { return :dropped(:too_long) }
-  if @part_of.get(typo) is some(line) { return :dropped(:part_of(line)) }
-  best = most_frequent.get(entry.key()) else panic("every typo has an entry")
-  if best != index { return :dropped(:outranked(entries[best].line)) }
-  if not correction.all(image.is_printable) { return :dropped(:untypable_correction) }
-
-  :kept(Rule.starred(typo, correction, @spared.by(typo)), none)
+// Returns the verdict for an entry that has no fault. A starred typo never waits.
+fn StarContext.keep(self, entry: Entry) -> Verdict {
+  :kept(Rule.starred(entry.typo, entry.intended, @spared.by(entry.typo)), none)
 }

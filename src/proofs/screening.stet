@@ -2,10 +2,16 @@
 part of screening
 
 spec fn Context.covers(self, entries: [Entry]) -> Bool {
+  @plain.covers(entries)
+    and @starred.covers(entries)
+    and @starred.good == @plain.good
+    and ranks(@most_frequent, entries, entries.size)
+}
+
+spec fn PlainContext.covers(self, entries: [Entry]) -> Bool {
   lists_typos(@listed.words, entries, entries.size)
     and lists_intended(@listed.words, @intended_lines, entries, entries.size)
     and lists_intended(@intended.words, @intended_lines, entries, entries.size)
-    and ranks(@most_frequent, entries, entries.size)
 }
 
 spec fn lists_typos(listed: [Text], entries: [Entry], count: Int) -> Bool {
