@@ -2,6 +2,7 @@
 
 import ./audit
 import ./encoder
+import ./exceptions
 import ./image { Image }
 import ./rule { Rule }
 import ./screening { Verdict, has_fault, is_safe, outranks }
@@ -232,7 +233,7 @@ fn encode_within(rules: [Rule], budget: Budget) -> Image? {
   claim if rules.all(rule => rule.star is none)
       and 4
           + rules.sum(rule => 7 + rule.pattern.size + rule.fix.letters.size)
-          + encoder.exceptions_of(rules).sum(each => 3 + each.pattern.size)
+          + exceptions.needed_by(rules).sum(each => 3 + each.pattern.size)
         <= budget {
     result is not none
   }

@@ -1,12 +1,14 @@
-// Writes rules as an image, in the format that image.stet describes.
+// Writes rules as an image, in the format that image.stet describes. sparing.stet and
+// exceptions.stet decide which words the image has to protect from those rules.
 
-import ./exceptions { Clashes }
+import ./exceptions { is_needed }
 import ./image { Image }
 import ./keys
 import ./rule { Exception, Fix, Rule, is_word, path_of, word_so_far }
-import ./stars { Stars, fires_at }
+import ./sparing { are_spared_by }
+import ./stars { fires_at }
 
-part proofs/encoder, proofs/exceptions, proofs/starred_tries
+part proofs/encoder, proofs/encoded_exceptions, proofs/starred_tries
 
 pub type TooLarge {}
 
@@ -54,6 +56,24 @@ pub spec fn have_own_endings(rules: [Rule]) -> Bool {
   }
 }
 
+// Whether the image has the exceptions that the rules need and no others, and is marked for quotes.
+pub spec fn holds_exceptions(table: Image, rules: [Rule]) -> Bool {
+  opaque
+  table.looks_in_quotes and every quotes: image.Quotes {
+    every inside: List<u8> {
+      if is_one_word(inside) {
+        image.excepts(fixes_of(table), quotes, inside) == any exception: Exception {
+          is_needed(exception, rules) and exception.covers(quotes, inside)
+        }
+      }
+    }
+  }
+}
+
+pub spec fn is_one_word(inside: [u8]) -> Bool {
+  inside.size >= 2 and keys.ends_word(inside[inside.size - 1])
+}
+
 // No two rules of one kind may have the same pattern. Adding a rule at the end always makes the
 // image larger, which the search for the most rules that fit relies on. That's why the fixes are
 // numbered in the order of their first use: a new rule can't lengthen an earlier one's number.
@@ -67,18 +87,18 @@ pub fn encode(rules: [Rule]) -> Image fails TooLarge {
   claim if succeeds { image.header_size + rules.size <= result.bytes.size }
   spec most = image.header_size
     + rules.sum(rule => 7 + rule.pattern.size + rule.fix.letters.size)
-    + exceptions_of(rules).sum(each => 3 + each.pattern.size)
+    + exceptions.needed_by(rules).sum(each => 3 + each.pattern.size)
   claim if rules.all(rule => rule.star is none) {
     if succeeds { result.bytes.size <= most } else { most > image.max_size }
   }
 
   (own_fixes, numbered) = number_fixes(rules)
-  fixes = with_exceptions(own_fixes, exceptions_of(rules))
+  fixes = with_exceptions(own_fixes, exceptions.needed_by(rules))
   prove every index, rule in rules { stands_for(numbered[index], rule, fixes) } by {
     fixes_come_first(own_fixes, fixes[own_fixes.size..], numbered[index].fix_number)
   }
 
-  words = spared_words(rules)
+  words = sparing.words_for(rules)
   var spared = words.map(word => Leaf { trie: :spared, path: path_of(word) })
   var starred = numbered.filter(leaf => leaf.trie is :starred)
   spec all = numbered
@@ -101,7 +121,7 @@ pub fn encode(rules: [Rule]) -> Image fails TooLarge {
   proof tries_hold_rules(table, rules, all, plain, starred)
   prove has_spared_trie(table, words, spared)
   proof image_holds_rules(table, rules, plain, starred, words, spared)
-  proof image_holds_exceptions(table, rules, exceptions_of(rules))
+  proof image_holds_exceptions(table, rules, exceptions.needed_by(rules))
   table
 }
 
@@ -143,98 +163,6 @@ fn assemble(fixes: [u8], starred: [u8], spared: [u8], plain: [u8]) -> Image fail
   bytes.extend(spared)
   bytes.extend(plain)
   Image.new(bytes) catch _ { panic("the headers were just written") }
-}
-
-// A starred typo spares its own words, and the beginnings of the plain typos among these rules. The
-// whole of a plain pattern needs no leaf, since the plain trie is read first.
-fn spared_words(rules: [Rule]) -> List<List<u8>> {
-  claim are_spared_by(result, rules)
-  claim if rules.all(rule => rule.star is none) { result.is_empty() }
-
-  var stars = Stars.new(), words = List<List<u8>>()
-  for rule in rules {
-    if rule.star is some(star) {
-      stars.add(rule.pattern)
-      words.extend(star.spared)
-    }
-  }
-
-  if stars.typos.is_empty() { return [] }
-  for _done, rule in rules {
-    invariant every word: List<u8> {
-      words.has(word) == any at, each in rules {
-        each.spares(word) and (each.star is not none or (at < _done and stars.fire_at(word)))
-      }
-    }
-
-    if rule.star is none { words.append(beginnings_to_spare(rule, stars)) }
-  }
-
-  prove every word: List<u8> {
-    stars.fire_at(word)
-      == any rule in rules { rule.star is not none and fires_at(word, rule.pattern) }
-  }
-
-  prove every word in words { is_word(word) }
-
-  words.sort()
-  words.dedup()
-  words
-}
-
-fn beginnings_to_spare(plain: Rule, stars: Stars) -> List<List<u8>> {
-  require plain.star is none
-  claim every word: List<u8> {
-    result.has(word) == (plain.spares(word) and stars.fire_at(word))
-  }
-
-  unfinished = plain.pattern[..plain.pattern.size - 1]
-  places = stars.firing_in(unfinished)
-  prove every word: List<u8> {
-    if plain.spares(word) and stars.fire_at(word) {
-      any place in places { unfinished[..place.end] == word }
-    }
-  } by {
-    prove any typo in stars.typos { fires_at(unfinished[..word.size], typo) }
-  }
-
-  places.map(place => unfinished[..place.end])
-}
-
-// Returns the rules' own exceptions, and those that keep one from firing inside the opening quotes
-// of another's typo, before that's complete.
-pub fn exceptions_of(rules: [Rule]) -> List<Exception> {
-  claim every each: Exception { result.has(each) == is_needed(each, rules) }
-
-  var all = Set<Exception>(), wanted = List<Exception>()
-  for _done, rule in rules {
-    invariant every each: Exception {
-      all.has(each) == any done in rules[.._done] { done.exceptions.has(each) }
-    }
-
-    invariant every each: Exception {
-      wanted.has(each) == any done in rules[.._done] { exceptions.is_for_typo(each, done) }
-    }
-
-    all.extend(rule.exceptions)
-    wanted.append(exceptions.for_typo(rule))
-  }
-
-  if not wanted.is_empty() {
-    clashes = Clashes(rules, wanted)
-    spec own = all
-    for _done, rule in rules {
-      invariant every each: Exception {
-        all.has(each)
-          == (own.has(each)
-            or (wanted.has(each) and any done in rules[.._done] { done.applies_to(each.pattern) }))
-      }
-
-      all.extend(clashes.of(rule))
-    }
-  }
-
-  all.keys()
 }
 
 fn with_exceptions(fixes: [u8], needed: [Exception]) -> List<u8> {

@@ -1,5 +1,10 @@
 // A quote at a word's end may be the word's own apostrophe. With `tis -> 'tis`, looking inside the
 // quotes would turn "'tis" into "''tis". This finds such clashes, so that they can be left alone.
+// That takes two steps, and only the second depends on the budget:
+// - `for_intended` finds those with an intended word. The screening does this once, and stores them
+//   in each rule that would fire there.
+// - `needed_by` adds those with a longer typo. Only a typo that's kept needs them, so this is done
+//   again for each set of rules that the compiler tries to fit.
 
 import ./image { max_typo_size }
 import ./keys
@@ -137,4 +142,46 @@ pub fn Clashes.of(self, rule: Rule) -> List<Exception> {
 
   found = @by_ending.get(rule.pattern) else panic("the rule is one of those that were given")
   found.keys().filter(exception => rule.applies_to(exception.pattern))
+}
+
+pub spec fn is_needed(exception: Exception, rules: [Rule]) -> Bool {
+  any rule in rules { rule.exceptions.has(exception) }
+    or (any rule in rules { rule.applies_to(exception.pattern) }
+      and any rule in rules { is_for_typo(exception, rule) })
+}
+
+// Returns the rules' own exceptions, and those that keep one from firing inside the opening quotes
+// of another's typo, before that's complete.
+pub fn needed_by(rules: [Rule]) -> List<Exception> {
+  claim every each: Exception { result.has(each) == is_needed(each, rules) }
+
+  var all = Set<Exception>(), wanted = List<Exception>()
+  for _done, rule in rules {
+    invariant every each: Exception {
+      all.has(each) == any done in rules[.._done] { done.exceptions.has(each) }
+    }
+
+    invariant every each: Exception {
+      wanted.has(each) == any done in rules[.._done] { is_for_typo(each, done) }
+    }
+
+    all.extend(rule.exceptions)
+    wanted.append(for_typo(rule))
+  }
+
+  if not wanted.is_empty() {
+    clashes = Clashes(rules, wanted)
+    spec own = all
+    for _done, rule in rules {
+      invariant every each: Exception {
+        all.has(each)
+          == (own.has(each)
+            or (wanted.has(each) and any done in rules[.._done] { done.applies_to(each.pattern) }))
+      }
+
+      all.extend(clashes.of(rule))
+    }
+  }
+
+  all.keys()
 }

@@ -1,5 +1,11 @@
-// Finds the beginnings of good and intended words at which each starred typo would fire.
+// Decides at which beginnings of words a starred typo mustn't fire. That takes two steps, and only
+// the second depends on the budget:
+// - `Spared` finds those of good and intended words. The screening does this once, and stores them
+//   in each starred rule.
+// - `words_for` adds those of plain typos. Only a typo that's kept is spared, so this is done again
+//   for each set of rules that the compiler tries to fit.
 
+import ./rule { Rule, is_word }
 import ./stars { Stars, fires_at }
 
 part proofs/sparing
@@ -108,4 +114,75 @@ pub fn Spared.by(self, typo: [u8]) -> List<List<u8>> {
   claim every start: List<u8> { result.has(start) == @has(typo, start) }
 
   if @by_typo.get(typo) is some(starts) { starts.keys() } else { [] }
+}
+
+// Whether each word is spared, and none that's spared is missing if a starred rule could fire at
+// it.
+pub spec fn are_spared_by(words: [List<u8>], rules: [Rule]) -> Bool {
+  every word in words {
+    is_word(word) and any rule in rules { rule.spares(word) }
+  }
+    and every word: List<u8> {
+      if any rule in rules { rule.spares(word) }
+          and any rule in rules { rule.star is not none and fires_at(word, rule.pattern) } {
+        words.has(word)
+      }
+    }
+}
+
+// Returns all that an image of these rules has to spare: each starred rule's own words, and the
+// beginnings of the plain typos. The whole of a plain pattern is left out, since a lookup tries the
+// plain typos first.
+pub fn words_for(rules: [Rule]) -> List<List<u8>> {
+  claim are_spared_by(result, rules)
+  claim if rules.all(rule => rule.star is none) { result.is_empty() }
+
+  var stars = Stars.new(), words = List<List<u8>>()
+  for rule in rules {
+    if rule.star is some(star) {
+      stars.add(rule.pattern)
+      words.extend(star.spared)
+    }
+  }
+
+  if stars.typos.is_empty() { return [] }
+  for _done, rule in rules {
+    invariant every word: List<u8> {
+      words.has(word) == any at, each in rules {
+        each.spares(word) and (each.star is not none or (at < _done and stars.fire_at(word)))
+      }
+    }
+
+    if rule.star is none { words.append(beginnings_to_spare(rule, stars)) }
+  }
+
+  prove every word: List<u8> {
+    stars.fire_at(word)
+      == any rule in rules { rule.star is not none and fires_at(word, rule.pattern) }
+  }
+
+  prove every word in words { is_word(word) }
+
+  words.sort()
+  words.dedup()
+  words
+}
+
+fn beginnings_to_spare(plain: Rule, stars: Stars) -> List<List<u8>> {
+  require plain.star is none
+  claim every word: List<u8> {
+    result.has(word) == (plain.spares(word) and stars.fire_at(word))
+  }
+
+  unfinished = plain.pattern[..plain.pattern.size - 1]
+  places = stars.firing_in(unfinished)
+  prove every word: List<u8> {
+    if plain.spares(word) and stars.fire_at(word) {
+      any place in places { unfinished[..place.end] == word }
+    }
+  } by {
+    prove any typo in stars.typos { fires_at(unfinished[..word.size], typo) }
+  }
+
+  places.map(place => unfinished[..place.end])
 }

@@ -193,7 +193,7 @@ proof fn quotes_have_no_case(before: [u8], typed: [u8], after: [u8], replaced: I
 proof fn no_exception_is_needed(compilation: Compilation, entries: [Entry], good: WordList) {
   require compilation.is_sound(entries, good) and has_no_quotes(entries)
   claim every each: Exception {
-    not encoder.is_needed(each, kept_rules(compilation.verdicts))
+    not exceptions.is_needed(each, kept_rules(compilation.verdicts))
   }
 
   prove every at, verdict in compilation.verdicts {

@@ -143,7 +143,7 @@ proof fn exceptions_are_enough(
     every place: Exception {
       if place.is_exact and is_reached(place, word, pressed) and would_fire(rule, place) {
         any exception: Exception {
-          encoder.is_needed(exception, rules) and includes(exception, place)
+          exceptions.is_needed(exception, rules) and includes(exception, place)
         }
       }
     }
@@ -168,7 +168,7 @@ proof fn exceptions_are_enough(
       prove would_fire(rule, place)
       prove place.covers(around, inside)
       prove any exception: Exception {
-        encoder.is_needed(exception, rules) and exception.covers(around, inside)
+        exceptions.is_needed(exception, rules) and exception.covers(around, inside)
       }
 
       encoder.exceptions_are_read(table, rules, around, inside)

@@ -23,20 +23,6 @@ spec fn has_spared_trie(table: Image, words: [List<u8>], leaves: [Leaf]) -> Bool
     }
 }
 
-// Whether each word is spared, and none that's spared is missing if a starred rule could fire at
-// it.
-spec fn are_spared_by(words: [List<u8>], rules: [Rule]) -> Bool {
-  every word in words {
-    is_word(word) and any rule in rules { rule.spares(word) }
-  }
-    and every word: List<u8> {
-      if any rule in rules { rule.spares(word) }
-          and any rule in rules { rule.star is not none and fires_at(word, rule.pattern) } {
-        words.has(word)
-      }
-    }
-}
-
 // A lookup follows a word's path just when the word so far ends with that word.
 proof fn path_is_ending(leaf: Leaf, word: [u8], recent: [u8]) {
   require has_path_of(leaf, word) and is_word(word)

@@ -1,30 +1,6 @@
 // Why a lookup finds just the exceptions that the rules need.
 part of encoder
 
-// Whether the image has the exceptions that the rules need and no others, and is marked for quotes.
-pub spec fn holds_exceptions(table: Image, rules: [Rule]) -> Bool {
-  opaque
-  table.looks_in_quotes and every quotes: image.Quotes {
-    every inside: List<u8> {
-      if is_one_word(inside) {
-        image.excepts(fixes_of(table), quotes, inside) == any exception: Exception {
-          is_needed(exception, rules) and exception.covers(quotes, inside)
-        }
-      }
-    }
-  }
-}
-
-pub spec fn is_needed(exception: Exception, rules: [Rule]) -> Bool {
-  any rule in rules { rule.exceptions.has(exception) }
-    or (any rule in rules { rule.applies_to(exception.pattern) }
-      and any rule in rules { exceptions.is_for_typo(exception, rule) })
-}
-
-pub spec fn is_one_word(inside: [u8]) -> Bool {
-  inside.size >= 2 and keys.ends_word(inside[inside.size - 1])
-}
-
 pub proof fn exceptions_are_read(table: Image, rules: [Rule], quotes: image.Quotes, inside: [u8]) {
   require holds_exceptions(table, rules) and is_one_word(inside)
   require inside.size <= image.history_size
