@@ -1,4 +1,5 @@
-// The steps from an image that holds just the safe rules to what a typist sees.
+// The steps from an image that holds just the safe rules to what a typist sees. This has those for
+// plain typos, and the general lemmas that the proofs about stars and quotes use too.
 part of promises
 
 // Whether the history has these keys since the start of a word, as far back as it goes.
@@ -23,8 +24,55 @@ proof fn whole_word_matches(rule: Rule, latest: [u8], pressed: [u8]) {
 }
 
 // Whether the rule's pattern is a typo in small letters, with or without a space after it.
-spec fn is_plain(rule: Rule) -> Bool {
+spec fn is_in_small_letters(rule: Rule) -> Bool {
   every key in rule.pattern { key is 'a'..='z' | '\'' | ' ' }
+}
+
+proof fn safe_rule_has_typo(entries: [Entry], good: WordList, at: Int, kept: Rule) {
+  require screening.is_safe_as_typed(entries, good, at, kept)
+  claim 0 <= at < entries.size and entries[at].is_starred == (kept.star is not none)
+  claim kept.star is not none or is_in_small_letters(kept)
+  claim is_spelled(entries[at].typo.bytes)
+  claim kept.pattern == entries[at].typo.bytes
+    or (kept.star is none and kept.pattern == entries[at].typo.bytes + [' '] and kept.tail >= 1)
+}
+
+spec fn holds_rules(table: Image, rules: [Rule]) -> Bool {
+  encoder.holds_just(table, rules)
+    and encoder.holds_exceptions(table, rules)
+    and every rule in rules { rule.star is not none or is_in_small_letters(rule) }
+}
+
+proof fn sound_table_holds_rules(compilation: Compilation, entries: [Entry], good: WordList) {
+  require compilation.is_sound(entries, good)
+  claim holds_rules(compilation.table, kept_rules(compilation.verdicts))
+
+  prove every at, verdict in compilation.verdicts {
+    if verdict is :kept(rule, _) { rule.star is not none or is_in_small_letters(rule) }
+  } by {
+    if verdict is :kept(kept, _) { safe_rule_has_typo(entries, good, at, kept) }
+  }
+}
+
+// The keys as a pattern has them.
+spec fn as_pattern(pressed: [u8]) -> [u8] {
+  pressed.map(key => if ends_word(key) { u8(' ') } else { key.lower_ascii() })
+}
+
+proof fn firing_rule_applies(rule: Rule, rules: [Rule], latest: [u8], pressed: [u8]) {
+  require pressed.size > 0 and has_typed(latest, pressed)
+  require every at in 0..pressed.size - 1 { not ends_word(pressed[at]) }
+  require rules.has(rule)
+    and rule.fires(rules, latest)
+    and (rule.star is not none or is_in_small_letters(rule))
+  claim every key in pressed { keys.code(key) is not none }
+  claim if rule.star is none {
+    rule.pattern == as_pattern(pressed)
+  } else {
+    fires_at(as_pattern(pressed), rule.pattern)
+      and not rule.spares(as_pattern(pressed))
+      and not ends_word(pressed[pressed.size - 1])
+  }
 }
 
 spec fn protects(compilation: Compilation, word: [u8]) -> Bool {
@@ -35,7 +83,7 @@ spec fn protects(compilation: Compilation, word: [u8]) -> Bool {
 
 spec fn leaves_alone(rule: Rule, word: [u8]) -> Bool {
   if rule.star is none {
-    is_plain(rule) and not sets_off(word, rule)
+    is_in_small_letters(rule) and not sets_off(word, rule)
   } else {
     spares_all_of(rule, word)
   }
@@ -62,6 +110,14 @@ proof fn good_word_is_safe(compilation: Compilation, entries: [Entry], good: Wor
       listed_word_is_spared(entries, good, at, kept, word)
     }
   }
+}
+
+proof fn typed_word_has_no_space(typed: [Char]) {
+  require typed.all(is_word_char)
+  decreases typed.size
+  claim not spelling(typed).has(' ')
+
+  if typed.size > 0 { typed_word_has_no_space(typed[..typed.size - 1]) }
 }
 
 proof fn nothing_is_found(
@@ -92,7 +148,9 @@ proof fn nothing_is_found(
 }
 
 proof fn typing_sets_off(rule: Rule, word: [u8], typed: [Char]) {
-  require is_plain(rule) and is_way_to_type(typed, word) and rule.pattern.size <= typed.size
+  require is_in_small_letters(rule)
+    and is_way_to_type(typed, word)
+    and rule.pattern.size <= typed.size
   require spells_pattern(typed.map(key_byte)[..rule.pattern.size], rule)
   claim sets_off(word, rule)
 

@@ -59,7 +59,7 @@ proof fn firing_rule_has_quotes(
 ) {
   require is_in_quotes(before, typed, after) and has_typed(latest, before + typed + after)
   require rules.has(rule) and rule.fires(rules, latest)
-  require rule.star is not none or is_plain(rule)
+  require rule.star is not none or is_in_small_letters(rule)
   claim rule.pattern
     == without_ending(before, typed, after) + if after.is_empty() { [] } else { [' '] }
 

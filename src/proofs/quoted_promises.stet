@@ -29,32 +29,6 @@ spec fn includes(exception: Exception, place: Exception) -> Bool {
     and (not exception.is_exact or exception.opening == place.opening)
 }
 
-spec fn holds_rules(table: Image, rules: [Rule]) -> Bool {
-  encoder.holds_just(table, rules)
-    and encoder.holds_exceptions(table, rules)
-    and every rule in rules { rule.star is not none or is_plain(rule) }
-}
-
-proof fn sound_table_holds_rules(compilation: Compilation, entries: [Entry], good: WordList) {
-  require compilation.is_sound(entries, good)
-  claim holds_rules(compilation.table, kept_rules(compilation.verdicts))
-
-  prove every at, verdict in compilation.verdicts {
-    if verdict is :kept(rule, _) { rule.star is not none or is_plain(rule) }
-  } by {
-    if verdict is :kept(kept, _) { safe_rule_has_typo(entries, good, at, kept) }
-  }
-}
-
-proof fn safe_rule_has_typo(entries: [Entry], good: WordList, at: Int, kept: Rule) {
-  require screening.is_safe_as_typed(entries, good, at, kept)
-  claim 0 <= at < entries.size and entries[at].is_starred == (kept.star is not none)
-  claim kept.star is not none or is_plain(kept)
-  claim is_spelled(entries[at].typo.bytes)
-  claim kept.pattern == entries[at].typo.bytes
-    or (kept.star is none and kept.pattern == entries[at].typo.bytes + [' '] and kept.tail >= 1)
-}
-
 // The keys that are left when the quotes are taken out.
 spec fn without(around: Quotes, pressed: [u8]) -> [u8] {
   if pressed.size != around.size { return [] }
@@ -85,27 +59,6 @@ proof fn quotes_were_pressed(latest: [u8], pressed: [u8], around: Quotes) {
   claim if has_quotes(pressed, around) {
     has_typed(around.inside(latest), without(around, pressed))
       and around.inside(latest).size == without(around, pressed).size + 1
-  }
-}
-
-// The keys as a pattern has them.
-spec fn as_pattern(pressed: [u8]) -> [u8] {
-  pressed.map(key => if ends_word(key) { u8(' ') } else { key.lower_ascii() })
-}
-
-proof fn firing_rule_applies(rule: Rule, rules: [Rule], latest: [u8], pressed: [u8]) {
-  require pressed.size > 0 and has_typed(latest, pressed)
-  require every at in 0..pressed.size - 1 { not ends_word(pressed[at]) }
-  require rules.has(rule)
-    and rule.fires(rules, latest)
-    and (rule.star is not none or is_plain(rule))
-  claim every key in pressed { keys.code(key) is not none }
-  claim if rule.star is none {
-    rule.pattern == as_pattern(pressed)
-  } else {
-    fires_at(as_pattern(pressed), rule.pattern)
-      and not rule.spares(as_pattern(pressed))
-      and not ends_word(pressed[pressed.size - 1])
   }
 }
 
@@ -332,12 +285,4 @@ proof fn typo_is_not_cut_short(
   word = kept.pattern[..kept.pattern.size - 1]
 
   exceptions_are_enough(table, rules, latest, pressed, word)
-}
-
-proof fn typed_word_has_no_space(typed: [Char]) {
-  require typed.all(is_word_char)
-  decreases typed.size
-  claim not spelling(typed).has(' ')
-
-  if typed.size > 0 { typed_word_has_no_space(typed[..typed.size - 1]) }
 }
