@@ -175,7 +175,8 @@ fn acts_as(kept: [Entry], listed: [Text], typed: Str) -> (Text, Text)? {
   none
 }
 
-// The model is in the ticket's words. It never puts a starred rule in an image.
+// The model gives a word the plain rule that each starred typo would act as. It never puts a
+// starred rule in an image.
 test "the first typo that fires corrects a word, and a starred one acts as a plain one would" (
   lines: List<Line>,
   good: List<Word>,
@@ -205,7 +206,7 @@ test "the first typo that fires corrects a word, and a starred one acts as a pla
 
     typed = "{word} {word.upper_ascii()}.{word[..1].upper_ascii()}{word[1..]}x\u{8}\n"
     plain = encoder.encode(rules)
-    expect replay(as_older(table), typed) == replay(as_older(plain), typed)
+    expect replay(as_before_quotes(table), typed) == replay(as_before_quotes(plain), typed)
     expect has_quotes(word) or replay(table, typed) == replay(plain, typed)
   }
 }
@@ -213,12 +214,12 @@ test "the first typo that fires corrects a word, and a starred one acts as a pla
 fn has_quotes(word: Str) -> Bool { word.trim_chars("'") != word }
 
 // The same table, for a keyboard that never looks inside quotes.
-fn as_older(table: Image) -> Image {
+fn as_before_quotes(table: Image) -> Image {
   Image.new(u16(table.bytes.size).be_bytes().list() + table.bytes[2..])
 }
 
-// Types a word in small letters and then a space, and returns what the word has become. This is in
-// the ticket's words, and has no image and no exceptions.
+// Types a word in small letters and then a space, and returns what the word has become. This
+// follows the rules for quotes in README.md and NOTES.md, and has no image and no exceptions.
 fn shown_by_model(entries: [Entry], verdicts: [Verdict], good: [Word], word: Str) -> Text {
   var kept = List<Entry>(), patterns = List<Text>(), intended = List<Text>()
   var plain = Map<Text, Text>()  // what each kept plain typo's pattern becomes
@@ -386,7 +387,7 @@ test "a starred typo is dropped for the first line that it's part of" (lines: Li
   }
 }
 
-// The model tries one typo at a time, in the ticket's words.
+// The model tries one typo at a time, as rule 5 in NOTES.md says.
 test "starred and plain typos share one budget and one ranking" (
   lines: List<Line>,
   good: List<Word>,

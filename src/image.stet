@@ -21,7 +21,7 @@
 //
 // An image with starred typos has three tries in place of the one:
 //
-//   00011100  a chain that no key can take, so that older firmware corrects nothing
+//   00011100  a chain that no key can take, so that firmware from before stars corrects nothing
 //   2 bytes   the offset of the spared trie
 //   2 bytes   the offset of the plain trie
 //   the starred trie, in which any letters, and then a word break, may come after a leaf's keys
@@ -38,8 +38,8 @@
 //   000ccccc               at least c closing ones,
 //   000kkkkk ...           and otherwise these keys, from the newest back to a word break.
 //
-// An older image has its size as it is. It has no exceptions, so quotes are never left out for it.
-// Older firmware reads neither the size nor the exceptions.
+// An image from before quotes has its size as it is. It has no exceptions, so quotes are never left
+// out for it. Firmware from before quotes reads neither the size nor the exceptions.
 
 // No image, however damaged, can crash the lookup.
 must not panic

@@ -115,12 +115,12 @@ test "an image whose tries are out of order or out of reach is refused" {
   expect Image.new([0, 7, 0, 4, starred_mark, 0, 7]) fails Damaged { offset: 4 }
 }
 
-// Flips an older image's size, and adds exceptions after its fixes.
-fn with_exceptions(older: [u8], exceptions: [u8]) -> List<u8> {
+// Takes an image from before quotes, flips its size, and adds exceptions after its fixes.
+fn with_exceptions(unflipped: [u8], exceptions: [u8]) -> List<u8> {
   var bytes = List<u8>()
-  bytes.put_be16(~u16(older.size + exceptions.size))
-  bytes.put_be16(u16(older[3] + exceptions.size))
-  bytes + older[4..older[3]] + exceptions + older[older[3]..]
+  bytes.put_be16(~u16(unflipped.size + exceptions.size))
+  bytes.put_be16(u16(unflipped[3] + exceptions.size))
+  bytes + unflipped[4..unflipped[3]] + exceptions + unflipped[unflipped[3]..]
 }
 
 fn found_in_quotes(bytes: [u8], typed: Str) -> (Int, Int, Int, Text)? {
@@ -160,7 +160,7 @@ test "exceptions, worked by hand" {
   expect found_in(bytes, " wierd") == (5, 2, 2, "ei")
 }
 
-test "nothing is found inside quotes in an older image, which has no exceptions" {
+test "an image from before quotes finds nothing inside them, since it has no exceptions" {
   expect found_in_quotes(by_hand, each(" 'wierd", " 'teh' ")) is none
 }
 

@@ -49,6 +49,8 @@ pub fn parse(text: Str) -> List<Entry> fails InvalidLine {
     every entry in result { entry.is_starred or hidden.is_read_as_seen(entry.intended) }
   }
 
+  // `lines_of` drops a byte-order mark too, but only one. A tool that adds a mark to a file that
+  // has one leaves two, and the second would spoil the first line.
   var entries = List<Entry>()
   for index, untrimmed in lines_of(text.trim_prefix("\u{feff}")) {
     content = untrimmed.trim()

@@ -9,6 +9,11 @@ test "entries keep their line numbers" {
   expect parse("") == []
 }
 
+test "a second byte-order mark is dropped too" {
+  expect parse("\u{feff}\u{feff}{each("# mine\n", "")}teh -> the 1").map(entry => entry.typo)
+    == ["teh"]
+}
+
 test "a line with a part missing is refused" {
   line = each("teh the 1", "-> the 1", "teh ->", "teh -> 1", "teh -> the 1 hte -> the 2")
   expect parse("a -> b 1\n{line}") fails InvalidLine { line: 2, problem: :wrong_shape }
