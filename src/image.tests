@@ -51,46 +51,24 @@ test "damage is reported when a lookup reaches it" {
   expect found_in(with_byte(8, '\n'), " wierd") fails Damaged { offset: 15 }
 }
 
-// Corrects "*tino" except in "latino", and "tino" itself in another way.
+// Corrects "*tino" except in "latino", and "tino" itself in another way. Every byte is a literal,
+// or the formatter would give each a line of its own.
 const starred_by_hand: List<u8> = [
-  0,
-  30,
-  0,
-  9,
-  // Fix 0 cuts two keys,
-  0x82,
-  'o',
-  'n',
-  // and fix 1 cuts one.
-  0x81,
-  'y',
-  starred_mark,
-  0,
-  19,
-  0,
-  25,
-  // Starred: o n i
-  0b1_01110_01,
-  0b101_01000,
-  0b000_10011,  // t
-  // No tail, and fix 0.
-  0b011_00000,
-  0,
-  // Spared: o n i
-  0b1_01110_01,
-  0b101_01000,
-  // t a l
-  0b000_10011,
-  0,
-  0b000_01011,
-  0b011_00000,
-  // Plain: o n i
-  0b1_01110_01,
-  0b101_01000,
-  0b000_10011,  // t
-  // No tail, and fix 1.
-  0b011_00000,
-  1,
+  0, 30, 0, 9,
+  0x82, 'o', 'n',             // Fix 0 cuts two keys.
+  0x81, 'y',                  // Fix 1 cuts one.
+  0b000_11100, 0, 19, 0, 25,  // The starred mark, and the offsets of the last two tries
+  0b1_01110_01, 0b101_01000,  // Starred: o n i
+  0b000_10011,                // t
+  0b011_00000, 0,             // No tail, and fix 0.
+  0b1_01110_01, 0b101_01000,  // Spared: o n i
+  0b000_10011,                // t
+  0b000_00000,                // a
+  0b000_01011,                // l
+  0b011_00000,                // A spared word's leaf has no number.
+  0b1_01110_01, 0b101_01000,  // Plain: o n i
+  0b000_10011,                // t
+  0b011_00000, 1,             // No tail, and fix 1.
 ]
 
 test "a starred typo is found after any letters, and the match spans the word" {

@@ -26,7 +26,7 @@ test "a good word is left alone, in any case and before any key" {
   )
 }
 
-test "those words are only left alone because they're on the list" {
+test "without the good list, the typos fire in words such as Tehran and café" {
   table = compile(typo_list.parse(typos), WordList.new(""), 99).table
   expect replay.replay(table, "TEHRAN Form café don’t").screen == "THERAN From calfé dot’t"
 }
@@ -63,11 +63,17 @@ test "a kept plain typo gets its own correction, though a starred one is part of
   ) == "Station."
 }
 
-fn after_habit(index: Size, typed: Str) -> Text? {
-  (entries, good) = (typo_list.parse(habits), WordList.new("Latinos"))
+// Returns a desk on which "so " has been typed, and then all but the last of these keys.
+fn before_last_key(entries: [Entry], good: WordList, pressed: Str) -> Desk {
   table = compile(entries, good, 99).table
   var desk = Desk()
-  for key in "so {typed[..typed.size - 1]}".chars { _ = desk.press(table, key) }
+  for key in "so {pressed[..pressed.size - 1]}".chars { _ = desk.press(table, key) }
+  desk
+}
+
+fn after_habit(index: Size, typed: Str) -> Text? {
+  (entries, good) = (typo_list.parse(habits), WordList.new("Latinos"))
+  desk = before_last_key(entries, good, typed)
   screen_after_starred_typo(entries, good, 99, desk, index, typed)
 }
 
@@ -80,18 +86,13 @@ test "a kept starred typo is corrected, and the letters before it stay as they w
 test "a name in mixed capitals is left alone, in or out of quotes" {
   typed = each("reLatino", "NAtino", "natinO", "''getHte", "myCats'")
   (entries, good) = (typo_list.parse(habits), WordList.new(""))
-  table = compile(entries, good, 99).table
-  var desk = Desk()
-  for key in "so {typed[..typed.size - 1]}".chars { _ = desk.press(table, key) }
+  desk = before_last_key(entries, good, typed)
   expect screen_after_name(entries, good, 99, desk, typed) == "so {typed}"
 }
 
 fn in_quotes(list: Str, before: Str, typed: Str, after: Str) -> Text {
   (entries, good) = (typo_list.parse(list), WordList.new("Tehran"))
-  table = compile(entries, good, 99).table
-  pressed = "so {before}{typed}{after}"
-  var desk = Desk()
-  for key in pressed[..pressed.size - 1].chars { _ = desk.press(table, key) }
+  desk = before_last_key(entries, good, "{before}{typed}{after}")
   screen_in_quotes(entries, good, 99, desk, before, typed, after)
 }
 

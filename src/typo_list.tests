@@ -126,7 +126,7 @@ test "a correction may have a # or a number of its own" {
   expect parse("teh -> {intended} 3") == [Entry { line: 1, typo: "teh", intended, frequency: 3 }]
 }
 
-test "but not a # after a digit or after its first word" {
+test "a correction can't have a # after a digit or after its first word" {
   intended = each("learn C#", "we're #1", "F7#", "# #")
   expect parse("teh -> {intended} 3") fails InvalidLine { line: 1, problem: :late_comment }
 }
