@@ -10,6 +10,7 @@ import subprocess
 from pathlib import Path
 
 FIRMWARE = Path(__file__).resolve().parent.parent / "firmware"
+PROGRAM = os.environ["PROGRAM"]
 
 # Stands for a key that moves the cursor. Replay has no such key, but it forgets just as much when
 # its history is filled with digits, and they're erased again.
@@ -71,7 +72,7 @@ def replay(keys):
         width = len(ARROW_IN_REPLAY) if key == ARROW else 1
         line, column = (line + 1, 1) if key == "\n" else (line, column + width)
 
-    report = run(program, "replay", "image", keys=keys.replace(ARROW, ARROW_IN_REPLAY).encode())
+    report = run(PROGRAM, "replay", "image", keys=keys.replace(ARROW, ARROW_IN_REPLAY).encode())
     events, screen = report.split("the screen shows:\n")
     sent = {}
     for event in events.splitlines()[:-1]:
@@ -146,14 +147,17 @@ def around_every_key(typo):
     return "".join(f" {key}{typo} {typo}{key} {typo[:-1]}{key} " for key in others)
 
 
-def compare(keys, budget, fewest_corrections, is_older=False):
-    """Compiles the files typos and good, and types the keys on both keyboards."""
-    run(program, "compile", "typos", "-g", "good", "-o", "image", "-b", str(budget))
-    if is_older:
+def compare(typos, good, keys, budget, fewest_corrections, is_before_quotes=False):
+    """Compiles the two lists, and types the keys on both keyboards."""
+    Path("typos").write_text(typos)
+    Path("good").write_text(good)
+    run(PROGRAM, "compile", "typos", "-g", "good", "-o", "image", "-b", str(budget))
+    if is_before_quotes:
         image = Path("image").read_bytes()
         Path("image").write_bytes(len(image).to_bytes(2, "big") + image[2:])
 
-    Path("typo_table.h").write_text(run(program, "export", "image"))
+    Path("typo_table.h").write_text(run(PROGRAM, "export", "image"))
+    Path("driver.c").write_text(DRIVER)
     run("cc", "-std=c99", *SANITIZE, "-I.", f"-I{FIRMWARE}", "driver.c", "-o", "board")
     sent = sent_by_firmware(keys)
     expected, screen = replay(keys)
@@ -164,74 +168,93 @@ def compare(keys, budget, fewest_corrections, is_older=False):
             f"the firmware sends {sent.get(at)!r} and replay sends {expected.get(at)!r}"
         )
 
-    assert screen_after(keys, sent) + "\n" == screen, f"the screens differ in {budget} bytes"
+    # Replay ends the screen's last line, unless Enter did.
+    shown = screen_after(keys, sent).removesuffix("\n") + "\n"
+    assert shown == screen, f"the screens differ in {budget} bytes"
+
+
+def plain_pairs(count):
+    """Returns typos with their corrections, of which some have capitals or two words."""
+    words = [word() for _ in range(count)]
+    return [(mistype(w), random.choice([w, w, w.title(), word() + " b"])) for w in words]
+
+
+def as_lines(pairs, star=""):
+    return "".join(f"{star}{a} -> {star}{b} {random.randrange(99)}\n" for a, b in pairs)
+
+
+def plain_typos():
+    pairs = plain_pairs(9000)
+
+    # The longest typo fills the history, since it has to wait for its word to end.
+    alphabet = "abcdefghijklmnopqrstuvwxyz'"
+    frequent = [("teh", "the"), ("hte", "the"), (alphabet + "abc", alphabet + "abcd")]
+    typos = as_lines(pairs) + "".join(f"{a} -> {b} 99\n" for a, b in frequent)
+    good = "\n".join(word() for _ in range(500)) + "\nTehran"
+
+    keys = "hte " + "".join(keystrokes(random.choice(pairs)[0]) for _ in range(50_000))
+    keys += "".join(interrupted(typo) for typo, _ in random.choices(pairs, k=3000) + frequent * 200)
+    keys += "".join(around_every_key(a) + around_every_key(a.upper()) for a, _ in frequent)
+    keys += " " + "".join(keystrokes(quoted(random.choice(pairs)[0])) for _ in range(20_000))
+    keys += "".join(interrupted(quoted(typo)) for typo, _ in frequent * 200)
+    keys += "".join(around_every_key(typo) for typo in ["'teh'", "'Hte", "TEH''"])
+    keys += at_the_limit("teh") + at_the_limit("hte")
+
+    # An empty table, a usual one, and one that needs long forks and long numbers for its fixes.
+    for budget, fewest_corrections in [(4, 0), (2048, 100), (65_535, 10_000)]:
+        compare(typos, good, keys, budget, fewest_corrections)
+
+
+def starred_typos_among_words_to_spare():
+    # The corrections have other letters, so that few typos are dropped for being part of one.
+    habits = {
+        "".join(random.choices("abcdez'", k=5)): "".join(random.choices("mN'", k=6))
+        for _ in range(400)
+    }
+    spared = [letters() + random.choice(list(habits)) + letters() for _ in range(1500)]
+    habits |= {"tino": "tion", "hte": "the", "'nt": "n't", "s'": "s", "qr" * 15: "q"}
+    pairs = plain_pairs(2000)
+    frequent = "*hte -> *the 999\n*tino -> *tion 998\n"
+    typos = frequent + as_lines(habits.items(), star="*") + as_lines(pairs)
+    good = "\n".join(spared + ["Latino", "dogs"])
+
+    starred = [letters() + typo for typo in random.choices(list(habits), k=10_000)]
+    typed = starred + spared + [typo for typo, _ in pairs] + ["hte", "natino", "latino"] * 300
+    keys = "hte " + "".join(keystrokes(typo) for typo in typed)
+    keys += "".join(map(interrupted, starred[:3000] + ["hte", "natino", "latino"] * 200))
+    keys += "".join(map(around_every_key, ["natino", "HTE", "latino", "cats'", "'nt"]))
+    keys += "".join(f" {'x' * size}{typo}" for size in range(40) for typo in ["tino", "qr" * 15])
+    keys += " " + "".join(keystrokes(quoted(word)) for word in typed)
+    keys += at_the_limit("natino") + at_the_limit("latino") + around_every_key("'natino")
+    keys += "".join(map(in_every_case, ["hte", "natino", "''natino'", "'nt", "did'nt", "as'"]))
+    keys += "".join(f" X{'x' * n}tino xX{'x' * n}tino x{'X' * n}TINO" for n in range(30))
+
+    # A starred trie by itself, then with a spared one, and then all three.
+    for budget, fewest_corrections in [(17, 300), (32, 600), (2048, 1000), (65_535, 8000)]:
+        compare(typos, good, keys, budget, fewest_corrections)
+
+
+def exceptions_of_each_kind():
+    typos = (
+        "tis -> 'tis 1\ngoin -> goin' 1\nn -> ''n'' 1\ntw -> to 1\n''twsa -> it 1\n*wa -> *aw 1\n"
+        "swsa -> 'swas 1\ne -> a 1\n*'em -> *them 1\n"
+    )
+    typed = ["tis", "goin", "n", "tw", "twsa", "swas", "ewa", "e", "em"]
+    keys = "".join(keystrokes(quoted(word)) for word in typed * 500)
+    compare(typos, "", keys, budget=2048, fewest_corrections=500)
+
+    # The same table, with the header of an image from before quotes.
+    compare(typos, "", keys, budget=2048, fewest_corrections=200, is_before_quotes=True)
 
 
 if not shutil.which("cc"):
     Path(os.environ["SKIP_FILE"]).write_text("there's no C compiler")
     raise SystemExit
 
-program = os.environ["PROGRAM"]
-random.seed(1)
-words = [word() for _ in range(9000)]
-pairs = [(mistype(w), random.choice([w, w, w.title(), word() + " b"])) for w in words]
-
-# The longest typo fills the history, since it has to wait for its word to end.
-alphabet = "abcdefghijklmnopqrstuvwxyz'"
-frequent = [("teh", "the"), ("hte", "the"), (alphabet + "abc", alphabet + "abcd")]
-Path("typos").write_text(
-    "".join(f"{a} -> {b} {random.randrange(99)}\n" for a, b in pairs)
-    + "".join(f"{a} -> {b} 99\n" for a, b in frequent)
-)
-Path("good").write_text("\n".join(word() for _ in range(500)) + "\nTehran")
-Path("driver.c").write_text(DRIVER)
-keys = "hte " + "".join(keystrokes(random.choice(pairs)[0]) for _ in range(50_000))
-keys += "".join(interrupted(typo) for typo, _ in random.choices(pairs, k=3000) + frequent * 200)
-keys += "".join(around_every_key(case(a)) for a, _ in frequent for case in [str.lower, str.upper])
-keys += " " + "".join(keystrokes(quoted(random.choice(pairs)[0])) for _ in range(20_000))
-keys += "".join(interrupted(quoted(typo)) for typo, _ in frequent * 200)
-keys += "".join(around_every_key(typo) for typo in ["'teh'", "'Hte", "TEH''"])
-keys += at_the_limit("teh") + at_the_limit("hte")
-
-# An empty table, a usual one, and one that needs long forks and long numbers for its fixes.
-for budget, fewest_corrections in [(4, 0), (2048, 100), (65_535, 10_000)]:
-    compare(keys, budget, fewest_corrections)
-
-# Starred typos, among plain ones and good words that they have to spare. Their corrections have
-# other letters, so that few are dropped for being part of one.
-habits = {
-    "".join(random.choices("abcdez'", k=5)): "".join(random.choices("mN'", k=6)) for _ in range(400)
-}
-good = [letters() + random.choice(list(habits)) + letters() for _ in range(1500)]
-habits |= {"tino": "tion", "hte": "the", "'nt": "n't", "s'": "s", "qr" * 15: "q"}
-Path("good").write_text("\n".join(good + ["Latino", "dogs"]))
-Path("typos").write_text(
-    "*hte -> *the 999\n*tino -> *tion 998\n"
-    + "".join(f"*{a} -> *{b} {random.randrange(99)}\n" for a, b in habits.items())
-    + "".join(f"{a} -> {b} {random.randrange(99)}\n" for a, b in pairs[:2000])
-)
-starred = [letters() + typo for typo in random.choices(list(habits), k=10_000)]
-typed = starred + good + [typo for typo, _ in pairs[:2000]] + ["hte", "natino", "latino"] * 300
-keys = "hte " + "".join(keystrokes(typo) for typo in typed)
-keys += "".join(interrupted(typo) for typo in starred[:3000] + ["hte", "natino", "latino"] * 200)
-keys += "".join(around_every_key(typo) for typo in ["natino", "HTE", "latino", "cats'", "'nt"])
-keys += "".join(f" {'x' * size}{typo}" for size in range(40) for typo in ["tino", "qr" * 15])
-keys += " " + "".join(keystrokes(quoted(word)) for word in typed)
-keys += at_the_limit("natino") + at_the_limit("latino") + around_every_key("'natino")
-keys += "".join(map(in_every_case, ["hte", "natino", "''natino'", "'nt", "did'nt", "as'"]))
-keys += "".join(f" X{'x' * size}tino xX{'x' * size}tino x{'X' * size}TINO" for size in range(30))
-
-# A starred trie by itself, then with a spared one, and then all three.
-for budget, fewest_corrections in [(17, 300), (32, 600), (2048, 1000), (65_535, 8000)]:
-    compare(keys, budget, fewest_corrections)
-
-# Exceptions of each kind, and then the same table with an older image's header.
-Path("good").write_text("")
-Path("typos").write_text(
-    "tis -> 'tis 1\ngoin -> goin' 1\nn -> ''n'' 1\ntw -> to 1\n''twsa -> it 1\n*wa -> *aw 1\n"
-    "swsa -> 'swas 1\ne -> a 1\n*'em -> *them 1\n"
-)
-typed = ["tis", "goin", "n", "tw", "twsa", "swas", "ewa", "e", "em"]
-keys = "".join(keystrokes(quoted(word)) for word in typed * 500)
-for is_older, fewest_corrections in [(False, 500), (True, 200)]:
-    compare(keys, 2048, fewest_corrections, is_older)
+# Each starts afresh, in its own folder, so none depends on those before it.
+top = Path.cwd()
+for scenario in [plain_typos, starred_typos_among_words_to_spare, exceptions_of_each_kind]:
+    (top / scenario.__name__).mkdir()
+    os.chdir(top / scenario.__name__)
+    random.seed(1)
+    scenario()
