@@ -219,6 +219,7 @@ fn most_that_fit(rules: [Rule], known: Int, budget: Budget) -> Int {
 
   var fitting = known, too_many = rules.size + 1
   while too_many - fitting > 1 {
+    // The search narrows the gap between a count that fits and one that doesn't.
     invariant too_many == rules.size + 1 or encode_within(rules[..too_many], budget) is none
 
     count = min(fitting + (fitting - known) + 1, (fitting + too_many) / 2)

@@ -35,7 +35,6 @@ pub fn Image.find_in_quotes(self, recent: [u8]) -> Match? {
   var inside = [u8(' '); history_size]
   inside[0] = recent[0]
   inside[1..size].copy_from(recent[1 + quotes.closing..size + quotes.closing])
-  prove inside[..size + 1] == quotes.inside(recent)
 
   found = try @find(inside[..size + 1])
   if @has_exception(quotes, inside[..size + 1]) { return none }

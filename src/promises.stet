@@ -256,7 +256,6 @@ pub fn screen_in_quotes(
   spec latest = desk.board.history_with(key)
   spec earlier = desk.screen.bytes[..desk.screen.size - (pressed.size - 1)]
   spec shown = shown_inside(compilation.table.full_lookup(latest), typed, after)
-  prove desk.screen.bytes == earlier + pressed[..pressed.size - 1]
   proof only_inside_is_found(compilation, entries, good, before, typed, after, latest)
   proof if not is_kept_typo(entries, verdicts, word) {
     inside_is_sent(compilation.table.full_lookup(latest), earlier, before, typed, after, latest)

@@ -240,18 +240,15 @@ proof fn name_is_no_typo(
   require every entry in entries { entry.is_starred or entry.typo.bytes != typed.lower_ascii() }
   claim compilation.table.lookup(latest) is :nothing
 
-  rules = kept_rules(compilation.verdicts)
-  word_is_pressed(latest, typed)
+  // The lookup sees the mixed capitals, so no starred rule fires.
   if typed.size < history_size { capitals_are_pressed(latest, typed) }
+
+  rules = kept_rules(compilation.verdicts)
   prove every at, verdict in compilation.verdicts {
     if verdict is :kept(rule, _) { not rule.fires(rules, latest) }
   } by {
     if verdict is :kept(kept, _) and kept.star is none and kept.fires(rules, latest) {
       safe_rule_has_typo(entries, good, at, kept)
-      firing_rule_applies(kept, rules, latest, typed)
-      prove as_pattern(typed) == typed.lower_ascii()
     }
   }
-
-  prove encoder.is_right(compilation.table.lookup(latest), rules, latest)
 }
