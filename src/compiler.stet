@@ -172,6 +172,10 @@ fn fill(edit verdicts: List<Verdict>, queue: [Candidate], budget: Budget) -> Ima
   // A rule that's skipped is removed, so that the first `count` are those kept so far.
   var rules = queue.map(each => each.rule), count = 0, is_full = false
   var fitting = most_that_fit(rules, 0, budget)
+
+  // These are only held so that they're freed at the end. Freeing each at once scatters the memory
+  // of the later trial images, which made a list with 10,000 skipped typos a tenth slower.
+  var skipped = List<Verdict>()
   for place, next in queue {
     invariant drops_only_for_room(old verdicts, verdicts)
     invariant every at, each in queue { at < place or each.is_kept(verdicts) }
@@ -195,10 +199,11 @@ fn fill(edit verdicts: List<Verdict>, queue: [Candidate], budget: Budget) -> Ima
     }
 
     spec before = verdicts
-    verdicts[next.index] = :dropped(:no_room)
+    replaced = replace(edit verdicts[next.index], :dropped(:no_room))
     proof earlier_are_unchanged(before, verdicts, queue, place)
     if next.rule.star is none { is_full = true }
     if not is_full {
+      skipped.push(replaced)
       _ = rules.remove(count)
       fitting = most_that_fit(rules, count, budget)
     }
