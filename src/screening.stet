@@ -205,11 +205,15 @@ pub spec fn has_fault(entries: [Entry], good: WordList, index: Int, reason: Reas
     :part_of(line) => entry.is_starred
       and any other in entries { other.line == line and has_part(other, typo) }
     :outranked(line) => any at, other in entries {
-      other.line == line and other.key() == entry.key() and outranks(entries, at, index)
+      other.line == line and have_same_typo(other, entry) and outranks(entries, at, index)
     }
     :untypable_correction => any letter in entry.intended.bytes { letter is not ' '..='~' }
     :too_large | :no_room => false
   }
+}
+
+spec fn have_same_typo(one: Entry, other: Entry) -> Bool {
+  one.is_starred == other.is_starred and one.typo == other.typo
 }
 
 // Whether one entry is more frequent than the other, or as frequent and earlier.

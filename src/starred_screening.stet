@@ -21,7 +21,7 @@ pub spec fn is_safe_starred(entries: [Entry], good: WordList, index: Int, kept: 
     }
     and every at, other in entries {
       not has_part(other, kept.pattern)
-        and (at == index or other.key() != entry.key() or outranks(entries, index, at))
+        and (at == index or not have_same_typo(other, entry) or outranks(entries, index, at))
     }
 }
 

@@ -90,10 +90,11 @@ fn parse_entry(content: Str, line: Int) -> Entry fails Problem {
 // A star before the typo makes the line a starred one, and then the correction needs one too.
 fn take_off_stars(take written: Entry) -> Entry fails Problem {
   require not written.is_starred
+  spec star = if (old written).typo[0] == '*' { "*".bytes } else { "".bytes }
   claim if succeeds {
-    result.is_starred == ((old written).typo[0] == '*')
-      and result.star().bytes + result.typo.bytes == (old written).typo.bytes
-      and result.star().bytes + result.intended.bytes == (old written).intended.bytes
+    result.is_starred == (star.size > 0)
+      and star + result.typo.bytes == (old written).typo.bytes
+      and star + result.intended.bytes == (old written).intended.bytes
   }
 
   typo = written.typo.strip_prefix("*") else return written
